@@ -1,0 +1,87 @@
+// The rain of every year so far, and the rain that is planned for the years ahead.
+import random
+
+// A year of floods is 0, and a year without any rain is 100.
+pub type Dryness = Int where 0 <= it <= 100
+
+pub const years_planned = 30
+
+// A year and how dry it is.
+pub data Today { year: Size, dryness: Dryness }
+
+pub table Weather | label: Str {
+  lush            | "lush"
+  good            | "good"
+  lean            | "lean"
+  dry             | "dry"
+  drought         | "drought"
+}
+
+pub table weather(dryness: Dryness) -> Weather {
+  0..=19  => :lush
+  20..=39 => :good
+  40..=54 => :lean
+  55..=74 => :dry
+  else    => :drought
+}
+
+// `record` ends with this year, and `plan` begins with the next.
+pub type Climate {
+  pub readonly record: List<Dryness>,
+  pub readonly plan: List<Dryness>,
+  rng: random.Rng,
+} where record.size > 0 and plan.size == years_planned
+
+pub fn Climate.new(seed: Int) -> Climate {
+  var rng = random.new(seed), plan = List<Dryness>()
+  for _ in 0..years_planned { plan.push(good_year(edit rng)) }
+  Climate { record: [good_year(edit rng)], plan, rng }
+}
+
+pub fn Climate.today(self) -> Today {
+  Today { year: @record.size - 1, dryness: @record[@record.size - 1] }
+}
+
+// Only a year that hasn't begun can be changed, so what an elephant remembers of a year stays true.
+pub fn Climate.set_year(edit self, year: Int, dryness: Dryness) {
+  claim @record == old @record
+  claim every ahead in 0..years_planned {
+    @plan[ahead] == if @record.size + ahead == year { dryness } else { (old @plan)[ahead] }
+  }
+
+  if @record.size <= year < @record.size + years_planned { @plan[year - @record.size] = dryness }
+}
+
+// A drought takes hold over a year, and then breaks all at once.
+const drought_years: [Dryness; 5] = [62, 84, 92, 88, 80]
+
+pub fn Climate.plan_drought(edit self, first_year: Int) {
+  for ahead, dryness in drought_years { @set_year(first_year + ahead, dryness) }
+}
+
+pub fn Climate.plan_good_years(edit self) {
+  for edit dryness in @plan { dryness = good_year(edit @rng) }
+}
+
+// Left alone, droughts come so far apart that only the old have seen the last one.
+const years_between_droughts = 37
+
+// Begins the next year, and plans one more at the far end.
+pub fn Climate.turn_year(edit self) {
+  claim @record == old @record + [(old @plan)[0]]
+
+  is_drought_due = @years_since_drought() >= years_between_droughts
+  @record.push(@plan[0])
+  @plan = @plan[1..] + [good_year(edit @rng)]
+  if is_drought_due {
+    @plan_drought(@record.size + years_planned - drought_years.size)
+  }
+}
+
+// This counts to the end of the plan.
+fn Climate.years_since_drought(self) -> Int {
+  years = @record + @plan
+  years.size - (years.find_last_where(dryness => weather(dryness) == :drought) else 0)
+}
+
+fn good_year(edit rng: random.Rng) -> Dryness { 4 + rng.below(24) + rng.below(24) }

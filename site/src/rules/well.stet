@@ -1,0 +1,84 @@
+// A place where water gathers. Water is counted in whole mouthfuls, so none is lost to rounding.
+import ./climate { Dryness }
+
+// The rain stops reaching a well once the year is as dry as `fails_at`. It never stops reaching a
+// spring or a dug well, which go down to the groundwater.
+pub table Kind | capacity: Size | fails_at: Int | noun: Str {
+  pan          | 1800           | 50            | "Pan"
+  pool         | 3600           | 72            | "Pool"
+  spring       | 5000           | 150           | "Spring"
+  dug          | 4000           | 150           | "Well"
+}
+
+// `place` is the well's place on the land. The last three fields are totals since it was made.
+pub type Well {
+  pub readonly place: Size,
+  pub readonly kind: Kind,
+  pub readonly is_open: Bool = true,
+  pub readonly water: Size = 0,
+  pub readonly gathered: Int = 0,
+  pub readonly drunk: Int = 0,
+  pub readonly lost: Int = 0,
+}
+  // All the water that ever came in is still there, was drunk, or was lost to the sun and the sand.
+  claim @gathered == @water + @drunk + @lost
+  claim @water <= @kind.capacity
+  claim @is_open or @water == 0
+
+pub fn Well.new(place: Size, kind: Kind) -> Well {
+  claim result.place == place and result.kind == kind
+
+  Well { place, kind, water: kind.capacity / 2, gathered: kind.capacity / 2 }
+}
+
+// Gives as much as is wanted, or else all that's left.
+pub fn Well.draw(edit self, wanted: Size) -> Size {
+  claim result == min(wanted, old @water)
+  claim identical(self, Well { ..old self, water: old @water - result, drunk: old @drunk + result })
+
+  amount = min(wanted, @water)
+  @water -= amount
+  @drunk += amount
+  amount
+}
+
+// The sun takes its share first, and then rain and groundwater come in.
+pub fn Well.pass_month(edit self, dryness: Dryness, is_rainy: Bool) {
+  claim @drunk == old @drunk and @place == old @place
+
+  if not @is_open { return }
+  evaporated = min(@water, evaporation(@kind, dryness))
+  inflow = min(supply(@kind, dryness, is_rainy), @kind.capacity - @water + evaporated)
+  @water += inflow - evaporated
+  @lost += evaporated
+  @gathered += inflow
+}
+
+fn evaporation(kind: Kind, dryness: Dryness) -> Size {
+  if dryness >= kind.fails_at { kind.capacity / 7 } else { dryness }
+}
+
+fn supply(kind: Kind, dryness: Dryness, is_rainy: Bool) -> Size {
+  margin = max(kind.fails_at - dryness, 0)
+  match kind {
+    :pan | :pool => if is_rainy { margin * 14 } else { 0 }
+    :spring | :dug => margin * 5
+  }
+}
+
+// Fills the well with sand, which buries its water.
+pub fn Well.fill_in(edit self) {
+  claim not @is_open and @drunk == old @drunk and @place == old @place
+
+  @lost += @water
+  @water = 0
+  @is_open = false
+}
+
+// Digs down to the groundwater, whatever was here before. The water then seeps in month by month.
+pub fn Well.dig(edit self) {
+  claim @is_open and @water == old @water and @drunk == old @drunk and @place == old @place
+
+  if @kind != :spring { @kind = :dug }
+  @is_open = true
+}
