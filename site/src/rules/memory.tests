@@ -1,0 +1,27 @@
+// Each visit is a place and a dryness, and comes a year after the last.
+fn string_after(visits: [(Size, Dryness)]) -> List<Memory> {
+  var beads = List<Memory>()
+  for year, (place, dryness) in visits { remember(edit beads, Memory { place, year, dryness }) }
+  beads
+}
+
+test "a like year at the same well replaces the bead, and any other visit adds one" {
+  beads = string_after([(1, 20), (2, 20), (1, 40), (1, 25)])
+  expect beads.map(bead => (bead.place, bead.dryness)) == [(2, 20), (1, 40), (1, 25)]
+}
+
+test "a full string loses the older of its two most alike memories" {
+  beads = string_after([(1, 90), (2, 10), (3, 30), (4, 50), (5, 33), (6, 70), (7, 0)])
+  expect beads.map(bead => bead.place) == [1, 2, 4, 5, 6, 7]
+}
+
+type GoodYear = Int where 0 <= it <= 54
+
+test "no run of good years pushes out the memory of a drought" (years: List<(u8, GoodYear)>) {
+  var visits: List<(Size, Dryness)> = [(999, 80)]
+  for _ in 0..5 {
+    for (place, dryness) in years { visits.push((place, dryness)) }
+  }
+
+  expect string_after(visits)[0] == Memory { place: 999, year: 0, dryness: 80 }
+}
