@@ -1,0 +1,71 @@
+// Elephants that travel and drink together, and the memory that they're following.
+import ./climate { Today }
+import ./elephant { Elephant }
+import ./memory { Memory }
+import ./recall { Outlook, Recall, is_best, is_held, remembers_nothing_usable }
+import ./well { Well }
+
+// `members` runs from the eldest to the youngest. A family has no memories besides theirs.
+pub type Family { pub readonly members: List<Elephant>, pub readonly following: Recall? = none }
+  // A memory goes with its owner, so a family never follows one that no member holds.
+  claim if @following is some(recall) { is_held(recall, @members) }
+
+pub fn Family.new(take members: List<Elephant>) -> Family {
+  Family { members: members.sorted_by(member => member.born) }
+}
+
+// Takes up the best memory that the members have. If that leaves it following none, it explores.
+pub fn Family.choose(edit self, outlook: Outlook) {
+  claim identical(@members, old @members)
+  claim (@following is none) == remembers_nothing_usable(@members, outlook)
+  claim if @following is some(chosen) { is_best(chosen, @members, outlook) }
+
+  @following = recall.best(@members, outlook)
+}
+
+spec fn Family.thirst(self) -> Int { @members.sum(member => member.thirst) }
+
+// The youngest drinks first, so if the water runs out, it's the old who go without.
+pub fn Family.drink(edit self, edit well: Well, today: Today) {
+  spec amount = min(old @thirst(), old well.water)
+  spec visit = Memory { place: old well.place, year: today.year, dryness: today.dryness }
+
+  claim well.water == old well.water - amount and well.drunk == old well.drunk + amount
+  claim @thirst() == old @thirst() - amount
+  claim @members.size == old @members.size
+
+  // Whoever drinks remembers it, calves too, and the others' memories don't change.
+  claim every k, before in old @members {
+    if @members[k].thirst < before.thirst {
+      @members[k].beads.has(visit)
+    } else {
+      @members[k].beads == before.beads
+    }
+  }
+
+  @following = none
+  for k in reverse 0..@members.size {
+    invariant @thirst() - well.water == old @thirst() - old well.water
+    invariant well.water == 0 or every done in k..@members.size { @members[done].thirst == 0 }
+
+    @members[k].drink(edit well, today)
+  }
+}
+
+pub fn Family.pass_month(edit self) {
+  for edit member in @members { member.pass_month() }
+}
+
+pub fn Family.add(edit self, take newcomer: Elephant) {
+  @members.insert(@members.partition_point(member => member.born <= newcomer.born), newcomer)
+}
+
+// Takes a member out, with all of her memories, and leaves the others' as they were.
+pub fn Family.remove(edit self, at: Size) -> Elephant {
+  require at < @members.size
+  claim identical(result, (old @members)[at])
+  claim identical(@members, (old @members)[..at] + (old @members)[at + 1..])
+
+  if @following?.leader == @members[at].id { @following = none }
+  @members.remove(at)
+}
