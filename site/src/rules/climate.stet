@@ -25,10 +25,12 @@ pub table weather(dryness: Dryness) -> Weather {
   else    => :drought
 }
 
-// `record` ends with this year, and `plan` begins with the next.
+// `record` ends with this year, and `plan` begins with the next. `beyond` has the rest of a drought
+// that has begun to come into the plan.
 pub type Climate {
   pub readonly record: List<Dryness>,
   pub readonly plan: List<Dryness>,
+  beyond: List<Dryness> = [],
   rng: random.Rng,
 } where record.size > 0 and plan.size == years_planned
 
@@ -61,21 +63,24 @@ pub fn Climate.plan_drought(edit self, first_year: Int) {
 
 pub fn Climate.plan_good_years(edit self) {
   for edit dryness in @plan { dryness = good_year(edit @rng) }
+  @beyond.clear()
 }
 
 // Left alone, droughts come so far apart that only the old have seen the last one.
-const years_between_droughts = 37
+const years_between_droughts = 44
 
 // Begins the next year, and plans one more at the far end.
 pub fn Climate.turn_year(edit self) {
   claim @record == old @record + [(old @plan)[0]]
+  claim every ahead in 1..years_planned { @plan[ahead - 1] == (old @plan)[ahead] }
 
-  is_drought_due = @years_since_drought() >= years_between_droughts
-  @record.push(@plan[0])
-  @plan = @plan[1..] + [good_year(edit @rng)]
-  if is_drought_due {
-    @plan_drought(@record.size + years_planned - drought_years.size)
+  if @beyond.is_empty() and @years_since_drought() >= years_between_droughts {
+    @beyond.extend(drought_years)
   }
+
+  farthest = if @beyond.is_empty() { good_year(edit @rng) } else { @beyond.remove(0) }
+  @record.push(@plan[0])
+  @plan = @plan[1..] + [farthest]
 }
 
 // This counts to the end of the plan.

@@ -21,9 +21,9 @@ test "good years wipe out a planned drought" {
   expect climate.plan.all(dryness => dryness <= 50)
 }
 
-test "left alone, a drought comes every 37 years" (seed: u8) {
+test "left alone, a drought comes every 48 years" (seed: u8) {
   var climate = Climate(seed)
-  for _ in 0..140 { climate.turn_year() }
-  worst_years = List.filled_by(141, year => year).filter(year => climate.record[year] == 92)
-  expect worst_years == [35, 72, 109]
+  for _ in 0..120 { climate.turn_year() }
+  worst_years = List.filled_by(121, year => year).filter(year => climate.record[year] == 92)
+  expect worst_years == [46, 94]
 }
