@@ -1,0 +1,35 @@
+// Where the wells are at first. Shallow ones crowd the heart of the plain, and the springs lie far
+// out in the badlands, where nobody goes in a good year.
+import random
+import shading { vec2 }
+import ./land { Land, fertility }
+import ./well { Kind, Well }
+
+const shallow_kinds: [Kind; 12] = [
+  :pool, :pan, :pan, :pan, :pool, :pan, :pan, :pan, :pan, :pool, :pan, :pan,
+]
+
+// Wells are kept this far apart, so that there's grazing between them.
+const well_spacing = 165
+
+pub fn first_wells(land: Land, edit rng: random.Rng) -> List<Well> {
+  var wells = List<Well>()
+  for corner in [vec2(-720, -290), vec2(720, -290), vec2(-720, 300), vec2(720, 300)] {
+    wells.push(Well(land.nearest_place(corner), :spring))
+  }
+
+  var fertile = land.all_places().filter(place => fertility(land.places[place]) > 0.45)
+  rng.shuffle(edit fertile)
+  for kind in shallow_kinds {
+    free = fertile.first_where(
+      place => wells.all(well => land.distances[place][well.place] > well_spacing)
+    )
+    wells.push(Well(free else break, kind))
+  }
+
+  wells
+}
+
+pub fn water_at(wells: [Well], place: Size) -> Size {
+  wells.first_where(well => well.place == place)?.water else 0
+}

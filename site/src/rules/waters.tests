@@ -1,0 +1,9 @@
+test "each land has four springs in poor country, and shallow wells in places of their own" {
+  var rng = random.new(each(1..=6))
+  land = Land(edit rng)
+  wells = first_wells(land, edit rng)
+  springs = wells.filter(well => well.kind == :spring)
+  expect springs.size == 4 and springs.all(well => fertility(land.places[well.place]) < 0.45)
+  expect wells.size >= 11
+  expect Set.of(wells.map(well => well.place)).size == wells.size
+}
