@@ -15,11 +15,11 @@ pub fn Trails.new(land: Land) -> Trails {
 }
 
 // One step of a family's, `walked` along this leg.
-pub fn Trails.tread(edit self, land: Land, leg: Leg, walked: Size) {
-  along = land.along_road(leg, F32(walked))
+pub fn Trails.tread(edit self, land: Land, leg: Leg, walked: F32) {
+  along = land.along_road(leg, walked)
   stretch = (along * stretches_per_road).to_int_clamped(0, stretches_per_road - 1)
   edit wear = @wear[leg.road * stretches_per_road + stretch]
-  wear += (fully_worn - wear) * 5 / max(leg.length, 5)
+  wear += (fully_worn - wear) * 2 / max(leg.length, 2)
 }
 
 // The wetter the year, the faster the grass comes back. Nothing heals in a drought. The last trace

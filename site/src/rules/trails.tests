@@ -6,7 +6,7 @@ fn wear_after(walks: Int, years: Int, dryness: Dryness) -> List<Wear> {
   leg = land.legs_from(0)[0]
   var trails = Trails(land)
   for _ in 0..walks {
-    for walked in 0..leg.length by 2 { trails.tread(land, leg, walked) }
+    for step in 0..leg.length * 5 / 4 { trails.tread(land, leg, F32(step) * 0.8) }
   }
 
   for _ in 0..years { trails.pass_year(dryness) }

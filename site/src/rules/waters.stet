@@ -29,7 +29,3 @@ pub fn first_wells(land: Land, edit rng: random.Rng) -> List<Well> {
 
   wells
 }
-
-pub fn water_at(wells: [Well], place: Size) -> Size {
-  wells.first_where(well => well.place == place)?.water else 0
-}

@@ -1,0 +1,37 @@
+// Everything that a family meets on its way.
+import random
+import ./climate { Climate }
+import ./event { Event, Happening }
+import ./land { Land }
+import ./trails { Trails }
+import ./waters
+import ./well { Well }
+
+// `events` has what has happened since somebody last took them.
+pub data Country {
+  land: Land,
+  climate: Climate,
+  wells: List<Well>,
+  trails: Trails,
+  rng: random.Rng,
+  events: List<Event> = [],
+}
+
+pub fn Country.new(seed: Int) -> Country {
+  var rng = random.new(seed)
+  land = Land(edit rng)
+  wells = waters.first_wells(land, edit rng)
+  Country { climate: Climate(seed), wells, trails: Trails(land), land, rng }
+}
+
+pub fn Country.find_well(self, place: Size) -> Size? {
+  @wells.find_where(well => well.place == place)
+}
+
+pub fn Country.has_water(self, place: Size) -> Bool {
+  @wells.any(well => well.place == place and well.water > 0)
+}
+
+pub fn Country.report(edit self, herd: Int, take what: Happening) {
+  @events.push(Event { herd, year: @climate.today().year, what })
+}

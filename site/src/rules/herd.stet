@@ -1,0 +1,137 @@
+// A family on the land. It grazes, grows thirsty, finds water, drinks, and grazes again.
+import shading { Vec2 }
+import ./country { Country }
+import ./family { Family }
+import ./land { Land, Leg }
+import ./recall { Outlook, Recall }
+import ./wander
+
+// A family gathers at a well before it drinks, so that the last in line gets there too.
+pub type Activity = roaming(pasture: Size) | grazing | seeking | puzzled | gathering | drinking
+
+// How far a family walks in one tick.
+pub const pace: F32 = 0.8
+
+// A family is at `place`, or has `walked` some of the `leg` that leads there. It does nothing else
+// until `pause` ticks have passed. `found_dry` has the year in which each such place let it down.
+pub type Herd {
+  pub readonly id: Int,
+  pub family: Family,
+  pub readonly place: Size,
+  pub readonly leg: Leg? = none,
+  pub readonly walked: F32 = 0,
+  pub readonly activity: Activity = :grazing,
+  pause: Int,
+  found_dry: Map<Size, Int> = Map(),
+  searched: List<Size> = [],
+}
+
+pub fn Herd.new(id: Int, take family: Family, place: Size) -> Herd {
+  Herd { id, family, place, pause: 30 + id * 97 % 200 }
+}
+
+pub fn Herd.position(self, land: Land) -> Vec2 {
+  if @leg is some(leg) { land.point_on_leg(leg, @walked) } else { land.places[@place] }
+}
+
+pub fn Herd.is_exploring(self) -> Bool { @activity == :seeking and @family.following is none }
+
+pub fn Herd.has_found_dry(self, place: Size) -> Bool { @found_dry.has(place) }
+
+pub fn Herd.step(edit self, edit country: Country) {
+  if @leg is some(leg) {
+    @walk(edit country, leg)
+  } else if @pause > 0 {
+    @pause -= 1
+  } else {
+    @move_on(edit country)
+  }
+}
+
+fn Herd.walk(edit self, edit country: Country, leg: Leg) {
+  country.trails.tread(country.land, leg, @walked)
+  @walked += pace
+  if @walked < F32(leg.length) { return }
+  (@leg, @walked) = (none, 0)
+  @arrive(edit country)
+}
+
+fn Herd.begin(edit self, activity: Activity, pause: Int = 0) {
+  (@activity, @pause) = (activity, pause)
+}
+
+fn Herd.set_out(edit self, leg: Leg) { (@leg, @place) = (leg, leg.to) }
+
+// A family stops for any water that it comes to, whatever it was doing.
+fn Herd.arrive(edit self, edit country: Country) {
+  if country.has_water(@place) {
+    @begin(:gathering, pause: 90)
+  } else if @family.following?.memory.place == @place {
+    @cross_off(country)
+    country.report(@id, :found_dry(@place))
+    @begin(:puzzled, pause: 70)
+  } else if country.find_well(@place) is not none {
+    @cross_off(country)
+  }
+}
+
+fn Herd.cross_off(edit self, country: Country) { @found_dry[@place] = country.climate.today().year }
+
+fn Herd.move_on(edit self, edit country: Country) {
+  match @activity {
+    :roaming(pasture) if pasture == @place => @begin(:grazing, pause: 110 + country.rng.below(130))
+    :roaming(pasture) => @set_out(country.land.first_leg(@place, pasture))
+    :grazing | :puzzled | :seeking => @seek(edit country)
+    :gathering => @drink(edit country)
+    :drinking if @has_found_dry(@place) => @seek(edit country)
+    :drinking => @begin(:roaming(wander.pasture(edit country, @place)))
+  }
+}
+
+fn Herd.drink(edit self, edit country: Country) {
+  well = country.find_well(@place) else panic("a family only gathers at a well")
+  is_new = not @family.members.any(member => member.beads.any(bead => bead.place == @place))
+  followed = @family.following
+  if country.has_water(@place) {
+    if is_new and @searched.size > 0 { country.report(@id, :discovered(@place)) }
+    country.report(@id, :drank(@place, followed))
+  }
+
+  @family.drink(edit country.wells[well], country.climate.today())
+  @searched.clear()
+  _ = @found_dry.swap_remove(@place)
+  if @family.members.any(member => member.thirst > 0) { @cross_off(country) }
+  @begin(:drinking, pause: 110)
+}
+
+// A thirsty family chooses afresh at each place, since the year may have turned on the way.
+fn Herd.seek(edit self, edit country: Country) {
+  before = @family.following
+  (distances, found_dry) = (country.land.distances[@place], @found_dry.keys())
+  outlook = Outlook { dryness: country.climate.today().dryness, distances, found_dry }
+  @family.choose(outlook)
+  @begin(:seeking)
+  if @family.following is some(recall) {
+    if recall != before { country.report(@id, :recalled(recall)) }
+    @follow(edit country, recall)
+  } else {
+    if @searched.is_empty() { country.report(@id, :began_exploring) }
+    @searched.push(@place)
+    @set_out(wander.explore(edit country, @family, outlook, @place, @searched))
+  }
+}
+
+fn Herd.follow(edit self, edit country: Country, recall: Recall) {
+  if recall.memory.place == @place {
+    @arrive(edit country)
+  } else {
+    @set_out(country.land.first_leg(@place, recall.memory.place))
+  }
+}
+
+// A well that was dry is worth another look after this many years.
+const years_crossed_off = 3
+
+pub fn Herd.pass_year(edit self, year: Int) {
+  @found_dry.retain((_, found) => year - found < years_crossed_off)
+}

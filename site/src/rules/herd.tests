@@ -1,0 +1,93 @@
+import ./climate { Dryness }
+import ./elephant { Elephant }
+import ./helpers { elephant_with }
+import ./recall
+import ./well { Well }
+
+// A country with no wells, in a year of drought.
+fn parched_country() -> Country {
+  var country = Country(1)
+  country.wells.clear()
+  country.climate.set_year(1, 90)
+  country.climate.turn_year()
+  country
+}
+
+fn place_at(country: Country, least: Int, most: Int) -> Size {
+  country.land.distances[0].find_where(distance => least <= distance <= most) else panic("none")
+}
+
+// A grandmother with these memories, and her calf, who stand thirsty at place 0.
+fn pair_with(visits: [(Size, Dryness)]) -> Herd {
+  var family = Family([elephant_with(1, -60, visits), Elephant(2, 0)])
+  family.pass_month()
+  Herd(0, family, 0)
+}
+
+// Runs until the family next begins this activity.
+fn run_until(edit herd: Herd, edit country: Country, activity: Activity) {
+  for _ in 0..30_000 {
+    before = herd.activity
+    herd.step(edit country)
+    if herd.activity == activity and before != activity { return }
+  }
+
+  panic("it never got there")
+}
+
+test "a grandmother takes her calf to a far spring by the shortest road, and the calf remembers" {
+  var country = parched_country()
+  (pan, spring) = (place_at(country, 100, 200), place_at(country, 700, 900))
+  country.wells.push(Well(spring, :spring))
+  var herd = pair_with([(spring, 85), (pan, 20)])
+  run_until(edit herd, edit country, :drinking)
+
+  expect herd.position(country.land) == country.land.places[spring]
+  expect herd.family.members[1].beads.map(bead => (bead.place, bead.dryness)) == [(spring, 90)]
+  expect country.wells[0].water == 2500 - 20
+  worn = country.trails.wear.count(wear => wear > 0)
+  expect worn == country.land.route(0, spring).size * 10
+}
+
+test "a family tries each remembered well from the best match down, and only then explores" {
+  var country = parched_country()
+  (near, far) = (place_at(country, 100, 200), place_at(country, 400, 500))
+  var herd = pair_with([(near, 20), (far, 50)])
+  for place in [far, near] {
+    run_until(edit herd, edit country, :puzzled)
+    expect herd.place == place and not country.events.any(event => event.what == :began_exploring)
+  }
+
+  run_until(edit herd, edit country, :seeking)
+  expect herd.is_exploring()
+}
+
+test "an explorer finds the only water on the plain, given time" {
+  var country = parched_country(), herd = pair_with([])
+  spring = place_at(country, recall.range, 9999)
+  country.wells.push(Well(spring, :spring))
+  run_until(edit herd, edit country, :drinking)
+  expect country.events.any(event => event.what == :discovered(spring))
+}
+
+test "a well that's filled while the family gathers gives no water and no memory" {
+  var country = parched_country()
+  spring = place_at(country, 100, 200)
+  country.wells.push(Well(spring, :spring))
+  var herd = pair_with([(spring, 85)])
+  run_until(edit herd, edit country, :gathering)
+  country.wells[0].fill_in()
+  run_until(edit herd, edit country, :seeking)
+  expect herd.is_exploring() and herd.family.members[1].beads.is_empty()
+}
+
+test "a well that was found dry is tried again three years on" {
+  var country = parched_country()
+  pan = place_at(country, 100, 200)
+  var herd = pair_with([(pan, 20)])
+  run_until(edit herd, edit country, :puzzled)
+  herd.pass_year(3)
+  expect herd.has_found_dry(pan)
+  herd.pass_year(4)
+  expect not herd.has_found_dry(pan)
+}
