@@ -23,6 +23,10 @@ pub fn Family.choose(edit self, outlook: Outlook) {
   @following = recall.best(@members, outlook)
 }
 
+pub fn Family.remembers(self, place: Size) -> Bool {
+  @members.any(member => member.beads.any(bead => bead.place == place))
+}
+
 spec fn Family.thirst(self) -> Int { @members.sum(member => member.thirst) }
 
 // The youngest drinks first, so if the water runs out, it's the old who go without.

@@ -1,6 +1,7 @@
 // A family on the land. It grazes, grows thirsty, finds water, drinks, and grazes again.
 import shading { Vec2 }
 import ./country { Country }
+import ./event { Cause }
 import ./family { Family }
 import ./land { Land, Leg }
 import ./recall { Outlook, Recall }
@@ -90,7 +91,7 @@ fn Herd.move_on(edit self, edit country: Country) {
 
 fn Herd.drink(edit self, edit country: Country) {
   well = country.find_well(@place) else panic("a family only gathers at a well")
-  is_new = not @family.members.any(member => member.beads.any(bead => bead.place == @place))
+  is_new = not @family.remembers(@place)
   followed = @family.following
   if country.has_water(@place) {
     if is_new and @searched.size > 0 { country.report(@id, :discovered(@place)) }
@@ -106,19 +107,40 @@ fn Herd.drink(edit self, edit country: Country) {
 
 // A thirsty family chooses afresh at each place, since the year may have turned on the way.
 fn Herd.seek(edit self, edit country: Country) {
-  before = @family.following
-  (distances, found_dry) = (country.land.distances[@place], @found_dry.keys())
-  outlook = Outlook { dryness: country.climate.today().dryness, distances, found_dry }
-  @family.choose(outlook)
   @begin(:seeking)
+  outlook = @choose(edit country)
   if @family.following is some(recall) {
-    if recall != before { country.report(@id, :recalled(recall)) }
     @follow(edit country, recall)
   } else {
     if @searched.is_empty() { country.report(@id, :began_exploring) }
     @searched.push(@place)
     @set_out(wander.explore(edit country, @family, outlook, @place, @searched))
   }
+}
+
+// Returns what the choice was based on.
+fn Herd.choose(edit self, edit country: Country) -> Outlook {
+  before = @family.following
+  outlook = Outlook {
+    dryness: country.climate.today().dryness,
+    distances: country.land.distances[@place],
+    found_dry: @found_dry.keys(),
+  }
+
+  @family.choose(outlook)
+  if @family.following is some(recall) and recall != before {
+    country.report(@id, :recalled(recall))
+  }
+
+  outlook
+}
+
+// If the leader falls on the way, whoever has the next best memory takes over at once.
+pub fn Herd.lose(edit self, edit country: Country, member: Size, cause: Cause) {
+  elephant = @family.remove(member)
+  lost_places = elephant.beads.map(bead => bead.place).filter(place => not @family.remembers(place))
+  country.report(@id, :died(elephant, cause, lost_places))
+  if @activity == :seeking { _ = @choose(edit country) }
 }
 
 fn Herd.follow(edit self, edit country: Country, recall: Recall) {

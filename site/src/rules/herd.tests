@@ -55,7 +55,7 @@ test "a family tries each remembered well from the best match down, and only the
   var herd = pair_with([(near, 20), (far, 50)])
   for place in [far, near] {
     run_until(edit herd, edit country, :puzzled)
-    expect herd.place == place and not country.events.any(event => event.what == :began_exploring)
+    expect herd.place == place and not country.events.any(event => event.what is :began_exploring)
   }
 
   run_until(edit herd, edit country, :seeking)
@@ -67,7 +67,7 @@ test "an explorer finds the only water on the plain, given time" {
   spring = place_at(country, recall.range, 9999)
   country.wells.push(Well(spring, :spring))
   run_until(edit herd, edit country, :drinking)
-  expect country.events.any(event => event.what == :discovered(spring))
+  expect country.events.any(event => event.what is :discovered(place) and place == spring)
 }
 
 test "a well that's filled while the family gathers gives no water and no memory" {

@@ -8,7 +8,7 @@ pub const range = 900
 
 // All that a family knows when it chooses. `distances` has the walk to each place, and `found_dry`
 // has the places where it has lately looked for water in vain.
-pub data Outlook { dryness: Dryness, distances: [Size], found_dry: [Size] }
+pub data Outlook { dryness: Dryness, distances: List<Size>, found_dry: List<Size> }
 
 // A memory, and the elephant that holds it.
 pub data Recall { leader: Int, born: Int, memory: Memory }

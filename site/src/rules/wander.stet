@@ -5,14 +5,19 @@ import ./family { Family }
 import ./land { Leg, fertility }
 import ./recall { Outlook, remembers_nothing_usable }
 
-// Picks good grass within a short walk, which is shorter still in a drought. The grass at a well
-// is trampled, so it's never there.
+// Picks good grass within a walk. The grass at a well is trampled, so a family grazes away from
+// them, unless it's coming home from the badlands, when it makes for the greenest ground of all.
 pub fn pasture(edit country: Country, from: Size) -> Size {
-  reach = if weather(country.climate.today().dryness) == :drought { 190 } else { 400 }
+  is_parched = weather(country.climate.today().dryness) is :dry | :drought
+  is_coming_home = not is_parched and fertility(country.land.places[from]) < 0.45
+  reach = if is_parched { 200 } else if is_coming_home { 750 } else { 380 }
+
   var best = from, best_appeal: F32 = 0
   for place, distance in country.land.distances[from] {
-    if distance > reach or country.find_well(place) is not none { continue }
-    appeal = min(fertility(country.land.places[place]), 0.7) + F32(country.rng.float()) * 0.6
+    is_at_well = country.find_well(place) is not none
+    if distance > reach or (is_at_well and not is_coming_home) { continue }
+    grass = min(fertility(country.land.places[place]), 0.7) + F32(country.rng.float()) * 0.4
+    appeal = if is_at_well { grass * 1.3 } else { grass }
     if appeal > best_appeal { (best, best_appeal) = (place, appeal) }
   }
 

@@ -1,0 +1,117 @@
+// Births and deaths, and how families split, join and arrive.
+import ./census { Census }
+import ./climate { weather }
+import ./country { Country }
+import ./elephant { Elephant, stage }
+import ./event { Cause }
+import ./family { Family }
+import ./herd { Herd }
+import ./land { fertility }
+
+const largest_family = 9
+const fewest_herds = 4
+const most_herds = 6
+
+pub type Population { pub herds: List<Herd> = [], census: Census = Census() }
+
+// The founders start at the pools and pans, and remember nothing.
+pub fn Population.new(edit country: Country) -> Population {
+  var population = Population {}
+  homes = country.wells.filter(well => well.kind != :spring).map(well => well.place)
+  for place in homes.first_items(most_herds) { population.found_herd(edit country, place) }
+  population
+}
+
+fn Population.found_herd(edit self, edit country: Country, place: Size) -> ignorable Int {
+  var family = Family([])
+  for age in [38, 27, 17, 9, 4, 0] {
+    born = country.climate.today().year - age - country.rng.below(age / 2 + 2)
+    family.add(Elephant(@census.elephant_id(@herds), born))
+  }
+
+  id = @census.herd_id(@herds)
+  @herds.push(Herd(id, family, place))
+  id
+}
+
+pub fn Population.pass_month(edit self, edit country: Country) {
+  for k in 0..@herds.size {
+    @herds[k].family.pass_month()
+    bury_the_dead(edit @herds[k], edit country)
+    if gives_birth(@herds[k].family, edit country) { @add_calf(edit country, k) }
+  }
+
+  for herd in @herds {
+    if herd.family.members.is_empty() { country.report(herd.id, :died_out) }
+  }
+
+  @herds.retain(herd => not herd.family.members.is_empty())
+  @take_in_strays(edit country)
+  @split_the_largest(edit country)
+}
+
+fn bury_the_dead(edit herd: Herd, edit country: Country) {
+  for k in reverse 0..herd.family.members.size {
+    cause = cause_of_death(herd.family.members[k], country.climate.today().year) else continue
+    herd.lose(edit country, k, cause)
+  }
+}
+
+// Each elephant's lifespan is fixed by its id, at 60 to 72 years.
+fn cause_of_death(elephant: Elephant, year: Int) -> Cause? {
+  if elephant.thirst > elephant.endurance(year) { return :thirst }
+  if elephant.age(year) >= 60 + elephant.id * 7 % 13 { return :old_age }
+  none
+}
+
+// Calves are only born in years with enough grass, and to a family with a mother in it.
+fn gives_birth(family: Family, edit country: Country) -> Bool {
+  today = country.climate.today()
+  family.members.size < largest_family
+    and weather(today.dryness) is :lush | :good | :lean
+    and family.members.any(member => stage(member.age(today.year)) == :grown)
+    and country.rng.below(12 + family.members.size.pow(2)) == 0
+}
+
+fn Population.add_calf(edit self, edit country: Country, herd: Size) {
+  calf = Elephant(@census.elephant_id(@herds), country.climate.today().year)
+  country.report(@herds[herd].id, :born(calf.id))
+  @herds[herd].family.add(calf)
+}
+
+// The last few of a family join another that stops where they do, and bring their memories.
+fn Population.take_in_strays(edit self, edit country: Country) {
+  stray = @herds.find_where(herd => herd.family.members.size <= 3 and herd.leg is none) else return
+  host = @herds.find_where(herd => can_host(herd, @herds[stray])) else return
+  country.report(@herds[stray].id, :joined(@herds[host].id))
+  for member in copy @herds[stray].family.members { @herds[host].family.add(member) }
+  _ = @herds.remove(stray)
+}
+
+fn can_host(host: Herd, strays: Herd) -> Bool {
+  host.id != strays.id and host.place == strays.place and host.leg is none
+}
+
+// A full family parts where it's grazing. The eldest stays, so those who leave may have no one
+// who remembers a drought.
+fn Population.split_the_largest(edit self, edit country: Country) {
+  if @herds.size >= most_herds { return }
+  full = @herds.find_where(
+    herd => herd.family.members.size >= largest_family and herd.activity == :grazing
+  ) else return
+  id = @census.herd_id(@herds)
+  var leavers = List<Elephant>()
+  for k in [8, 6, 4, 2] { leavers.push(@herds[full].family.remove(k)) }
+  country.report(id, :split_from(@herds[full].id))
+  @herds.push(Herd(id, Family(leavers), @herds[full].place))
+}
+
+// Strangers come in from the rim when the plain is green and nearly empty.
+pub fn Population.pass_year(edit self, edit country: Country) {
+  today = country.climate.today()
+  for edit herd in @herds { herd.pass_year(today.year) }
+  if @herds.size >= fewest_herds or weather(today.dryness) is not :lush | :good { return }
+  rim = country.land.all_places().filter(place => fertility(country.land.places[place]) < 0.2)
+  id = @found_herd(edit country, country.rng.choice(rim) else 0)
+  country.report(id, :wandered_in)
+}

@@ -1,0 +1,69 @@
+// The whole world, and its clock. Nothing here knows how it's drawn.
+import ./climate { Today }
+import ./country { Country }
+import ./herd { Herd }
+import ./population { Population }
+import ./well { Well }
+
+pub const ticks_per_month = 75
+pub const ticks_per_year = 12 * ticks_per_month
+
+// The rains fall in the first months of each year.
+pub const rainy_months = 5
+
+pub type Savanna { pub country: Country, population: Population, pub readonly tick: Size = 0 }
+
+pub fn Savanna.new(seed: Int) -> Savanna {
+  var country = Country(seed)
+  population = Population(edit country)
+  Savanna { country, population }
+}
+
+const first_drought = 6
+const years_of_history = 52
+
+// A world that has already lived through one drought and the long good years after it, so that its
+// elders have real memories. The next drought is two years off.
+pub fn Savanna.with_history(seed: Int) -> Savanna {
+  var savanna = Savanna(seed)
+  savanna.country.climate.plan_drought(first_drought)
+  for _ in 0..years_of_history * ticks_per_year { savanna.step() }
+  savanna.country.events.clear()
+  savanna
+}
+
+pub fn Savanna.today(self) -> Today { @country.climate.today() }
+
+pub fn Savanna.herds(self) -> read List<Herd> { @population.herds }
+
+pub fn Savanna.step(edit self) {
+  @tick += 1
+  if @tick % ticks_per_year == 0 { @pass_year() }
+  if @tick % ticks_per_month == 0 { @pass_month() }
+  for edit herd in @population.herds { herd.step(edit @country) }
+}
+
+fn Savanna.pass_year(edit self) {
+  @country.trails.pass_year(@today().dryness)
+  @country.climate.turn_year()
+  @population.pass_year(edit @country)
+}
+
+fn Savanna.pass_month(edit self) {
+  (dryness, month) = (@today().dryness, @tick / ticks_per_month % 12)
+  for edit well in @country.wells { well.pass_month(dryness, month < rainy_months) }
+  @population.pass_month(edit @country)
+}
+
+// Opens a well that no drought can dry. No elephant knows of it until one comes across it.
+pub fn Savanna.dig(edit self, place: Size) {
+  if @country.find_well(place) is none { @country.wells.push(Well(place, :dug)) }
+  for edit well in @country.wells {
+    if well.place == place { well.dig() }
+  }
+}
+
+// Nobody is told, so the elephants that remember the well still walk to it.
+pub fn Savanna.fill_in(edit self, place: Size) {
+  if @country.find_well(place) is some(well) { @country.wells[well].fill_in() }
+}

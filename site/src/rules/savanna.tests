@@ -1,0 +1,141 @@
+import ./climate { Dryness }
+import ./elephant { Elephant }
+import ./event { Event }
+import ./memory { Memory }
+import ./recall
+
+fn run_years(edit savanna: Savanna, years: Int) -> ignorable List<Event> {
+  for _ in 0..years * ticks_per_year { savanna.step() }
+  replace(edit savanna.country.events, [])
+}
+
+fn elephants(savanna: Savanna) -> List<Elephant> {
+  savanna.herds().flat_map(herd => herd.family.members)
+}
+
+fn drinks_at_springs(savanna: Savanna, events: [Event]) -> Int {
+  springs = savanna.country.wells.filter(well => well.kind == :spring).map(well => well.place)
+  events.count(event => event.what is :drank(place, _) and springs.has(place))
+}
+
+test "the springs are left alone in good years, and in a drought the old lead the way back" {
+  var savanna = Savanna.with_history(each(1..=4))
+  good_years = run_years(edit savanna, 2)
+  expect drinks_at_springs(savanna, good_years) <= 1
+
+  drought = run_years(edit savanna, 6)
+  expect drinks_at_springs(savanna, drought) >= 8
+  expect drought.any(event => {
+    event.what is :drank(_, some(recall)) and event.year - recall.memory.year > 40
+  })
+}
+
+fn deaths_in_a_drought_after(seed: Int, good_years: Int) -> Int {
+  var savanna = Savanna.with_history(seed)
+  run_years(edit savanna, 8)
+  for _ in 0..good_years {
+    savanna.country.climate.plan_good_years()
+    run_years(edit savanna, 1)
+  }
+
+  savanna.country.climate.plan_drought(savanna.today().year + 1)
+  run_years(edit savanna, 7).count(event => event.what is :died(_, :thirst, _))
+}
+
+test "a drought kills far more once everyone who saw the last one is gone" {
+  seeds = [1, 2, 3, 4, 5]
+  remembered = seeds.sum(seed => deaths_in_a_drought_after(seed, 20))
+  forgotten = seeds.sum(seed => deaths_in_a_drought_after(seed, 80))
+  expect forgotten > 2 * remembered
+}
+
+test "with every well filled they all die, and strangers with no memories come when wells are dug" {
+  var savanna = Savanna(1)
+  places = savanna.country.wells.map(well => well.place)
+  for place in places { savanna.fill_in(place) }
+  for year in 1..=10 { savanna.country.climate.set_year(year, 90) }
+  run_years(edit savanna, 10)
+  expect savanna.herds().is_empty()
+
+  for place in places { savanna.dig(place) }
+  while savanna.herds().is_empty() { savanna.step() }
+  expect elephants(savanna).all(elephant => elephant.beads.is_empty())
+  run_years(edit savanna, 20)
+  expect savanna.herds().size >= 4
+}
+
+test "families split and join, and nobody is copied or lost on the way" {
+  var savanna = Savanna(2)
+  founders = elephants(savanna).size
+  events = run_years(edit savanna, 400)
+  expect events.any(event => event.what is :split_from(_))
+  expect events.any(event => event.what is :joined(_))
+
+  arrivals = events.count(event => event.what is :born(_))
+    + 6 * events.count(event => event.what is :wandered_in)
+  deaths = events.count(event => event.what is :died(_, _, _))
+  expect Set.of(elephants(savanna).map(elephant => elephant.id)).size
+    == founders + arrivals - deaths
+}
+
+// ## The rules, watched from outside while a viewer meddles
+
+type Meddling = rain(Dryness) | drought | dig(u8) | fill_in(u8) | wait
+
+fn meddle(edit savanna: Savanna, meddling: Meddling) {
+  (next_year, wells) = (savanna.today().year + 1, savanna.country.wells)
+  match meddling {
+    :rain(dryness) => savanna.country.climate.set_year(next_year, dryness)
+    :drought => savanna.country.climate.plan_drought(next_year)
+    :dig(place) => savanna.dig(Int(place) % savanna.country.land.places.size)
+    :fill_in(well) => savanna.fill_in(wells[Int(well) % wells.size].place)
+    :wait => {}
+  }
+}
+
+// This keeps its own list of who stood at which well when it was drunk from, and how dry it was.
+fn watch_one_tick(edit savanna: Savanna, edit visits: Set<(Int, Memory)>) {
+  drunk_before = savanna.country.wells.map(well => well.drunk)
+  savanna.step()
+  for k, well in savanna.country.wells {
+    if well.drunk == drunk_before[k] { continue }
+    year = savanna.tick / ticks_per_year
+    visit = Memory { place: well.place, year, dryness: savanna.country.climate.record[year] }
+    for herd in savanna.herds() {
+      if herd.position(savanna.country.land) != savanna.country.land.places[well.place] { continue }
+      for member in herd.family.members { _ = visits.add((member.id, visit)) }
+    }
+  }
+}
+
+// A family that's setting out for water must have no better memory in range than the one it
+// follows.
+fn expect_best_choice(savanna: Savanna, herd: Herd) {
+  leg = herd.leg else return
+  if herd.activity != :seeking or herd.walked > 0 { return }
+  (dryness, distances) = (savanna.today().dryness, savanna.country.land.distances[leg.from])
+  best = herd.family.members
+    .flat_map(member => member.beads)
+    .filter(bead => distances[bead.place] <= recall.range and not herd.has_found_dry(bead.place))
+    .map(bead => (bead.dryness - dryness).abs())
+    .min()
+  expect herd.family.following.map(recall => (recall.memory.dryness - dryness).abs()) == best
+}
+
+test "every bead is of a real visit, and every choice is the best" (
+  seed: u8,
+  years: [Meddling; 12],
+) {
+  var savanna = Savanna(seed), visits = Set<(Int, Memory)>()
+  for meddling in years {
+    meddle(edit savanna, meddling)
+    for _ in 0..ticks_per_year {
+      watch_one_tick(edit savanna, edit visits)
+      for herd in savanna.herds() { expect_best_choice(savanna, herd) }
+    }
+
+    for elephant in elephants(savanna) {
+      expect elephant.beads.all(bead => visits.has((elephant.id, bead)))
+    }
+  }
+}
