@@ -1,0 +1,47 @@
+// A page test keeps a twin of the page's world, which tells it where to look in the picture.
+import shading { Vec2 }
+import test_tabs { BrowserTab, TestColor, css, open_blank_tab, wait }
+import ./camera { Camera }
+import ./state
+import ./world { World }
+
+pub data Page { tab: BrowserTab, twin: World, camera: Camera }
+
+const frames_per_second = 5
+
+pub fn open_page(width: Int = 1000, height: Int = 680) -> Page {
+  tab = open_blank_tab()
+  tab.add_gpu()
+  tab.resize(width, height)
+  tab.set_frame_rate(frames_per_second)
+  tab.set_gpu_drawing(false)
+  tab.visit("/")
+  wait(300ms)
+
+  canvas = tab.bounding_box(css("canvas"))
+  var camera = Camera()
+  camera.resize(canvas.width, canvas.height)
+  Page { tab, twin: World(state.first_seed), camera }
+}
+
+// Lets time pass for the page and its twin.
+pub fn Page.run(edit self, time: Duration) {
+  wait(time)
+  for _ in 0..time.ms() * 60 / 1000 { @twin.step() }
+}
+
+// Drawing in software is slow, so frames are only drawn when a test is about to look.
+pub fn Page.draw(edit self) {
+  @tab.set_gpu_drawing(true)
+  @run(2s / frames_per_second)
+  @tab.set_gpu_drawing(false)
+}
+
+pub fn Page.color_at(self, point: Vec2) -> TestColor {
+  (x, y) = @camera.pixel_of(point)
+  @tab.color_at(css("canvas"), x, y)
+}
+
+pub fn is_green(color: TestColor) -> Bool { color.g > color.r + 10 and color.g > color.b + 30 }
+
+pub fn is_earth(color: TestColor) -> Bool { color.r > color.g + 10 and color.g > color.b + 15 }

@@ -1,0 +1,45 @@
+// The soil and the grass, which spreads out from the heart of the plain in the rain and shrinks
+// back in a drought.
+import shading { Rgb, Vec2, mix, noise, smoothstep, srgb, vec2 }
+import ../rules/land { fertility }
+import ./season { Season }
+import ./shapes { cracks, patches }
+
+// The land is seen from a slant, so whatever lies flat on it is this much shorter than it's wide.
+pub const slant: F32 = 0.6
+
+const sand = srgb(0xd9a968)
+const red_earth = srgb(0xb56f45)
+const clay = srgb(0xd2b484)
+const straw = srgb(0xc4a254)
+const young_grass = srgb(0x8ca54c)
+const deep_grass = srgb(0x558648)
+
+pub fn color_at(at: Vec2, season: Season) -> Rgb {
+  flat = vec2(at.x, at.y / slant)
+  (fertile, patch, grain) = (fertility(at), patches(flat * 0.009), patches(flat * 0.11))
+  vigor = fertile * 0.6 + season.green * 0.6 - season.parched * 0.2
+  growth = vigor + (patch - 0.5) * 0.7 + (grain - 0.5) * 0.13
+  soil = soil_color(flat, fertile, patch, season)
+  soil.mix(grass_color(growth, season), smoothstep(0.48, 0.56, growth) * 0.92)
+    * (0.94 + grain * 0.12)
+}
+
+fn soil_color(flat: Vec2, fertile: F32, patch: F32, season: Season) -> Rgb {
+  redness = smoothstep(0.3, 0.75, patches(flat * 0.003 + vec2(9, 3)) + (0.3 - fertile) * 0.35)
+  ridges = smoothstep(0.35, 0.65, noise(vec2(flat.x * 0.008, flat.y * 0.045 + patch * 7)))
+  color = sand.mix(red_earth, redness * 0.8) * (1 - ridges * 0.08 * (1 - fertile))
+
+  // The ground that was wettest bakes to clay.
+  baked = smoothstep(0.25, 0.6, fertile * patch * season.parched * 1.15)
+  if baked == 0 { return color }
+  crack = smoothstep(0.09, 0.02, cracks(flat * 0.05))
+  color.mix(clay, baked * 0.7) * (1 - crack * baked * 0.3)
+}
+
+// The grass deepens in steps, as washes of paint would.
+fn grass_color(growth: F32, season: Season) -> Rgb {
+  fresh = mix(smoothstep(0.66, 0.7, growth), smoothstep(0.5, 0.9, growth), 0.6)
+  lush = mix(smoothstep(0.98, 1.02, growth), smoothstep(0.85, 1.3, growth), 0.65)
+  straw.mix(young_grass, fresh * smoothstep(0.05, 0.45, season.green)).mix(deep_grass, lush)
+}

@@ -1,0 +1,62 @@
+// The canvas, the loop that draws on it, and what the pointer does there.
+import browser
+import gpu
+import graphics
+import extra/gestures
+import ../scene/scene
+import ../state
+
+var screen: HTMLCanvasElement? = none
+var has_gpu: Bool? = none
+
+// A browser may take its GPU away, as after a long sleep, and then have none for a while.
+task find_gpu {
+  loop {
+    @has_gpu = await gpu.start()
+    if @has_gpu == true {
+      await gpu.lost()
+      @has_gpu = none
+    }
+
+    await sleep(2s)
+  }
+}
+
+task play {
+  run while @has_gpu == true and @screen is some(canvas)
+
+  var last_frame = await Window.next_frame()
+  loop {
+    now = await Window.next_frame()
+    graphics.resize_to_display(canvas)
+    state.resize(F64(canvas.client_width), F64(canvas.client_height))
+
+    // A hidden tab gets no frames, so the gap is limited.
+    state.advance(min(now - last_frame, 250.0) / 1000.0)
+    last_frame = now
+    scene.draw(canvas, state.world, state.camera.view())
+  }
+}
+
+pub view Plain() {
+  var pointers = gestures.Pointers()
+
+  <div class="plain">
+    <canvas
+      role="img"
+      aria-label="A savanna, where elephant families walk between water holes"
+      tabindex="0"
+      on.mount={@screen = element}
+      on.pointerdown={@pointers.press(event)}
+      on.pointermove={if @pointers.move(event) is some(motion) { state.move_camera(motion) }}
+      on.pointerup={@pointers.lift(event)}
+      on.pointercancel={@pointers.cancel(event)}
+      on.wheel.prevent={state.move_camera(gestures.wheel(event, always_zooms: true))}
+      on.keydown={
+        motion = gestures.key(event, state.camera.width, state.camera.height) else return
+        state.move_camera(motion)
+      }
+    ></canvas>
+    if @has_gpu == false { <p class="no-gpu">"This page needs WebGPU."</p> }
+  </div>
+}
