@@ -45,3 +45,7 @@ pub fn Page.color_at(self, point: Vec2) -> TestColor {
 pub fn is_green(color: TestColor) -> Bool { color.g > color.r + 10 and color.g > color.b + 30 }
 
 pub fn is_earth(color: TestColor) -> Bool { color.r > color.g + 10 and color.g > color.b + 15 }
+
+pub fn is_water(color: TestColor) -> Bool { color.b > color.r + 40 and color.b > 120 }
+
+pub fn is_pale(color: TestColor) -> Bool { color.r > 205 and color.g > 180 and color.b > 125 }

@@ -1,11 +1,19 @@
 // The savanna, together with all that moves only for the eye.
 import ./rules/savanna { Savanna }
+import ./scene/pond { Pond }
 import ./scene/season { Season }
 
-pub type World { pub savanna: Savanna, pub readonly season: Season }
+// There is a pond for each well, in the same order.
+pub type World {
+  pub savanna: Savanna,
+  pub readonly season: Season,
+  pub readonly ponds: List<Pond> = [],
+}
 
 pub fn World.new(seed: Int) -> World {
-  World { savanna: Savanna.with_history(seed), season: Season() }
+  var world = World { savanna: Savanna.with_history(seed), season: Season() }
+  world.follow_wells(1)
+  world
 }
 
 // Moves the world on by one tick.
@@ -19,4 +27,12 @@ pub fn World.step(edit self) {
 pub fn World.animate(edit self, seconds: F32) {
   // An F32 would soon be too coarse to animate by, so the clock goes round once an hour.
   @season.time = (@season.time + seconds).floor_mod(3600)
+  @follow_wells(min(seconds * 3, 1))
+}
+
+fn World.follow_wells(edit self, rate: F32) {
+  for k, well in @savanna.country.wells {
+    if k == @ponds.size { @ponds.push(Pond(@savanna.country.land.places[well.place])) }
+    @ponds[k].follow(well, rate)
+  }
 }

@@ -1,6 +1,6 @@
 // The soil and the grass, which spreads out from the heart of the plain in the rain and shrinks
 // back in a drought.
-import shading { Rgb, Vec2, mix, noise, smoothstep, srgb, vec2 }
+import shading { Rgb, Rgba, Vec2, mix, noise, rgba, smoothstep, srgb, vec2 }
 import ../rules/land { fertility }
 import ./season { Season }
 import ./shapes { cracks, patches }
@@ -10,19 +10,39 @@ pub const slant: F32 = 0.6
 
 const sand = srgb(0xd9a968)
 const red_earth = srgb(0xb56f45)
-const clay = srgb(0xd2b484)
+const clay = srgb(0xdcb880)
 const straw = srgb(0xc4a254)
 const young_grass = srgb(0x8ca54c)
 const deep_grass = srgb(0x558648)
+const dust = srgb(0xf0d9a8)
 
-pub fn color_at(at: Vec2, season: Season) -> Rgb {
+// What elephants and wells have done to the ground at one point. Both run from 0 to 1.
+pub data Marks { wear: F32, moisture: F32 }
+
+pub fn Marks.to_texel(self) -> Rgba { rgba(@wear, @moisture, 0, 1) }
+
+pub fn Marks.from_texel(texel: Rgba) -> Marks { Marks { wear: texel.r, moisture: texel.g } }
+
+pub fn color_at(at: Vec2, season: Season, marks: Marks) -> Rgb {
   flat = vec2(at.x, at.y / slant)
   (fertile, patch, grain) = (fertility(at), patches(flat * 0.009), patches(flat * 0.11))
-  vigor = fertile * 0.6 + season.green * 0.6 - season.parched * 0.2
-  growth = vigor + (patch - 0.5) * 0.7 + (grain - 0.5) * 0.13
-  soil = soil_color(flat, fertile, patch, season)
-  soil.mix(grass_color(growth, season), smoothstep(0.48, 0.56, growth) * 0.92)
-    * (0.94 + grain * 0.12)
+  growth = vigor(fertile, marks, season) + (patch - 0.5) * 0.7 + (grain - 0.5) * 0.13
+  grass = grass_color(growth, max(season.green, marks.moisture))
+  land = soil_color(flat, fertile, patch, season).mix(grass, smoothstep(0.48, 0.56, growth) * 0.92)
+  with_road(land, marks.wear, grain) * (0.94 + grain * 0.12)
+}
+
+// Grass covers the ground where this is over about a half.
+pub fn vigor(fertile: F32, marks: Marks, season: Season) -> F32 {
+  from_rain = fertile * 0.6 + season.green * 0.6 - season.parched * 0.2
+  from_rain + marks.moisture * (1.15 - from_rain)
+}
+
+// A busy road is bare dust between dark verges. A forgotten one breaks into scraps, and then is
+// only a shadow.
+fn with_road(land: Rgb, wear: F32, grain: F32) -> Rgb {
+  bare = smoothstep(0.22, 0.62, wear * (0.35 + grain * 1.3))
+  (land * (1 - smoothstep(0, 0.28, wear) * 0.24)).mix(dust, bare * 0.8)
 }
 
 fn soil_color(flat: Vec2, fertile: F32, patch: F32, season: Season) -> Rgb {
@@ -31,15 +51,15 @@ fn soil_color(flat: Vec2, fertile: F32, patch: F32, season: Season) -> Rgb {
   color = sand.mix(red_earth, redness * 0.8) * (1 - ridges * 0.08 * (1 - fertile))
 
   // The ground that was wettest bakes to clay.
-  baked = smoothstep(0.25, 0.6, fertile * patch * season.parched * 1.15)
+  baked = smoothstep(0.3, 0.7, fertile * patch * season.parched * 1.15)
   if baked == 0 { return color }
   crack = smoothstep(0.09, 0.02, cracks(flat * 0.05))
-  color.mix(clay, baked * 0.7) * (1 - crack * baked * 0.3)
+  color.mix(clay, baked * 0.55).mix(red_earth * 0.6, crack * baked * baked * 0.4)
 }
 
 // The grass deepens in steps, as washes of paint would.
-fn grass_color(growth: F32, season: Season) -> Rgb {
+fn grass_color(growth: F32, green: F32) -> Rgb {
   fresh = mix(smoothstep(0.66, 0.7, growth), smoothstep(0.5, 0.9, growth), 0.6)
   lush = mix(smoothstep(0.98, 1.02, growth), smoothstep(0.85, 1.3, growth), 0.65)
-  straw.mix(young_grass, fresh * smoothstep(0.05, 0.45, season.green)).mix(deep_grass, lush)
+  straw.mix(young_grass, fresh * smoothstep(0.05, 0.45, green)).mix(deep_grass, lush)
 }
