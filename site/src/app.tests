@@ -1,6 +1,6 @@
 import shading { vec2 }
 import test_tabs { open_tab, wait }
-import ./page_helpers { Page, is_earth, is_green, is_pale, is_water, open_page }
+import ./page_helpers { Page, is_earth, is_gray, is_green, is_pale, is_water, open_page }
 import ./rules/trails { stretches_per_road }
 
 with test_tabs
@@ -51,6 +51,18 @@ test "busy roads are bare, and forgotten ones have grown over" {
   page.draw()
   expect percent_bare(page, 5000, 10_000) >= 60
   expect percent_bare(page, 300, 900) == 0
+}
+
+test "each elephant is drawn where it stands, and has left that spot a while later" {
+  set_time_limit(2m)
+  var page = open_page()
+  page.draw()
+  flanks = page.twin.cast.walkers.values().map(walker => walker.at + vec2(0, -15) * walker.size())
+  expect flanks.count(flank => is_gray(page.color_at(flank))) * 10 >= flanks.size * 8
+
+  page.run(8s)
+  page.draw()
+  expect flanks.count(flank => is_gray(page.color_at(flank))) * 2 < flanks.size
 }
 
 test "a browser without WebGPU is told so" {

@@ -8,6 +8,7 @@ import ./world { World }
 pub data Page { tab: BrowserTab, twin: World, camera: Camera }
 
 const frames_per_second = 5
+const frame_time = 1s / frames_per_second
 
 pub fn open_page(width: Int = 1000, height: Int = 680) -> Page {
   tab = open_blank_tab()
@@ -16,7 +17,9 @@ pub fn open_page(width: Int = 1000, height: Int = 680) -> Page {
   tab.set_frame_rate(frames_per_second)
   tab.set_gpu_drawing(false)
   tab.visit("/")
-  wait(300ms)
+
+  // The first frame only starts the clock. From here on, each wait holds a whole number of frames.
+  wait(frame_time / 2)
 
   canvas = tab.bounding_box(css("canvas"))
   var camera = Camera()
@@ -27,13 +30,16 @@ pub fn open_page(width: Int = 1000, height: Int = 680) -> Page {
 // Lets time pass for the page and its twin.
 pub fn Page.run(edit self, time: Duration) {
   wait(time)
-  for _ in 0..time.ms() * 60 / 1000 { @twin.step() }
+  for _ in 0..time.ms() / frame_time.ms() {
+    for _ in 0..60 / frames_per_second { @twin.step() }
+    @twin.animate(1.0 / frames_per_second)
+  }
 }
 
 // Drawing in software is slow, so frames are only drawn when a test is about to look.
 pub fn Page.draw(edit self) {
   @tab.set_gpu_drawing(true)
-  @run(2s / frames_per_second)
+  @run(frame_time * 2)
   @tab.set_gpu_drawing(false)
 }
 
@@ -49,3 +55,7 @@ pub fn is_earth(color: TestColor) -> Bool { color.r > color.g + 10 and color.g >
 pub fn is_water(color: TestColor) -> Bool { color.b > color.r + 40 and color.b > 120 }
 
 pub fn is_pale(color: TestColor) -> Bool { color.r > 205 and color.g > 180 and color.b > 125 }
+
+pub fn is_gray(color: TestColor) -> Bool {
+  max(color.r, max(color.g, color.b)) - min(color.r, min(color.g, color.b)) < 32
+}

@@ -1,5 +1,6 @@
 // The savanna, together with all that moves only for the eye.
 import ./rules/savanna { Savanna }
+import ./scene/cast { Cast }
 import ./scene/pond { Pond }
 import ./scene/season { Season }
 
@@ -7,12 +8,18 @@ import ./scene/season { Season }
 pub type World {
   pub savanna: Savanna,
   pub readonly season: Season,
+  pub readonly cast: Cast = Cast(),
   pub readonly ponds: List<Pond> = [],
 }
+
+const ticks_to_settle = 200
 
 pub fn World.new(seed: Int) -> World {
   var world = World { savanna: Savanna.with_history(seed), season: Season() }
   world.follow_wells(1)
+
+  // The elephants need a moment to spread out and find their places.
+  for _ in 0..ticks_to_settle { world.step() }
   world
 }
 
@@ -21,6 +28,7 @@ pub fn World.step(edit self) {
   @savanna.step()
   @savanna.country.events.clear()
   @season.follow(@savanna)
+  @cast.step(@savanna)
 }
 
 // Ripples and leaves move at one speed, however fast the years go by.
@@ -28,6 +36,7 @@ pub fn World.animate(edit self, seconds: F32) {
   // An F32 would soon be too coarse to animate by, so the clock goes round once an hour.
   @season.time = (@season.time + seconds).floor_mod(3600)
   @follow_wells(min(seconds * 3, 1))
+  @cast.wade(@ponds)
 }
 
 fn World.follow_wells(edit self, rate: F32) {

@@ -66,7 +66,7 @@ fn Herd.set_out(edit self, leg: Leg) { (@leg, @place) = (leg, leg.to) }
 // A family stops for any water that it comes to, whatever it was doing.
 fn Herd.arrive(edit self, edit country: Country) {
   if country.has_water(@place) {
-    @begin(:gathering, pause: 90)
+    @begin(:gathering, pause: 150)
   } else if @family.following?.memory.place == @place {
     @cross_off(country)
     country.report(@id, :found_dry(@place))
@@ -102,7 +102,7 @@ fn Herd.drink(edit self, edit country: Country) {
   @searched.clear()
   _ = @found_dry.swap_remove(@place)
   if @family.members.any(member => member.thirst > 0) { @cross_off(country) }
-  @begin(:drinking, pause: 110)
+  @begin(:drinking, pause: 90)
 }
 
 // A thirsty family chooses afresh at each place, since the year may have turned on the way.

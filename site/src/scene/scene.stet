@@ -5,6 +5,7 @@ import graphics { Frame, RenderPass }
 import shading { Camera2d, black, transparent }
 import ../world { World }
 import ./ground { Marks }
+import ./hide
 import ./roads
 
 pub fn draw(canvas: HTMLCanvasElement, world: World, camera: Camera2d) {
@@ -34,6 +35,19 @@ pub fn draw(canvas: HTMLCanvasElement, world: World, camera: Camera2d) {
       :alpha,
       pond => pond.quad(1.5),
       (pixel, pond) => pond.color_at(pixel.position_2d(), season, pixel_size),
+    )
+    walkers = world.cast.walkers.values().sorted_by(walker => walker.at.y)
+    pass.draw_quads(
+      gpu.Buffer.of(walkers.map(walker => walker.shadow())),
+      :alpha,
+      shadow => shadow.quad(),
+      (pixel, shadow) => shadow.color_at(pixel.position_2d()),
+    )
+    pass.draw_quads(
+      gpu.Buffer.of(walkers),
+      :alpha,
+      walker => hide.quad(walker),
+      (pixel, walker) => hide.color_at(walker, pixel.position_2d(), season.time, pixel_size),
     )
   })
 }

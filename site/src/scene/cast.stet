@@ -1,0 +1,53 @@
+// The bodies of all the living elephants, kept in step with the rules.
+import shading { smoothstep }
+import ../rules/herd { Herd }
+import ../rules/savanna { Savanna, ticks_per_year }
+import ./pond { Pond }
+import ./procession { Procession, marching_order }
+import ./walker { Walker }
+
+// Walkers are found by their elephant's id, and processions by their herd's.
+pub type Cast {
+  pub readonly walkers: Map<Int, Walker> = Map(),
+  processions: Map<Int, Procession> = Map(),
+}
+
+pub fn Cast.new() -> Cast { Cast {} }
+
+pub fn Cast.step(edit self, savanna: Savanna) {
+  herds = savanna.herds()
+  @walkers.retain((id, _) => herds.any(herd => herd.family.members.any(member => member.id == id)))
+  @processions.retain((id, _) => herds.any(herd => herd.id == id))
+  for herd in herds {
+    @enlist(herd, savanna)
+    @move(herd, savanna)
+  }
+}
+
+// A newborn appears beside the eldest, and a new family wherever the rules have put it.
+fn Cast.enlist(edit self, herd: Herd, savanna: Savanna) {
+  var at = herd.position(savanna.country.land)
+  for rank, member in herd.family.members {
+    edit walker = @walkers.get_or_insert(member.id, Walker { id: member.id, at, age: 0 })
+    walker.age = F32(savanna.tick - member.born * ticks_per_year) / ticks_per_year
+    if rank == 0 { at = walker.at }
+  }
+}
+
+fn Cast.move(edit self, herd: Herd, savanna: Savanna) {
+  edit procession = @processions.get_or_insert(herd.id, Procession())
+  procession.follow(herd, savanna.country)
+  for rank, id in marching_order(herd) {
+    if edit @walkers.get(id) is some(walker) {
+      walker.step(procession.station(herd, savanna.country, rank, id, walker.at))
+    }
+  }
+}
+
+pub fn Cast.wade(edit self, ponds: [Pond]) {
+  for _, edit walker in @walkers {
+    pond = ponds.first_where(pond => (pond.at - walker.at).length() < pond.radius * 1.2)
+    walker.wading =
+      pond.map(near => smoothstep(0, 0.3, near.shore() - near.outward(walker.at))) else 0
+  }
+}
