@@ -14,7 +14,8 @@ pub type Activity = roaming(pasture: Size) | grazing | seeking | puzzled | gathe
 pub const pace: F32 = 0.8
 
 // A family is at `place`, or has `walked` some of the `leg` that leads there. It does nothing else
-// until `pause` ticks have passed. `found_dry` has the year in which each such place let it down.
+// until `pause` ticks have passed. It likes to graze near `home`. `found_dry` has the year in which
+// each such place let it down.
 pub type Herd {
   pub readonly id: Int,
   pub family: Family,
@@ -22,13 +23,14 @@ pub type Herd {
   pub readonly leg: Leg? = none,
   pub readonly walked: F32 = 0,
   pub readonly activity: Activity = :grazing,
+  pub readonly home: Size,
   pause: Int,
   found_dry: Map<Size, Int> = Map(),
   searched: List<Size> = [],
 }
 
-pub fn Herd.new(id: Int, take family: Family, place: Size) -> Herd {
-  Herd { id, family, place, pause: 30 + id * 97 % 200 }
+pub fn Herd.new(id: Int, take family: Family, place: Size, home: Size) -> Herd {
+  Herd { id, family, place, home, pause: 30 + id * 97 % 200 }
 }
 
 pub fn Herd.position(self, land: Land) -> Vec2 {
@@ -85,7 +87,7 @@ fn Herd.move_on(edit self, edit country: Country) {
     :grazing | :puzzled | :seeking => @seek(edit country)
     :gathering => @drink(edit country)
     :drinking if @has_found_dry(@place) => @seek(edit country)
-    :drinking => @begin(:roaming(wander.pasture(edit country, @place)))
+    :drinking => @begin(:roaming(wander.pasture(edit country, @place, @home)))
   }
 }
 

@@ -21,7 +21,7 @@ fn place_at(country: Country, least: Int, most: Int) -> Size {
 fn pair_with(visits: [(Size, Dryness)]) -> Herd {
   var family = Family([elephant_with(1, -60, visits), Elephant(2, 0)])
   family.pass_month()
-  Herd(0, family, 0)
+  Herd(0, family, 0, 0)
 }
 
 // Runs until the family next begins this activity.

@@ -17,8 +17,8 @@ pub type Population { pub herds: List<Herd> = [], census: Census = Census() }
 // The founders start at the pools and pans, and remember nothing.
 pub fn Population.new(edit country: Country) -> Population {
   var population = Population {}
-  homes = country.wells.filter(well => well.kind != :spring).map(well => well.place)
-  for place in homes.first_items(most_herds) { population.found_herd(edit country, place) }
+  starts = country.wells.filter(well => well.kind != :spring).map(well => well.place)
+  for place in starts.first_items(most_herds) { population.found_herd(edit country, place) }
   population
 }
 
@@ -30,8 +30,17 @@ fn Population.found_herd(edit self, edit country: Country, place: Size) -> ignor
   }
 
   id = @census.herd_id(@herds)
-  @herds.push(Herd(id, family, place))
+  @herds.push(Herd(id, family, place, @emptiest_pasture(country)))
   id
+}
+
+// A new family makes its home as far from the others' as the best grass allows. That keeps it clear
+// of the badlands, so that it has no reason to visit a spring in a good year.
+fn Population.emptiest_pasture(self, country: Country) -> Size {
+  pastures = country.land.all_places().filter(place => fertility(country.land.places[place]) > 0.75)
+  pastures.max_by(
+    place => @herds.map(herd => country.land.distances[place][herd.home]).min() else 0
+  ) else panic("the heart of the plain is always fertile")
 }
 
 pub fn Population.pass_month(edit self, edit country: Country) {
@@ -64,13 +73,15 @@ fn cause_of_death(elephant: Elephant, year: Int) -> Cause? {
   none
 }
 
-// Calves are only born in years with enough grass, and to a family with a mother in it.
+// Calves are only born in years with enough grass, and to a family with a mother in it. The larger
+// the family, the longer it waits after the last one.
 fn gives_birth(family: Family, edit country: Country) -> Bool {
   today = country.climate.today()
   family.members.size < largest_family
     and weather(today.dryness) is :lush | :good | :lean
     and family.members.any(member => stage(member.age(today.year)) == :grown)
-    and country.rng.below(12 + family.members.size.pow(2)) == 0
+    and family.members.all(member => member.age(today.year) >= family.members.size - 3)
+    and country.rng.below(20) == 0
 }
 
 fn Population.add_calf(edit self, edit country: Country, herd: Size) {
@@ -103,7 +114,7 @@ fn Population.split_the_largest(edit self, edit country: Country) {
   var leavers = List<Elephant>()
   for k in [8, 6, 4, 2] { leavers.push(@herds[full].family.remove(k)) }
   country.report(id, :split_from(@herds[full].id))
-  @herds.push(Herd(id, Family(leavers), @herds[full].place))
+  @herds.push(Herd(id, Family(leavers), @herds[full].place, @emptiest_pasture(country)))
 }
 
 // Strangers come in from the rim when the plain is green and nearly empty.

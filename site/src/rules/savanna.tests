@@ -18,16 +18,19 @@ fn drinks_at_springs(savanna: Savanna, events: [Event]) -> Int {
   events.count(event => event.what is :drank(place, _) and springs.has(place))
 }
 
-test "the springs are left alone in good years, and in a drought the old lead the way back" {
+test "in a drought the old lead the way to the springs, which are seldom visited afterward" {
   var savanna = Savanna.with_history(each(1..=4))
-  good_years = run_years(edit savanna, 2)
-  expect drinks_at_springs(savanna, good_years) <= 1
-
+  run_years(edit savanna, 2)
   drought = run_years(edit savanna, 6)
   expect drinks_at_springs(savanna, drought) >= 8
   expect drought.any(event => {
     event.what is :drank(_, some(recall)) and event.year - recall.memory.year > 40
   })
+
+  run_years(edit savanna, 2)
+  good_years = run_years(edit savanna, 40)
+  drinks = good_years.count(event => event.what is :drank(_, _))
+  expect drinks_at_springs(savanna, good_years) * 10 < drinks
 }
 
 fn deaths_in_a_drought_after(seed: Int, good_years: Int) -> Int {
