@@ -1,7 +1,9 @@
-import shading { vec2 }
+import shading { Vec2, vec2 }
 import test_tabs { open_tab, wait }
-import ./page_helpers { Page, is_earth, is_gray, is_green, is_pale, is_water, open_page }
+import ./page_helpers { Page, is_earth, is_gray, is_green, is_pale, is_red, is_water, open_page }
 import ./rules/trails { stretches_per_road }
+import ./scene/beads
+import ./scene/way
 
 with test_tabs
 
@@ -31,15 +33,23 @@ test "the pools hold water until the drought, and only the springs do in it" {
   expect wet.size >= 2 and wet.all(well => well.kind == :spring)
 }
 
-// The share of the roads with this much wear that show as bare dust at their middles.
+// The share of the roads with this much wear that show as bare dust at their middles, leaving out
+// any that an elephant may hide.
 fn percent_bare(page: Page, least_wear: Int, most_wear: Int) -> Int {
   country = page.twin.savanna.country
   var bare = 0, count = 0
   for k, road in country.land.roads {
     wear = country.trails.wear[k * stretches_per_road + stretches_per_road / 2]
     if wear < least_wear or wear > most_wear { continue }
+    at = country.land.point_on_road(road, 0.55)
+    if page.twin.cast.walkers.any((_, walker) => (walker.at - at).length() < 70) { continue }
     count += 1
-    if is_pale(page.color_at(country.land.point_on_road(road, 0.55))) { bare += 1 }
+
+    // The dots of a leader's way may cover one point, but not all three.
+    samples: [F32; 3] = [0.51, 0.55, 0.59]
+    if samples.any(along => is_pale(page.color_at(country.land.point_on_road(road, along)))) {
+      bare += 1
+    }
   }
 
   bare * 100 / count
@@ -63,6 +73,49 @@ test "each elephant is drawn where it stands, and has left that spot a while lat
   page.run(8s)
   page.draw()
   expect flanks.count(flank => is_gray(page.color_at(flank))) * 2 < flanks.size
+}
+
+// Where the beads of years this dry hang.
+fn beads_of(page: Page, least: Int, most: Int) -> List<Vec2> {
+  var places = List<Vec2>()
+  for member in page.twin.savanna.herds().flat_map(herd => herd.family.members) {
+    for k, bead in member.beads {
+      if bead.dryness < least or bead.dryness > most { continue }
+      walker = page.twin.cast.walkers[member.id]
+      places.push(beads.place(walker, k, member.beads.size, page.twin.season.time))
+    }
+  }
+
+  places
+}
+
+test "a memory of drought is a red bead, and one of a wet year is blue" {
+  set_time_limit(2m)
+  var page = open_page(1400, 900)
+  page.draw()
+  (droughts, floods) = (beads_of(page, 75, 100), beads_of(page, 0, 20))
+  expect droughts.count(at => is_red(page.color_at(at))) * 4 > droughts.size * 3
+  expect floods.count(at => is_water(page.color_at(at))) * 4 > floods.size * 3
+}
+
+// The dots of the way to a well that someone remembers from a drought long ago.
+fn old_way(page: Page) -> List<Vec2> {
+  for herd in page.twin.savanna.herds() {
+    memory = herd.family.following?.memory else continue
+    if memory.dryness < 75 or not way.is_old(memory, page.twin.savanna.today().year) { continue }
+    dots = way.dots(herd, page.twin.savanna.country.land, memory.place).map(dot => dot.0)
+    if dots.size > 20 { return dots }
+  }
+
+  []
+}
+
+test "in the drought, an elder's old road lights up ahead of her" {
+  set_time_limit(2m)
+  var page = open_page(1400, 900)
+  while old_way(page).is_empty() { page.run(1s) }
+  page.draw()
+  expect old_way(page).count(at => is_red(page.color_at(at))) >= 12
 }
 
 test "a browser without WebGPU is told so" {

@@ -18,22 +18,26 @@ pub fn open_page(width: Int = 1000, height: Int = 680) -> Page {
   tab.set_gpu_drawing(false)
   tab.visit("/")
 
-  // The first frame only starts the clock. From here on, each wait holds a whole number of frames.
-  wait(frame_time / 2)
+  // The page has drawn its first short frame by now. Each later wait holds a whole number of them.
+  wait(100ms)
+  var twin = World(state.first_seed)
+  pass_frame(edit twin, 100ms)
 
   canvas = tab.bounding_box(css("canvas"))
   var camera = Camera()
   camera.resize(canvas.width, canvas.height)
-  Page { tab, twin: World(state.first_seed), camera }
+  Page { tab, twin, camera }
 }
 
 // Lets time pass for the page and its twin.
 pub fn Page.run(edit self, time: Duration) {
   wait(time)
-  for _ in 0..time.ms() / frame_time.ms() {
-    for _ in 0..60 / frames_per_second { @twin.step() }
-    @twin.animate(1.0 / frames_per_second)
-  }
+  for _ in 0..time.ms() / frame_time.ms() { pass_frame(edit @twin, frame_time) }
+}
+
+fn pass_frame(edit twin: World, time: Duration) {
+  for _ in 0..time.ms() * 60 / 1000 { twin.step() }
+  twin.animate(F32(time.ms()) / 1000)
 }
 
 // Drawing in software is slow, so frames are only drawn when a test is about to look.
@@ -59,3 +63,5 @@ pub fn is_pale(color: TestColor) -> Bool { color.r > 205 and color.g > 180 and c
 pub fn is_gray(color: TestColor) -> Bool {
   max(color.r, max(color.g, color.b)) - min(color.r, min(color.g, color.b)) < 32
 }
+
+pub fn is_red(color: TestColor) -> Bool { color.r > color.g + 80 and color.r > color.b + 80 }

@@ -13,6 +13,10 @@ pub type Activity = roaming(pasture: Size) | grazing | seeking | puzzled | gathe
 // How far a family walks in one tick.
 pub const pace: F32 = 0.8
 
+const gathering_ticks = 150
+pub const drinking_ticks = 90
+const puzzled_ticks = 90
+
 // A family is at `place`, or has `walked` some of the `leg` that leads there. It does nothing else
 // until `pause` ticks have passed. It likes to graze near `home`. `found_dry` has the year in which
 // each such place let it down.
@@ -24,7 +28,7 @@ pub type Herd {
   pub readonly walked: F32 = 0,
   pub readonly activity: Activity = :grazing,
   pub readonly home: Size,
-  pause: Int,
+  pub readonly pause: Int,
   found_dry: Map<Size, Int> = Map(),
   searched: List<Size> = [],
 }
@@ -68,11 +72,11 @@ fn Herd.set_out(edit self, leg: Leg) { (@leg, @place) = (leg, leg.to) }
 // A family stops for any water that it comes to, whatever it was doing.
 fn Herd.arrive(edit self, edit country: Country) {
   if country.has_water(@place) {
-    @begin(:gathering, pause: 150)
+    @begin(:gathering, pause: gathering_ticks)
   } else if @family.following?.memory.place == @place {
     @cross_off(country)
     country.report(@id, :found_dry(@place))
-    @begin(:puzzled, pause: 70)
+    @begin(:puzzled, pause: puzzled_ticks)
   } else if country.find_well(@place) is not none {
     @cross_off(country)
   }
@@ -104,7 +108,7 @@ fn Herd.drink(edit self, edit country: Country) {
   @searched.clear()
   _ = @found_dry.swap_remove(@place)
   if @family.members.any(member => member.thirst > 0) { @cross_off(country) }
-  @begin(:drinking, pause: 90)
+  @begin(:drinking, pause: drinking_ticks)
 }
 
 // A thirsty family chooses afresh at each place, since the year may have turned on the way.

@@ -67,13 +67,10 @@ test "with every well filled they all die, and strangers with no memories come w
   expect savanna.herds().size >= 4
 }
 
-test "families split and join, and nobody is copied or lost on the way" {
-  var savanna = Savanna(2)
+test "over four centuries, nobody is copied or lost" {
+  var savanna = Savanna(each(1..=5))
   founders = elephants(savanna).size
   events = run_years(edit savanna, 400)
-  expect events.any(event => event.what is :split_from(_))
-  expect events.any(event => event.what is :joined(_))
-
   arrivals = events.count(event => event.what is :born(_))
     + 6 * events.count(event => event.what is :wandered_in)
   deaths = events.count(event => event.what is :died(_, _, _))

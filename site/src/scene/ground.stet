@@ -17,7 +17,7 @@ const deep_grass = srgb(0x558648)
 const dust = srgb(0xf0d9a8)
 
 // What elephants and wells have done to the ground at one point. Both run from 0 to 1.
-pub data Marks { wear: F32, moisture: F32 }
+pub data Marks { wear: F32 = 0, moisture: F32 = 0 }
 
 pub fn Marks.to_texel(self) -> Rgba { rgba(@wear, @moisture, 0, 1) }
 

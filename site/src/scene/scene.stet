@@ -1,54 +1,31 @@
 // Draws a frame, from the ground up.
 import browser
 import gpu
-import graphics { Frame, RenderPass }
+import graphics { Frame, RenderPass, Texture }
 import shading { Camera2d, black, transparent }
 import ../world { World }
+import ./beads
 import ./ground { Marks }
 import ./hide
+import ./ink { Ink }
 import ./roads
+import ./way
 
 pub fn draw(canvas: HTMLCanvasElement, world: World, camera: Camera2d) {
   var frame = Frame.new(canvas)
-  (season, pixel_size) = (world.season, camera.size.y / F32(frame.height))
-  marks = frame.render_to_texture(
-    frame.width.ceil_div(2),
-    frame.height.ceil_div(2),
-    transparent,
-    (edit pass) => {
-      pass.camera = camera
-      draw_marks(edit pass, world)
-    },
-  )
+  pixel_size = camera.size.y / F32(frame.height)
+  (half_width, half_height) = (frame.width.ceil_div(2), frame.height.ceil_div(2))
+  marks = frame.render_to_texture(half_width, half_height, transparent, (edit pass) => {
+    pass.camera = camera
+    draw_marks(edit pass, world)
+  })
 
   frame.render_to_screen(black, (edit pass) => {
     pass.camera = camera
-    pass.fill(
-      pixel => ground.color_at(
-        pixel.position_2d(),
-        season,
-        Marks.from_texel(marks.sample(pixel.uv)),
-      )
-    )
-    pass.draw_quads(
-      gpu.Buffer.of(world.ponds),
-      :alpha,
-      pond => pond.quad(1.5),
-      (pixel, pond) => pond.color_at(pixel.position_2d(), season, pixel_size),
-    )
-    walkers = world.cast.walkers.values().sorted_by(walker => walker.at.y)
-    pass.draw_quads(
-      gpu.Buffer.of(walkers.map(walker => walker.shadow())),
-      :alpha,
-      shadow => shadow.quad(),
-      (pixel, shadow) => shadow.color_at(pixel.position_2d()),
-    )
-    pass.draw_quads(
-      gpu.Buffer.of(walkers),
-      :alpha,
-      walker => hide.quad(walker),
-      (pixel, walker) => hide.color_at(walker, pixel.position_2d(), season.time, pixel_size),
-    )
+    draw_ground(edit pass, world, marks, pixel_size)
+    draw_inks(edit pass, inks_on_the_ground(world), pixel_size)
+    draw_figures(edit pass, world, pixel_size)
+    draw_inks(edit pass, inks_in_the_air(world), pixel_size)
   })
 }
 
@@ -57,15 +34,78 @@ fn draw_marks(edit pass: RenderPass, world: World) {
     gpu.Buffer.of(roads.stretches(world.savanna.country)),
     :max,
     stretch => stretch.quad(),
-    (pixel, stretch) => Marks {
-      wear: stretch.wear_at(pixel.position_2d()),
-      moisture: 0,
-    }.to_texel(),
+    (pixel, stretch) => Marks { wear: stretch.wear_at(pixel.position_2d()) }.to_texel(),
   )
   pass.draw_quads(
     gpu.Buffer.of(world.ponds),
     :max,
     pond => pond.quad(3),
-    (pixel, pond) => Marks { wear: 0, moisture: pond.moisture_at(pixel.position_2d()) }.to_texel(),
+    (pixel, pond) => Marks { moisture: pond.moisture_at(pixel.position_2d()) }.to_texel(),
   )
+}
+
+fn draw_ground(edit pass: RenderPass, world: World, marks: Texture, pixel_size: F32) {
+  season = world.season
+  pass.fill(pixel => {
+    ground.color_at(pixel.position_2d(), season, Marks.from_texel(marks.sample(pixel.uv)))
+  })
+
+  pass.draw_quads(
+    gpu.Buffer.of(world.ponds),
+    :alpha,
+    pond => pond.quad(1.5),
+    (pixel, pond) => pond.color_at(pixel.position_2d(), season, pixel_size),
+  )
+}
+
+fn draw_figures(edit pass: RenderPass, world: World, pixel_size: F32) {
+  season = world.season
+  walkers = world.cast.walkers.values().sorted_by(walker => walker.at.y)
+  pass.draw_quads(
+    gpu.Buffer.of(walkers.map(walker => walker.shadow())),
+    :alpha,
+    shadow => shadow.quad(),
+    (pixel, shadow) => shadow.color_at(pixel.position_2d()),
+  )
+  pass.draw_quads(
+    gpu.Buffer.of(walkers),
+    :alpha,
+    walker => hide.quad(walker),
+    (pixel, walker) => hide.color_at(walker, pixel.position_2d(), season.time, pixel_size),
+  )
+}
+
+fn draw_inks(edit pass: RenderPass, inks: List<Ink>, pixel_size: F32) {
+  pass.draw_quads(
+    gpu.Buffer.of(inks),
+    :alpha,
+    ink => ink.quad(pixel_size),
+    (pixel, ink) => ink.color_at(pixel.position_2d(), pixel_size),
+  )
+}
+
+fn inks_on_the_ground(world: World) -> List<Ink> {
+  var inks = List<Ink>()
+  (land, year) = (world.savanna.country.land, world.savanna.today().year)
+  for herd in world.savanna.herds() { way.add_way(edit inks, herd, land, year, world.season.time) }
+  inks
+}
+
+fn inks_in_the_air(world: World) -> List<Ink> {
+  var inks = List<Ink>()
+  for herd in world.savanna.herds() {
+    for member in herd.family.members {
+      walker = world.cast.walkers[member.id]
+      beads.add_string(
+        edit inks,
+        herd,
+        member,
+        walker,
+        world.savanna.country.land,
+        world.season.time,
+      )
+    }
+  }
+
+  inks
 }

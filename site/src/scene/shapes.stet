@@ -35,7 +35,7 @@ pub fn cracks(at: Vec2) -> F32 {
   for k in 0..9 {
     cell = at.map(floor) + vec2(F32(k % 3 - 1), F32(k / 3 - 1))
     seed = (cell.x * 2 + cell.y * 1994).to_int_clamped(-9_999_999, 9_999_999)
-    distance = (cell + vec2(random(seed), random(seed + 1)) - at).length()
+    distance = (cell + vec2(random(seed), random(seed + 1)) * 0.75 + vec2(0.12, 0.12) - at).length()
     second = min(second, max(nearest, distance))
     nearest = min(nearest, distance)
   }
