@@ -3,7 +3,7 @@ import extra/gestures { Motion }
 import ./camera { Camera }
 import ./world { World }
 
-pub const first_seed = 15
+pub const first_seed = 13
 const ticks_per_second = 60.0
 
 // The world isn't kept on the GPU, so it goes on if the browser takes that away for a while.

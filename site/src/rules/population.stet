@@ -8,7 +8,7 @@ import ./family { Family }
 import ./herd { Herd }
 import ./land { fertility }
 
-const largest_family = 9
+const largest_family = 7
 const fewest_herds = 4
 const most_herds = 6
 
@@ -24,7 +24,7 @@ pub fn Population.new(edit country: Country) -> Population {
 
 fn Population.found_herd(edit self, edit country: Country, place: Size) -> ignorable Int {
   var family = Family([])
-  for age in [38, 27, 17, 9, 4, 0] {
+  for age in [38, 25, 14, 6, 0] {
     born = country.climate.today().year - age - country.rng.below(age / 2 + 2)
     family.add(Elephant(@census.elephant_id(@herds), born))
   }
@@ -80,7 +80,7 @@ fn gives_birth(family: Family, edit country: Country) -> Bool {
   family.members.size < largest_family
     and weather(today.dryness) is :lush | :good | :lean
     and family.members.any(member => stage(member.age(today.year)) == :grown)
-    and family.members.all(member => member.age(today.year) >= family.members.size - 3)
+    and family.members.all(member => member.age(today.year) >= family.members.size)
     and country.rng.below(20) == 0
 }
 
@@ -92,7 +92,7 @@ fn Population.add_calf(edit self, edit country: Country, herd: Size) {
 
 // The last few of a family join another that stops where they do, and bring their memories.
 fn Population.take_in_strays(edit self, edit country: Country) {
-  stray = @herds.find_where(herd => herd.family.members.size <= 3 and herd.leg is none) else return
+  stray = @herds.find_where(herd => herd.family.members.size <= 2 and herd.leg is none) else return
   host = @herds.find_where(herd => can_host(herd, @herds[stray])) else return
   country.report(@herds[stray].id, :joined(@herds[host].id))
   for member in copy @herds[stray].family.members { @herds[host].family.add(member) }
@@ -112,7 +112,7 @@ fn Population.split_the_largest(edit self, edit country: Country) {
   ) else return
   id = @census.herd_id(@herds)
   var leavers = List<Elephant>()
-  for k in [8, 6, 4, 2] { leavers.push(@herds[full].family.remove(k)) }
+  for k in [6, 4, 2] { leavers.push(@herds[full].family.remove(k)) }
   country.report(id, :split_from(@herds[full].id))
   @herds.push(Herd(id, Family(leavers), @herds[full].place, @emptiest_pasture(country)))
 }

@@ -12,7 +12,7 @@ test "a full family splits, and those who leave take their memories with them" {
   var country = Country(1), population = Population { herds: [herd_of(1, largest_family, 10, 0)] }
   population.split_the_largest(edit country)
   [stayers, leavers] = population.herds else panic("there should be two")
-  expect ids(stayers) == [10, 11, 13, 15, 17] and ids(leavers) == [12, 14, 16, 18]
+  expect ids(stayers) == [10, 11, 13, 15] and ids(leavers) == [12, 14, 16]
   expect leavers.family.remembers(12) and not stayers.family.remembers(12)
 }
 

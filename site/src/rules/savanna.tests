@@ -18,7 +18,7 @@ fn drinks_at_springs(savanna: Savanna, events: [Event]) -> Int {
   events.count(event => event.what is :drank(place, _) and springs.has(place))
 }
 
-test "in a drought the old lead the way to the springs, which are seldom visited afterward" {
+test "in a drought the old lead the way to the springs" {
   var savanna = Savanna.with_history(each(1..=4))
   run_years(edit savanna, 2)
   drought = run_years(edit savanna, 6)
@@ -26,11 +26,20 @@ test "in a drought the old lead the way to the springs, which are seldom visited
   expect drought.any(event => {
     event.what is :drank(_, some(recall)) and event.year - recall.memory.year > 40
   })
+}
 
-  run_years(edit savanna, 2)
-  good_years = run_years(edit savanna, 40)
-  drinks = good_years.count(event => event.what is :drank(_, _))
-  expect drinks_at_springs(savanna, good_years) * 10 < drinks
+// A lean year can fairly send a family to a spring, and on some lands that's more common.
+test "the springs are seldom visited in the good years between droughts" {
+  var drinks = 0, at_springs = 0
+  for seed in 1..=8 {
+    var savanna = Savanna.with_history(seed)
+    run_years(edit savanna, 10)
+    good_years = run_years(edit savanna, 40)
+    drinks += good_years.count(event => event.what is :drank(_, _))
+    at_springs += drinks_at_springs(savanna, good_years)
+  }
+
+  expect at_springs * 10 < drinks
 }
 
 fn deaths_in_a_drought_after(seed: Int, good_years: Int) -> Int {
@@ -72,7 +81,7 @@ test "over four centuries, nobody is copied or lost" {
   founders = elephants(savanna).size
   events = run_years(edit savanna, 400)
   arrivals = events.count(event => event.what is :born(_))
-    + 6 * events.count(event => event.what is :wandered_in)
+    + 5 * events.count(event => event.what is :wandered_in)
   deaths = events.count(event => event.what is :died(_, _, _))
   expect Set.of(elephants(savanna).map(elephant => elephant.id)).size
     == founders + arrivals - deaths

@@ -9,9 +9,6 @@ const shallow_kinds: [Kind; 12] = [
   :pool, :pan, :pan, :pan, :pool, :pan, :pan, :pan, :pan, :pool, :pan, :pan,
 ]
 
-// Wells are kept this far apart, so that there's grazing between them.
-const well_spacing = 165
-
 pub fn first_wells(land: Land, edit rng: random.Rng) -> List<Well> {
   var wells = List<Well>()
   for corner in [vec2(-720, -290), vec2(720, -290), vec2(-720, 300), vec2(720, 300)] {
@@ -21,11 +18,14 @@ pub fn first_wells(land: Land, edit rng: random.Rng) -> List<Well> {
   var fertile = land.all_places().filter(place => fertility(land.places[place]) > 0.45)
   rng.shuffle(edit fertile)
   for kind in shallow_kinds {
-    free = fertile.first_where(
-      place => wells.all(well => land.distances[place][well.place] > well_spacing)
-    )
+    free = fertile.first_where(place => wells.all(well => is_clear_of(well, place, land)))
     wells.push(Well(free else break, kind))
   }
 
   wells
+}
+
+// There's grazing between any two wells, and a long dry road to a spring.
+fn is_clear_of(well: Well, place: Size, land: Land) -> Bool {
+  land.distances[place][well.place] > if well.kind == :spring { 330 } else { 160 }
 }

@@ -54,8 +54,9 @@ pub fn Well.pass_month(edit self, dryness: Dryness, is_rainy: Bool) {
   @gathered += inflow
 }
 
+// Once a well has failed, it empties faster the drier the year is.
 fn evaporation(kind: Kind, dryness: Dryness) -> Size {
-  if dryness >= kind.fails_at { kind.capacity / 7 } else { dryness }
+  if dryness < kind.fails_at { dryness } else { kind.capacity * (dryness - kind.fails_at + 3) / 30 }
 }
 
 fn supply(kind: Kind, dryness: Dryness, is_rainy: Bool) -> Size {

@@ -1,10 +1,12 @@
 // The bodies of all the living elephants, kept in step with the rules.
-import shading { smoothstep }
+import shading { smoothstep, vec2 }
 import ../rules/herd { Herd }
 import ../rules/savanna { Savanna, ticks_per_year }
 import ./pond { Pond }
 import ./procession { Procession, marching_order }
 import ./walker { Walker }
+
+const elbow_room = vec2(32, 20)
 
 // Walkers are found by their elephant's id, and processions by their herd's.
 pub type Cast {
@@ -21,6 +23,23 @@ pub fn Cast.step(edit self, savanna: Savanna) {
   for herd in herds {
     @enlist(herd, savanna)
     @move(herd, savanna)
+  }
+
+  @jostle(leaders: herds.filter_map(herd => herd.family.following?.leader))
+}
+
+// Elephants that would stand in each other ease apart, and the smaller gives more ground.
+// A leader holds her course.
+fn Cast.jostle(edit self, leaders: [Int]) {
+  bodies = @walkers.values().map(walker => (walker.at, walker.size()))
+  for id, edit walker in @walkers {
+    if leaders.has(id) { continue }
+    at = walker.at
+    for (other, size) in bodies {
+      apart = (at - other).over(elbow_room)
+      if apart.length_squared() >= 1 { continue }
+      walker.at += apart.normalize_or_zero() * ((1 - apart.length()) * size * 1.6)
+    }
   }
 }
 

@@ -8,7 +8,7 @@ import ./pond { radius_of }
 import ./walker { Station }
 
 const footprint_spacing: F32 = 3
-const footprints_between_walkers = 7
+const footprints_between_walkers = 9
 const most_footprints = 16 * footprints_between_walkers
 
 // `footprints` has the way that the head of the line has come since it last stopped, newest first.
