@@ -1,6 +1,8 @@
 import shading { Vec2, vec2 }
 import test_tabs { open_tab, wait }
-import ./page_helpers { Page, is_earth, is_gray, is_green, is_pale, is_red, is_water, open_page }
+import ./page_helpers {
+  Page, is_earth, is_gray, is_green, is_leaf, is_pale, is_red, is_water, open_page,
+}
 import ./rules/trails { stretches_per_road }
 import ./scene/beads
 import ./scene/way
@@ -16,6 +18,24 @@ test "the heart of the plain is green until the drought, and the rim never is" {
   page.run(60s)
   page.draw()
   expect is_earth(page.color_at(vec2(214, -60)))
+}
+
+test "the acacias are in leaf until the drought, and the palms by the springs always are" {
+  set_time_limit(2m)
+  var page = open_page()
+  in_view = page.twin.props.filter(prop => prop.at.x.abs() < 800 and prop.at.y.abs() < 400)
+  acacias =
+    in_view.filter(prop => prop.kind == :acacia).map(tree => tree.at + vec2(0, -40) * tree.size)
+  palms = in_view
+    .filter(prop => prop.kind == :palm)
+    .map(tree => tree.at + vec2(if tree.seed < 0.5 { -7 } else { 9 }, -44) * tree.size)
+  page.draw()
+  expect acacias.count(at => is_leaf(page.color_at(at))) * 10 >= acacias.size * 8
+
+  page.run(60s)
+  page.draw()
+  expect acacias.count(at => is_leaf(page.color_at(at))) == 0
+  expect palms.count(at => is_leaf(page.color_at(at))) * 2 >= palms.size > 0
 }
 
 test "the pools hold water until the drought, and only the springs do in it" {

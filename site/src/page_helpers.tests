@@ -65,3 +65,6 @@ pub fn is_gray(color: TestColor) -> Bool {
 }
 
 pub fn is_red(color: TestColor) -> Bool { color.r > color.g + 80 and color.r > color.b + 80 }
+
+// Leaves are a deeper green than grass.
+pub fn is_leaf(color: TestColor) -> Bool { color.g > color.r + 30 and color.g > color.b + 15 }

@@ -1,6 +1,9 @@
 // The savanna, together with all that moves only for the eye.
 import ./rules/savanna { Savanna }
 import ./scene/cast { Cast }
+import ./scene/figure { Figure }
+import ./scene/flora { Prop }
+import ./scene/scenery
 import ./scene/pond { Pond }
 import ./scene/season { Season }
 
@@ -8,6 +11,7 @@ import ./scene/season { Season }
 pub type World {
   pub savanna: Savanna,
   pub readonly season: Season,
+  pub readonly props: List<Prop>,
   pub readonly cast: Cast = Cast(),
   pub readonly ponds: List<Pond> = [],
 }
@@ -15,7 +19,8 @@ pub type World {
 const ticks_to_settle = 200
 
 pub fn World.new(seed: Int) -> World {
-  var world = World { savanna: Savanna.with_history(seed), season: Season() }
+  savanna = Savanna.with_history(seed)
+  var world = World { props: scenery.scatter(savanna.country, seed), savanna, season: Season() }
   world.follow_wells(1)
 
   // The elephants need a moment to spread out and find their places.
@@ -44,4 +49,12 @@ fn World.follow_wells(edit self, rate: F32) {
     if k == @ponds.size { @ponds.push(Pond(@savanna.country.land.places[well.place])) }
     @ponds[k].follow(well, rate)
   }
+}
+
+// From back to front.
+pub fn World.figures(self) -> List<Figure> {
+  var figures = @props.map(prop => Figure.prop(prop))
+  for _, walker in @cast.walkers { figures.push(:elephant(walker)) }
+  figures.sort_by(figure => figure.foot().y)
+  figures
 }

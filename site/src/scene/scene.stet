@@ -6,7 +6,6 @@ import shading { Camera2d, black, transparent }
 import ../world { World }
 import ./beads
 import ./ground { Marks }
-import ./hide
 import ./ink { Ink }
 import ./roads
 import ./way
@@ -47,7 +46,12 @@ fn draw_marks(edit pass: RenderPass, world: World) {
 fn draw_ground(edit pass: RenderPass, world: World, marks: Texture, pixel_size: F32) {
   season = world.season
   pass.fill(pixel => {
-    ground.color_at(pixel.position_2d(), season, Marks.from_texel(marks.sample(pixel.uv)))
+    ground.color_at(
+      pixel.position_2d(),
+      season,
+      Marks.from_texel(marks.sample(pixel.uv)),
+      pixel_size,
+    )
   })
 
   pass.draw_quads(
@@ -59,19 +63,18 @@ fn draw_ground(edit pass: RenderPass, world: World, marks: Texture, pixel_size: 
 }
 
 fn draw_figures(edit pass: RenderPass, world: World, pixel_size: F32) {
-  season = world.season
-  walkers = world.cast.walkers.values().sorted_by(walker => walker.at.y)
+  (season, figures) = (world.season, world.figures())
   pass.draw_quads(
-    gpu.Buffer.of(walkers.map(walker => walker.shadow())),
+    gpu.Buffer.of(figures.map(figure => figure.shadow(season))),
     :alpha,
     shadow => shadow.quad(),
     (pixel, shadow) => shadow.color_at(pixel.position_2d()),
   )
   pass.draw_quads(
-    gpu.Buffer.of(walkers),
+    gpu.Buffer.of(figures),
     :alpha,
-    walker => hide.quad(walker),
-    (pixel, walker) => hide.color_at(walker, pixel.position_2d(), season.time, pixel_size),
+    figure => figure.quad(),
+    (pixel, figure) => figure.color_at(pixel.position_2d(), season, pixel_size),
   )
 }
 

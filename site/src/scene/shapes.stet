@@ -29,13 +29,18 @@ pub fn patches(at: Vec2) -> F32 {
     + noise(at.rotate(vec2(2.2, -4.7))) * 0.15
 }
 
+// Each cell of a grid has two random numbers from 0 to 1, and `which` is 0 or 1.
+pub fn cell_random(cell: Vec2, which: Int) -> F32 {
+  random((cell.x * 2 + cell.y * 1994).to_int_clamped(-9_999_999, 9_999_999) +% which)
+}
+
 // The distance to the nearest crack in dried mud, whose plates are about 1 across.
 pub fn cracks(at: Vec2) -> F32 {
   var nearest: F32 = 9, second: F32 = 9
   for k in 0..9 {
     cell = at.map(floor) + vec2(F32(k % 3 - 1), F32(k / 3 - 1))
-    seed = (cell.x * 2 + cell.y * 1994).to_int_clamped(-9_999_999, 9_999_999)
-    distance = (cell + vec2(random(seed), random(seed + 1)) * 0.75 + vec2(0.12, 0.12) - at).length()
+    jitter = vec2(cell_random(cell, 0), cell_random(cell, 1)) * 0.75
+    distance = (cell + jitter + vec2(0.12, 0.12) - at).length()
     second = min(second, max(nearest, distance))
     nearest = min(nearest, distance)
   }
