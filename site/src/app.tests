@@ -5,6 +5,8 @@ import ./page_helpers {
 }
 import ./rules/trails { stretches_per_road }
 import ./scene/beads
+import ./scene/flora { Prop }
+import ./scene/ink { Ink }
 import ./scene/way
 
 with test_tabs
@@ -20,15 +22,18 @@ test "the heart of the plain is green until the drought, and the rim never is" {
   expect is_earth(page.color_at(vec2(214, -60)))
 }
 
+// A palm's fronds are thin, so this finds the thickest part of the one that points straight up.
+fn top_frond(palm: Prop) -> Vec2 {
+  palm.at + vec2((6.5 + palm.seed * 4) * (if palm.seed < 0.5 { -1 } else { 1 }), -51) * palm.size
+}
+
 test "the acacias are in leaf until the drought, and the palms by the springs always are" {
   set_time_limit(2m)
-  var page = open_page()
+  var page = open_page(1400, 900)
   in_view = page.twin.props.filter(prop => prop.at.x.abs() < 800 and prop.at.y.abs() < 400)
   acacias =
     in_view.filter(prop => prop.kind == :acacia).map(tree => tree.at + vec2(0, -40) * tree.size)
-  palms = in_view
-    .filter(prop => prop.kind == :palm)
-    .map(tree => tree.at + vec2(if tree.seed < 0.5 { -7 } else { 9 }, -44) * tree.size)
+  palms = in_view.filter(prop => prop.kind == :palm).map(top_frond)
   page.draw()
   expect acacias.count(at => is_leaf(page.color_at(at))) * 10 >= acacias.size * 8
 
@@ -136,6 +141,23 @@ test "in the drought, an elder's old road lights up ahead of her" {
   while old_way(page).is_empty() { page.run(1s) }
   page.draw()
   expect old_way(page).count(at => is_red(page.color_at(at))) >= 12
+}
+
+test "when an elephant dies its beads float away, and then there are only bones" {
+  set_time_limit(2m)
+  var page = open_page(1400, 900)
+  while page.twin.remains.is_empty() { page.run(1s) }
+  page.draw()
+  var inks = List<Ink>()
+  page.twin.remains[0].add_beads(edit inks)
+  blue_beads =
+    inks.filter(ink => ink.style == :glass and ink.color.b > ink.color.r * 3).map(ink => ink.from)
+  expect blue_beads.any(at => is_water(page.color_at(at)))
+
+  page.run(8s)
+  page.draw()
+  bones = page.twin.remains[0].bones()
+  expect is_pale(page.color_at(bones.at + vec2(9 * bones.facing, -4) * bones.size))
 }
 
 test "a browser without WebGPU is told so" {

@@ -1,8 +1,10 @@
 // The savanna, together with all that moves only for the eye.
+import ./rules/event { Event }
 import ./rules/savanna { Savanna }
 import ./scene/cast { Cast }
 import ./scene/figure { Figure }
 import ./scene/flora { Prop }
+import ./scene/remains { Remains }
 import ./scene/scenery
 import ./scene/pond { Pond }
 import ./scene/season { Season }
@@ -12,6 +14,7 @@ pub type World {
   pub savanna: Savanna,
   pub readonly season: Season,
   pub readonly props: List<Prop>,
+  pub readonly remains: List<Remains> = [],
   pub readonly cast: Cast = Cast(),
   pub readonly ponds: List<Pond> = [],
 }
@@ -31,9 +34,17 @@ pub fn World.new(seed: Int) -> World {
 // Moves the world on by one tick.
 pub fn World.step(edit self) {
   @savanna.step()
-  @savanna.country.events.clear()
+  for event in replace(edit @savanna.country.events, []) { @witness(event) }
+  for edit remains in @remains { remains.step() }
+  @remains.retain(remains => not remains.is_gone())
   @season.follow(@savanna)
   @cast.step(@savanna)
+}
+
+fn World.witness(edit self, event: Event) {
+  if event.what is :died(elephant, _, _) and @cast.walkers.get(elephant.id) is some(body) {
+    @remains.push(Remains { body, memories: elephant.beads })
+  }
 }
 
 // Ripples and leaves move at one speed, however fast the years go by.
@@ -42,6 +53,7 @@ pub fn World.animate(edit self, seconds: F32) {
   @season.time = (@season.time + seconds).floor_mod(3600)
   @follow_wells(min(seconds * 3, 1))
   @cast.wade(@ponds)
+  for edit remains in @remains { remains.seconds += seconds }
 }
 
 fn World.follow_wells(edit self, rate: F32) {
@@ -55,6 +67,11 @@ fn World.follow_wells(edit self, rate: F32) {
 pub fn World.figures(self) -> List<Figure> {
   var figures = @props.map(prop => Figure.prop(prop))
   for _, walker in @cast.walkers { figures.push(:elephant(walker)) }
+  for remains in @remains {
+    figures.push(:bones(remains.bones()))
+    if remains.sinking_body() is some(body) { figures.push(:elephant(body)) }
+  }
+
   figures.sort_by(figure => figure.foot().y)
   figures
 }

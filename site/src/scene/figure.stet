@@ -3,16 +3,18 @@
 import shading { Quad, Rgba, Vec2 }
 import ./flora { Prop }
 import ./hide
+import ./remains { Bones }
 import ./season { Season }
 import ./shadow { Shadow }
 import ./walker { Walker }
 
-pub type Figure = elephant(Walker) | prop(Prop)
+pub type Figure = elephant(Walker) | prop(Prop) | bones(Bones)
 
 pub fn Figure.foot(self) -> Vec2 {
   match self {
     :elephant(walker) => walker.at
     :prop(prop) => prop.at
+    :bones(bones) => bones.at
   }
 }
 
@@ -20,6 +22,7 @@ pub fn Figure.shadow(self, season: Season) -> Shadow {
   match self {
     :elephant(walker) => walker.shadow()
     :prop(prop) => prop.shadow(season)
+    :bones(bones) => bones.shadow()
   }
 }
 
@@ -27,6 +30,7 @@ pub fn Figure.quad(self) -> Quad {
   match self {
     :elephant(walker) => hide.quad(walker)
     :prop(prop) => prop.quad()
+    :bones(bones) => bones.quad()
   }
 }
 
@@ -34,5 +38,6 @@ pub fn Figure.color_at(self, at: Vec2, season: Season, pixel: F32) -> Rgba {
   match self {
     :elephant(walker) => hide.color_at(walker, at, season.time, pixel)
     :prop(prop) => prop.color_at(at, season, pixel)
+    :bones(bones) => bones.color_at(at, pixel)
   }
 }

@@ -112,7 +112,12 @@ fn palm(at: Vec2, seed: F32, pixel: F32) -> Rgba {
 }
 
 fn bush(at: Vec2, seed: F32, season: Season, pixel: F32) -> Rgba {
-  wood = bough(at, Vec2.zero(), vec2(0, -8), 0.7)
+  var wood: F32 = 99
+  for k in 0..5 {
+    tip = direction(-2.7 + F32(k) * 0.55 + seed * 0.2) * (7 + fract(seed * 9 + F32(k) * 0.6) * 3)
+    wood = min(wood, limb(at, Vec2.zero(), tip, 0.55, 0.2))
+  }
+
   crown = min(
     ellipse(at, vec2(-3, -5.5), vec2(7, 5.5)),
     ellipse(at, vec2(4.5, -4), vec2(5 + seed * 2, 4)),

@@ -23,7 +23,8 @@ pub fn color_at(walker: Walker, point: Vec2, time: F32, pixel: F32) -> Rgba {
   at = vec2(offset.x / width, offset.y - walker.wading * 7)
   clock = time + F32(walker.id % 64) * 1.7
   picture = paint(walker, at, clock, pixel / walker.size())
-  picture.rgb().with_alpha(picture.a * smoothstep(1, -1, offset.y - (1 - walker.wading) * 3))
+  above_water = smoothstep(1, -1, offset.y - (1 - walker.wading) * 3)
+  picture.rgb().with_alpha(picture.a * above_water * walker.solidity)
 }
 
 const ivory = srgb(0xfff6df)

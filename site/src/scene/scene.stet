@@ -110,5 +110,6 @@ fn inks_in_the_air(world: World) -> List<Ink> {
     }
   }
 
+  for remains in world.remains { remains.add_beads(edit inks) }
   inks
 }

@@ -10,6 +10,7 @@ pub data Station { at: Vec2, faces: Vec2, trunk: F32 = 0 }
 
 // `facing` is 1 for the right and -1 for the left. `stride` is the angle that the legs have reached
 // in their cycle, and `gait` is 0 at rest and 1 at a walk. `wading` is 1 in deep water.
+// `solidity` only falls from 1 after it has died.
 pub data Walker {
   id: Int,
   at: Vec2,
@@ -20,6 +21,7 @@ pub data Walker {
   gait: F32 = 0,
   trunk: F32 = 0,
   wading: F32 = 0,
+  solidity: F32 = 1,
 }
 
 // Stragglers hurry, so that everyone has reached a well by the time the family drinks.
@@ -43,5 +45,9 @@ pub fn Walker.step(edit self, station: Station) {
 pub fn Walker.size(self) -> F32 { 1.14 - 0.72 * (@age * -0.048).exp() }
 
 pub fn Walker.shadow(self) -> Shadow {
-  Shadow { at: @at + vec2(3, 0) * @size(), radii: vec2(22, 6.5) * @size(), strength: 0.5 }
+  Shadow {
+    at: @at + vec2(3, 0) * @size(),
+    radii: vec2(22, 6.5) * @size(),
+    strength: 0.5 * @solidity,
+  }
 }
