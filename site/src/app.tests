@@ -7,6 +7,7 @@ import ./rules/trails { stretches_per_road }
 import ./scene/beads
 import ./scene/flora { Prop }
 import ./scene/ink { Ink }
+import ./scene/overlay
 import ./scene/way
 
 with test_tabs
@@ -158,6 +159,22 @@ test "when an elephant dies its beads float away, and then there are only bones"
   page.draw()
   bones = page.twin.remains[0].bones()
   expect is_pale(page.color_at(bones.at + vec2(9 * bones.facing, -4) * bones.size))
+}
+
+// The inner halves of the wings of any vultures that are fully in view.
+fn vultures(page: Page) -> List<Vec2> {
+  overlay.in_the_air(page.twin)
+    .filter(ink => ink.style == :flat and ink.radius > 1.2 and ink.alpha == 1)
+    .map(ink => ink.from.mix(ink.to, 0.5))
+}
+
+test "vultures gather in the drought" {
+  set_time_limit(2m)
+  var page = open_page(1400, 900)
+  while vultures(page).is_empty() { page.run(1s) }
+  page.draw()
+  expect page.twin.savanna.today().dryness >= 75
+  expect vultures(page).count(at => page.color_at(at).r < 110) >= 4
 }
 
 test "a browser without WebGPU is told so" {

@@ -37,7 +37,7 @@ pub fn World.step(edit self) {
   for event in replace(edit @savanna.country.events, []) { @witness(event) }
   for edit remains in @remains { remains.step() }
   @remains.retain(remains => not remains.is_gone())
-  @season.follow(@savanna)
+  @season.step(@savanna)
   @cast.step(@savanna)
 }
 
@@ -49,8 +49,7 @@ fn World.witness(edit self, event: Event) {
 
 // Ripples and leaves move at one speed, however fast the years go by.
 pub fn World.animate(edit self, seconds: F32) {
-  // An F32 would soon be too coarse to animate by, so the clock goes round once an hour.
-  @season.time = (@season.time + seconds).floor_mod(3600)
+  @season.animate(@savanna, seconds)
   @follow_wells(min(seconds * 3, 1))
   @cast.wade(@ponds)
   for edit remains in @remains { remains.seconds += seconds }

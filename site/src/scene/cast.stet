@@ -1,5 +1,5 @@
 // The bodies of all the living elephants, kept in step with the rules.
-import shading { smoothstep, vec2 }
+import shading { Vec2, smoothstep, vec2 }
 import ../rules/herd { Herd }
 import ../rules/savanna { Savanna, ticks_per_year }
 import ./pond { Pond }
@@ -61,6 +61,12 @@ fn Cast.move(edit self, herd: Herd, savanna: Savanna) {
       walker.step(procession.station(herd, savanna.country, rank, id, walker.at))
     }
   }
+}
+
+pub fn Cast.middle_of(self, herd: Herd) -> Vec2 {
+  var sum = Vec2.zero()
+  for member in herd.family.members { sum += @walkers[member.id].at }
+  sum / F32(herd.family.members.size)
 }
 
 pub fn Cast.wade(edit self, ponds: [Pond]) {

@@ -4,11 +4,12 @@ import gpu
 import graphics { Frame, RenderPass, Texture }
 import shading { Camera2d, black, transparent }
 import ../world { World }
-import ./beads
 import ./ground { Marks }
 import ./ink { Ink }
+import ./overlay
 import ./roads
-import ./way
+import ./season { Season }
+import ./sky
 
 pub fn draw(canvas: HTMLCanvasElement, world: World, camera: Camera2d) {
   var frame = Frame.new(canvas)
@@ -22,9 +23,10 @@ pub fn draw(canvas: HTMLCanvasElement, world: World, camera: Camera2d) {
   frame.render_to_screen(black, (edit pass) => {
     pass.camera = camera
     draw_ground(edit pass, world, marks, pixel_size)
-    draw_inks(edit pass, inks_on_the_ground(world), pixel_size)
+    draw_inks(edit pass, overlay.on_the_ground(world), pixel_size)
     draw_figures(edit pass, world, pixel_size)
-    draw_inks(edit pass, inks_in_the_air(world), pixel_size)
+    draw_sky(edit pass, world.season, pixel_size)
+    draw_inks(edit pass, overlay.in_the_air(world), pixel_size)
   })
 }
 
@@ -78,6 +80,14 @@ fn draw_figures(edit pass: RenderPass, world: World, pixel_size: F32) {
   )
 }
 
+fn draw_sky(edit pass: RenderPass, season: Season, pixel_size: F32) {
+  pass.fill_with_alpha(
+    :multiply,
+    pixel => sky.light_at(pixel.position_2d(), pixel.uv, season).opaque(),
+  )
+  pass.fill_with_alpha(:alpha, pixel => sky.air_at(pixel.position_2d(), season, pixel_size))
+}
+
 fn draw_inks(edit pass: RenderPass, inks: List<Ink>, pixel_size: F32) {
   pass.draw_quads(
     gpu.Buffer.of(inks),
@@ -85,31 +95,4 @@ fn draw_inks(edit pass: RenderPass, inks: List<Ink>, pixel_size: F32) {
     ink => ink.quad(pixel_size),
     (pixel, ink) => ink.color_at(pixel.position_2d(), pixel_size),
   )
-}
-
-fn inks_on_the_ground(world: World) -> List<Ink> {
-  var inks = List<Ink>()
-  (land, year) = (world.savanna.country.land, world.savanna.today().year)
-  for herd in world.savanna.herds() { way.add_way(edit inks, herd, land, year, world.season.time) }
-  inks
-}
-
-fn inks_in_the_air(world: World) -> List<Ink> {
-  var inks = List<Ink>()
-  for herd in world.savanna.herds() {
-    for member in herd.family.members {
-      walker = world.cast.walkers[member.id]
-      beads.add_string(
-        edit inks,
-        herd,
-        member,
-        walker,
-        world.savanna.country.land,
-        world.season.time,
-      )
-    }
-  }
-
-  for remains in world.remains { remains.add_beads(edit inks) }
-  inks
 }
