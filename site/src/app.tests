@@ -16,11 +16,13 @@ test "the heart of the plain is green until the drought, and the rim never is" {
   set_time_limit(2m)
   var page = open_page()
   page.draw()
-  expect is_green(page.color_at(vec2(214, -60))) and is_earth(page.color_at(vec2(840, 0)))
+  heart = List.filled_by(20, k => vec2(F32(k) * 40 - 400, F32(k % 5) * 50 - 100))
+  expect heart.count(at => is_green(page.color_at(at))) >= 10
+  expect is_earth(page.color_at(vec2(860, 0)))
 
   page.run(60s)
   page.draw()
-  expect is_earth(page.color_at(vec2(214, -60)))
+  expect heart.count(at => is_green(page.color_at(at))) == 0
 }
 
 // A palm's fronds are thin, so this finds the thickest part of the one that points straight up.

@@ -4,7 +4,7 @@ import extra/gestures { Motion }
 import extra/zoomable/zoom { Extent, Zoom }
 
 // The plain with a margin round it, all of which shows when the camera is zoomed out.
-const picture = vec2(1720, 930)
+const picture = vec2(1780, 930)
 pub const closest = 5.0
 
 // `width` and `height` are the canvas's, in CSS pixels.

@@ -3,7 +3,8 @@ import extra/gestures { Motion }
 import ./camera { Camera }
 import ./world { World }
 
-pub const first_seed = 13
+// On this land most families meet the first drought with an elder who remembers, and one doesn't.
+pub const first_seed = 60
 const ticks_per_second = 60.0
 
 // The world isn't kept on the GPU, so it goes on if the browser takes that away for a while.

@@ -11,7 +11,7 @@ const shallow_kinds: [Kind; 12] = [
 
 pub fn first_wells(land: Land, edit rng: random.Rng) -> List<Well> {
   var wells = List<Well>()
-  for corner in [vec2(-720, -290), vec2(720, -290), vec2(-720, 300), vec2(720, 300)] {
+  for corner in [vec2(-690, -260), vec2(690, -260), vec2(-690, 290), vec2(690, 290)] {
     wells.push(Well(land.nearest_place(corner), :spring))
   }
 

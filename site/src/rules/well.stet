@@ -62,7 +62,7 @@ fn evaporation(kind: Kind, dryness: Dryness) -> Size {
 fn supply(kind: Kind, dryness: Dryness, is_rainy: Bool) -> Size {
   margin = max(kind.fails_at - dryness, 0)
   match kind {
-    :pan | :pool => if is_rainy { margin * 14 } else { 0 }
+    :pan | :pool => if is_rainy { margin * 20 } else { 0 }
     :spring | :dug => margin * 5
   }
 }
