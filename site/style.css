@@ -10,6 +10,48 @@
 html, body { margin: 0; height: 100%; overflow: hidden; }
 main { position: fixed; inset: 0; display: grid; grid-template: minmax(0, 1fr) auto / minmax(0, 1fr); background: var(--ink); }
 
+h1, h2 { font-family: var(--font-heading); }
+
 .plain { position: relative; overflow: hidden; }
 canvas { position: absolute; inset: 0; width: 100%; height: 100%; touch-action: none; outline-offset: -3px; }
 .no-gpu { position: absolute; inset: 45% 0 auto; text-align: center; }
+
+.bead {
+  display: inline-block; flex: none; width: 0.8em; height: 0.8em; border-radius: 50%;
+  background-image: radial-gradient(circle at 34% 30%, #fffb, transparent 45%);
+  box-shadow: 0 0 0 1px #0008;
+}
+
+/* The panel along the bottom */
+main > footer { display: grid; grid-template-columns: auto minmax(0, 1fr) auto; gap: 0.5rem 1.5rem; padding: 0.7rem 1.1rem; color: var(--paper); }
+.clock, .actions { display: grid; gap: 0.45rem; align-content: space-between; }
+.actions .row { --gap: 0.45rem; flex-wrap: nowrap; }
+.actions button, .clock button { flex: 1; }
+.clock .segmented, .actions .segmented { display: flex; }
+.date { display: grid; grid-template-columns: auto 1fr; gap: 0.2rem 0.6rem; align-items: baseline; width: 12rem; }
+.date h2 { margin: 0; font-size: 1.45rem; line-height: 1.1; font-variant-numeric: lining-nums tabular-nums; white-space: nowrap; }
+.date progress { grid-column: 1 / -1; width: 100%; height: 3px; }
+.weather { display: flex; gap: 0.35rem; align-items: center; justify-self: end; }
+
+/* The chart of the rain */
+.rain { display: grid; grid-template-columns: 1fr 1fr; gap: 0.5rem; }
+.rain figure { display: grid; grid-template-rows: minmax(3.4rem, 1fr) auto; gap: 0.2rem; margin: 0; min-width: 0; }
+.rain figcaption { margin: 0; font-size: 0.78rem; line-height: 1.2; color: #c7b598; white-space: nowrap; }
+.plan { padding-left: 0.5rem; border-left: 2px solid var(--paper); }
+.past figcaption { text-align: end; }
+.bars { display: grid; grid-auto-flow: column; grid-auto-columns: minmax(0, 1fr); gap: 1px; }
+.past .bars { opacity: 0.75; }
+.plan .bars { gap: 2px; cursor: crosshair; touch-action: none; }
+.bar { position: relative; background: color-mix(in srgb, currentColor var(--tint), transparent); border-radius: 2px; }
+.bar > div { position: absolute; inset: auto 0 0; min-height: 2px; border-radius: 2px; background: currentColor; }
+.bars:focus-visible .cursor { outline: 2px solid var(--paper); }
+
+@media (max-width: 820px) {
+  main > footer { grid-template-columns: 1fr 1fr; gap: 0.6rem; padding: 0.6rem; font-size: 0.85rem; }
+  .rain { grid-area: 1 / 1 / 2 / -1; grid-template-columns: 1fr 2.2fr; }
+  .past .bars { gap: 0; }
+  .plan .bars { gap: 1px; }
+  .date { width: auto; }
+  main > footer button { padding-inline: 0.4rem; font-size: 0.8rem; }
+  .actions button svg { display: none; }
+}

@@ -1,8 +1,12 @@
 // The page.
+import widgets/tooltips { Tooltips }
+import ./ui/controls { Controls }
 import ./ui/plain { Plain }
 
 view Page() {
   <main class="dark">
     <Plain/>
+    <Controls/>
+    <Tooltips/>
   </main>
 }

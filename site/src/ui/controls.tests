@@ -1,0 +1,71 @@
+import test_tabs { BrowserTab, css, open_blank_tab, wait }
+import ../page_helpers { open_page }
+
+with test_tabs
+
+const plan = css(".plan .bars")
+
+// The year and its weather, as the panel shows them.
+fn date(tab: BrowserTab) -> List<Text> { tab.texts(css(".date h2, .date .weather")) }
+
+test "a year takes fifteen seconds, or less at speed, and none passes in a pause" {
+  set_time_limit(2m)
+  tab = open_page().tab
+  expect date(tab) == ["Year 52", "lush"]
+  wait(15s)
+  expect date(tab)[0] == "Year 53"
+
+  tab.click("Pause")
+  wait(16s)
+  expect date(tab)[0] == "Year 53"
+
+  tab.click("Watch the decades")
+  wait(3s)
+  expect date(tab) == ["Year 56", "drought"]
+}
+
+test "good years call off the drought, and the other button brings one next year" {
+  set_time_limit(2m)
+  tab = open_page().tab
+  tab.click("Good years")
+  tab.click("Watch the decades")
+  wait(4s)
+  expect date(tab)[0] == "Year 56" and ["lush", "good", "lean"].has(date(tab)[1])
+
+  tab.click("Drought")
+  wait(2s)
+  expect date(tab) == ["Year 58", "drought"]
+}
+
+test "one quick drag along the foot of the chart dries every year that it passes" {
+  set_time_limit(2m)
+  tab = open_page().tab
+  box = tab.bounding_box(plan)
+  tab.point_at(plan, box.width * 10.5 / 30.0, box.height * 0.9)
+  tab.pointer_down()
+  tab.point_at(plan, box.width * 20.5 / 30.0, box.height * 0.9)
+  tab.pointer_up()
+  tab.point_at(plan, box.width * 25.5 / 30.0, box.height * 0.9)
+
+  // The drought that was already planned has its four worst years near the start.
+  bars = tab.bounding_boxes(css(".plan .bar > div"))
+  driest = List.filled_by(30, k => k).filter(k => bars[k].height < box.height * 0.25)
+  expect driest == [2, 3, 4, 5, 10, 11, 12, 13, 14, 15, 16, 17, 18, 19, 20]
+}
+
+test "the arrow keys plan the rain too" {
+  tab = open_blank_tab()
+  tab.visit("/")
+  tab.press_in(plan, "right")
+  expect tab.attribute(plan, "aria-valuetext") == "Year 54: dry"
+  for _ in 0..5 { tab.press("down") }
+  expect tab.attribute(plan, "aria-valuetext") == "Year 54: drought"
+  expect tab.attribute(plan, "aria-valuenow") == "0"
+}
+
+test "it starts paused for someone who has asked for less motion" {
+  tab = open_blank_tab()
+  tab.set_reduced_motion(true)
+  tab.visit("/")
+  expect tab.attribute("Pause", "aria-pressed") == "true"
+}
