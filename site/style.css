@@ -22,6 +22,14 @@ canvas { position: absolute; inset: 0; width: 100%; height: 100%; touch-action: 
   box-shadow: 0 0 0 1px #0008;
 }
 
+.tool-dig, .tool-fill { cursor: crosshair; }
+.toasts { --toasts-inset: 0.8rem 0 auto 0; margin-inline: auto; }
+
+/* Words on the plain */
+.labels { position: absolute; inset: 0; pointer-events: none; }
+.labels > span { position: absolute; left: 0; top: 0; transform: translateX(-50%); white-space: nowrap; }
+.labels .well { font: italic 0.78rem/1 var(--font-heading); color: #fff8e6; text-shadow: 0 0 3px #2a1a0e, 0 1px 2px #2a1a0e; }
+
 /* The panel along the bottom */
 main > footer { display: grid; grid-template-columns: auto minmax(0, 1fr) auto; gap: 0.5rem 1.5rem; padding: 0.7rem 1.1rem; color: var(--paper); }
 .clock, .actions { display: grid; gap: 0.45rem; align-content: space-between; }

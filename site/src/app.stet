@@ -1,4 +1,5 @@
 // The page.
+import widgets/toasts { ToastList }
 import widgets/tooltips { Tooltips }
 import ./ui/controls { Controls }
 import ./ui/plain { Plain }
@@ -8,5 +9,6 @@ view Page() {
     <Plain/>
     <Controls/>
     <Tooltips/>
+    <ToastList/>
   </main>
 }

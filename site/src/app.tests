@@ -1,5 +1,5 @@
 import shading { Vec2, vec2 }
-import test_tabs { open_tab, wait }
+import test_tabs { css, open_tab, wait }
 import ./page_helpers {
   Page, is_earth, is_gray, is_green, is_leaf, is_pale, is_red, is_water, open_page,
 }
@@ -177,6 +177,32 @@ test "vultures gather in the drought" {
   page.draw()
   expect page.twin.savanna.today().dryness >= 75
   expect vultures(page).count(at => page.color_at(at).r < 110) >= 4
+}
+
+test "the viewer digs a well in bare ground, and fills a spring" {
+  set_time_limit(2m)
+  var page = open_page()
+  country = page.twin.savanna.country
+  site = country.land.places[country.land.nearest_place(vec2(-450, 350))]
+  spring = country.land.places[country.wells[0].place]
+  page.draw()
+  expect not is_water(page.color_at(site)) and is_water(page.color_at(spring))
+
+  page.tab.click("Pause")
+  page.tab.click("Dig")
+  page.tap(site + vec2(25, 15))
+  page.tab.click("Fill")
+  page.tap(spring)
+  page.run(3s)
+  page.draw()
+  expect is_water(page.color_at(site)) and is_earth(page.color_at(spring))
+  expect page.tab.is_visible("You dug Swallow Well. No elephant remembers it.")
+  expect page.tab.has_text(css(".toasts"), "You filled Moon Spring.")
+
+  // The new well's name is just below it.
+  (label, (x, y)) =
+    (page.tab.bounding_box(css(".labels .well", text: "Swallow Well")), page.camera.pixel_of(site))
+  expect (label.x + label.width / 2.0 - x).abs() < 2.0 and y < label.y < y + 30.0
 }
 
 test "a browser without WebGPU is told so" {

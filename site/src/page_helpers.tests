@@ -38,6 +38,7 @@ pub fn Page.run(edit self, time: Duration) {
 fn pass_frame(edit twin: World, time: Duration) {
   for _ in 0..time.ms() * 60 / 1000 { twin.step() }
   twin.animate(F32(time.ms()) / 1000)
+  twin.settle(F32(time.ms()) / 1000)
 }
 
 // Drawing in software is slow, so frames are only drawn when a test is about to look.
@@ -45,6 +46,13 @@ pub fn Page.draw(edit self) {
   @tab.set_gpu_drawing(true)
   @run(frame_time * 2)
   @tab.set_gpu_drawing(false)
+}
+
+pub fn Page.tap(self, point: Vec2) {
+  (x, y) = @camera.pixel_of(point)
+  @tab.point_at(css("canvas"), x, y)
+  @tab.pointer_down()
+  @tab.pointer_up()
 }
 
 pub fn Page.color_at(self, point: Vec2) -> TestColor {

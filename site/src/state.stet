@@ -1,7 +1,12 @@
 // What the page knows, and the ways in which the viewer can change it.
+import shading { Vec2 }
 import extra/gestures { Motion }
+import widgets/toasts
 import ./camera { Camera }
 import ./rules/climate { Dryness }
+import ./scene/focus { Focus }
+import ./tool { Tool }
+import ./ui/names
 import ./world { World }
 
 // On this land most families meet the first drought with an elder who remembers, and one doesn't.
@@ -25,6 +30,7 @@ pub var speed: Speed = if Window.matches_media("(prefers-reduced-motion: reduce)
   :walking
 }
 
+pub var focus = Focus {}
 var unspent_ticks = 0.25
 
 pub fn advance(seconds: F64) {
@@ -35,6 +41,7 @@ pub fn advance(seconds: F64) {
   }
 
   if @speed != :paused { @world.animate(F32(seconds)) }
+  @world.settle(F32(seconds))
 }
 
 pub fn resize(width: F64, height: F64) {
@@ -57,3 +64,37 @@ pub fn plan_drought() { @world.savanna.country.climate.plan_drought(next_year())
 pub fn plan_good_years() { @world.savanna.country.climate.plan_good_years() }
 
 fn next_year() -> Int { @world.savanna.today().year + 1 }
+
+// ## The pointer
+
+pub fn set_tool(tool: Tool) { @focus.tool = tool }
+
+pub fn point_at(at: Vec2?) { @focus.pointer = at }
+
+pub fn tap(at: Vec2) {
+  site = @focus.tool.site_near(@world.savanna.country, at)
+  match @focus.tool {
+    :look => {}
+    :dig => if site is some(place) { dig(place) }
+    :fill => if site is some(place) { fill_in(place) }
+  }
+}
+
+fn dig(place: Size) {
+  @world.savanna.dig(place)
+  toasts.show("You dug {names.of_well(@world.savanna.country, place)}. {who_remembers(place)}")
+}
+
+fn fill_in(place: Size) {
+  @world.savanna.fill_in(place)
+  toasts.show("You filled {names.of_well(@world.savanna.country, place)}. {who_remembers(place)}")
+}
+
+fn who_remembers(place: Size) -> Text {
+  members = @world.savanna.herds().flat_map(herd => herd.family.members)
+  match members.count(member => member.beads.any(bead => bead.place == place)) {
+    0 => "No elephant remembers it."
+    1 => "One elephant remembers it."
+    count => "{count} elephants remember it."
+  }
+}

@@ -50,9 +50,13 @@ fn World.witness(edit self, event: Event) {
 // Ripples and leaves move at one speed, however fast the years go by.
 pub fn World.animate(edit self, seconds: F32) {
   @season.animate(@savanna, seconds)
-  @follow_wells(min(seconds * 3, 1))
-  @cast.wade(@ponds)
   for edit remains in @remains { remains.seconds += seconds }
+}
+
+// This goes on in a pause too, so that the viewer sees a well being dug or filled.
+pub fn World.settle(edit self, seconds: F32) {
+  @follow_wells(min(seconds * 2.5, 1))
+  @cast.wade(@ponds)
 }
 
 fn World.follow_wells(edit self, rate: F32) {

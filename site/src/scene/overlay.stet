@@ -2,13 +2,15 @@
 import ../world { World }
 import ./beads
 import ./birds
+import ./focus { Focus }
 import ./ink { Ink }
 import ./way
 
-pub fn on_the_ground(world: World) -> List<Ink> {
+pub fn on_the_ground(world: World, focus: Focus) -> List<Ink> {
   var inks = List<Ink>()
   (land, year) = (world.savanna.country.land, world.savanna.today().year)
   for herd in world.savanna.herds() { way.add_way(edit inks, herd, land, year, world.season.time) }
+  focus.add_sites(edit inks, world)
   inks
 }
 

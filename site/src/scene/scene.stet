@@ -4,6 +4,7 @@ import gpu
 import graphics { Frame, RenderPass, Texture }
 import shading { Camera2d, black, transparent }
 import ../world { World }
+import ./focus { Focus }
 import ./ground { Marks }
 import ./ink { Ink }
 import ./overlay
@@ -11,7 +12,7 @@ import ./roads
 import ./season { Season }
 import ./sky
 
-pub fn draw(canvas: HTMLCanvasElement, world: World, camera: Camera2d) {
+pub fn draw(canvas: HTMLCanvasElement, world: World, camera: Camera2d, focus: Focus) {
   var frame = Frame.new(canvas)
   pixel_size = camera.size.y / F32(frame.height)
   (half_width, half_height) = (frame.width.ceil_div(2), frame.height.ceil_div(2))
@@ -23,7 +24,7 @@ pub fn draw(canvas: HTMLCanvasElement, world: World, camera: Camera2d) {
   frame.render_to_screen(black, (edit pass) => {
     pass.camera = camera
     draw_ground(edit pass, world, marks, pixel_size)
-    draw_inks(edit pass, overlay.on_the_ground(world), pixel_size)
+    draw_inks(edit pass, overlay.on_the_ground(world, focus), pixel_size)
     draw_figures(edit pass, world, pixel_size)
     draw_sky(edit pass, world.season, pixel_size)
     draw_inks(edit pass, overlay.in_the_air(world), pixel_size)

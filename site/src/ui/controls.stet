@@ -3,6 +3,7 @@ import icons { Icon }
 import ../rules/climate { weather }
 import ../rules/savanna { ticks_per_month }
 import ../state { Speed }
+import ../tool { Tool }
 import ./rain_chart { RainChart }
 import ./swatch { Bead }
 
@@ -23,6 +24,7 @@ pub view Controls() {
           <Icon name={icons.cloud_rain}/>"Good years"
         </button>
       </div>
+      <Tools/>
     </div>
   </footer>
 }
@@ -50,4 +52,24 @@ view Speeds() {
       </button>
     }
   </div>
+}
+
+view Tools() {
+  <div class="segmented" role="group" aria-label="Tool">
+    for tool in Tool.all {
+      <button
+        aria-pressed={state.focus.tool == tool}
+        data-tip={tool.tip}
+        on.click={state.set_tool(tool)}
+      >
+        <Icon name={icon_of(tool)}/>{tool.label}
+      </button>
+    }
+  </div>
+}
+
+table icon_of(tool: Tool) -> icons.Drawing {
+  :look => icons.eye
+  :dig  => icons.shovel
+  :fill => icons.mountain
 }

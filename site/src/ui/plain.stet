@@ -5,6 +5,7 @@ import graphics
 import extra/gestures
 import ../scene/scene
 import ../state
+import ./labels { Labels }
 
 var screen: HTMLCanvasElement? = none
 var has_gpu: Bool? = none
@@ -34,7 +35,7 @@ task play {
     // A hidden tab gets no frames, so the gap is limited.
     state.advance(min(now - last_frame, 250.0) / 1000.0)
     last_frame = now
-    scene.draw(canvas, state.world, state.camera.view())
+    scene.draw(canvas, state.world, state.camera.view(), state.focus)
   }
 }
 
@@ -46,10 +47,17 @@ pub view Plain() {
       role="img"
       aria-label="A savanna, where elephant families walk between water holes"
       tabindex="0"
+      class="tool-{state.focus.tool.name}"
       on.mount={@screen = element}
       on.pointerdown={@pointers.press(event)}
-      on.pointermove={if @pointers.move(event) is some(motion) { state.move_camera(motion) }}
-      on.pointerup={@pointers.lift(event)}
+      on.pointermove={
+        if @pointers.move(event) is some(motion) { state.move_camera(motion) }
+        state.point_at(state.camera.point_under(event.x, event.y))
+      }
+      on.pointerup={
+        if @pointers.lift(event) { state.tap(state.camera.point_under(event.x, event.y)) }
+      }
+      on.pointerleave={state.point_at(none)}
       on.pointercancel={@pointers.cancel(event)}
       on.wheel.prevent={state.move_camera(gestures.wheel(event, always_zooms: true))}
       on.keydown={
@@ -57,6 +65,7 @@ pub view Plain() {
         state.move_camera(motion)
       }
     ></canvas>
+    <Labels/>
     if @has_gpu == false { <p class="no-gpu">"This page needs WebGPU."</p> }
   </div>
 }

@@ -1,0 +1,26 @@
+// Words that lie over the plain, and move with it.
+import shading { Vec2, vec2 }
+import ../state
+import ./names
+
+data WellLabel { key place: Size, name: Text, at: Vec2 }
+
+live wells = {
+  country = state.world.savanna.country
+  country.wells.map(well => WellLabel {
+    place: well.place,
+    name: names.of_well(country, well.place),
+    at: country.land.places[well.place] + vec2(0, 36),
+  })
+}
+
+pub view Labels() {
+  <div class="labels">
+    for well in @wells { <Label at={well.at} class="well">{well.name}</Label> }
+  </div>
+}
+
+view Label(at: Vec2, children: view(), ...span) {
+  (x, y) = state.camera.pixel_of(at)
+  <span style.translate="{x.round()}px {y.round()}px" ...>children()</span>
+}
