@@ -30,6 +30,28 @@ canvas { position: absolute; inset: 0; width: 100%; height: 100%; touch-action: 
 .labels > span { position: absolute; left: 0; top: 0; transform: translateX(-50%); white-space: nowrap; }
 .labels .well { font: italic 0.78rem/1 var(--font-heading); color: #fff8e6; text-shadow: 0 0 3px #2a1a0e, 0 1px 2px #2a1a0e; }
 
+/* The chosen elephant */
+aside {
+  position: absolute; top: 0.8rem; right: 0.8rem; width: 19.5rem; max-height: calc(100% - 1.6rem); overflow: auto;
+  padding: 0.7rem 0.9rem; border-radius: 0.7rem; font-size: 0.85rem; color: var(--paper); background: #211812ec;
+}
+aside.left { right: auto; left: 0.8rem; }
+aside header { display: flex; gap: 0.2rem; align-items: center; }
+aside h2 { flex: 1; margin: 0; font-size: 1.3rem; }
+aside h3 { margin: 0.6rem 0 0; padding-top: 0.6rem; border-top: 1px solid #fff2; font: 600 1rem var(--font-heading); }
+.doing { margin: 0.1rem 0 0.3rem; color: #c7b598; }
+.memories { margin: 0.3rem 0 0; padding: 0; list-style: none; }
+.memories li { display: grid; grid-template-columns: auto 1fr auto; gap: 0.5rem; align-items: center; margin: 0; }
+.memories em { font-size: 0.78rem; color: #f0b45e; }
+.memories small { color: #c7b598; }
+.member {
+  display: grid; grid-template-columns: 1fr auto 2.6rem; gap: 0.6rem; width: 100%; height: auto; min-height: 0;
+  padding: 0.15rem 0.35rem; border: 0; font: inherit; text-align: start; background: none; box-shadow: none;
+}
+.member:hover, .member[aria-pressed=true] { background: #fff2; }
+.member progress { width: 100%; height: 4px; }
+.string { display: flex; gap: 2px; }
+
 /* The panel along the bottom */
 main > footer { display: grid; grid-template-columns: auto minmax(0, 1fr) auto; gap: 0.5rem 1.5rem; padding: 0.7rem 1.1rem; color: var(--paper); }
 .clock, .actions { display: grid; gap: 0.45rem; align-content: space-between; }
@@ -48,7 +70,11 @@ main > footer { display: grid; grid-template-columns: auto minmax(0, 1fr) auto; 
 .plan { padding-left: 0.5rem; border-left: 2px solid var(--paper); }
 .past figcaption { text-align: end; }
 .bars { display: grid; grid-auto-flow: column; grid-auto-columns: minmax(0, 1fr); gap: 1px; }
-.past .bars { opacity: 0.75; }
+.past .bar > div { opacity: 0.7; }
+.remembered::after {
+  content: ""; position: absolute; z-index: 1; top: -5px; left: calc(50% - 5px); width: 10px; height: 10px;
+  border-radius: 50%; background: currentColor; box-shadow: 0 0 0 1.5px var(--paper);
+}
 .plan .bars { gap: 2px; cursor: crosshair; touch-action: none; }
 .bar { position: relative; background: color-mix(in srgb, currentColor var(--tint), transparent); border-radius: 2px; }
 .bar > div { position: absolute; inset: auto 0 0; min-height: 2px; border-radius: 2px; background: currentColor; }
@@ -60,6 +86,7 @@ main > footer { display: grid; grid-template-columns: auto minmax(0, 1fr) auto; 
   .past .bars { gap: 0; }
   .plan .bars { gap: 1px; }
   .date { width: auto; }
+  aside, aside.left { inset: 0.5rem 0.5rem auto; width: auto; max-height: 42%; }
   main > footer button { padding-inline: 0.4rem; font-size: 0.8rem; }
   .actions button svg { display: none; }
 }

@@ -6,9 +6,11 @@ import ./page_helpers {
 import ./rules/trails { stretches_per_road }
 import ./scene/beads
 import ./scene/flora { Prop }
+import ./scene/focus { Focus }
 import ./scene/ink { Ink }
 import ./scene/overlay
 import ./scene/way
+import ./ui/names
 
 with test_tabs
 
@@ -95,7 +97,7 @@ test "each elephant is drawn where it stands, and has left that spot a while lat
   set_time_limit(2m)
   var page = open_page()
   page.draw()
-  flanks = page.twin.cast.walkers.values().map(walker => walker.at + vec2(0, -15) * walker.size())
+  flanks = page.twin.cast.walkers.values().map(walker => walker.middle())
   expect flanks.count(flank => is_gray(page.color_at(flank))) * 10 >= flanks.size * 8
 
   page.run(8s)
@@ -165,7 +167,7 @@ test "when an elephant dies its beads float away, and then there are only bones"
 
 // The inner halves of the wings of any vultures that are fully in view.
 fn vultures(page: Page) -> List<Vec2> {
-  overlay.in_the_air(page.twin)
+  overlay.in_the_air(page.twin, Focus {})
     .filter(ink => ink.style == :flat and ink.radius > 1.2 and ink.alpha == 1)
     .map(ink => ink.from.mix(ink.to, 0.5))
 }
@@ -203,6 +205,36 @@ test "the viewer digs a well in bare ground, and fills a spring" {
   (label, (x, y)) =
     (page.tab.bounding_box(css(".labels .well", text: "Swallow Well")), page.camera.pixel_of(site))
   expect (label.x + label.width / 2.0 - x).abs() < 2.0 and y < label.y < y + 30.0
+}
+
+test "tapping an elephant shows her memories, and ties each bead to its well" {
+  set_time_limit(2m)
+  var page = open_page(1400, 900)
+  page.tab.click("Pause")
+  savanna = page.twin.savanna
+  elder = savanna.elephants().min_by(elephant => elephant.born) else panic("there are elephants")
+  (herd, _) = savanna.find(elder.id) else panic("she's alive")
+  page.tap(page.twin.cast.walkers[elder.id].middle())
+
+  expect page.tab.texts(css("aside h2")) == ["{names.of_elephant(elder.id)}, {52 - elder.born}"]
+  expect page.tab.count(css("aside .member")) == herd.family.members.size
+  expect page.tab.count(css(".remembered")) == Set.of(elder.beads.map(bead => bead.year)).size
+  rows = page.tab.texts(css(".memories li"))
+  expect rows.size == elder.beads.size
+  for k, bead in elder.beads {
+    expect rows[k].starts_with(names.of_well(savanna.country, bead.place))
+    expect rows[k].contains("year {bead.year},")
+  }
+
+  // A red thread ends in the middle of the spring that she knew in the drought.
+  drought = elder.beads.first_where(bead => bead.dryness >= 75) else panic("she saw it")
+  page.draw()
+  expect is_red(page.color_at(savanna.country.land.places[drought.place]))
+
+  page.tab.click("Close")
+  page.draw()
+  expect page.tab.count(css("aside")) == 0
+  expect is_water(page.color_at(savanna.country.land.places[drought.place]))
 }
 
 test "a browser without WebGPU is told so" {

@@ -31,6 +31,17 @@ pub fn Camera.follow(edit self, motion: Motion) {
   @zoom.follow(motion, across, down, closest)
 }
 
+const following_scale = 2.6
+
+// Moves this share of the way toward a close view of a point.
+pub fn Camera.approach(edit self, point: Vec2, share: F64) {
+  (x, y) = @pixel_of(point)
+  (middle_x, middle_y) = (@width / 2.0, @height / 2.0)
+  scale = 1.0 + max(following_scale / @zoom.scale - 1.0, 0.0) * share * 0.4
+  (dx, dy) = ((middle_x - x) * share, (middle_y - y) * share)
+  @follow(Motion { x: middle_x, y: middle_y, dx, dy, scale })
+}
+
 pub fn Camera.view(self) -> Camera2d {
   size = vec2(F32(@width), F32(@height)) / F32(@fit() * @zoom.scale)
   middle = vec2(F32(@zoom.x - 0.5), F32(@zoom.y - 0.5)) * picture

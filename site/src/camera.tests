@@ -19,3 +19,10 @@ test "zooming keeps the point under the pointer where it is" {
   expect (x - 400.0).abs() < 0.1 and (y - 300.0).abs() < 0.1
   expect camera.view().size.x.is_near(1780.0 / 3, 0.1)
 }
+
+test "approaching a point closes in on it" {
+  var camera = camera_of(1200.0, 700.0)
+  for _ in 0..400 { camera.approach(vec2(300, -150), 0.05) }
+  expect (camera.point_under(600.0, 350.0) - vec2(300, -150)).length() < 1
+  expect camera.zoom.scale > 2.5
+}

@@ -4,6 +4,8 @@ import extra/gestures { Motion }
 import widgets/toasts
 import ./camera { Camera }
 import ./rules/climate { Dryness }
+import ./rules/elephant { Elephant }
+import ./rules/herd { Herd }
 import ./scene/focus { Focus }
 import ./tool { Tool }
 import ./ui/names
@@ -31,6 +33,7 @@ pub var speed: Speed = if Window.matches_media("(prefers-reduced-motion: reduce)
 }
 
 pub var focus = Focus {}
+pub var is_following = false
 var unspent_ticks = 0.25
 
 pub fn advance(seconds: F64) {
@@ -42,13 +45,18 @@ pub fn advance(seconds: F64) {
 
   if @speed != :paused { @world.animate(F32(seconds)) }
   @world.settle(F32(seconds))
+  keep_up_with_chosen(seconds)
 }
 
 pub fn resize(width: F64, height: F64) {
   if (width, height) != (@camera.width, @camera.height) { @camera.resize(width, height) }
 }
 
-pub fn move_camera(motion: Motion) { @camera.follow(motion) }
+// The viewer can zoom in while following an elephant, but dragging or zooming out lets her go.
+pub fn move_camera(motion: Motion) {
+  if motion.scale <= 1.0 { @is_following = false }
+  @camera.follow(motion)
+}
 
 pub fn set_speed(speed: Speed) { @speed = speed }
 
@@ -65,6 +73,24 @@ pub fn plan_good_years() { @world.savanna.country.climate.plan_good_years() }
 
 fn next_year() -> Int { @world.savanna.today().year + 1 }
 
+// ## The chosen elephant
+
+pub fn chosen() -> (Herd, Elephant)? { @world.savanna.find(try @focus.chosen) }
+
+pub fn choose(id: Int?) {
+  @focus.chosen = id
+  if id is none { @is_following = false }
+}
+
+pub fn toggle_following() {
+  @is_following = not @is_following and @focus.chosen is not none
+}
+
+fn keep_up_with_chosen(seconds: F64) {
+  walker = @world.cast.walkers.get(@focus.chosen else return) else return choose(none)
+  if @is_following { @camera.approach(walker.middle(), min(seconds * 3.0, 1.0)) }
+}
+
 // ## The pointer
 
 pub fn set_tool(tool: Tool) { @focus.tool = tool }
@@ -74,7 +100,7 @@ pub fn point_at(at: Vec2?) { @focus.pointer = at }
 pub fn tap(at: Vec2) {
   site = @focus.tool.site_near(@world.savanna.country, at)
   match @focus.tool {
-    :look => {}
+    :look => choose(@world.cast.near(at))
     :dig => if site is some(place) { dig(place) }
     :fill => if site is some(place) { fill_in(place) }
   }
@@ -91,8 +117,7 @@ fn fill_in(place: Size) {
 }
 
 fn who_remembers(place: Size) -> Text {
-  members = @world.savanna.herds().flat_map(herd => herd.family.members)
-  match members.count(member => member.beads.any(bead => bead.place == place)) {
+  match @world.savanna.elephants().count(member => member.beads.any(bead => bead.place == place)) {
     0 => "No elephant remembers it."
     1 => "One elephant remembers it."
     count => "{count} elephants remember it."

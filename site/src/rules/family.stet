@@ -23,6 +23,10 @@ pub fn Family.choose(edit self, outlook: Outlook) {
   @following = recall.best(@members, outlook)
 }
 
+pub fn Family.is_following(self, leader: Int, memory: Memory) -> Bool {
+  @following is some(recall) and recall.leader == leader and recall.memory == memory
+}
+
 pub fn Family.remembers(self, place: Size) -> Bool {
   @members.any(member => member.beads.any(bead => bead.place == place))
 }

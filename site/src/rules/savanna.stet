@@ -1,6 +1,7 @@
 // The whole world, and its clock. Nothing here knows how it's drawn.
 import ./climate { Today }
 import ./country { Country }
+import ./elephant { Elephant }
 import ./herd { Herd }
 import ./population { Population }
 import ./well { Well }
@@ -35,6 +36,19 @@ pub fn Savanna.with_history(seed: Int) -> Savanna {
 pub fn Savanna.today(self) -> Today { @country.climate.today() }
 
 pub fn Savanna.herds(self) -> read List<Herd> { @population.herds }
+
+pub fn Savanna.elephants(self) -> List<Elephant> { @herds().flat_map(herd => herd.family.members) }
+
+// Returns none if the elephant has died.
+pub fn Savanna.find(self, id: Int) -> (Herd, Elephant)? {
+  for herd in @herds() {
+    for member in herd.family.members {
+      if member.id == id { return (herd, member) }
+    }
+  }
+
+  none
+}
 
 pub fn Savanna.step(edit self) {
   @tick += 1

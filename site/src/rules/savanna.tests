@@ -1,5 +1,4 @@
 import ./climate { Dryness }
-import ./elephant { Elephant }
 import ./event { Event }
 import ./memory { Memory }
 import ./recall
@@ -7,10 +6,6 @@ import ./recall
 fn run_years(edit savanna: Savanna, years: Int) -> ignorable List<Event> {
   for _ in 0..years * ticks_per_year { savanna.step() }
   replace(edit savanna.country.events, [])
-}
-
-fn elephants(savanna: Savanna) -> List<Elephant> {
-  savanna.herds().flat_map(herd => herd.family.members)
 }
 
 fn drinks_at_springs(savanna: Savanna, events: [Event]) -> Int {
@@ -71,19 +66,19 @@ test "with every well filled they all die, and strangers with no memories come w
 
   for place in places { savanna.dig(place) }
   while savanna.herds().is_empty() { savanna.step() }
-  expect elephants(savanna).all(elephant => elephant.beads.is_empty())
+  expect savanna.elephants().all(elephant => elephant.beads.is_empty())
   run_years(edit savanna, 20)
   expect savanna.herds().size >= 4
 }
 
 test "over four centuries, nobody is copied or lost" {
   var savanna = Savanna(each(1..=5))
-  founders = elephants(savanna).size
+  founders = savanna.elephants().size
   events = run_years(edit savanna, 400)
   arrivals = events.count(event => event.what is :born(_))
     + 5 * events.count(event => event.what is :wandered_in)
   deaths = events.count(event => event.what is :died(_, _, _))
-  expect Set.of(elephants(savanna).map(elephant => elephant.id)).size
+  expect Set.of(savanna.elephants().map(elephant => elephant.id)).size
     == founders + arrivals - deaths
 }
 
@@ -143,7 +138,7 @@ test "every bead is of a real visit, and every choice is the best" (
       for herd in savanna.herds() { expect_best_choice(savanna, herd) }
     }
 
-    for elephant in elephants(savanna) {
+    for elephant in savanna.elephants() {
       expect elephant.beads.all(bead => visits.has((elephant.id, bead)))
     }
   }

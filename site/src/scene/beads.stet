@@ -46,9 +46,7 @@ pub fn add_string(
     (home, color) = (place(walker, k, count, time), palette.of_dryness(memory.dryness))
     risen = if k == count - 1 { how_far_risen(herd, memory, elephant.id) } else { 1 }
     at = land.places[memory.place].mix(home, risen) - vec2(0, risen * (1 - risen) * 90)
-    is_followed = herd.family.following is some(recall)
-      and recall.leader == elephant.id
-      and recall.memory == memory
+    is_followed = herd.family.is_following(elephant.id, memory)
     if is_followed {
       inks.push(ink.spot(:glow, at, 15 + sin(time * 4) * 2, color.mix(srgb(0xfff3d0), 0.5)))
     }

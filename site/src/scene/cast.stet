@@ -63,6 +63,12 @@ fn Cast.move(edit self, herd: Herd, savanna: Savanna) {
   }
 }
 
+// The elephant that a tap here is meant for. Its aim needn't be exact.
+pub fn Cast.near(self, at: Vec2) -> Int? {
+  walker = try @walkers.values().min_by(walker => (walker.middle() - at).length())
+  if (walker.middle() - at).length() < 45 { walker.id } else { none }
+}
+
 pub fn Cast.middle_of(self, herd: Herd) -> Vec2 {
   var sum = Vec2.zero()
   for member in herd.family.members { sum += @walkers[member.id].at }

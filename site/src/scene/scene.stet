@@ -27,7 +27,7 @@ pub fn draw(canvas: HTMLCanvasElement, world: World, camera: Camera2d, focus: Fo
     draw_inks(edit pass, overlay.on_the_ground(world, focus), pixel_size)
     draw_figures(edit pass, world, pixel_size)
     draw_sky(edit pass, world.season, pixel_size)
-    draw_inks(edit pass, overlay.in_the_air(world), pixel_size)
+    draw_inks(edit pass, overlay.in_the_air(world, focus), pixel_size)
   })
 }
 

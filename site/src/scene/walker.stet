@@ -44,6 +44,8 @@ pub fn Walker.step(edit self, station: Station) {
 // This is 1 at about 35. They go on growing a little all their lives.
 pub fn Walker.size(self) -> F32 { 1.14 - 0.72 * (@age * -0.048).exp() }
 
+pub fn Walker.middle(self) -> Vec2 { @at + vec2(0, -15) * @size() }
+
 pub fn Walker.shadow(self) -> Shadow {
   Shadow {
     at: @at + vec2(3, 0) * @size(),

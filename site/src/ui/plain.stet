@@ -5,6 +5,7 @@ import graphics
 import extra/gestures
 import ../scene/scene
 import ../state
+import ./card { Card }
 import ./labels { Labels }
 
 var screen: HTMLCanvasElement? = none
@@ -66,6 +67,7 @@ pub view Plain() {
       }
     ></canvas>
     <Labels/>
+    <Card/>
     if @has_gpu == false { <p class="no-gpu">"This page needs WebGPU."</p> }
   </div>
 }

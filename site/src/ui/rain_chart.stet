@@ -17,11 +17,15 @@ pub view RainChart() {
   </div>
 }
 
+// The years that the chosen elephant remembers are marked with beads.
 view Past() {
   live first_year = max(@record.size - years_shown, 0)
+  live memories = state.chosen().map(((_, elephant)) => elephant.beads) else []
 
   <div class="bars" role="img" aria-label="The rain of the last {@record.size - @first_year} years">
-    for year in @first_year..@record.size { <Bar dryness={@record[year]}/> }
+    for year in @first_year..@record.size {
+      <Bar dryness={@record[year]} class.remembered={@memories.any(bead => bead.year == year)}/>
+    }
   </div>
 }
 
