@@ -30,6 +30,18 @@ canvas { position: absolute; inset: 0; width: 100%; height: 100%; touch-action: 
 .labels > span { position: absolute; left: 0; top: 0; transform: translateX(-50%); white-space: nowrap; }
 .labels .well { font: italic 0.78rem/1 var(--font-heading); color: #fff8e6; text-shadow: 0 0 3px #2a1a0e, 0 1px 2px #2a1a0e; }
 
+/* The story */
+.story { position: absolute; inset: auto 3.5rem 0.7rem; display: grid; gap: 0.25rem; justify-items: center; pointer-events: none; }
+.story button {
+  display: block; height: auto; min-height: 0; padding: 0.2rem 0.8rem; border: 0; border-radius: 1rem; opacity: 1;
+  font: 1rem/1.35 var(--font-heading); white-space: normal; color: var(--paper); background: #211812d0;
+  pointer-events: auto; animation: appear 0.5s;
+}
+.story button:disabled { pointer-events: none; }
+.story button:not(:last-child) { font-size: 0.88rem; background: #211812a8; }
+.story .bead { margin-right: 0.45em; }
+@keyframes appear { from { opacity: 0; } }
+
 /* The chosen elephant */
 aside {
   position: absolute; top: 0.8rem; right: 0.8rem; width: 19.5rem; max-height: calc(100% - 1.6rem); overflow: auto;
@@ -86,6 +98,9 @@ main > footer { display: grid; grid-template-columns: auto minmax(0, 1fr) auto; 
   .past .bars { gap: 0; }
   .plan .bars { gap: 1px; }
   .date { width: auto; }
+  .story { left: 0.5rem; }
+  .story button { font-size: 0.88rem; }
+  .story button:nth-last-child(3) { display: none; }
   aside, aside.left { inset: 0.5rem 0.5rem auto; width: auto; max-height: 42%; }
   main > footer button { padding-inline: 0.4rem; font-size: 0.8rem; }
   .actions button svg { display: none; }

@@ -10,7 +10,7 @@ import ./scene/focus { Focus }
 import ./scene/ink { Ink }
 import ./scene/overlay
 import ./scene/way
-import ./ui/names
+import ./story/names
 
 with test_tabs
 

@@ -8,7 +8,7 @@ import ./rules/elephant { Elephant }
 import ./rules/herd { Herd }
 import ./scene/focus { Focus }
 import ./tool { Tool }
-import ./ui/names
+import ./story/names
 import ./world { World }
 
 // On this land most families meet the first drought with an elder who remembers, and one doesn't.

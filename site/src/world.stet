@@ -1,6 +1,6 @@
 // The savanna, together with all that moves only for the eye.
 import ./rules/event { Event }
-import ./rules/savanna { Savanna }
+import ./rules/savanna { Savanna, ticks_per_year }
 import ./scene/cast { Cast }
 import ./scene/figure { Figure }
 import ./scene/flora { Prop }
@@ -8,6 +8,7 @@ import ./scene/remains { Remains }
 import ./scene/scenery
 import ./scene/pond { Pond }
 import ./scene/season { Season }
+import ./story/journal { Journal }
 
 // There is a pond for each well, in the same order.
 pub type World {
@@ -15,6 +16,7 @@ pub type World {
   pub readonly season: Season,
   pub readonly props: List<Prop>,
   pub readonly remains: List<Remains> = [],
+  pub readonly journal: Journal = Journal(),
   pub readonly cast: Cast = Cast(),
   pub readonly ponds: List<Pond> = [],
 }
@@ -34,6 +36,7 @@ pub fn World.new(seed: Int) -> World {
 // Moves the world on by one tick.
 pub fn World.step(edit self) {
   @savanna.step()
+  if @savanna.tick % ticks_per_year == 0 { @journal.note_weather(@savanna.country.climate.record) }
   for event in replace(edit @savanna.country.events, []) { @witness(event) }
   for edit remains in @remains { remains.step() }
   @remains.retain(remains => not remains.is_gone())
@@ -42,6 +45,7 @@ pub fn World.step(edit self) {
 }
 
 fn World.witness(edit self, event: Event) {
+  @journal.note(event, @savanna)
   if event.what is :died(elephant, _, _) and @cast.walkers.get(elephant.id) is some(body) {
     @remains.push(Remains { body, memories: elephant.beads })
   }
@@ -50,6 +54,7 @@ fn World.witness(edit self, event: Event) {
 // Ripples and leaves move at one speed, however fast the years go by.
 pub fn World.animate(edit self, seconds: F32) {
   @season.animate(@savanna, seconds)
+  @journal.age(seconds)
   for edit remains in @remains { remains.seconds += seconds }
 }
 

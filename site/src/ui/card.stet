@@ -7,7 +7,7 @@ import ../rules/herd { Herd }
 import ../rules/memory { Memory }
 import ../rules/recall
 import ../state
-import ./names
+import ../story/names
 import ./swatch { Bead }
 
 // The card is drawn from this, which changes far less often than the world does.

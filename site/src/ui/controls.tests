@@ -1,4 +1,4 @@
-import test_tabs { BrowserTab, css, open_blank_tab, wait }
+import test_tabs { BrowserTab, becomes_true, css, open_blank_tab, wait }
 import ../page_helpers { open_page }
 
 with test_tabs
@@ -68,4 +68,17 @@ test "it starts paused for someone who has asked for less motion" {
   tab.set_reduced_motion(true)
   tab.visit("/")
   expect tab.attribute("Pause", "aria-pressed") == "true"
+}
+
+test "the story tells of an elder who turns for a spring, and pressing the line finds her" {
+  set_time_limit(2m)
+  tab = open_page().tab
+  tab.click("Watch the years")
+  expect becomes_true(20s, () => tab.has_text(css(".story"), " turns for "))
+
+  tab.click("Pause")
+  line = tab.texts(css(".story button")).first_where(text => text.contains(" turns for ")) else ""
+  tab.click(line)
+  expect line.starts_with("{tab.texts(css("aside h2"))[0]}, turns for ")
+  expect tab.has_text(css(".memories"), "best match")
 }

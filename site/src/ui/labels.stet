@@ -1,7 +1,7 @@
 // Words that lie over the plain, and move with it.
 import shading { Vec2, vec2 }
 import ../state
-import ./names
+import ../story/names
 
 data WellLabel { key place: Size, name: Text, at: Vec2 }
 

@@ -7,6 +7,7 @@ import ../scene/scene
 import ../state
 import ./card { Card }
 import ./labels { Labels }
+import ./story { Story }
 
 var screen: HTMLCanvasElement? = none
 var has_gpu: Bool? = none
@@ -67,6 +68,7 @@ pub view Plain() {
       }
     ></canvas>
     <Labels/>
+    <Story/>
     <Card/>
     if @has_gpu == false { <p class="no-gpu">"This page needs WebGPU."</p> }
   </div>

@@ -1,0 +1,51 @@
+import ../rules/helpers { elephant_with }
+import ../rules/savanna { ticks_per_year }
+
+// Every line that's written in a world's first years.
+fn story_of(seed: Int, years: Int) -> List<Text> {
+  var savanna = Savanna.with_history(seed), journal = Journal(), story = List<Text>()
+  for _ in 0..years * ticks_per_year {
+    savanna.step()
+    for event in replace(edit savanna.country.events, []) {
+      journal.note(event, savanna)
+      for line in replace(edit journal.lines, []) { story.push(line.text) }
+    }
+  }
+
+  story
+}
+
+test "a drought is told as elders turning for springs, and then their families arriving" {
+  story = story_of(each(1..=4), 6)
+  turns = story.find_where(line => line.contains(" turns for ") and line.contains(" Spring."))
+  arrives = story.find_where(line => line.contains("knows the way too"))
+  expect (turns else 999) < (arrives else -1)
+}
+
+test "two centuries can be told without a well or an elephant that has no name" {
+  expect story_of(each(1..=4), 200).size > 200
+}
+
+test "an obituary names a well only if a memory of drought is lost with her" {
+  savanna = Savanna(1)
+  (spring, pool) = (savanna.country.wells[0].place, savanna.country.wells[4].place)
+  elder = elephant_with(1, -64, [(pool, 20), (spring, 90)])
+  expect obituary(elder, :thirst, [pool], savanna) == "Zuri dies of thirst at 64."
+  expect obituary(elder, :old_age, [pool, spring], savanna)
+    == "Zuri dies at 64. No one left in her family remembers Moon Spring."
+}
+
+test "only the latest three lines show, each for twelve seconds" {
+  var journal = Journal()
+  for record in [[20, 90], [90, 80], [80, 30], [30, 60], [60, 99]] {
+    journal.note_weather(record.map(n => Dryness(n)))
+  }
+
+  journal.age(7)
+  journal.note_weather([99, 5])
+  expect journal.lines.map(line => line.text)
+    == ["The rains return.", "The rains fail.", "The rains return."]
+
+  journal.age(7)
+  expect journal.lines.size == 1
+}

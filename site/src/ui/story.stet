@@ -1,0 +1,16 @@
+// The latest lines of the journal. Pressing one finds the elephant that it's about.
+import ../state
+import ./swatch { Bead }
+
+live lines = state.world.journal.lines
+
+pub view Story() {
+  <div class="story" role="log" aria-label="What's happening">
+    for line in @lines {
+      <button disabled={line.about is none} on.click={state.choose(line.about)}>
+        if line.bead is some(dryness) { <Bead dryness={dryness}/> }
+        {line.text}
+      </button>
+    }
+  </div>
+}
