@@ -85,7 +85,10 @@ fn gives_birth(family: Family, edit country: Country) -> Bool {
 }
 
 fn Population.add_calf(edit self, edit country: Country, herd: Size) {
-  calf = Elephant(@census.elephant_id(@herds), country.climate.today().year)
+  var calf = Elephant(@census.elephant_id(@herds), country.climate.today().year)
+
+  // It's born thirsty, so that it drinks at the very first well that it's taken to.
+  calf.pass_month()
   country.report(@herds[herd].id, :born(calf.id))
   @herds[herd].family.add(calf)
 }

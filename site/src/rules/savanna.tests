@@ -1,5 +1,6 @@
 import ./climate { Dryness }
 import ./event { Event }
+import ./herd { drinking_ticks }
 import ./memory { Memory }
 import ./recall
 
@@ -108,6 +109,12 @@ fn watch_one_tick(edit savanna: Savanna, edit visits: Set<(Int, Memory)>) {
     for herd in savanna.herds() {
       if herd.position(savanna.country.land) != savanna.country.land.places[well.place] { continue }
       for member in herd.family.members { _ = visits.add((member.id, visit)) }
+
+      // If there was water to spare, even the newest calf remembers the place.
+      has_just_drunk = herd.activity == :drinking and herd.pause == drinking_ticks
+      if has_just_drunk and well.water > 0 {
+        expect herd.family.members.all(member => member.beads.has(visit))
+      }
     }
   }
 }
