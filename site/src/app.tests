@@ -198,12 +198,12 @@ test "the viewer digs a well in bare ground, and fills a spring" {
   page.run(3s)
   page.draw()
   expect is_water(page.color_at(site)) and is_earth(page.color_at(spring))
-  expect page.tab.is_visible("You dug Swallow Well. No elephant remembers it.")
+  expect page.tab.is_visible("You dug Weaver Well. No elephant remembers it.")
   expect page.tab.has_text(css(".toasts"), "You filled Moon Spring.")
 
   // The new well's name is just below it.
   (label, (x, y)) =
-    (page.tab.bounding_box(css(".labels .well", text: "Swallow Well")), page.camera.pixel_of(site))
+    (page.tab.bounding_box(css(".labels .well", text: "Weaver Well")), page.camera.pixel_of(site))
   expect (label.x + label.width / 2.0 - x).abs() < 2.0 and y < label.y < y + 30.0
 }
 

@@ -11,14 +11,14 @@ import ./recall { Outlook, remembers_nothing_usable }
 pub fn pasture(edit country: Country, from: Size, home: Size) -> Size {
   is_parched = weather(country.climate.today().dryness) is :dry | :drought
   is_coming_home = not is_parched and fertility(country.land.places[from]) < 0.45
-  reach = if is_parched { 200 } else if is_coming_home { 750 } else { 380 }
+  reach = if is_parched { 200 } else if is_coming_home { 750 } else { 520 }
 
   var best = from, best_appeal = F32.min_value()
   for place, distance in country.land.distances[from] {
     is_at_well = country.find_well(place) is not none
     if distance > reach or (is_at_well and not is_coming_home) { continue }
     grass = min(fertility(country.land.places[place]), 0.7) + F32(country.rng.float()) * 0.4
-    homesickness = F32(country.land.distances[home][place]) / 1400
+    homesickness = F32(country.land.distances[home][place]) / 700
     appeal = (if is_at_well { grass * 1.3 } else { grass }) - homesickness
     if appeal > best_appeal { (best, best_appeal) = (place, appeal) }
   }

@@ -2,7 +2,7 @@ import ../rules/savanna { ticks_per_month }
 
 test "everyone is at the well when the family drinks, and each living elephant has one body" {
   var savanna = Savanna.with_history(each(1..=3)), cast = Cast(), drinks = 0
-  for _ in 0..12 * ticks_per_year {
+  for _ in 0..16 * ticks_per_year {
     savanna.step()
     cast.step(savanna)
     expect cast.walkers.size == savanna.herds().sum(herd => herd.family.members.size)

@@ -11,7 +11,7 @@ fn date(tab: BrowserTab) -> List<Text> { tab.texts(css(".date h2, .date .weather
 test "a year takes fifteen seconds, or less at speed, and none passes in a pause" {
   set_time_limit(2m)
   tab = open_page().tab
-  expect date(tab) == ["Year 52", "lush"]
+  expect date(tab) == ["Year 52", "good"]
   wait(15s)
   expect date(tab)[0] == "Year 53"
 
