@@ -25,6 +25,18 @@ canvas { position: absolute; inset: 0; width: 100%; height: 100%; touch-action: 
 .tool-dig, .tool-fill { cursor: crosshair; }
 .toasts { --toasts-inset: 0.8rem 0 auto 0; margin-inline: auto; }
 
+/* The title */
+.masthead {
+  position: absolute; z-index: 1; inset: 0 0 auto; display: flex; gap: 0.4rem; align-items: start; padding: 0.7rem 1rem 2rem;
+  color: var(--paper); background: linear-gradient(#211812a0, transparent); pointer-events: none;
+}
+.masthead hgroup { flex: 1; text-shadow: 0 1px 3px #211812; }
+.masthead h1 { margin: 0; font-size: 1.5rem; font-weight: 500; line-height: 1.15; }
+.masthead p { display: flex; gap: 0.5rem; align-items: center; margin: 0; font-size: 0.85rem; color: inherit; }
+.masthead button { border-color: transparent; color: var(--paper); background: #211812d0; pointer-events: auto; }
+.help { width: min(36rem, 92vw); }
+.help h2 { font-size: 1.25rem; }
+
 /* Words on the plain */
 .labels { position: absolute; inset: 0; pointer-events: none; }
 .labels > span { position: absolute; left: 0; top: 0; transform: translateX(-50%); white-space: nowrap; }
@@ -44,7 +56,7 @@ canvas { position: absolute; inset: 0; width: 100%; height: 100%; touch-action: 
 
 /* The chosen elephant */
 aside {
-  position: absolute; top: 0.8rem; right: 0.8rem; width: 19.5rem; max-height: calc(100% - 1.6rem); overflow: auto;
+  position: absolute; top: 4.2rem; right: 0.8rem; width: 20rem; max-height: calc(100% - 5rem); overflow: auto;
   padding: 0.7rem 0.9rem; border-radius: 0.7rem; font-size: 0.85rem; color: var(--paper); background: #211812ec;
 }
 aside.left { right: auto; left: 0.8rem; }
@@ -101,7 +113,10 @@ main > footer { display: grid; grid-template-columns: auto minmax(0, 1fr) auto; 
   .story { left: 0.5rem; }
   .story button { font-size: 0.88rem; }
   .story button:nth-last-child(3) { display: none; }
-  aside, aside.left { inset: 0.5rem 0.5rem auto; width: auto; max-height: 42%; }
+  aside, aside.left { inset: 3.4rem 0.5rem auto; width: auto; max-height: 33%; }
+  .masthead { padding-inline: 0.6rem; }
+  .masthead h1 { font-size: 1.05rem; line-height: 2; }
+  .masthead p { display: none; }
   main > footer button { padding-inline: 0.4rem; font-size: 0.8rem; }
   .actions button svg { display: none; }
 }

@@ -53,6 +53,8 @@ pub fn Camera.point_under(self, x: F64, y: F64) -> Vec2 {
   @view().top_left + vec2(F32(x / @width), F32(y / @height)) * @view().size
 }
 
+pub fn Camera.middle(self) -> Vec2 { @point_under(@width / 2.0, @height / 2.0) }
+
 pub fn Camera.pixel_of(self, point: Vec2) -> (F64, F64) {
   share = (point - @view().top_left).over(@view().size)
   (F64(share.x) * @width, F64(share.y) * @height)

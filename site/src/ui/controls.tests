@@ -1,5 +1,7 @@
 import test_tabs { BrowserTab, becomes_true, css, open_blank_tab, wait }
 import ../page_helpers { open_page }
+import ../state { first_seed }
+import ../world { World }
 
 with test_tabs
 
@@ -81,4 +83,51 @@ test "the story tells of an elder who turns for a spring, and pressing the line 
   tab.click(line)
   expect line.starts_with("{tab.texts(css("aside h2"))[0]}, turns for ")
   expect tab.has_text(css(".memories"), "best match")
+}
+
+test "the keys pause, pick a tool and find the oldest elephant" {
+  tab = open_blank_tab()
+  tab.visit("/")
+  tab.press("p")
+  tab.press("d")
+  expect tab.attribute("Pause", "aria-pressed") == "true"
+    and tab.attribute("Dig", "aria-pressed") == "true"
+
+  tab.press("u")
+  expect tab.has_text(css(".toasts"), "You dug ")
+
+  tab.press("o")
+  oldest_age = World(first_seed).savanna.elephants().map(elephant => elephant.age(52)).max() else 0
+  expect tab.texts(css("aside h2"))[0].ends_with(", {oldest_age}")
+  tab.press("escape")
+  expect tab.count(css("aside")) == 0
+}
+
+test "the help opens and closes" {
+  tab = open_blank_tab()
+  tab.visit("/")
+  tab.click("Help")
+  expect tab.is_visible("How they find water")
+  tab.click("Back to the plain")
+  expect not tab.is_visible("How they find water")
+}
+
+test "moving to another land asks first, and leaves the dug wells behind" {
+  tab = open_blank_tab()
+  tab.visit("/")
+  tab.press("d")
+  tab.press("u")
+  tab.click("Another land")
+  expect tab.has_text(css(".labels"), " Well")
+  tab.click("Move")
+  expect not tab.has_text(css(".labels"), " Well")
+}
+
+test "everything fits on a phone" {
+  set_time_limit(2m)
+  tab = open_page(390, 800).tab
+  tab.click("Find the oldest")
+  for box in tab.bounding_boxes(css("footer button, .masthead button, .bars, aside")) {
+    expect box.x >= 0.0 and box.x + box.width <= 390.0 and box.y + box.height <= 800.0
+  }
 }

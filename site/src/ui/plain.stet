@@ -1,8 +1,10 @@
 // The canvas, the loop that draws on it, and what the pointer does there.
 import browser
+import extra/zoomable/buttons { Buttons }
 import gpu
 import graphics
 import extra/gestures
+import ../camera { closest }
 import ../scene/scene
 import ../state
 import ./card { Card }
@@ -43,6 +45,7 @@ task play {
 
 pub view Plain() {
   var pointers = gestures.Pointers()
+  live scale = state.camera.zoom.scale
 
   <div class="plain">
     <canvas
@@ -70,6 +73,7 @@ pub view Plain() {
     <Labels/>
     <Story/>
     <Card/>
+    <Buttons can_zoom_in={@scale < closest} can_zoom_out={@scale > 1.0} on.zoom={state.zoom_by(value)}/>
     if @has_gpu == false { <p class="no-gpu">"This page needs WebGPU."</p> }
   </div>
 }
