@@ -35,6 +35,7 @@ canvas { position: absolute; inset: 0; width: 100%; height: 100%; touch-action: 
 .masthead p { display: flex; gap: 0.5rem; align-items: center; margin: 0; font-size: 0.85rem; color: inherit; }
 .masthead button { border-color: transparent; color: var(--paper); background: #211812d0; pointer-events: auto; }
 .help { width: min(36rem, 92vw); }
+.help p { color: inherit; }
 .help h2 { font-size: 1.25rem; }
 
 /* Words on the plain */

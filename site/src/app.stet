@@ -11,7 +11,10 @@ import ./ui/plain { Plain }
 view Page() {
   var listener = Listener()
 
-  <main class="dark" on.keydown={if @listener.press(event, commands.all) is some(action) { commands.run(action) }}>
+  <main
+    class="dark"
+    on.keydown={if @listener.press(event, commands.all) is some(action) { commands.run(action) }}
+  >
     <Masthead/>
     <Plain/>
     <Controls/>

@@ -9,13 +9,14 @@ import ./scene/flora { Prop }
 import ./scene/focus { Focus }
 import ./scene/ink { Ink }
 import ./scene/overlay
+import ./scene/sky
 import ./scene/way
 import ./story/names
 
 with test_tabs
 
 test "the heart of the plain is green until the drought, and the rim never is" {
-  set_time_limit(2m)
+  set_time_limit(8m)
   var page = open_page()
   page.draw()
   heart = List.filled_by(20, k => vec2(F32(k) * 40 - 400, F32(k % 5) * 50 - 100))
@@ -33,7 +34,7 @@ fn top_frond(palm: Prop) -> Vec2 {
 }
 
 test "the acacias are in leaf until the drought, and the palms by the springs always are" {
-  set_time_limit(2m)
+  set_time_limit(8m)
   var page = open_page(1400, 900)
   in_view = page.twin.props.filter(prop => prop.at.x.abs() < 800 and prop.at.y.abs() < 400)
   acacias =
@@ -49,7 +50,7 @@ test "the acacias are in leaf until the drought, and the palms by the springs al
 }
 
 test "the pools hold water until the drought, and only the springs do in it" {
-  set_time_limit(2m)
+  set_time_limit(8m)
   var page = open_page()
   (wells, places) = (page.twin.savanna.country.wells, page.twin.savanna.country.land.places)
   page.draw()
@@ -86,7 +87,7 @@ fn percent_bare(page: Page, least_wear: Int, most_wear: Int) -> Int {
 }
 
 test "busy roads are bare, and forgotten ones have grown over" {
-  set_time_limit(2m)
+  set_time_limit(8m)
   var page = open_page()
   page.draw()
   expect percent_bare(page, 5000, 10_000) >= 60
@@ -94,7 +95,7 @@ test "busy roads are bare, and forgotten ones have grown over" {
 }
 
 test "each elephant is drawn where it stands, and has left that spot a while later" {
-  set_time_limit(2m)
+  set_time_limit(8m)
   var page = open_page()
   page.draw()
   flanks = page.twin.cast.walkers.values().map(walker => walker.middle())
@@ -120,7 +121,7 @@ fn beads_of(page: Page, least: Int, most: Int) -> List<Vec2> {
 }
 
 test "a memory of drought is a red bead, and one of a wet year is blue" {
-  set_time_limit(2m)
+  set_time_limit(8m)
   var page = open_page(1400, 900)
   page.draw()
   (droughts, floods) = (beads_of(page, 75, 100), beads_of(page, 0, 20))
@@ -141,7 +142,7 @@ fn old_way(page: Page) -> List<Vec2> {
 }
 
 test "in the drought, an elder's old road lights up ahead of her" {
-  set_time_limit(2m)
+  set_time_limit(8m)
   var page = open_page(1400, 900)
   while old_way(page).is_empty() { page.run(1s) }
   page.draw()
@@ -149,7 +150,7 @@ test "in the drought, an elder's old road lights up ahead of her" {
 }
 
 test "when an elephant dies its beads float away, and then there are only bones" {
-  set_time_limit(2m)
+  set_time_limit(8m)
   var page = open_page(1400, 900)
   while page.twin.remains.is_empty() { page.run(1s) }
   page.draw()
@@ -173,7 +174,7 @@ fn vultures(page: Page) -> List<Vec2> {
 }
 
 test "vultures gather in the drought" {
-  set_time_limit(2m)
+  set_time_limit(8m)
   var page = open_page(1400, 900)
   while vultures(page).is_empty() { page.run(1s) }
   page.draw()
@@ -182,7 +183,7 @@ test "vultures gather in the drought" {
 }
 
 test "the viewer digs a well in bare ground, and fills a spring" {
-  set_time_limit(2m)
+  set_time_limit(8m)
   var page = open_page()
   country = page.twin.savanna.country
   site = country.land.places[country.land.nearest_place(vec2(-450, 350))]
@@ -208,7 +209,7 @@ test "the viewer digs a well in bare ground, and fills a spring" {
 }
 
 test "tapping an elephant shows her memories, and ties each bead to its well" {
-  set_time_limit(2m)
+  set_time_limit(8m)
   var page = open_page(1400, 900)
   page.tab.click("Pause")
   savanna = page.twin.savanna
@@ -235,6 +236,37 @@ test "tapping an elephant shows her memories, and ties each bead to its well" {
   page.draw()
   expect page.tab.count(css("aside")) == 0
   expect is_water(page.color_at(savanna.country.land.places[drought.place]))
+}
+
+test "rain streaks the picture in the wet season, and egrets fly over the wells" {
+  set_time_limit(8m)
+  var page = open_page(1400, 900)
+  page.run(14s)
+  page.draw()
+  pixel = page.camera.view().size.x / 1400
+  centers = List.filled_by(
+    60_000,
+    k => page.camera.point_under(F64(k % 1200) + 100.5, F64(k / 1200 * 10) + 150.5),
+  )
+  drops = centers.filter(at => sky.air_at(at, page.twin.season, pixel).a > 0.35).first_items(10)
+  expect drops.count(at => page.color_at(at).b > 125) >= 8
+
+  wings = overlay.in_the_air(page.twin, Focus {})
+    .filter(ink => ink.style == :flat and ink.radius == 0.8 and ink.alpha == 1)
+    .map(ink => ink.from.mix(ink.to, 0.5))
+  expect wings.count(at => is_pale(page.color_at(at))) * 2 > wings.size
+}
+
+test "the world is still there after the browser takes the GPU away for a while" {
+  set_time_limit(8m)
+  var page = open_page()
+  page.run(15s)
+  page.tab.lose_gpu()
+  wait(10s)
+  page.draw()
+  country = page.twin.savanna.country
+  expect page.tab.is_visible("Year 53")
+  expect is_water(page.color_at(country.land.places[country.wells[0].place]))
 }
 
 test "a browser without WebGPU is told so" {

@@ -58,7 +58,9 @@ pub fn move_camera(motion: Motion) {
   @camera.follow(motion)
 }
 
-pub fn zoom_by(scale: F64) { move_camera(Motion { x: @camera.width / 2.0, y: @camera.height / 2.0, scale }) }
+pub fn zoom_by(scale: F64) {
+  move_camera(Motion { x: @camera.width / 2.0, y: @camera.height / 2.0, scale })
+}
 
 pub fn set_speed(speed: Speed) { @speed = speed }
 
@@ -89,7 +91,9 @@ pub fn choose(id: Int?) {
   if id is none { @is_following = false }
 }
 
-pub fn choose_the_oldest() { choose(@world.savanna.elephants().min_by(elephant => elephant.born)?.id) }
+pub fn choose_the_oldest() {
+  choose(@world.savanna.elephants().min_by(elephant => elephant.born)?.id)
+}
 
 pub fn toggle_following() {
   @is_following = not @is_following and @focus.chosen is not none

@@ -3,7 +3,16 @@ import widgets/shortcuts { Command }
 import ../state { Speed }
 import ../tool { Tool }
 
-pub type Action = pause | speed(Speed) | tool(Tool) | use_tool | drought | good_years | oldest | follow | let_go
+pub type Action =
+  | pause
+  | speed(Speed)
+  | tool(Tool)
+  | use_tool
+  | drought
+  | good_years
+  | oldest
+  | follow
+  | let_go
 
 pub const all: List<Command<Action>> = [
   Command { id: :pause, label: "Pause or go on", keys: "p" },

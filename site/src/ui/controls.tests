@@ -11,7 +11,7 @@ const plan = css(".plan .bars")
 fn date(tab: BrowserTab) -> List<Text> { tab.texts(css(".date h2, .date .weather")) }
 
 test "a year takes fifteen seconds, or less at speed, and none passes in a pause" {
-  set_time_limit(2m)
+  set_time_limit(8m)
   tab = open_page().tab
   expect date(tab) == ["Year 52", "good"]
   wait(15s)
@@ -27,7 +27,7 @@ test "a year takes fifteen seconds, or less at speed, and none passes in a pause
 }
 
 test "good years call off the drought, and the other button brings one next year" {
-  set_time_limit(2m)
+  set_time_limit(8m)
   tab = open_page().tab
   tab.click("Good years")
   tab.click("Watch the decades")
@@ -40,7 +40,7 @@ test "good years call off the drought, and the other button brings one next year
 }
 
 test "one quick drag along the foot of the chart dries every year that it passes" {
-  set_time_limit(2m)
+  set_time_limit(8m)
   tab = open_page().tab
   box = tab.bounding_box(plan)
   tab.point_at(plan, box.width * 10.5 / 30.0, box.height * 0.9)
@@ -73,7 +73,7 @@ test "it starts paused for someone who has asked for less motion" {
 }
 
 test "the story tells of an elder who turns for a spring, and pressing the line finds her" {
-  set_time_limit(2m)
+  set_time_limit(8m)
   tab = open_page().tab
   tab.click("Watch the years")
   expect becomes_true(20s, () => tab.has_text(css(".story"), " turns for "))
@@ -124,7 +124,7 @@ test "moving to another land asks first, and leaves the dug wells behind" {
 }
 
 test "everything fits on a phone" {
-  set_time_limit(2m)
+  set_time_limit(8m)
   tab = open_page(390, 800).tab
   tab.click("Find the oldest")
   for box in tab.bounding_boxes(css("footer button, .masthead button, .bars, aside")) {

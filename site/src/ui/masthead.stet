@@ -13,7 +13,10 @@ pub view Masthead() {
   <header class="masthead">
     <hgroup>
       <h1>"The Oldest One Remembers"</h1>
-      <p><Beads drynesses={[8, 28, 45, 62, 88]}/>"Each bead is water once found, in a wet year or a dry one."</p>
+      <p>
+        <Beads drynesses={[8, 28, 45, 62, 88]}/>
+        "Each bead is water once found, in a wet year or a dry one."
+      </p>
     </hgroup>
     <button aria-label="Find the oldest" on.click={state.choose_the_oldest()}>
       <Icon name={icons.crown}/><span class="wide-only">"Find the oldest"</span>
@@ -32,11 +35,15 @@ action start_over() {
   skip if running
 
   detail = "This land and all that its elephants remember will be gone."
-  if await dialog.confirm("Move to another land?", detail: detail, accept: "Move") { state.start_over() }
+  if await dialog.confirm("Move to another land?", detail: detail, accept: "Move") {
+    state.start_over()
+  }
 }
 
 view Beads(drynesses: List<Dryness>) {
-  <span class="string">for dryness in drynesses { <Bead dryness={dryness}/> }</span>
+  <span class="string">
+    for dryness in drynesses { <Bead dryness={dryness}/> }
+  </span>
 }
 
 view Help(on.close) {

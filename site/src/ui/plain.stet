@@ -1,9 +1,9 @@
 // The canvas, the loop that draws on it, and what the pointer does there.
 import browser
-import extra/zoomable/buttons { Buttons }
 import gpu
 import graphics
 import extra/gestures
+import extra/zoomable/buttons { Buttons }
 import ../camera { closest }
 import ../scene/scene
 import ../state
@@ -73,7 +73,11 @@ pub view Plain() {
     <Labels/>
     <Story/>
     <Card/>
-    <Buttons can_zoom_in={@scale < closest} can_zoom_out={@scale > 1.0} on.zoom={state.zoom_by(value)}/>
+    <Buttons
+      can_zoom_in={@scale < closest}
+      can_zoom_out={@scale > 1.0}
+      on.zoom={state.zoom_by(value)}
+    />
     if @has_gpu == false { <p class="no-gpu">"This page needs WebGPU."</p> }
   </div>
 }
