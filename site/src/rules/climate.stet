@@ -58,10 +58,14 @@ pub fn Climate.set_year(edit self, year: Int, dryness: Dryness) {
 const drought_years: [Dryness; 5] = [62, 84, 92, 88, 80]
 
 pub fn Climate.plan_drought(edit self, first_year: Int) {
+  claim @record == old @record
+
   for ahead, dryness in drought_years { @set_year(first_year + ahead, dryness) }
 }
 
 pub fn Climate.plan_good_years(edit self) {
+  claim @record == old @record
+
   for edit dryness in @plan { dryness = good_year(edit @rng) }
   @beyond.clear()
 }
