@@ -162,7 +162,7 @@ test "when an elephant dies its beads float away, and then there are only bones"
 
   page.run(8s)
   page.draw()
-  bones = page.twin.remains[0].bones()
+  bones = page.twin.remains[0].bones(page.twin.ponds)
   expect is_pale(page.color_at(bones.at + vec2(9 * bones.facing, -4) * bones.size))
 }
 

@@ -76,7 +76,7 @@ pub fn World.figures(self) -> List<Figure> {
   var figures = @props.map(prop => Figure.prop(prop))
   for _, walker in @cast.walkers { figures.push(:elephant(walker)) }
   for remains in @remains {
-    figures.push(:bones(remains.bones()))
+    figures.push(:bones(remains.bones(@ponds)))
     if remains.sinking_body() is some(body) { figures.push(:elephant(body)) }
   }
 

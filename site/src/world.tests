@@ -1,4 +1,6 @@
+import shading { vec2 }
 import ./scene/ink { Ink }
+import ./scene/walker { Walker }
 
 test "any land opens with families on it, and runs through its first drought" {
   set_time_limit(2m)
@@ -23,4 +25,13 @@ test "an elephant's beads leave the picture soon after she dies, and her bones a
 
   for _ in 0..31 * ticks_per_year { world.step() }
   expect world.remains.all(remains => remains.body.id != id)
+}
+
+test "bones don't float on a well" {
+  world = World(1)
+  spring = world.ponds[0].at
+  (wet, dry) =
+    (Walker { id: 1, at: spring, age: 60 }, Walker { id: 2, at: spring + vec2(60, 0), age: 60 })
+  expect Remains { body: wet, memories: [], seconds: 9 }.bones(world.ponds).alpha == 0
+  expect Remains { body: dry, memories: [], seconds: 9 }.bones(world.ponds).alpha == 1
 }

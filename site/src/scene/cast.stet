@@ -1,5 +1,5 @@
 // The bodies of all the living elephants, kept in step with the rules.
-import shading { Vec2, smoothstep, vec2 }
+import shading { Vec2, vec2 }
 import ../rules/herd { Herd }
 import ../rules/savanna { Savanna, ticks_per_year }
 import ./pond { Pond }
@@ -76,9 +76,5 @@ pub fn Cast.middle_of(self, herd: Herd) -> Vec2 {
 }
 
 pub fn Cast.wade(edit self, ponds: [Pond]) {
-  for _, edit walker in @walkers {
-    pond = ponds.first_where(pond => (pond.at - walker.at).length() < pond.radius * 1.2)
-    walker.wading =
-      pond.map(near => smoothstep(0, 0.3, near.shore() - near.outward(walker.at))) else 0
-  }
+  for _, edit walker in @walkers { walker.wading = pond.depth_at(ponds, walker.at) }
 }

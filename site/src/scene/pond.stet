@@ -30,12 +30,18 @@ pub fn Pond.follow(edit self, well: Well, rate: F32) {
 }
 
 // How far out a point is, where 1 is the basin's uneven edge.
-pub fn Pond.outward(self, at: Vec2) -> F32 {
+fn Pond.outward(self, at: Vec2) -> F32 {
   flat = (at - @at).over(vec2(1, slant)) / @radius
   flat.length() + (noise(flat * 1.3 + @at) - 0.5) * 0.42 * (1 - @stones * 0.6)
 }
 
-pub fn Pond.shore(self) -> F32 { max(@level, 0).sqrt() * 0.94 }
+fn Pond.shore(self) -> F32 { max(@level, 0).sqrt() * 0.94 }
+
+// This is 0 on dry land, and 1 where the water is deep.
+pub fn depth_at(ponds: [Pond], at: Vec2) -> F32 {
+  pond = ponds.first_where(near => (near.at - at).length() < near.radius * 1.2) else return 0
+  smoothstep(0, 0.3, pond.shore() - pond.outward(at))
+}
 
 pub fn Pond.quad(self, radii: F32) -> Quad {
   Quad.rectangle(@at, vec2(2, 2 * slant) * (@radius * radii), 0)

@@ -5,6 +5,7 @@ import ../rules/savanna { ticks_per_year }
 import ./beads
 import ./ink { Ink }
 import ./palette
+import ./pond { Pond }
 import ./shadow { Shadow }
 import ./shapes { coverage, ellipse, limb }
 import ./walker { Walker }
@@ -25,8 +26,10 @@ pub fn Remains.sinking_body(self) -> Walker? {
   Walker { ..@body, gait: 0, wading: @seconds * 1.2, solidity: smoothstep(1.5, 0.3, @seconds) }
 }
 
-pub fn Remains.bones(self) -> Bones {
+// Bones that lie in a well only show when it's low.
+pub fn Remains.bones(self, ponds: [Pond]) -> Bones {
   alpha = smoothstep(0.4, 1.5, @seconds) * smoothstep(years_to_crumble, 10, @years)
+    * (1 - pond.depth_at(ponds, @body.at))
   Bones { at: @body.at, size: @body.size(), facing: @body.turning_to, alpha }
 }
 
