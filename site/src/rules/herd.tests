@@ -17,6 +17,12 @@ fn place_at(country: Country, least: Int, most: Int) -> Size {
   country.land.distances[0].find_where(distance => least <= distance <= most) else panic("none")
 }
 
+fn well_holding(place: Size, water: Size) -> Well {
+  var well = Well(place, :pan)
+  _ = well.draw(well.water - water)
+  well
+}
+
 // A grandmother with these memories, and her calf, who stand thirsty at place 0.
 fn pair_with(visits: [(Size, Dryness)]) -> Herd {
   var family = Family([elephant_with(1, -60, visits), Elephant(2, 0)])
@@ -90,4 +96,85 @@ test "a well that was found dry is tried again three years on" {
   expect herd.has_found_dry(pan)
   herd.pass_year(4)
   expect not herd.has_found_dry(pan)
+}
+
+test "a dry well that's passed on the way is crossed off too, and bare ground isn't" {
+  var country = parched_country()
+  spring = place_at(country, 700, 900)
+  route = country.land.route(0, spring)
+  country.wells = [Well(spring, :spring), well_holding(route[0].to, 0)]
+  var herd = pair_with([(spring, 85)])
+  run_until(edit herd, edit country, :drinking)
+  expect herd.found_dry.keys() == [route[0].to]
+}
+
+// The pair are twenty mouthfuls thirsty.
+test "a well is crossed off only if it runs out before everyone has had her fill" {
+  (water, is_crossed_off) = each((1, true), (19, true), (20, false), (21, false))
+  var country = parched_country()
+  pan = place_at(country, 100, 200)
+  country.wells.push(well_holding(pan, Size(water)))
+  var herd = pair_with([(pan, 20)])
+  run_until(edit herd, edit country, :drinking)
+  expect herd.has_found_dry(pan) == is_crossed_off
+}
+
+test "a family that drinks its fill at a well that it had crossed off restores that one alone" {
+  var country = parched_country()
+  spring = place_at(country, 700, 900)
+  (pan, elsewhere) = (country.land.route(0, spring)[0].to, place_at(country, 1000, 9999))
+  country.wells = [Well(spring, :spring), Well(pan, :pan)]
+  var herd = pair_with([(spring, 85)])
+  herd.found_dry = Map.of([pan, elsewhere], place => (place, 1))
+  run_until(edit herd, edit country, :drinking)
+  expect herd.place == pan and herd.found_dry.keys() == [elsewhere]
+}
+
+test "an explorer takes the road to water that's one road away" {
+  var country = parched_country(), herd = pair_with([])
+  from = country.land.nearest_place(Vec2.zero())
+  water = each(country.land.legs_from(from)).to
+  country.wells.push(Well(water, :spring))
+  herd.place = from
+  run_until(edit herd, edit country, :seeking)
+  expect herd.is_exploring() and herd.place == water
+}
+
+// A family that's a few steps along the road to a far spring, behind the eldest of three. Her
+// daughter has the next best memory, and the youngest has the worst.
+fn on_the_way(edit country: Country) -> Herd {
+  wells = [place_at(country, 700, 900), place_at(country, 400, 500), place_at(country, 250, 350)]
+  var family = Family([
+    elephant_with(1, -60, [(wells[0], 85), (wells[2], 10)]),
+    elephant_with(2, -30, [(wells[1], 60)]),
+    elephant_with(3, -10, [(wells[2], 20)]),
+  ])
+
+  family.pass_month()
+  var herd = Herd(0, family, 0, 0)
+  while herd.walked < 10 { herd.step(edit country) }
+  herd
+}
+
+test "when the leader dies between two places, the next best memory takes over at once" {
+  var country = parched_country(), herd = on_the_way(edit country)
+  for heir in [2, 3] {
+    expect herd.family.following?.leader == heir - 1
+    herd.lose(edit country, 0, :old_age)
+    expect herd.family.following?.leader == heir and not herd.is_exploring()
+  }
+}
+
+test "the leader goes on when another dies" {
+  var country = parched_country(), herd = on_the_way(edit country)
+  followed = copy herd.family.following
+  herd.lose(edit country, 1, :thirst)
+  expect herd.family.following == followed and followed?.leader == 1
+}
+
+test "a death is reported with the wells that nobody else in the family remembers" {
+  var country = parched_country(), herd = on_the_way(edit country)
+  spring = herd.family.members[0].beads[0].place
+  herd.lose(edit country, 0, :old_age)
+  expect country.events.any(event => event.what is :died(_, :old_age, lost) and lost == [spring])
 }
