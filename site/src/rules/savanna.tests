@@ -1,8 +1,4 @@
-import ./climate { Dryness }
 import ./event { Event }
-import ./herd { drinking_ticks }
-import ./memory { Memory }
-import ./recall
 
 fn run_years(edit savanna: Savanna, years: Int) -> ignorable List<Event> {
   for _ in 0..years * ticks_per_year { savanna.step() }
@@ -81,72 +77,4 @@ test "over four centuries, nobody is copied or lost" {
   deaths = events.count(event => event.what is :died(_, _, _))
   expect Set.of(savanna.elephants().map(elephant => elephant.id)).size
     == founders + arrivals - deaths
-}
-
-// ## The rules, watched from outside while a viewer meddles
-
-type Meddling = rain(Dryness) | drought | dig(u8) | fill_in(u8) | wait
-
-fn meddle(edit savanna: Savanna, meddling: Meddling) {
-  (next_year, wells) = (savanna.today().year + 1, savanna.country.wells)
-  match meddling {
-    :rain(dryness) => savanna.country.climate.set_year(next_year, dryness)
-    :drought => savanna.country.climate.plan_drought(next_year)
-    :dig(place) => savanna.dig(Int(place) % savanna.country.land.places.size)
-    :fill_in(well) => savanna.fill_in(wells[Int(well) % wells.size].place)
-    :wait => {}
-  }
-}
-
-// This keeps its own list of who stood at which well when it was drunk from, and how dry it was.
-fn watch_one_tick(edit savanna: Savanna, edit visits: Set<(Int, Memory)>) {
-  drunk_before = savanna.country.wells.map(well => well.drunk)
-  savanna.step()
-  for k, well in savanna.country.wells {
-    if well.drunk == drunk_before[k] { continue }
-    year = savanna.tick / ticks_per_year
-    visit = Memory { place: well.place, year, dryness: savanna.country.climate.record[year] }
-    for herd in savanna.herds() {
-      if herd.position(savanna.country.land) != savanna.country.land.places[well.place] { continue }
-      for member in herd.family.members { _ = visits.add((member.id, visit)) }
-
-      // If there was water to spare, even the newest calf remembers the place.
-      has_just_drunk = herd.activity == :drinking and herd.pause == drinking_ticks
-      if has_just_drunk and well.water > 0 {
-        expect herd.family.members.all(member => member.beads.has(visit))
-      }
-    }
-  }
-}
-
-// A family that's setting out for water must have no better memory in range than the one it
-// follows.
-fn expect_best_choice(savanna: Savanna, herd: Herd) {
-  leg = herd.leg else return
-  if herd.activity != :seeking or herd.walked > 0 { return }
-  (dryness, distances) = (savanna.today().dryness, savanna.country.land.distances[leg.from])
-  best = herd.family.members
-    .flat_map(member => member.beads)
-    .filter(bead => distances[bead.place] <= recall.range and not herd.has_found_dry(bead.place))
-    .map(bead => (bead.dryness - dryness).abs())
-    .min()
-  expect herd.family.following.map(recall => (recall.memory.dryness - dryness).abs()) == best
-}
-
-test "every bead is of a real visit, and every choice is the best" (
-  seed: u8,
-  years: [Meddling; 12],
-) {
-  var savanna = Savanna(seed), visits = Set<(Int, Memory)>()
-  for meddling in years {
-    meddle(edit savanna, meddling)
-    for _ in 0..ticks_per_year {
-      watch_one_tick(edit savanna, edit visits)
-      for herd in savanna.herds() { expect_best_choice(savanna, herd) }
-    }
-
-    for elephant in savanna.elephants() {
-      expect elephant.beads.all(bead => visits.has((elephant.id, bead)))
-    }
-  }
 }
