@@ -1,7 +1,8 @@
 // Watches the whole world at every tick, while a viewer meddles. The watcher keeps books of its
 // own, and takes no family's word for what it has drunk or found dry.
-import ./climate { Dryness, Today }
+import ./climate { Dryness, Today, weather }
 import ./elephant { Elephant }
+import ./event { Event }
 import ./herd { Herd }
 import ./memory { Memory }
 import ./savanna { Savanna, ticks_per_month, ticks_per_year }
@@ -16,14 +17,21 @@ type Occasion =
   | went_back_to_a_dry_well
   | explored
   | lost_its_leader
+  | birth
+  | died_of_age
+  | died_of_thirst
+  | split
+  | joined
+  | strangers
 
 // `wells` is what the wells should be, and `dry_years` has the year in which a family last found a
-// place dry. `elephants` are as they were a tick ago.
+// place dry. `elephants` are as they were a tick ago, and `dead` has the ids of all who have gone.
 type Watcher {
   savanna: Savanna,
   wells: List<Well>,
   dry_years: Map<(Int, Size), Int> = Map(),
   elephants: Map<Int, Elephant> = Map(),
+  dead: Set<Int> = Set(),
   seen: Set<Occasion> = Set(),
 }
 
@@ -66,6 +74,8 @@ fn Watcher.watch(edit self, ticks: Int) {
     }
 
     expect @savanna.country.wells == @wells
+    @watch_travel(herds)
+    @watch_lives(herds, replace(edit @savanna.country.events, []))
   }
 }
 
@@ -81,6 +91,7 @@ fn Watcher.watch_drinking(edit self, before: Herd, herd: Herd) {
   for member in reverse herd.family.members {
     was = @elephants.get(member.id) else Elephant(member.id, member.born)
     thirst = was.thirst + if @is_new_month() { 10 } else { 0 }
+    if @is_new_month() { expect thirst <= member.endurance(@today().year) }
     drunk = if has_just_drunk(before, herd) { @draw(herd, thirst) } else { 0 }
     expect member.thirst == thirst - drunk
     if drunk == 0 {
@@ -203,6 +214,67 @@ fn Watcher.expect_right_road(edit self, herd: Herd, from: Size) {
   }
 }
 
+// ## Lives and families
+
+// Nobody gets anywhere but by walking, even when families split or join.
+fn Watcher.watch_travel(self, herds_before: [Herd]) {
+  land = @savanna.country.land
+  for herd in @savanna.herds() {
+    for before in herds_before {
+      if not @is_new_month() and before.id != herd.id { continue }
+      if not ids(before).any(id => ids(herd).has(id)) { continue }
+      expect (herd.position(land) - before.position(land)).length() < 2
+    }
+  }
+}
+
+// Each elephant is in one family from her birth to her death, and never comes back.
+fn Watcher.watch_lives(edit self, herds_before: [Herd], events: [Event]) {
+  if not @is_new_month() {
+    expect @savanna.herds().map(ids) == herds_before.map(ids)
+    return
+  }
+
+  today = @today()
+  var roll = @elephants.keys()
+  for event in events {
+    match event.what {
+      :born(calf) => {
+        roll.push(calf)
+        @note(:birth)
+      }
+      :wandered_in => {
+        expect weather(today.dryness) is :lush | :good and herds_before.size < 4
+        for herd in @savanna.herds() {
+          if herd.id == event.herd { roll.extend(ids(herd)) }
+        }
+
+        @note(:strangers)
+      }
+      :died(elephant, cause, _) => {
+        was = @elephants[elephant.id]
+        match cause {
+          :thirst => expect was.thirst + 10 > was.endurance(today.year)
+          :old_age => expect was.age(today.year) >= 60
+        }
+
+        roll.retain(id => id != elephant.id)
+        _ = @dead.add(elephant.id)
+        @note(if cause == :thirst { :died_of_thirst } else { :died_of_age })
+      }
+      :split_from(_) => @note(:split)
+      :joined(_) => @note(:joined)
+      else => {}
+    }
+  }
+
+  living = @savanna.elephants()
+  expect living.map(elephant => elephant.id).sorted() == roll.sorted()
+  expect Set.of(roll).size == roll.size and not roll.any(id => @dead.has(id))
+  expect living.all(elephant => elephant.age(today.year) < 72)
+  expect @savanna.herds().size <= 6 and @savanna.herds().all(herd => not ids(herd).is_empty())
+}
+
 // ## The viewer
 
 type Meddling = rain(Dryness) | drought | dig(u8) | fill_in(u8) | fill_in_ahead_of(u8) | wait
@@ -243,20 +315,28 @@ test "every rule holds at every tick, whatever the viewer does and whenever" (
   }
 }
 
-test "every rule holds through two lifetimes, in which everything happens at least once" {
-  set_time_limit(2m)
-  var watcher = Watcher(each(1..=3))
-  for year in 0..140 {
-    watcher.meddle(match year % 20 {
-      0 | 1 => :dig(u8.wrap(year * 7))
-      5 => :fill_in_ahead_of(u8.wrap(year / 20))
-      9 => :rain(70)
-      15 => :fill_in(u8.wrap(watcher.wells.size - 1))
-      else => :wait
-    })
+// Droughts come every twelve years, and the springs are filled and dug out again in turn.
+fn Watcher.watch_hard_times(edit self, years: Int) {
+  for year in 0..years {
+    if year % 12 == 2 { @meddle(:drought) }
+    if year % 3 == 0 {
+      @fill_in(@wells[year / 3 % 4].place)
+      @dig(@wells[(year / 3 + 1) % 4].place)
+    }
 
-    watcher.watch(ticks_per_year)
+    @watch(ticks_per_year)
+  }
+}
+
+test "every rule holds through good times and hard, in which everything happens at least once" {
+  set_time_limit(4m)
+  var seen = List<Occasion>()
+  for seed in 1..=4 {
+    var watcher = Watcher(seed)
+    watcher.watch(60 * ticks_per_year)
+    watcher.watch_hard_times(70)
+    for occasion in watcher.seen { seen.push(occasion) }
   }
 
-  expect Occasion.all.filter(occasion => not watcher.seen.has(occasion)).is_empty()
+  expect Occasion.all.filter(occasion => not seen.has(occasion)).is_empty()
 }
