@@ -1,5 +1,5 @@
 // An elephant's memories, which are few, and how it chooses what to forget.
-import ./climate { Dryness, Today }
+import ./climate { Dryness, Today, weather }
 
 pub const most_beads = 6
 
@@ -13,6 +13,8 @@ pub fn Memory.of(place: Size, today: Today) -> Memory {
 // The smaller this is, the better the memory matches a year of that dryness.
 pub fn Memory.mismatch(self, dryness: Dryness) -> Int { (@dryness - dryness).abs() }
 
+fn Memory.is_of_drought(self) -> Bool { weather(@dryness) == :drought }
+
 // Two years that are closer than this blur together, if they were spent at the same well.
 const blur = 6
 
@@ -21,6 +23,14 @@ pub fn remember(edit beads: List<Memory>, new: Memory) {
   proved require beads.size <= most_beads
   claim beads.size <= most_beads and beads.has(new)
   claim every bead in beads { bead == new or (old beads).has(bead) }
+  claim beads.size >= old beads.size
+
+  // No good year leaves her without a memory of drought, if she had one.
+  claim if weather(new.dryness) is :lush | :good | :lean {
+    every bead in old beads {
+      weather(bead.dryness) != :drought or any kept in beads { weather(kept.dryness) == :drought }
+    }
+  }
 
   blurred = beads.find_where(bead => bead.place == new.place and bead.mismatch(new.dryness) < blur)
   beads.push(new)
@@ -31,19 +41,34 @@ pub fn remember(edit beads: List<Memory>, new: Memory) {
   }
 }
 
-// Finds the memory that is most like a newer one. Forgetting that one costs the least, and it lets
-// a single drought outlast a lifetime of good years.
+// Finds the memory that is most like a newer one, since forgetting that one costs the least. It's
+// never the only memory of a drought, which has to outlast a lifetime of good years.
 fn most_ordinary(beads: [Memory]) -> Size {
-  proved require beads.size >= 2
-  claim result < beads.size - 1
+  proved require beads.size >= 3
+  claim result < beads.size - 1 and not is_only_drought(beads, result)
 
   var ordinary: Size = 0, least = Int.max_value()
   for older in 0..beads.size {
+    invariant if least <= 100 {
+      not is_only_drought(beads, ordinary)
+    } else {
+      older == 0 or (older == 1 and is_only_drought(beads, 0))
+    }
+
+    if is_only_drought(beads, older) { continue }
     for newer in older + 1..beads.size {
+      invariant if least <= 100 { not is_only_drought(beads, ordinary) } else { newer == older + 1 }
+
       mismatch = beads[older].mismatch(beads[newer].dryness)
       if mismatch < least { (ordinary, least) = (older, mismatch) }
     }
   }
 
   ordinary
+}
+
+fn is_only_drought(beads: [Memory], at: Size) -> Bool {
+  beads[at].is_of_drought()
+    and not beads[..at].any(bead => bead.is_of_drought())
+    and not beads[at + 1..].any(bead => bead.is_of_drought())
 }

@@ -25,3 +25,17 @@ test "no run of good years pushes out the memory of a drought" (years: List<(u8,
 
   expect string_after(visits)[0] == Memory { place: 999, year: 0, dryness: 80 }
 }
+
+test "a good year doesn't push out her only drought, however like it a later dry year was" {
+  beads = string_after([(1, 76), (2, 73), (3, 50), (4, 38), (5, 27), (6, 14), (7, 0)])
+  expect beads.map(bead => bead.place) == [1, 2, 3, 5, 6, 7]
+}
+
+test "one memory of a drought can give way to another" {
+  beads = string_after([(1, 76), (2, 79), (3, 50), (4, 38), (5, 27), (6, 14), (7, 0)])
+  expect beads.map(bead => bead.place) == [2, 3, 4, 5, 6, 7]
+}
+
+test "years at one well blur together if they're five apart in dryness, but not six" {
+  expect string_after([(1, 20), (1, 25)]).size == 1 and string_after([(1, 20), (1, 26)]).size == 2
+}
