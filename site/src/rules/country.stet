@@ -29,7 +29,7 @@ pub fn Country.find_well(self, place: Size) -> Size? {
 }
 
 pub fn Country.has_water(self, place: Size) -> Bool {
-  @wells.any(well => well.place == place and well.water > 0)
+  @find_well(place) is some(well) and @wells[well].water > 0
 }
 
 pub fn Country.report(edit self, herd: Int, take what: Happening) {

@@ -4,7 +4,7 @@ import ./country { Country }
 import ./event { Cause }
 import ./family { Family }
 import ./land { Land, Leg }
-import ./recall { Outlook, Recall }
+import ./recall { Outlook, Recall, is_best, remembers_nothing_usable }
 import ./wander
 
 // A family gathers at a well before it drinks, so that the last in line gets there too.
@@ -45,7 +45,67 @@ pub fn Herd.is_exploring(self) -> Bool { @activity == :seeking and @family.follo
 
 pub fn Herd.has_found_dry(self, place: Size) -> Bool { @found_dry.has(place) }
 
+// The family follows the best of its members' memories for this year and this place, or else it has
+// none left to try.
+pub spec fn Herd.has_chosen_well(self, family: Family, country: Country) -> Bool {
+  outlook = Outlook {
+    dryness: country.climate.today().dryness,
+    distances: country.land.distances[@place],
+    found_dry: @found_dry.keys(),
+  }
+
+  match family.following {
+    some(recall) => is_best(recall, family.members, outlook)
+    none => remembers_nothing_usable(family.members, outlook)
+  }
+}
+
+spec fn Herd.is_sated(self) -> Bool {
+  every member in @family.members { member.thirst == 0 }
+}
+
 pub fn Herd.step(edit self, edit country: Country) {
+  spec is_ready = old @leg is none and old @pause <= 0
+  spec drinks = is_ready and old @activity == :gathering
+  spec seeks = is_ready
+    and (old @activity is :grazing | :puzzled | :seeking
+      or (old @activity == :drinking and old @found_dry.has(@place)))
+
+  // It chooses whenever it wants water, and it never sets out to look for any without choosing.
+  claim if seeks { (old self).has_chosen_well(@family, old country) }
+  claim if not seeks and @activity == :seeking {
+    old @activity == :seeking and @place == old @place and identical(@family, old @family)
+  }
+
+  // It takes the first road of the way to the well that it has chosen.
+  claim if seeks and @family.following is some(recall) {
+    if recall.memory.place == old @place {
+      @place == old @place and @leg is none
+    } else {
+      @leg == country.land.first_leg(old @place, recall.memory.place)
+    }
+  }
+
+  // It only crosses off the place where it stands, and only if there's no water there.
+  claim every place, year in @found_dry {
+    (old @found_dry).get(place) == year
+      or (place == @place
+        and @leg is none
+        and not country.has_water(place)
+        and year == country.climate.today().year)
+  }
+
+  // Drinking its fill at a well restores that well, and no other.
+  claim if drinks { @found_dry.has(@place) == not @is_sated() }
+  claim every place, _ in old @found_dry { @found_dry.has(place) or (drinks and place == @place) }
+
+  // At any well that it comes to, it stops to drink, or else crosses that well off.
+  claim if (seeks or old @leg is not none)
+      and @leg is none
+      and country.find_well(@place) is not none {
+    if country.has_water(@place) { @activity == :gathering } else { @found_dry.has(@place) }
+  }
+
   if @leg is some(leg) {
     @walk(edit country, leg)
   } else if @pause > 0 {
@@ -143,6 +203,8 @@ fn Herd.choose(edit self, edit country: Country) -> Outlook {
 
 // If the leader falls on the way, whoever has the next best memory takes over at once.
 pub fn Herd.lose(edit self, edit country: Country, member: Size, cause: Cause) {
+  claim if @activity == :seeking { @has_chosen_well(@family, country) }
+
   elephant = @family.remove(member)
   lost_places = elephant.beads.map(bead => bead.place).filter(place => not @family.remembers(place))
   country.report(@id, :died(elephant, cause, lost_places))
@@ -161,5 +223,8 @@ fn Herd.follow(edit self, edit country: Country, recall: Recall) {
 const years_crossed_off = 3
 
 pub fn Herd.pass_year(edit self, year: Int) {
+  claim every place, found in old @found_dry { @found_dry.has(place) == (year < found + 3) }
+  claim every place, found in @found_dry { (old @found_dry).get(place) == found }
+
   @found_dry.retain((_, found) => year - found < years_crossed_off)
 }
