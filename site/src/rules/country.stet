@@ -32,6 +32,13 @@ pub fn Country.has_water(self, place: Size) -> Bool {
   @find_well(place) is some(well) and @wells[well].water > 0
 }
 
+pub spec fn Country.water_at(self, place: Size) -> Int {
+  if @find_well(place) is some(well) { @wells[well].water } else { 0 }
+}
+
+// All that the wells count as drunk.
+pub spec fn Country.drunk(self) -> Int { @wells.sum(well => well.drunk) }
+
 pub fn Country.report(edit self, herd: Int, take what: Happening) {
   @events.push(Event { herd, year: @climate.today().year, what })
 }

@@ -18,23 +18,28 @@ pub table stage(age: Int) -> Stage {
   else    => :elder
 }
 
-// `born` is a year, and `thirst` is the water that it would drink. `visits` exists only for the
-// proofs, and lists every drink that this elephant has had. Only `drink` adds to it.
+// `born` is a year, `thirst` is the water that it would drink, and `drunk` is all that it has
+// drunk. `visits` exists only for the proofs, and lists every drink that this elephant has had.
 pub type Elephant {
   pub readonly id: Int,
   pub readonly born: Int,
   pub readonly thirst: Size = 0,
+  pub readonly drunk: Int = 0,
   pub readonly beads: List<Memory> = [],
   visits: ProofOnly<List<Memory>> = proof_only([]),
 }
   claim @beads.size <= most_beads
   // Every memory comes from a visit that this elephant made.
   claim every bead in @beads { @visits.has(bead) }
+  // Only a drink lessens its thirst, or changes what it has drunk or remembers.
+  claim every method except [drink] {
+    @thirst >= old @thirst and identical(self, Elephant { ..old self, thirst: @thirst })
+  }
 
 // Nothing is inherited. A calf knows only the places that it's taken to.
 pub fn Elephant.new(id: Int, born: Int) -> Elephant {
   claim result.id == id and result.born == born
-  claim result.beads.is_empty() and result.visits.is_empty()
+  claim result.beads.is_empty() and result.visits.is_empty() and result.drunk == 0
 
   Elephant { id, born }
 }
@@ -48,7 +53,7 @@ pub fn Elephant.drink(edit self, edit well: Well, today: Today) {
 
   claim @thirst == old @thirst - amount and well.water == old well.water - amount
   claim well.drunk == old well.drunk + amount and well.place == old well.place
-  claim @id == old @id
+  claim @drunk == old @drunk + amount and @id == old @id and @born == old @born
   claim if amount == 0 { @beads == old @beads and @visits == old @visits }
   claim if amount > 0 { @beads.has(visit) and @visits == old @visits + [visit] }
   claim every bead in @beads { bead == visit or (old @beads).has(bead) }
@@ -56,17 +61,14 @@ pub fn Elephant.drink(edit self, edit well: Well, today: Today) {
   drunk = well.draw(@thirst)
   if drunk == 0 { return }
   @thirst -= drunk
+  @drunk += drunk
   @visits = proof_only(@visits + [Memory.of(well.place, today)])
   memory.remember(edit @beads, Memory.of(well.place, today))
 }
 
 const monthly_need = 10
 
-pub fn Elephant.pass_month(edit self) {
-  claim @id == old @id and @beads == old @beads and @visits == old @visits
-
-  @thirst += monthly_need
-}
+pub fn Elephant.pass_month(edit self) { @thirst += monthly_need }
 
 // The most thirst that it can bear. Each elephant has a little more or less than its sisters, so
 // that they don't all fall in the same month.

@@ -9,6 +9,9 @@ import ./well { Well }
 pub type Family { pub readonly members: List<Elephant>, pub readonly following: Recall? = none }
   // A memory goes with its owner, so a family never follows one that no member holds.
   claim if @following is some(recall) { is_held(recall, @members) }
+  claim every later in 0..@members.size {
+    every earlier in 0..later { @members[earlier].born <= @members[later].born }
+  }
 
 pub fn Family.new(take members: List<Elephant>) -> Family {
   Family { members: members.sorted_by(member => member.born) }
@@ -31,7 +34,23 @@ pub fn Family.remembers(self, place: Size) -> Bool {
   @members.any(member => member.beads.any(bead => bead.place == place))
 }
 
-spec fn Family.thirst(self) -> Int { @members.sum(member => member.thirst) }
+pub spec fn Family.thirst(self) -> Int { @members.sum(member => member.thirst) }
+
+pub spec fn Family.drunk(self) -> Int { @members.sum(member => member.drunk) }
+
+// The same elephants, in which only one who drank has a new bead, and it's of this visit.
+pub spec fn has_learned_only(after: Family, before: Family, visit: Memory) -> Bool {
+  after.members.size == before.members.size and every k, member in after.members {
+    was = before.members[k]
+    member.id == was.id
+      and if member.thirst < was.thirst {
+        member.beads.has(visit)
+          and every bead in member.beads { bead == visit or was.beads.has(bead) }
+      } else {
+        member.beads == was.beads
+      }
+  }
+}
 
 // The youngest drinks first, so if the water runs out, it's the old who go without.
 pub fn Family.drink(edit self, edit well: Well, today: Today) {
@@ -39,21 +58,21 @@ pub fn Family.drink(edit self, edit well: Well, today: Today) {
   spec visit = Memory { place: old well.place, year: today.year, dryness: today.dryness }
 
   claim well.water == old well.water - amount and well.drunk == old well.drunk + amount
-  claim @thirst() == old @thirst() - amount
-  claim @members.size == old @members.size
+  claim @thirst() == old @thirst() - amount and @drunk() == old @drunk() + amount
 
   // Whoever drinks remembers it, calves too, and the others' memories don't change.
-  claim every k, before in old @members {
-    if @members[k].thirst < before.thirst {
-      @members[k].beads.has(visit)
-    } else {
-      @members[k].beads == before.beads
-    }
+  claim has_learned_only(self, old self, visit)
+
+  // Nobody drinks while someone younger goes thirsty.
+  claim every k, elder in @members {
+    elder.thirst == (old @members)[k].thirst
+      or every younger in @members { younger.born <= elder.born or younger.thirst == 0 }
   }
 
   @following = none
   for k in reverse 0..@members.size {
     invariant @thirst() - well.water == old @thirst() - old well.water
+    invariant @drunk() - well.drunk == old @drunk() - old well.drunk
     invariant well.water == 0 or every done in k..@members.size { @members[done].thirst == 0 }
 
     @members[k].drink(edit well, today)

@@ -2,8 +2,9 @@
 import shading { Vec2 }
 import ./country { Country }
 import ./event { Cause }
-import ./family { Family }
+import ./family { Family, has_learned_only }
 import ./land { Land, Leg }
+import ./memory { Memory }
 import ./recall { Outlook, Recall, is_best, remembers_nothing_usable }
 import ./wander
 
@@ -70,6 +71,33 @@ pub fn Herd.step(edit self, edit country: Country) {
   spec seeks = is_ready
     and (old @activity is :grazing | :puzzled | :seeking
       or (old @activity == :drinking and old @found_dry.has(@place)))
+
+  spec today = (old country).climate.today()
+  spec visit = Memory { place: old @place, year: today.year, dryness: today.dryness }
+  spec amount = if drinks {
+    min(old @family.thirst(), (old country).water_at(old @place))
+  } else {
+    0
+  }
+
+  // Any new bead is of this year, and of the place where the family stands drinking.
+  claim if drinks {
+    @leg is none and @place == old @place and has_learned_only(@family, old @family, visit)
+  } else {
+    identical(@family.members, old @family.members)
+  }
+
+  // What it drinks comes out of the well at that place, and it touches no other water.
+  claim @family.thirst() == old @family.thirst() - amount
+  claim @family.drunk() == old @family.drunk() + amount
+  claim country.drunk() == old country.drunk() + amount
+  claim country.wells.size == old country.wells.size and every k, was in old country.wells {
+    if drinks and (old country).find_well(@place) == k {
+      country.wells[k].water == was.water - amount and country.wells[k].place == was.place
+    } else {
+      identical(country.wells[k], was)
+    }
+  }
 
   // It chooses whenever it wants water, and it never sets out to look for any without choosing.
   claim if seeks { (old self).has_chosen_well(@family, old country) }
