@@ -14,6 +14,8 @@ pub type Family { pub readonly members: List<Elephant>, pub readonly following: 
   }
 
 pub fn Family.new(take members: List<Elephant>) -> Family {
+  claim is_permutation(result.members, old members)
+
   Family { members: members.sorted_by(member => member.born) }
 }
 
@@ -37,6 +39,28 @@ pub fn Family.remembers(self, place: Size) -> Bool {
 pub spec fn Family.thirst(self) -> Int { @members.sum(member => member.thirst) }
 
 pub spec fn Family.drunk(self) -> Int { @members.sum(member => member.drunk) }
+
+// How many of the members have this id, and hold this bead.
+pub spec fn Family.holders(self, id: Int, bead: Memory) -> Int {
+  @members.count(member => member.id == id and member.beads.has(bead))
+}
+
+pub spec fn Family.copies_of(self, elephant: Elephant) -> Int {
+  @members.count(member => identical(member, elephant))
+}
+
+// The whole family has just the elephants of the two parts, and so their memories and their drinks.
+pub spec fn is_made_of(whole: Family, one: Family, other: Family) -> Bool {
+  whole.drunk() == one.drunk() + other.drunk()
+    and (every elephant: Elephant {
+      whole.copies_of(elephant) == one.copies_of(elephant) + other.copies_of(elephant)
+    })
+    and every id: Int {
+      every bead: Memory {
+        whole.holders(id, bead) == one.holders(id, bead) + other.holders(id, bead)
+      }
+    }
+}
 
 // The same elephants, in which only one who drank has a new bead, and it's of this visit.
 pub spec fn has_learned_only(after: Family, before: Family, visit: Memory) -> Bool {
@@ -80,10 +104,17 @@ pub fn Family.drink(edit self, edit well: Well, today: Today) {
 }
 
 pub fn Family.pass_month(edit self) {
+  claim @drunk() == old @drunk()
+  claim every id: Int {
+    every bead: Memory { @holders(id, bead) == old @holders(id, bead) }
+  }
+
   for edit member in @members { member.pass_month() }
 }
 
 pub fn Family.add(edit self, take newcomer: Elephant) {
+  claim is_permutation(@members, old @members + [old newcomer])
+
   @members.insert(@members.partition_point(member => member.born <= newcomer.born), newcomer)
 }
 
@@ -95,4 +126,21 @@ pub fn Family.remove(edit self, at: Size) -> Elephant {
 
   if @following?.leader == @members[at].id { @following = none }
   @members.remove(at)
+}
+
+pub fn Family.take_in(edit self, strays: Family) {
+  claim is_made_of(self, old self, strays)
+
+  for done, member in strays.members {
+    invariant is_permutation(@members, old @members + strays.members[..done])
+
+    @add(member)
+  }
+}
+
+// Every other one of the younger members leaves, to start a family of their own.
+pub fn Family.part(edit self) -> Family {
+  claim is_made_of(old self, self, result)
+
+  Family([@remove(6), @remove(4), @remove(2)])
 }

@@ -30,7 +30,7 @@ pub type Herd {
   pub readonly activity: Activity = :grazing,
   pub readonly home: Size,
   pub readonly pause: Int,
-  found_dry: Map<Size, Int> = Map(),
+  pub readonly found_dry: Map<Size, Int> = Map(),
   searched: List<Size> = [],
 }
 

@@ -7,12 +7,37 @@ import ./event { Cause }
 import ./family { Family }
 import ./herd { Herd }
 import ./land { fertility }
+import ./memory { Memory }
 
 const largest_family = 7
 const fewest_herds = 4
 const most_herds = 6
 
-pub type Population { pub herds: List<Herd> = [], census: Census = Census() }
+pub type Population {
+  pub readonly herds: List<Herd> = [],
+  census: Census = Census(),
+  drunk_by_the_dead: Int = 0,
+}
+  // Nobody gains a memory or a mouthful by a birth, a death, a split or a join.
+  claim every method except [step] { @drunk() == old @drunk() }
+  claim every method except [step] {
+    every id: Int {
+      every bead: Memory { @holders(id, bead) <= old @holders(id, bead) }
+    }
+  }
+
+// All that has been drunk, by the living and the dead.
+pub spec fn Population.drunk(self) -> Int {
+  @herds.sum(herd => herd.family.drunk()) + @drunk_by_the_dead
+}
+
+pub spec fn Population.holders(self, id: Int, bead: Memory) -> Int {
+  @herds.sum(herd => herd.family.holders(id, bead))
+}
+
+spec fn Population.copies_of(self, elephant: Elephant) -> Int {
+  @herds.sum(herd => herd.family.copies_of(elephant))
+}
 
 // The founders start at the pools and pans, and remember nothing.
 pub fn Population.new(edit country: Country) -> Population {
@@ -43,10 +68,16 @@ fn Population.emptiest_pasture(self, country: Country) -> Size {
   ) else panic("the heart of the plain is always fertile")
 }
 
+pub fn Population.step(edit self, edit country: Country) {
+  claim @drunk() - old @drunk() == country.drunk() - old country.drunk()
+
+  for edit herd in @herds { herd.step(edit country) }
+}
+
 pub fn Population.pass_month(edit self, edit country: Country) {
   for k in 0..@herds.size {
     @herds[k].family.pass_month()
-    bury_the_dead(edit @herds[k], edit country)
+    bury_the_dead(edit @herds[k], edit country, edit @drunk_by_the_dead)
     if gives_birth(@herds[k].family, edit country) { @add_calf(edit country, k) }
   }
 
@@ -59,11 +90,30 @@ pub fn Population.pass_month(edit self, edit country: Country) {
   @split_the_largest(edit country)
 }
 
-fn bury_the_dead(edit herd: Herd, edit country: Country) {
+fn bury_the_dead(edit herd: Herd, edit country: Country, edit drunk_by_the_dead: Int) {
+  spec year = (old country).climate.today().year
+  spec before = (old herd).family.members
+
+  // All whose time has come are taken out, and the others are left as they were.
+  claim identical(herd.family.members, survivors(before, year))
+  claim herd.family.drunk() + drunk_by_the_dead == old herd.family.drunk() + old drunk_by_the_dead
+  claim every id: Int {
+    every bead: Memory {
+      herd.family.holders(id, bead) <= old herd.family.holders(id, bead)
+    }
+  }
+
   for k in reverse 0..herd.family.members.size {
+    invariant identical(herd.family.members, before[..k] + survivors(before[k..], year))
+
     cause = cause_of_death(herd.family.members[k], country.climate.today().year) else continue
+    drunk_by_the_dead += herd.family.members[k].drunk
     herd.lose(edit country, k, cause)
   }
+}
+
+spec fn survivors(members: [Elephant], year: Int) -> [Elephant] {
+  members.filter(member => cause_of_death(member, year) is none)
 }
 
 // Each elephant's lifespan is fixed by its id, at 60 to 72 years.
@@ -95,10 +145,12 @@ fn Population.add_calf(edit self, edit country: Country, herd: Size) {
 
 // The last few of a family join another that stops where they do, and bring their memories.
 fn Population.take_in_strays(edit self, edit country: Country) {
+  claim every elephant: Elephant { @copies_of(elephant) == old @copies_of(elephant) }
+
   stray = @herds.find_where(herd => herd.family.members.size <= 2 and herd.leg is none) else return
   host = @herds.find_where(herd => can_host(herd, @herds[stray])) else return
   country.report(@herds[stray].id, :joined(@herds[host].id))
-  for member in copy @herds[stray].family.members { @herds[host].family.add(member) }
+  @herds[host].family.take_in(copy @herds[stray].family)
   _ = @herds.remove(stray)
 }
 
@@ -109,15 +161,16 @@ fn can_host(host: Herd, strays: Herd) -> Bool {
 // A full family parts where it's grazing. The eldest stays, so those who leave may have no one
 // who remembers a drought.
 fn Population.split_the_largest(edit self, edit country: Country) {
+  claim every elephant: Elephant { @copies_of(elephant) == old @copies_of(elephant) }
+
   if @herds.size >= most_herds { return }
   full = @herds.find_where(
     herd => herd.family.members.size >= largest_family and herd.activity == :grazing
   ) else return
   id = @census.herd_id(@herds)
-  var leavers = List<Elephant>()
-  for k in [6, 4, 2] { leavers.push(@herds[full].family.remove(k)) }
+  leavers = @herds[full].family.part()
   country.report(id, :split_from(@herds[full].id))
-  @herds.push(Herd(id, Family(leavers), @herds[full].place, @emptiest_pasture(country)))
+  @herds.push(Herd(id, leavers, @herds[full].place, @emptiest_pasture(country)))
 }
 
 // Strangers come in from the rim when the plain is green and nearly empty.

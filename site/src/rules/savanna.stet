@@ -54,7 +54,7 @@ pub fn Savanna.step(edit self) {
   @tick += 1
   if @tick % ticks_per_year == 0 { @pass_year() }
   if @tick % ticks_per_month == 0 { @pass_month() }
-  for edit herd in @population.herds { herd.step(edit @country) }
+  @population.step(edit @country)
 }
 
 fn Savanna.pass_year(edit self) {
