@@ -73,12 +73,12 @@ pub fn start_over() {
 
 // `ahead` is 0 for next year.
 pub fn plan_year(ahead: Int, dryness: Dryness) {
-  @world.savanna.country.climate.set_year(next_year() + ahead, dryness)
+  @world.savanna.set_year(next_year() + ahead, dryness)
 }
 
-pub fn plan_drought() { @world.savanna.country.climate.plan_drought(next_year()) }
+pub fn plan_drought() { @world.savanna.plan_drought(next_year()) }
 
-pub fn plan_good_years() { @world.savanna.country.climate.plan_good_years() }
+pub fn plan_good_years() { @world.savanna.plan_good_years() }
 
 fn next_year() -> Int { @world.savanna.today().year + 1 }
 

@@ -37,7 +37,7 @@ pub fn World.new(seed: Int) -> World {
 pub fn World.step(edit self) {
   @savanna.step()
   if @savanna.tick % ticks_per_year == 0 { @journal.note_weather(@savanna.country.climate.record) }
-  for event in replace(edit @savanna.country.events, []) { @witness(event) }
+  for event in @savanna.take_events() { @witness(event) }
   for edit remains in @remains { remains.step() }
   @remains.retain(remains => not remains.is_gone())
   @season.step(@savanna)

@@ -1,7 +1,8 @@
 // The whole world, and its clock. Nothing here knows how it's drawn.
-import ./climate { Today }
+import ./climate { Dryness, Today }
 import ./country { Country }
 import ./elephant { Elephant }
+import ./event { Event }
 import ./herd { Herd }
 import ./population { Population }
 import ./well { Well }
@@ -12,7 +13,11 @@ pub const ticks_per_year = 12 * ticks_per_month
 // The rains fall in the first months of each year.
 pub const rainy_months = 5
 
-pub type Savanna { pub country: Country, population: Population, pub readonly tick: Size = 0 }
+pub type Savanna {
+  pub readonly country: Country,
+  population: Population,
+  pub readonly tick: Size = 0,
+}
 
 pub fn Savanna.new(seed: Int) -> Savanna {
   var country = Country(seed)
@@ -27,7 +32,7 @@ const years_of_history = 52
 // elders have real memories. The next drought is two years off.
 pub fn Savanna.with_history(seed: Int) -> Savanna {
   var savanna = Savanna(seed)
-  savanna.country.climate.plan_drought(first_drought)
+  savanna.plan_drought(first_drought)
   for _ in 0..years_of_history * ticks_per_year { savanna.step() }
   savanna.country.events.clear()
   savanna
@@ -68,6 +73,21 @@ fn Savanna.pass_month(edit self) {
   for edit well in @country.wells { well.pass_month(dryness, month < rainy_months) }
   @population.pass_month(edit @country)
 }
+
+// Returns what has happened since the last call.
+pub fn Savanna.take_events(edit self) -> List<Event> { replace(edit @country.events, []) }
+
+// ## What the viewer can do
+
+pub fn Savanna.set_year(edit self, year: Int, dryness: Dryness) {
+  @country.climate.set_year(year, dryness)
+}
+
+pub fn Savanna.plan_drought(edit self, first_year: Int) {
+  @country.climate.plan_drought(first_year)
+}
+
+pub fn Savanna.plan_good_years(edit self) { @country.climate.plan_good_years() }
 
 // Opens a well that no drought can dry. No elephant knows of it until one comes across it.
 pub fn Savanna.dig(edit self, place: Size) {

@@ -2,7 +2,7 @@ import ./event { Event }
 
 fn run_years(edit savanna: Savanna, years: Int) -> ignorable List<Event> {
   for _ in 0..years * ticks_per_year { savanna.step() }
-  replace(edit savanna.country.events, [])
+  savanna.take_events()
 }
 
 fn drinks_at_springs(savanna: Savanna, events: [Event]) -> Int {
@@ -38,11 +38,11 @@ fn deaths_in_a_drought_after(seed: Int, good_years: Int) -> Int {
   var savanna = Savanna.with_history(seed)
   run_years(edit savanna, 8)
   for _ in 0..good_years {
-    savanna.country.climate.plan_good_years()
+    savanna.plan_good_years()
     run_years(edit savanna, 1)
   }
 
-  savanna.country.climate.plan_drought(savanna.today().year + 1)
+  savanna.plan_drought(savanna.today().year + 1)
   run_years(edit savanna, 7).count(event => event.what is :died(_, :thirst, _))
 }
 
@@ -57,7 +57,7 @@ test "with every well filled they all die, and strangers with no memories come w
   var savanna = Savanna(1)
   places = savanna.country.wells.map(well => well.place)
   for place in places { savanna.fill_in(place) }
-  for year in 1..=10 { savanna.country.climate.set_year(year, 90) }
+  for year in 1..=10 { savanna.set_year(year, 90) }
   run_years(edit savanna, 10)
   expect savanna.herds().is_empty()
 

@@ -75,7 +75,7 @@ fn Watcher.watch(edit self, ticks: Int) {
 
     expect @savanna.country.wells == @wells
     @watch_travel(herds)
-    @watch_lives(herds, replace(edit @savanna.country.events, []))
+    @watch_lives(herds, @savanna.take_events())
   }
 }
 
@@ -282,8 +282,8 @@ type Meddling = rain(Dryness) | drought | dig(u8) | fill_in(u8) | fill_in_ahead_
 fn Watcher.meddle(edit self, meddling: Meddling) {
   next_year = @today().year + 1
   match meddling {
-    :rain(dryness) => @savanna.country.climate.set_year(next_year, dryness)
-    :drought => @savanna.country.climate.plan_drought(next_year)
+    :rain(dryness) => @savanna.set_year(next_year, dryness)
+    :drought => @savanna.plan_drought(next_year)
     :dig(place) => @dig(Int(place) % @savanna.country.land.places.size)
     :fill_in(well) => @fill_in(@wells[Int(well) % @wells.size].place)
     :fill_in_ahead_of(herd) => if @savanna.herds().get(Int(herd) % 6) is some(found) {

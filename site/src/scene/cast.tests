@@ -6,7 +6,7 @@ test "everyone is at the well when the family drinks, and each living elephant h
     savanna.step()
     cast.step(savanna)
     expect cast.walkers.size == savanna.herds().sum(herd => herd.family.members.size)
-    for event in replace(edit savanna.country.events, []) {
+    for event in savanna.take_events() {
       :drank(place, _) = event.what else continue
       herd = savanna.herds().first_where(herd => herd.id == event.herd) else panic("it just drank")
       drinks += 1

@@ -6,7 +6,7 @@ fn story_of(seed: Int, years: Int) -> List<Text> {
   var savanna = Savanna.with_history(seed), journal = Journal(), story = List<Text>()
   for _ in 0..years * ticks_per_year {
     savanna.step()
-    for event in replace(edit savanna.country.events, []) {
+    for event in savanna.take_events() {
       journal.note(event, savanna)
       for line in replace(edit journal.lines, []) { story.push(line.text) }
     }
