@@ -3,6 +3,7 @@ import random
 import ./climate { Climate }
 import ./event { Event, Happening }
 import ./land { Land }
+import ./memory { Memory }
 import ./trails { Trails }
 import ./waters
 import ./well { Well }
@@ -18,6 +19,8 @@ pub data Country {
 }
 
 pub fn Country.new(seed: Int) -> Country {
+  claim result.drunk() == 0
+
   var rng = random.new(seed)
   land = Land(edit rng)
   wells = waters.first_wells(land, edit rng)
@@ -38,6 +41,10 @@ pub spec fn Country.water_at(self, place: Size) -> Int {
 
 // All that the wells count as drunk.
 pub spec fn Country.drunk(self) -> Int { @wells.sum(well => well.drunk) }
+
+pub spec fn Country.bears_out(self, bead: Memory) -> Bool {
+  @climate.record.get(bead.year) == bead.dryness and any well in @wells { well.place == bead.place }
+}
 
 pub fn Country.report(edit self, herd: Int, take what: Happening) {
   @events.push(Event { herd, year: @climate.today().year, what })

@@ -9,6 +9,8 @@ import ./herd { Herd }
 import ./land { fertility }
 import ./memory { Memory }
 
+part proofs/population
+
 const largest_family = 7
 const fewest_herds = 4
 const most_herds = 6
@@ -39,8 +41,28 @@ spec fn Population.copies_of(self, elephant: Elephant) -> Int {
   @herds.sum(herd => herd.family.copies_of(elephant))
 }
 
+pub spec fn Population.remembers_truly(self, country: Country) -> Bool {
+  every herd in @herds {
+    every member in herd.family.members {
+      every bead in member.beads { country.bears_out(bead) }
+    }
+  }
+}
+
+pub spec fn Population.has_no_stale_findings(self, year: Int) -> Bool {
+  every herd in @herds {
+    every _, found in herd.found_dry { year < found + 3 }
+  }
+}
+
+pub spec fn knows_nothing(herd: Herd) -> Bool {
+  herd.found_dry.is_empty() and every member in herd.family.members { member.beads.is_empty() }
+}
+
 // The founders start at the pools and pans, and remember nothing.
 pub fn Population.new(edit country: Country) -> Population {
+  claim result.drunk() == 0 and every herd in result.herds { knows_nothing(herd) }
+
   var population = Population {}
   starts = country.wells.filter(well => well.kind != :spring).map(well => well.place)
   for place in starts.first_items(most_herds) { population.found_herd(edit country, place) }
@@ -48,6 +70,9 @@ pub fn Population.new(edit country: Country) -> Population {
 }
 
 fn Population.found_herd(edit self, edit country: Country, place: Size) -> ignorable Int {
+  claim @herds.size == old @herds.size + 1 and knows_nothing(@herds[old @herds.size])
+  claim every k, was in old @herds { identical(@herds[k], was) }
+
   var family = Family([])
   for age in [38, 25, 14, 6, 0] {
     born = country.climate.today().year - age - country.rng.below(age / 2 + 2)
@@ -69,12 +94,18 @@ fn Population.emptiest_pasture(self, country: Country) -> Size {
 }
 
 pub fn Population.step(edit self, edit country: Country) {
+  spec year = (old country).climate.today().year
   claim @drunk() - old @drunk() == country.drunk() - old country.drunk()
+  claim if (old self).remembers_truly(old country) { @remembers_truly(country) }
+  claim if old @has_no_stale_findings(year) { @has_no_stale_findings(year) }
 
   for edit herd in @herds { herd.step(edit country) }
 }
 
 pub fn Population.pass_month(edit self, edit country: Country) {
+  spec year = (old country).climate.today().year
+  claim if old @has_no_stale_findings(year) { @has_no_stale_findings(year) }
+
   for k in 0..@herds.size {
     @herds[k].family.pass_month()
     bury_the_dead(edit @herds[k], edit country, edit @drunk_by_the_dead)
@@ -175,6 +206,14 @@ fn Population.split_the_largest(edit self, edit country: Country) {
 
 // Strangers come in from the rim when the plain is green and nearly empty.
 pub fn Population.pass_year(edit self, edit country: Country) {
+  spec year = (old country).climate.today().year
+  claim @has_no_stale_findings(year)
+  claim @herds.size >= old @herds.size and every k, was in old @herds {
+    every place, found in was.found_dry {
+      year >= found + 3 or @herds[k].found_dry.get(place) == found
+    }
+  }
+
   today = country.climate.today()
   for edit herd in @herds { herd.pass_year(today.year) }
   if @herds.size >= fewest_herds or weather(today.dryness) is not :lush | :good { return }

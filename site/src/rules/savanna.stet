@@ -18,6 +18,19 @@ pub type Savanna {
   population: Population,
   pub readonly tick: Size = 0,
 }
+  // What the wells count as drunk is just what the elephants, living and dead, have drunk.
+  claim @country.drunk() == @population.drunk()
+  // Every bead is of a well that's there, and of a year that has come and was just that dry.
+  claim @population.remembers_truly(@country)
+  // No well stays crossed off past the third new year.
+  claim @population.has_no_stale_findings(@country.climate.today().year)
+  // The past can't be changed.
+  claim every method {
+    @country.climate.record.size >= old @country.climate.record.size
+      and every year, dryness in old @country.climate.record {
+        @country.climate.record[year] == dryness
+      }
+  }
 
 pub fn Savanna.new(seed: Int) -> Savanna {
   var country = Country(seed)
@@ -65,13 +78,18 @@ pub fn Savanna.step(edit self) {
 fn Savanna.pass_year(edit self) {
   @country.trails.pass_year(@today().dryness)
   @country.climate.turn_year()
+  prove @population.remembers_truly(@country)
   @population.pass_year(edit @country)
+  proof population.stays_true(@population, old @population, @country)
 }
 
 fn Savanna.pass_month(edit self) {
   (dryness, month) = (@today().dryness, @tick / ticks_per_month % 12)
   for edit well in @country.wells { well.pass_month(dryness, month < rainy_months) }
+  prove every k, was in old @country.wells { @country.wells[k].place == was.place }
+  prove @population.remembers_truly(@country)
   @population.pass_month(edit @country)
+  proof population.stays_true(@population, old @population, @country)
 }
 
 // Returns what has happened since the last call.

@@ -10,6 +10,8 @@ const shallow_kinds: [Kind; 12] = [
 ]
 
 pub fn first_wells(land: Land, edit rng: random.Rng) -> List<Well> {
+  claim every well in result { well.drunk == 0 }
+
   var wells = List<Well>()
   for corner in [vec2(-690, -260), vec2(690, -260), vec2(-690, 290), vec2(690, 290)] {
     wells.push(Well(land.nearest_place(corner), :spring))
