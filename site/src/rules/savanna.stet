@@ -109,6 +109,11 @@ pub fn Savanna.plan_good_years(edit self) { @country.climate.plan_good_years() }
 
 // Opens a well that no drought can dry. No elephant knows of it until one comes across it.
 pub fn Savanna.dig(edit self, place: Size) {
+  claim identical(@population, old @population) and @changes_no_other_well(old self, place)
+  claim @country.find_well(place) is some(k)
+    and @country.wells[k].is_open
+    and @country.wells[k].kind is :spring | :dug
+
   if @country.find_well(place) is none { @country.wells.push(Well(place, :dug)) }
   for edit well in @country.wells {
     if well.place == place { well.dig() }
@@ -117,5 +122,14 @@ pub fn Savanna.dig(edit self, place: Size) {
 
 // Nobody is told, so the elephants that remember the well still walk to it.
 pub fn Savanna.fill_in(edit self, place: Size) {
+  claim identical(@population, old @population) and @changes_no_other_well(old self, place)
+  claim if @country.find_well(place) is some(k) { not @country.wells[k].is_open }
+
   if @country.find_well(place) is some(well) { @country.wells[well].fill_in() }
+}
+
+pub spec fn Savanna.changes_no_other_well(self, before: Savanna, place: Size) -> Bool {
+  @country.wells.size >= before.country.wells.size and every k, was in before.country.wells {
+    was.place == place or identical(@country.wells[k], was)
+  }
 }

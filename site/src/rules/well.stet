@@ -45,6 +45,10 @@ pub fn Well.draw(edit self, wanted: Size) -> Size {
 // The sun takes its share first, and then rain and groundwater come in.
 pub fn Well.pass_month(edit self, dryness: Dryness, is_rainy: Bool) {
   claim @drunk == old @drunk and @place == old @place
+  claim @kind == old @kind and @is_open == old @is_open
+
+  // However dry the year, a spring or a dug well gains water each month until it's full.
+  claim if @is_open and @kind is :spring | :dug { @water > old @water or @water == @kind.capacity }
 
   if not @is_open { return }
   evaporated = min(@water, evaporation(@kind, dryness))
@@ -79,6 +83,7 @@ pub fn Well.fill_in(edit self) {
 // Digs down to the groundwater, whatever was here before. The water then seeps in month by month.
 pub fn Well.dig(edit self) {
   claim @is_open and @water == old @water and @drunk == old @drunk and @place == old @place
+  claim @kind is :spring | :dug
 
   if @kind != :spring { @kind = :dug }
   @is_open = true
