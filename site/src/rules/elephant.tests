@@ -21,3 +21,8 @@ test "a dry well leaves no bead" {
 test "a calf gives out before the old, and the old before the grown" {
   expect Elephant(0, 0).endurance(2) < Elephant(0, 0).endurance(60) < Elephant(0, 0).endurance(30)
 }
+
+test "the hardiest calf gives out before the frailest of her elders" {
+  (calf, other) = (Elephant(each(0..7), 0), Elephant(each(0..7), 0))
+  expect calf.endurance(3) < other.endurance(each(4, 12, 50))
+}

@@ -13,6 +13,19 @@ test "every place can be reached, by a route as long as the table says" {
   }
 }
 
+// A table that passes this can only hold the lengths of the shortest walks.
+test "each distance is that of the best first road, and the walk from its far end" (seed: u16) {
+  land = land_from(seed)
+  for from in land.all_places() {
+    legs = land.legs_from(from)
+    for to in land.all_places() {
+      shortest = legs.map(leg => leg.length + land.distances[leg.to][to]).min()
+      expect land.distances[from][to] == if from == to { 0 } else { shortest }
+      expect land.distances[from][to] == land.distances[to][from]
+    }
+  }
+}
+
 test "a leg runs from one of its places to the other, whichever way it's walked" {
   land = land_from(1)
   for place in land.all_places() {

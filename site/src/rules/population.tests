@@ -1,3 +1,4 @@
+import ./climate { Dryness }
 import ./helpers { elephant_with }
 
 // Elephants five years apart, with ids from `first_id`, who each remember the place with their id.
@@ -25,4 +26,49 @@ test "strays join a family at the same place and no other, and bring their memor
   population.take_in_strays(edit country)
   expect population.herds.map(ids) == [[10, 11, 12, 13, 14], [30, 20, 31, 21, 32, 33, 34]]
   expect population.herds[1].family.remembers(20)
+}
+
+test "nobody joins a family that's still on the road to that place, or from the road herself" {
+  var country = Country(1), walker = herd_of(1, each(2, 5), 10, 0)
+  while walker.leg is none { walker.step(edit country) }
+  waiting = herd_of(2, 7 - walker.family.members.size, 20, walker.place)
+  var population = Population { herds: [walker, waiting] }
+  population.take_in_strays(edit country)
+  expect population.herds.size == 2
+}
+
+test "the dead are taken out wherever they stand in the family, and what they drank still counts" {
+  var country = Country(1), drunk = 0
+  born = [-80, -72, -59, -40, -30, -20, -10, -3]
+  var family = Family(List.filled_by(8, k => elephant_with(k, born[k], [(k, 80)])))
+  for _ in 0..37 { family.pass_month() }
+  var herd = Herd(1, family, 0, 0)
+  bury_the_dead(edit herd, edit country, edit drunk)
+  expect ids(herd) == [2, 3, 4, 5, 6] and drunk == 30
+}
+
+test "an elephant that has water lives to between 60 and 72" {
+  lifespans = List.filled_by(13, id => {
+    var age = 0
+    while cause_of_death(Elephant(id, 0), age) is none { age += 1 }
+    age
+  })
+
+  expect lifespans.min() == 60 and lifespans.max() == 72
+}
+
+fn strangers_come(herd_count: Size, dryness: Dryness) -> Bool {
+  var country = Country(1)
+  var population = Population { herds: List.filled_by(herd_count, k => herd_of(k, 3, k * 3, 0)) }
+  country.climate.set_year(1, dryness)
+  country.climate.turn_year()
+  population.pass_year(edit country)
+  population.herds.size > herd_count
+}
+
+test strangers_come {
+  0, 0  => true
+  3, 39 => true
+  3, 40 => false
+  4, 0  => false
 }

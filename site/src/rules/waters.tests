@@ -7,3 +7,10 @@ test "each land has four springs in poor country, and shallow wells in places of
   expect wells.size >= 11
   expect Set.of(wells.map(well => well.place)).size == wells.size
 }
+
+// Everything finds a well by its place, so a second one there could never be drunk from.
+test "on any land, no two wells share a place" (seed: u32) {
+  var rng = random.new(seed)
+  wells = first_wells(Land(edit rng), edit rng)
+  expect Set.of(wells.map(well => well.place)).size == wells.size
+}
