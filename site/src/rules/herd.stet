@@ -48,7 +48,7 @@ pub fn Herd.has_found_dry(self, place: Size) -> Bool { @found_dry.has(place) }
 
 // The family follows the best of its members' memories for this year and this place, or else it has
 // none left to try.
-pub spec fn Herd.has_chosen_well(self, family: Family, country: Country) -> Bool {
+pub spec fn Herd.is_best_choice(self, family: Family, country: Country) -> Bool {
   outlook = Outlook {
     dryness: country.climate.today().dryness,
     distances: country.land.distances[@place],
@@ -100,7 +100,7 @@ pub fn Herd.step(edit self, edit country: Country) {
   }
 
   // It chooses whenever it wants water, and it never sets out to look for any without choosing.
-  claim if seeks { (old self).has_chosen_well(@family, old country) }
+  claim if seeks { (old self).is_best_choice(@family, old country) }
   claim if not seeks and @activity == :seeking {
     old @activity == :seeking and @place == old @place and identical(@family, old @family)
   }
@@ -231,7 +231,7 @@ fn Herd.choose(edit self, edit country: Country) -> Outlook {
 
 // If the leader falls on the way, whoever has the next best memory takes over at once.
 pub fn Herd.lose(edit self, edit country: Country, member: Size, cause: Cause) {
-  claim if @activity == :seeking { @has_chosen_well(@family, country) }
+  claim if @activity == :seeking { @is_best_choice(@family, country) }
 
   elephant = @family.remove(member)
   lost_places = elephant.beads.map(bead => bead.place).filter(place => not @family.remembers(place))

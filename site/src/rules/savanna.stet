@@ -80,6 +80,8 @@ fn Savanna.pass_year(edit self) {
   @country.climate.turn_year()
   prove @population.remembers_truly(@country)
   @population.pass_year(edit @country)
+
+  // Strangers bring no beads, so those that were true of last year's record still are.
   proof population.stays_true(@population, old @population, @country)
 }
 

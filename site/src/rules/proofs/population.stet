@@ -15,16 +15,8 @@ pub proof fn stays_true(after: Population, before: Population, country: Country)
       every bead in member.beads { country.bears_out(bead) }
     }
   } by {
-    is_counted(after, herd, member, bead)
     is_true(before, country, member.id, bead)
   }
-}
-
-proof fn is_counted(population: Population, herd: Herd, member: Elephant, bead: Memory) {
-  require any other in population.herds { identical(other, herd) }
-  require any other in herd.family.members { identical(other, member) }
-  require member.beads.has(bead)
-  claim population.holders(member.id, bead) > 0
 }
 
 proof fn is_true(population: Population, country: Country, id: Int, bead: Memory) {
