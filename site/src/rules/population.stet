@@ -134,6 +134,11 @@ fn bury_the_dead(edit herd: Herd, edit country: Country, edit drunk_by_the_dead:
     }
   }
 
+  // A family that's looking for water isn't left without a leader while it has a memory to try.
+  claim if herd.activity == :seeking and herd.family.members.size < before.size {
+    herd.is_best_choice(herd.family, country)
+  }
+
   for k in reverse 0..herd.family.members.size {
     invariant identical(herd.family.members, before[..k] + survivors(before[k..], year))
 
