@@ -17,28 +17,47 @@ stet prove   # proves the claims
 
 ## The rules
 
-**Every memory comes from a visit that the elephant really made.** It's proved that an elephant starts with no beads, that each of her beads records one of her own drinks, and that she has at most six. Whoever gets water remembers that well, calves too, and whoever gets none gains nothing. It's also proved that a year's rain can't be changed once it has begun. That the family was standing at that well, and that the bead has the right year, are only tested.
+The proofs are about site/src/rules, and cover calls that return. It isn't proved that nothing panics. The page can change the world only by ticking it, planning rain, digging and filling. Beside the proofs, a watcher (rules/watcher.tests) checks the whole world at every tick against books of its own, while a viewer meddles at random and through 130 years on each of four lands.
 
-**A memory disappears with its owner.** It's proved that a family only ever follows a bead that one of its members holds, and that removing a member leaves the others' beads as they were. That the dead are removed, and that nobody is copied or lost when families split or join, are only tested.
+**Every memory comes from a visit that the elephant really made.**
 
-**A family picks the best matching remembered well within its range, and explores only when none remains.** It's proved that no bead in range is closer to this year's dryness than the chosen one, that a tie goes to the elder, and that a family takes an exploring step only when every bead is out of range or of a well that it has found dry. The walking distances, the list of wells found dry, and walking to the chosen well are only tested.
+- Proved: an elephant starts with no beads, has at most six, and each records one of her own drinks. In a family's turn, whoever gets water gains a bead of the place where the family stands and of this year, calves too, and nobody else's beads change. Nobody gains one by a birth, a death, a split or a join. Every bead in the world is of a well that exists, and has the true dryness of its year, which can't be changed once it has begun.
+- Only tested: that a family gets to a place only by walking there, that each family has one turn in a tick and drinks at no other time, and that the years keep time with the clock.
 
-**Water drunk is subtracted exactly from the well.** It's proved that a family drinks its thirst or all that's there, whichever is less, and that the well's water and the family's thirst each fall by just that much. All the water that a well ever gathered is still in it, was drunk, or was lost to sun and sand.
+**A memory disappears with its owner.**
+
+- Proved: a family only ever follows a bead that one of its members holds. Burying a family's dead takes out just those whose time has come, and leaves the others as they were. A split or a join copies and loses nobody.
+- Only tested: whose time has come, that the dead are buried every month, and that no two elephants share an id.
+
+**A family picks the best matching remembered well within its range, and explores only when none remains.**
+
+- Proved: a family that's looking for water chooses at each place, and at once when it loses a member. No bead in range is closer to this year's dryness than the chosen one, a tie goes to the elder, and it explores only when every bead is out of range or crossed off.
+- Proved of crossing off: in its turn, a family crosses off a well only while it stands there and there's no water, and always when it comes to a dry one or leaves one thirsty. Drinking its fill restores that well and no other. A new year restores just the wells that were crossed off three years before, and none stays crossed off longer.
+- Only tested: that the distances are the shortest walks, that the road it takes leads to the chosen well, that her own equal memories go to the nearer well, and that nothing else changes what a family has crossed off.
+
+**Water drunk is subtracted exactly from the well.**
+
+- Proved: a family drinks its thirst or all that's there, whichever is less, from the well where it stands. That well's water and the family's thirst each fall by just that much, and no other well changes. Across the whole world, what the wells count as drunk is what the elephants, living and dead, have drunk. All the water that a well ever gathered is still in it, was drunk, or was lost to sun and sand.
+- Only tested: how much the rain brings and the sun takes, that each well gets this once a month, how fast thirst grows, and that no two wells share a place.
+
+It's also proved that digging or filling changes no other well and tells no elephant, and that a month never fails to add water to an open spring or dug well that has room for it.
 
 Nothing about the picture is proved. Tests open the page with a GPU and look for the grass, water, roads, trees, elephants, beads, bones, birds and rain, and they read its text. They use a software GPU, and it hasn't been tried on a real one.
 
 ## Where the brief was silent
 
-- A family's range is a fixed walk by road, about half the width of the plain. It chooses afresh at each place on the way.
-- A well that was found dry, or was drunk dry, doesn't "remain" until the third new year after. The beads of it are kept.
+These are only tested, except where this or the last section says that they're proved.
+
+- A family's range is a fixed walk by road, about half the width of the plain. It chooses afresh at each place on the way. If it has to choose between two places, it measures from the one ahead.
+- A well that was found dry, or ran out before everyone had had her fill, is crossed off. It doesn't "remain" until the third new year after, or until the family happens to drink its fill there. The beads of it are kept. The list is the family's, so those who split off or join another leave it behind.
 - A family stops at any water that it comes to, even on the way to somewhere else. An explorer can smell water one road away.
-- The youngest drinks first, and calves are the first to die of thirst.
-- A full string forgets the older of its two most alike memories. So good years never push out an elephant's only memory of a drought, which is tested. A bead can mislead, as when a pool still had water in a drought's first month.
+- The youngest drinks first, which is proved, and calves are the first to die of thirst.
+- A visit replaces a bead of the same well if the two years were within five points of dryness, out of a hundred. Otherwise a full string forgets the older of its two most alike memories, but never its only drought. It's proved that a lush, good or lean year never leaves an elephant without a memory of drought, if she had one. A bead can mislead, as when a pool still had water in a drought's first month.
 - Only cows are shown. A large family splits, the last of a small one joins another, and strangers with no memories wander in when the plain is green and nearly empty.
 - Left alone, a drought comes every 48 years.
 
 ## The code
 
-It's all in site/src. rules/ is the world, and knows nothing of how it's drawn: start with recall.stet, and then herd.stet. scene/ moves the bodies and draws them, with every shape cut from a quad by its shader. story/ puts events into words, and ui/ has the views.
+It's all in site/src. rules/ is the world, and knows nothing of how it's drawn: start with recall.stet, and then herd.stet. The claims about the whole world are at the top of savanna.stet. scene/ moves the bodies and draws them, with every shape cut from a quad by its shader. story/ puts events into words, and ui/ has the views.
 
 The page uses Stet's look, icons, dialog, toasts, tooltips and shortcuts, with extra/gestures and the zoom rules and buttons of extra/zoomable. It leaves out the `Zoomable` view, which enlarges markup, because the canvas is redrawn sharp at each zoom. It leaves out extra/data_table, because a family's card is a few buttons with nothing to sort or filter. The story isn't told in toasts, because its lines are pressed to find an elephant and have to stay through a pause.
