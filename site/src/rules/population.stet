@@ -99,7 +99,15 @@ pub fn Population.step(edit self, edit country: Country) {
   claim if (old self).remembers_truly(old country) { @remembers_truly(country) }
   claim if old @has_no_stale_findings(year) { @has_no_stale_findings(year) }
 
-  for edit herd in @herds { herd.step(edit country) }
+  for edit herd in @herds {
+    // The wells stay where they are, so a bead that was true stays true.
+    invariant country.wells.size == old country.wells.size
+      and every k, was in old country.wells { country.wells[k].place == was.place }
+
+    invariant if (old self).remembers_truly(old country) { @remembers_truly(old country) }
+
+    herd.step(edit country)
+  }
 }
 
 pub fn Population.pass_month(edit self, edit country: Country) {
