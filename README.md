@@ -21,7 +21,7 @@ The proofs are about site/src/rules, and cover calls that return. It isn't prove
 
 **Every memory comes from a visit that the elephant really made.**
 
-- Proved: an elephant starts with no beads, has at most six, and each records one of her own drinks. In a family's turn, whoever gets water gains a bead of the place where the family stands and of this year, calves too, and nobody else's beads change. Nobody gains one by a birth, a death, a split or a join. Every bead in the world is of a well that exists, and has the true dryness of its year, which can't be changed once it has begun.
+- Proved: an elephant starts with no beads, has at most six, and each records one of her own drinks. A drink costs her one bead at most, and only if her string was full or the bead was of that well in a like year. In a family's turn, whoever gets water gains a bead of the place where the family stands and of this year, calves too, and nobody else's beads change. Nobody gains one by a birth, a death, a split or a join. Every bead in the world is of a well that exists, and has the true dryness of its year, which can't be changed once it has begun.
 - Only tested: that a family gets to a place only by walking there, that each family has one turn in a tick and drinks at no other time, and that the years keep time with the clock.
 
 **A memory disappears with its owner.**

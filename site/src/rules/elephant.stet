@@ -1,6 +1,6 @@
 // One elephant: its age, its thirst and its string of memories.
-import ./climate { Today }
-import ./memory { Memory, most_beads }
+import ./climate { Today, weather }
+import ./memory { Memory, forgets_little, most_beads, remembers_drought }
 import ./well { Well }
 
 // The very young and the old are the first to give out in a drought.
@@ -57,6 +57,10 @@ pub fn Elephant.drink(edit self, edit well: Well, today: Today) {
   claim if amount == 0 { @beads == old @beads and @visits == old @visits }
   claim if amount > 0 { @beads.has(visit) and @visits == old @visits + [visit] }
   claim every bead in @beads { bead == visit or (old @beads).has(bead) }
+  claim forgets_little(@beads, old @beads, visit)
+  claim if weather(today.dryness) is :lush | :good | :lean and remembers_drought(old @beads) {
+    remembers_drought(@beads)
+  }
 
   drunk = well.draw(@thirst)
   if drunk == 0 { return }

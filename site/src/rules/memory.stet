@@ -18,18 +18,30 @@ fn Memory.is_of_drought(self) -> Bool { weather(@dryness) == :drought }
 // Two years that are closer than this blur together, if they were spent at the same well.
 const blur = 6
 
+// A visit costs her one memory at most, and only if her string was full or the two were alike.
+pub spec fn forgets_little(after: [Memory], before: [Memory], visit: Memory) -> Bool {
+  every k, bead in before {
+    is_alike = bead.place == visit.place and (bead.dryness - visit.dryness).abs() <= 5
+    after.has(bead)
+      or ((before.size == 6 or is_alike)
+        and every j, other in before { j == k or after.has(other) })
+  }
+}
+
+pub spec fn remembers_drought(beads: [Memory]) -> Bool {
+  any bead in beads { weather(bead.dryness) == :drought }
+}
+
 // Adds a memory to the end of a string, which runs from the oldest to the newest.
 pub fn remember(edit beads: List<Memory>, new: Memory) {
   proved require beads.size <= most_beads
   claim beads.size <= most_beads and beads.has(new)
   claim every bead in beads { bead == new or (old beads).has(bead) }
-  claim beads.size >= old beads.size
+  claim beads.size >= old beads.size and forgets_little(beads, old beads, new)
 
   // No good year leaves her without a memory of drought, if she had one.
-  claim if weather(new.dryness) is :lush | :good | :lean {
-    every bead in old beads {
-      weather(bead.dryness) != :drought or any kept in beads { weather(kept.dryness) == :drought }
-    }
+  claim if weather(new.dryness) is :lush | :good | :lean and remembers_drought(old beads) {
+    remembers_drought(beads)
   }
 
   blurred = beads.find_where(bead => bead.place == new.place and bead.mismatch(new.dryness) < blur)
