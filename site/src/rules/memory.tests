@@ -31,6 +31,11 @@ test "a good year doesn't push out her only drought, however like it a later dry
   expect beads.map(bead => bead.place) == [1, 2, 3, 5, 6, 7]
 }
 
+test "a dry year at the same well doesn't blur her only drought away" {
+  beads = string_after([(1, 78), (1, 73), (2, 70), (3, 50), (4, 38), (5, 27), (6, 14), (7, 0)])
+  expect beads[0] == Memory { place: 1, year: 0, dryness: 78 }
+}
+
 test "one memory of a drought can give way to another" {
   beads = string_after([(1, 76), (2, 79), (3, 50), (4, 38), (5, 27), (6, 14), (7, 0)])
   expect beads.map(bead => bead.place) == [2, 3, 4, 5, 6, 7]
