@@ -1,5 +1,5 @@
 // One elephant: its age, its thirst and its string of memories.
-import ./climate { Today, weather }
+import ./climate { Today }
 import ./memory { Memory, forgets_little, most_beads, remembers_drought }
 import ./well { Well }
 
@@ -31,6 +31,10 @@ pub type Elephant {
   claim @beads.size <= most_beads
   // Every memory comes from a visit that this elephant made.
   claim every bead in @beads { @visits.has(bead) }
+  // Once it has known a drought, it has a memory of one for the rest of its life.
+  claim every method {
+    not remembers_drought(old @beads) or remembers_drought(@beads)
+  }
   // Only a drink lessens its thirst, or changes what it has drunk or remembers.
   claim every method except [drink] {
     @thirst >= old @thirst and identical(self, Elephant { ..old self, thirst: @thirst })
@@ -58,9 +62,6 @@ pub fn Elephant.drink(edit self, edit well: Well, today: Today) {
   claim if amount > 0 { @beads.has(visit) and @visits == old @visits + [visit] }
   claim every bead in @beads { bead == visit or (old @beads).has(bead) }
   claim forgets_little(@beads, old @beads, visit)
-  claim if weather(today.dryness) is :lush | :good | :lean and remembers_drought(old @beads) {
-    remembers_drought(@beads)
-  }
 
   drunk = well.draw(@thirst)
   if drunk == 0 { return }

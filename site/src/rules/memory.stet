@@ -38,11 +38,7 @@ pub fn remember(edit beads: List<Memory>, new: Memory) {
   claim beads.size <= most_beads and beads.has(new)
   claim every bead in beads { bead == new or (old beads).has(bead) }
   claim beads.size >= old beads.size and forgets_little(beads, old beads, new)
-
-  // No good year leaves her without a memory of drought, if she had one.
-  claim if weather(new.dryness) is :lush | :good | :lean and remembers_drought(old beads) {
-    remembers_drought(beads)
-  }
+  claim if remembers_drought(old beads) { remembers_drought(beads) }
 
   blurred = beads.find_where(bead => bead.place == new.place and bead.mismatch(new.dryness) < blur)
   beads.push(new)
