@@ -15,8 +15,15 @@ pub fn Memory.mismatch(self, dryness: Dryness) -> Int { (@dryness - dryness).abs
 
 fn Memory.is_of_drought(self) -> Bool { weather(@dryness) == :drought }
 
-// Two years that are closer than this blur together, if they were spent at the same well.
 const blur = 6
+
+// Two like years blur together if they were spent at the same well. But only another drought can
+// take the place of a drought.
+fn Memory.blurs_into(self, new: Memory) -> Bool {
+  @place == new.place
+    and @mismatch(new.dryness) < blur
+    and (new.is_of_drought() or not @is_of_drought())
+}
 
 // A visit costs her one memory at most, and only if her string was full or the two were alike.
 pub spec fn forgets_little(after: [Memory], before: [Memory], visit: Memory) -> Bool {
@@ -40,7 +47,7 @@ pub fn remember(edit beads: List<Memory>, new: Memory) {
   claim beads.size >= old beads.size and forgets_little(beads, old beads, new)
   claim if remembers_drought(old beads) { remembers_drought(beads) }
 
-  blurred = beads.find_where(bead => bead.place == new.place and bead.mismatch(new.dryness) < blur)
+  blurred = beads.find_where(bead => bead.blurs_into(new))
   beads.push(new)
   if blurred is some(at) {
     _ = beads.remove(at)
