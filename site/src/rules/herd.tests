@@ -178,3 +178,21 @@ test "a death is reported with the wells that nobody else in the family remember
   herd.lose(edit country, 0, :old_age)
   expect country.events.any(event => event.what is :died(_, :old_age, lost) and lost == [spring])
 }
+
+// Where the pair go to graze after a drink in the badlands, when these are the plain's only wells.
+fn pasture_after_a_spring(others: [Well]) -> Size {
+  var country = Country(1), herd = pair_with([])
+  country.wells = [country.wells[0]] + others
+  (herd.place, herd.home) = (country.wells[0].place, country.land.nearest_place(Vec2.zero()))
+  herd.begin(:gathering)
+  while herd.activity is not :roaming(_) { herd.step(edit country) }
+  :roaming(pasture) = herd.activity else panic("it has set out")
+  pasture
+}
+
+test "a family coming home doesn't make for a well that none of them has seen" {
+  land = Country(1).land
+  pasture = pasture_after_a_spring([])
+  unseen = each(land.legs_from(pasture)).to
+  expect pasture_after_a_spring([Well(unseen, :dug)]) == pasture
+}
