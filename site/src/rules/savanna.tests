@@ -1,4 +1,6 @@
 import ./event { Event }
+import ./herd { Activity }
+import ./land { Land }
 
 fn run_years(edit savanna: Savanna, years: Int) -> ignorable List<Event> {
   for _ in 0..years * ticks_per_year { savanna.step() }
@@ -66,6 +68,40 @@ test "with every well filled they all die, and strangers with no memories come w
   expect savanna.elephants().all(elephant => elephant.beads.is_empty())
   run_years(edit savanna, 20)
   expect savanna.herds().size >= 4
+}
+
+fn doings(herd: Herd) -> (Size, Activity, List<Size>) {
+  (herd.place, herd.activity, herd.found_dry.keys())
+}
+
+// The family has just come to the place, or was searching one road away, where it can smell water.
+fn could_notice(herd: Herd, place: Size, land: Land) -> Bool {
+  leg = herd.leg else return herd.place == place
+  herd.is_exploring() and land.legs_from(leg.from).any(road => road.to == place)
+}
+
+test "digging or filling a well changes nothing that any family does, until one comes across it" (
+  seed: u8,
+  months_before: u8,
+  site: u8,
+) {
+  set_time_limit(2m)
+  var left_alone = Savanna(seed)
+  left_alone.plan_drought(first_drought)
+  for _ in 0..Int(months_before) * ticks_per_month { left_alone.step() }
+
+  var changed = copy left_alone
+  place = Int(site) % changed.country.land.places.size
+  if changed.country.has_water(place) { changed.fill_in(place) } else { changed.dig(place) }
+  for _ in 0..5 * ticks_per_year {
+    left_alone.step()
+    changed.step()
+    if changed.herds().map(doings) == left_alone.herds().map(doings) { continue }
+    expect (changed.herds() + left_alone.herds()).any(
+      herd => could_notice(herd, place, changed.country.land)
+    )
+    return
+  }
 }
 
 test "over four centuries, nobody is copied or lost" {
