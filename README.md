@@ -40,7 +40,7 @@ The proofs are about site/src/rules, and cover calls that return. It isn't prove
 - Proved: a family drinks its thirst or all that's there, whichever is less, from the well where it stands. That well's water and the family's thirst each fall by just that much, and no other well changes. Across the whole world, what the wells count as drunk is what the elephants, living and dead, have drunk. All the water that a well ever gathered is still in it, was drunk, or was lost to sun and sand.
 - Only tested: how much the rain brings and the sun takes, that each well gets this once a month, how fast thirst grows, and that no two wells share a place.
 
-It's also proved that digging or filling changes no other well and tells no elephant, and that a month never fails to add water to an open spring or dug well that has room for it.
+It's also proved that digging or filling changes no other well and no elephant, and that a month never fails to add water to an open spring or dug well that has room for it. It's only tested that no family acts on the change until it comes to that well or smells it.
 
 Nothing about the picture is proved. Tests open the page with a GPU and look for the grass, water, roads, trees, elephants, beads, bones, birds and rain, and they read its text. They use a software GPU, and it hasn't been tried on a real one.
 

@@ -179,8 +179,13 @@ fn Herd.move_on(edit self, edit country: Country) {
     :grazing | :puzzled | :seeking => @seek(edit country)
     :gathering => @drink(edit country)
     :drinking if @has_found_dry(@place) => @seek(edit country)
-    :drinking => @begin(:roaming(wander.pasture(edit country, @place, @home)))
+    :drinking => @roam(edit country)
   }
+}
+
+fn Herd.roam(edit self, edit country: Country) {
+  dryness = country.climate.today().dryness
+  @begin(:roaming(wander.pasture(country.land, dryness, @family, @place, @home, edit country.rng)))
 }
 
 fn Herd.drink(edit self, edit country: Country) {

@@ -1,24 +1,33 @@
 // Where a family goes when no memory leads it: to graze, or in search of water.
-import ./climate { weather }
+import random
+import ./climate { Dryness, weather }
 import ./country { Country }
 import ./family { Family }
-import ./land { Leg, fertility }
+import ./land { Land, Leg, fertility }
 import ./recall { Outlook, remembers_nothing_usable }
 
 // Picks good grass within a walk, and the nearer to home the better. The grass at a well is
-// trampled, so a family grazes away from them, unless it's coming home from the badlands, when it
-// makes for the greenest ground of all.
-pub fn pasture(edit country: Country, from: Size, home: Size) -> Size {
-  is_parched = weather(country.climate.today().dryness) is :dry | :drought
-  is_coming_home = not is_parched and fertility(country.land.places[from]) < 0.45
+// trampled, so a family grazes away from those that it remembers, unless it's coming home from the
+// badlands, when it makes for one of them.
+pub fn pasture(
+  land: Land,
+  dryness: Dryness,
+  family: Family,
+  from: Size,
+  home: Size,
+  edit rng: random.Rng,
+) -> Size {
+  is_parched = weather(dryness) is :dry | :drought
+  is_coming_home = not is_parched and fertility(land.places[from]) < 0.45
   reach = if is_parched { 200 } else if is_coming_home { 750 } else { 520 }
 
   var best = from, best_appeal = F32.min_value()
-  for place, distance in country.land.distances[from] {
-    is_at_well = country.find_well(place) is not none
-    if distance > reach or (is_at_well and not is_coming_home) { continue }
-    grass = min(fertility(country.land.places[place]), 0.7) + F32(country.rng.float()) * 0.4
-    homesickness = F32(country.land.distances[home][place]) / 700
+  for place, distance in land.distances[from] {
+    if distance > reach { continue }
+    is_at_well = family.remembers(place)
+    if is_at_well and not is_coming_home { continue }
+    grass = min(fertility(land.places[place]), 0.7) + F32(rng.float()) * 0.4
+    homesickness = F32(land.distances[home][place]) / 700
     appeal = (if is_at_well { grass * 1.3 } else { grass }) - homesickness
     if appeal > best_appeal { (best, best_appeal) = (place, appeal) }
   }
