@@ -140,6 +140,17 @@ test "an explorer takes the road to water that's one road away" {
   expect herd.is_exploring() and herd.place == water
 }
 
+test "a family that drank its only spring dry drinks again if it has refilled, and doesn't search" {
+  var country = parched_country(), herd = pair_with([(0, 85)])
+  country.wells.push(Well(0, :spring))
+  _ = country.wells[0].draw(country.wells[0].water - 5)
+  run_until(edit herd, edit country, :drinking)
+  country.wells[0].pass_month(90, false)
+  while herd.activity == :drinking { herd.step(edit country) }
+  expect herd.activity == :gathering and herd.place == 0
+  expect not country.events.any(event => event.what is :began_exploring)
+}
+
 // A family that's a few steps along the road to a far spring, behind the eldest of three. Her
 // daughter has the next best memory, and the youngest has the worst.
 fn on_the_way(edit country: Country) -> Herd {
