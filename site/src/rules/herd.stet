@@ -105,6 +105,11 @@ pub fn Herd.step(edit self, edit country: Country) {
     old @activity == :seeking and @place == old @place and identical(@family, old @family)
   }
 
+  // It never walks away from water to search for some, whatever it remembers or has crossed off.
+  claim if seeks and @family.following is none and (old country).water_at(old @place) > 0 {
+    @activity == :gathering and @place == old @place and @leg is none
+  }
+
   // It takes the first road of the way to the well that it has chosen.
   claim if seeks and @family.following is some(recall) {
     if recall.memory.place == old @place {

@@ -197,7 +197,7 @@ fn Watcher.expect_best_choice(self, herd: Herd, from: Size) {
 
 fn Watcher.expect_right_road(edit self, herd: Herd, from: Size) {
   goal = herd.family.following?.memory.place
-  if goal == from {
+  if goal == from or (goal is none and @has_water(from)) {
     expect herd.leg is none and herd.place == from
     return
   }
