@@ -215,6 +215,8 @@ fn Herd.seek(edit self, edit country: Country) {
   outlook = @choose(edit country)
   if @family.following is some(recall) {
     @follow(edit country, recall)
+  } else if country.has_water(@place) {
+    @arrive(edit country)
   } else {
     if @searched.is_empty() { country.report(@id, :began_exploring) }
     @searched.push(@place)

@@ -16,11 +16,20 @@ fn story_of(seed: Int, years: Int) -> List<Text> {
 }
 
 test "a drought is told as elders turning for springs, and then their families arriving" {
-  story = story_of(each(1..=4), 6)
+  story = story_of(each(2..=5), 6)
   turns = story.find_where(line => line.contains(" turns for "))
   arrives = story.find_where(line => line.contains("knows the way too"))
   expect (turns else 999) < (arrives else -1)
   expect story.any(line => line.contains(" turns for ") and line.contains(" Spring."))
+}
+
+test "on a land where no survivor of the last drought is left, it's told as a search" {
+  beads = Savanna.with_history(1).elephants().flat_map(elephant => elephant.beads)
+  expect beads.all(bead => weather(bead.dryness) != :drought)
+
+  story = story_of(1, 6)
+  expect story.any(line => line.contains("begins to search"))
+  expect not story.any(line => line.contains(" turns for ") and line.contains(" Spring."))
 }
 
 test "two centuries can be told without a well or an elephant that has no name" {
