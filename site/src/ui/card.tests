@@ -28,3 +28,17 @@ test "the card says which well was found dry, which is too far, and which the fa
   expect shown.memories.map(row => "{row.well}: {row.note}")
     == ["Moon Pan: found dry", "Leopard Pool: best match", "Honey Pan: ", "Echo Spring: too far"]
 }
+
+test "a family whose well is filled as it gathers isn't said to be drinking" {
+  var country = Country(1)
+  country.wells = [Well(0, :spring)]
+  var herd = Herd(0, Family([elephant_with(1, -60, [(0, 90)])]), 0, 0)
+  herd.family.pass_month()
+  while herd.activity != :gathering { herd.step(edit country) }
+  country.wells[0].fill_in()
+  expect doing(herd, country) == "Gathering at Moon Spring"
+
+  while herd.activity == :gathering { herd.step(edit country) }
+  expect doing(herd, country) == "Finding Moon Spring dry"
+  expect country.events.any(event => event.what is :found_dry(0))
+}
