@@ -87,6 +87,11 @@ pub fn Herd.step(edit self, edit country: Country) {
     identical(@family.members, old @family.members)
   }
 
+  // It's only ever said to be drinking if there was water to drink.
+  claim if @activity == :drinking and old @activity != :drinking {
+    (old country).water_at(@place) > 0
+  }
+
   // What it drinks comes out of the well at that place, and it touches no other water.
   claim @family.thirst() == old @family.thirst() - amount
   claim @family.drunk() == old @family.drunk() + amount

@@ -1,3 +1,4 @@
+import ../rules/savanna { ticks_per_year }
 import ../world { World }
 import ./focus { Focus }
 import ./overlay
@@ -25,4 +26,22 @@ test "no bead rises out of a well that was filled while the family gathered" {
   world.savanna.fill_in(herd.place)
   for _ in 0..herd.pause + 20 { world.step() }
   expect not with_rising_beads(world).has(herd.family.members[0].id)
+}
+
+test "through a drought, a bead rises for each elephant who has just had water, and for no other" {
+  set_time_limit(2m)
+  var world = World(each(2..=4)), drank_at = Map<Int, Int>()
+  for tick in 0..8 * ticks_per_year {
+    before = Map.of(world.savanna.elephants(), elephant => (elephant.id, elephant.drunk))
+    world.step()
+    drinkers = world.savanna.elephants()
+      .filter(elephant => elephant.drunk > (before.get(elephant.id) else 0))
+      .map(elephant => elephant.id)
+    for id in drinkers { drank_at[id] = tick }
+    if drinkers.is_empty() and tick % 30 != 0 { continue }
+
+    rising = with_rising_beads(world)
+    expect drinkers.all(id => rising.has(id))
+    expect rising.all(id => tick - (drank_at.get(id) else 0) < 90)
+  }
 }
