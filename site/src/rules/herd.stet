@@ -15,7 +15,7 @@ pub type Activity = roaming(pasture: Size) | grazing | seeking | puzzled | gathe
 pub const pace: F32 = 0.8
 
 const gathering_ticks = 150
-pub const drinking_ticks = 90
+const drinking_ticks = 90
 const puzzled_ticks = 90
 
 // A family is at `place`, or has `walked` some of the `leg` that leads there. It does nothing else
@@ -67,7 +67,8 @@ spec fn Herd.is_sated(self) -> Bool {
 
 pub fn Herd.step(edit self, edit country: Country) {
   spec is_ready = old @leg is none and old @pause <= 0
-  spec drinks = is_ready and old @activity == :gathering
+  spec has_gathered = is_ready and old @activity == :gathering
+  spec drinks = has_gathered and (old country).water_at(old @place) > 0
   spec seeks = is_ready
     and (old @activity is :grazing | :puzzled | :seeking
       or (old @activity == :drinking and old @found_dry.has(@place)))
@@ -91,6 +92,9 @@ pub fn Herd.step(edit self, edit country: Country) {
   claim if @activity == :drinking and old @activity != :drinking {
     (old country).water_at(@place) > 0
   }
+
+  // If the water has gone while it gathered, it finds the well dry.
+  claim if has_gathered and not drinks { @activity == :puzzled and @found_dry.has(old @place) }
 
   // What it drinks comes out of the well at that place, and it touches no other water.
   claim @family.thirst() == old @family.thirst() - amount
@@ -172,12 +176,16 @@ fn Herd.arrive(edit self, edit country: Country) {
   if country.has_water(@place) {
     @begin(:gathering, pause: gathering_ticks)
   } else if @family.following?.memory.place == @place {
-    @cross_off(country)
-    country.report(@id, :found_dry(@place))
-    @begin(:puzzled, pause: puzzled_ticks)
+    @find_dry(edit country)
   } else if country.find_well(@place) is not none {
     @cross_off(country)
   }
+}
+
+fn Herd.find_dry(edit self, edit country: Country) {
+  @cross_off(country)
+  country.report(@id, :found_dry(@place))
+  @begin(:puzzled, pause: puzzled_ticks)
 }
 
 fn Herd.cross_off(edit self, country: Country) { @found_dry[@place] = country.climate.today().year }
@@ -187,7 +195,8 @@ fn Herd.move_on(edit self, edit country: Country) {
     :roaming(pasture) if pasture == @place => @begin(:grazing, pause: 110 + country.rng.below(130))
     :roaming(pasture) => @set_out(country.land.first_leg(@place, pasture))
     :grazing | :puzzled | :seeking => @seek(edit country)
-    :gathering => @drink(edit country)
+    :gathering if country.has_water(@place) => @drink(edit country)
+    :gathering => @find_dry(edit country)
     :drinking if @has_found_dry(@place) => @seek(edit country)
     :drinking => @roam(edit country)
   }
@@ -201,11 +210,8 @@ fn Herd.roam(edit self, edit country: Country) {
 fn Herd.drink(edit self, edit country: Country) {
   well = country.find_well(@place) else panic("a family only gathers at a well")
   is_new = not @family.remembers(@place)
-  followed = @family.following
-  if country.has_water(@place) {
-    if is_new and @searched.size > 0 { country.report(@id, :discovered(@place)) }
-    country.report(@id, :drank(@place, followed))
-  }
+  if is_new and @searched.size > 0 { country.report(@id, :discovered(@place)) }
+  country.report(@id, :drank(@place, @family.following))
 
   @family.drink(edit country.wells[well], country.climate.today())
   @searched.clear()

@@ -13,6 +13,7 @@ type Occasion =
   | drank_their_fill
   | ran_dry
   | found_dry
+  | gathered_in_vain
   | drank_where_it_was_dry
   | went_back_to_a_dry_well
   | explored
@@ -127,12 +128,17 @@ fn Watcher.is_crossed_off(self, herd: Herd, place: Size) -> Bool {
 fn Watcher.watch_finding(edit self, before: Herd, herd: Herd) {
   here = (herd.id, herd.place)
   has_come = herd.leg is none and (before.leg is not none or @is_due_to_choose(before))
+  has_gathered = before.activity == :gathering and before.pause == 0
   if has_come {
     expect (herd.activity == :gathering) == @has_water(herd.place)
     if @well_at(herd.place) is not none and not @has_water(herd.place) {
       @note(:found_dry)
       @dry_years[here] = @today().year
     }
+  } else if has_gathered and not has_just_drunk(before, herd) {
+    expect herd.activity == :puzzled and not @has_water(herd.place)
+    @note(:gathered_in_vain)
+    @dry_years[here] = @today().year
   } else if has_just_drunk(before, herd) and herd.family.members.any(member => member.thirst > 0) {
     @note(:ran_dry)
     @dry_years[here] = @today().year

@@ -2,7 +2,7 @@
 import shading { Vec2, mix, sin, smoothstep, srgb, vec2 }
 import ../rules/climate { weather }
 import ../rules/elephant { Elephant }
-import ../rules/herd { Herd, drinking_ticks }
+import ../rules/herd { Herd }
 import ../rules/land { Land }
 import ../rules/memory { Memory }
 import ./hide
@@ -44,7 +44,7 @@ pub fn add_string(
 
   for k, memory in reverse elephant.beads {
     (home, color) = (place(walker, k, count, time), palette.of_dryness(memory.dryness))
-    risen = if k == count - 1 { how_far_risen(herd, memory, elephant.id) } else { 1 }
+    risen = if k == count - 1 { how_far_risen(walker) } else { 1 }
     at = land.places[memory.place].mix(home, risen) - vec2(0, risen * (1 - risen) * 90)
     is_followed = herd.family.is_following(elephant.id, memory)
     if is_followed {
@@ -63,7 +63,6 @@ pub fn add_string(
 }
 
 // A new bead rises out of the water as its owner drinks. This goes from 0 to 1 as it does.
-fn how_far_risen(herd: Herd, memory: Memory, id: Int) -> F32 {
-  if herd.activity != :drinking or memory.place != herd.place { return 1 }
-  smoothstep(0, 55, F32(drinking_ticks - herd.pause - id % 7 * 5))
+fn how_far_risen(walker: Walker) -> F32 {
+  smoothstep(0, 55, walker.ticks_since_drink - F32(walker.id % 7 * 5))
 }

@@ -49,6 +49,13 @@ fn Cast.enlist(edit self, herd: Herd, savanna: Savanna) {
   for rank, member in herd.family.members {
     edit walker = @walkers.get_or_insert(member.id, Walker { id: member.id, at, age: 0 })
     walker.age = F32(savanna.tick - member.born * ticks_per_year) / ticks_per_year
+    walker.ticks_since_drink = if member.drunk > walker.drunk {
+      0
+    } else {
+      walker.ticks_since_drink + 1
+    }
+
+    walker.drunk = member.drunk
     if rank == 0 { at = walker.at }
   }
 }

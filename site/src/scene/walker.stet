@@ -10,7 +10,7 @@ pub data Station { at: Vec2, faces: Vec2, trunk: F32 = 0 }
 
 // `facing` is 1 for the right and -1 for the left. `stride` is the angle that the legs have reached
 // in their cycle, and `gait` is 0 at rest and 1 at a walk. `wading` is 1 in deep water.
-// `solidity` only falls from 1 after it has died.
+// `solidity` only falls from 1 after it has died. `drunk` is all that it has been seen to drink.
 pub data Walker {
   id: Int,
   at: Vec2,
@@ -22,6 +22,8 @@ pub data Walker {
   trunk: F32 = 0,
   wading: F32 = 0,
   solidity: F32 = 1,
+  drunk: Int = 0,
+  ticks_since_drink: F32 = 0,
 }
 
 // Stragglers hurry, so that everyone has reached a well by the time the family drinks.

@@ -56,7 +56,8 @@ fn doing(herd: Herd, country: Country) -> Text {
   match herd.activity {
     :roaming(_) => "Walking to pasture"
     :grazing => "Grazing"
-    :gathering | :drinking => "Drinking at {names.of_well(country, herd.place)}"
+    :gathering => "Gathering at {names.of_well(country, herd.place)}"
+    :drinking => "Drinking at {names.of_well(country, herd.place)}"
     :puzzled => "Finding {names.of_well(country, herd.place)} dry"
     :seeking => {
       recall = herd.family.following else return "Searching, with no memory left to try"
