@@ -28,6 +28,16 @@ test "strays join a family at the same place and no other, and bring their memor
   expect population.herds[1].family.remembers(20)
 }
 
+test "strays join a family though other strays, who have met nobody, are ahead of them in the list" {
+  var country = Country(1)
+  var population = Population {
+    herds: [herd_of(1, 1, 10, 7), herd_of(2, 2, 20, 0), herd_of(3, 3, 30, 0)],
+  }
+
+  population.take_in_strays(edit country)
+  expect population.herds.map(ids) == [[10], [30, 20, 31, 21, 32]]
+}
+
 test "nobody joins a family that's still on the road to that place, or from the road herself" {
   var country = Country(1), walker = herd_of(1, each(2, 5), 10, 0)
   while walker.leg is none { walker.step(edit country) }
