@@ -190,12 +190,25 @@ fn Population.add_calf(edit self, edit country: Country, herd: Size) {
 // The last few of a family join another that stops where they do, and bring their memories.
 fn Population.take_in_strays(edit self, edit country: Country) {
   claim every elephant: Elephant { @copies_of(elephant) == old @copies_of(elephant) }
+  claim every strays in old @herds {
+    every host in old @herds {
+      not has_met(strays, host) or @herds.size == old @herds.size - 1
+    }
+  }
 
   stray = @herds.find_where(herd => herd.family.members.size <= 2 and herd.leg is none) else return
   host = @herds.find_where(herd => can_host(herd, @herds[stray])) else return
   country.report(@herds[stray].id, :joined(@herds[host].id))
   @herds[host].family.take_in(copy @herds[stray].family)
   _ = @herds.remove(stray)
+}
+
+spec fn has_met(strays: Herd, host: Herd) -> Bool {
+  strays.family.members.size <= 2
+    and strays.id != host.id
+    and strays.place == host.place
+    and strays.leg is none
+    and host.leg is none
 }
 
 fn can_host(host: Herd, strays: Herd) -> Bool {
