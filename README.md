@@ -53,7 +53,7 @@ These are only tested, except where this or the last section says that they're p
 - A family stops at any water that it comes to, even on the way to somewhere else. An explorer can smell water one road away.
 - The youngest drinks first, which is proved, and calves are the first to die of thirst.
 - A visit replaces a bead of the same well if the two years were within five points of dryness, out of a hundred, though only a drought replaces a drought. Otherwise a full string forgets the older of its two most alike memories, but never its only drought. It's proved that an elephant who has a memory of drought is never left without one. A bead can mislead, as when a pool still had water in a drought's first month.
-- Only cows are shown. A large family splits, the last of a small one joins another, and strangers with no memories wander in when the plain is green and nearly empty.
+- Only cows are shown. A large family splits, the last one or two of a family join another that they meet, and strangers with no memories wander in when the plain is green and nearly empty.
 - Left alone, a drought comes every 48 years.
 
 ## The code

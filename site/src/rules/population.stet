@@ -115,6 +115,12 @@ pub fn Population.pass_month(edit self, edit country: Country) {
   claim if old @has_no_stale_findings(year) { @has_no_stale_findings(year) }
 
   for k in 0..@herds.size {
+    invariant if old @has_no_stale_findings(year) { @has_no_stale_findings(year) }
+    invariant @drunk() == old @drunk()
+    invariant every id: Int {
+      every bead: Memory { @holders(id, bead) <= old @holders(id, bead) }
+    }
+
     @herds[k].family.pass_month()
     bury_the_dead(edit @herds[k], edit country, edit @drunk_by_the_dead)
     if gives_birth(@herds[k].family, edit country) { @add_calf(edit country, k) }
@@ -196,8 +202,9 @@ fn Population.take_in_strays(edit self, edit country: Country) {
     }
   }
 
-  stray = @herds.find_where(herd => herd.family.members.size <= 2 and herd.leg is none) else return
-  host = @herds.find_where(herd => can_host(herd, @herds[stray])) else return
+  stray = @herds.find_where(herd => is_stray(herd) and @herds.any(host => can_host(host, herd)))
+    else return
+  host = @herds.find_where(herd => can_host(herd, @herds[stray])) else panic("they have met one")
   country.report(@herds[stray].id, :joined(@herds[host].id))
   @herds[host].family.take_in(copy @herds[stray].family)
   _ = @herds.remove(stray)
@@ -210,6 +217,8 @@ spec fn has_met(strays: Herd, host: Herd) -> Bool {
     and strays.leg is none
     and host.leg is none
 }
+
+fn is_stray(herd: Herd) -> Bool { herd.family.members.size <= 2 and herd.leg is none }
 
 fn can_host(host: Herd, strays: Herd) -> Bool {
   host.id != strays.id and host.place == strays.place and host.leg is none
