@@ -12,7 +12,7 @@ import ./story/names
 import ./world { World }
 
 // On this land most families meet the first drought with an elder who remembers, and one doesn't.
-pub const first_seed = 377
+pub const first_seed = 9446
 const ticks_per_second = 60.0
 
 pub table Speed | factor: Int | label: Str {
