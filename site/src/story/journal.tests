@@ -45,6 +45,22 @@ test "an obituary names a well only if a memory of drought is lost with her" {
     == "Zuri dies at 64. No one left in her family remembers Moon Spring."
 }
 
+// What's said of the weather as these years come in turn, after a good one.
+fn weather_told(years: [Dryness]) -> List<Text> {
+  var journal = Journal(), record: List<Dryness> = [20], told = List<Text>()
+  for dryness in years {
+    record.push(dryness)
+    journal.note_weather(record)
+    for line in replace(edit journal.lines, []) { told.push(line.text) }
+  }
+
+  told
+}
+
+test "the rains return though a drought ends in a lean year, or eases through a dry one" {
+  expect weather_told([90, each(45, 60), 20]) == ["The rains fail.", "The rains return."]
+}
+
 test "only the latest three lines show, each for twelve seconds" {
   var journal = Journal()
   for record in [[20, 90], [90, 80], [80, 30], [30, 60], [60, 99]] {
