@@ -61,6 +61,20 @@ test "the rains return though a drought ends in a lean year, or eases through a 
   expect weather_told([90, each(45, 60), 20]) == ["The rains fail.", "The rains return."]
 }
 
+test "whatever rain is painted, it fails and returns by turns, and the last word on it is true" (
+  years: List<Dryness>,
+) {
+  told = weather_told(years)
+  for k, text in told {
+    expect text == if k % 2 == 0 { "The rains fail." } else { "The rains return." }
+  }
+
+  now = weather(years.last() else return)
+  if now != :dry {
+    expect (told.last() == "The rains fail.") == (now == :drought)
+  }
+}
+
 test "only the latest three lines show, each for twelve seconds" {
   var journal = Journal()
   for record in [[20, 90], [90, 80], [80, 30], [30, 60], [60, 99]] {
