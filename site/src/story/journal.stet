@@ -36,16 +36,14 @@ fn Journal.write(edit self, text: Str, about: Int? = none, bead: Dryness? = none
   if @lines.size > most_lines { _ = @lines.remove(0) }
 }
 
-// Call this as each year begins.
+// Call this as each year begins. A dry year neither begins a drought nor ends one.
 pub fn Journal.note_weather(edit self, record: [Dryness]) {
-  [before, now] = record.last_items(2) else return
-  if weather(now) == :drought and weather(before) != :drought {
-    @write("The rains fail.", bead: now)
-  }
-
-  if weather(now) is :lush | :good and weather(before) == :drought {
-    @write("The rains return.", bead: now)
-  }
+  now = record.last() else return
+  if weather(now) == :dry { return }
+  before = record[..record.size - 1].last_where(dryness => weather(dryness) != :dry)
+  (was_drought, is_drought) = (before.map(weather) == :drought, weather(now) == :drought)
+  if is_drought == was_drought { return }
+  @write(if is_drought { "The rains fail." } else { "The rains return." }, bead: now)
 }
 
 pub fn Journal.note(edit self, event: Event, savanna: Savanna) {
