@@ -55,6 +55,24 @@ test "one quick drag along the foot of the chart dries every year that it passes
   expect driest == [2, 3, 4, 5, 10, 11, 12, 13, 14, 15, 16, 17, 18, 19, 20]
 }
 
+test "a right click doesn't paint the rain" {
+  tab = open_blank_tab()
+  tab.visit("/")
+  rain = tab.bounding_boxes(css(".plan .bar > div"))
+  tab.right_click(plan)
+  expect tab.bounding_boxes(css(".plan .bar > div")) == rain
+}
+
+test "a right click doesn't use the tool, where a left click does" {
+  set_time_limit(8m)
+  tab = open_page().tab
+  tab.click("Dig")
+  tab.right_click(css("canvas"))
+  expect not tab.has_text(css("main"), "You dug")
+  tab.click(css("canvas"))
+  expect tab.has_text(css("main"), "You dug")
+}
+
 test "the arrow keys plan the rain too" {
   tab = open_blank_tab()
   tab.visit("/")
