@@ -54,7 +54,7 @@ pub view Plain() {
       tabindex="0"
       class="tool-{state.focus.tool.name}"
       on.mount={@screen = element}
-      on.pointerdown={@pointers.press(event)}
+      on.pointerdown={if event.button == 0 { @pointers.press(event) }}
       on.pointermove={
         if @pointers.move(event) is some(motion) { state.move_camera(motion) }
         state.point_at(state.camera.point_under(event.x, event.y))

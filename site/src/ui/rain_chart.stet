@@ -56,7 +56,7 @@ view Plan() {
     aria-orientation="vertical"
     aria-valuenow={100 - @plan[@cursor]}
     aria-valuetext="Year {@record.size + @cursor}: {weather(@plan[@cursor]).label}"
-    on.pointerdown={paint(event)}
+    on.pointerdown={if event.button == 0 { paint(event) }}
     on.pointermove={if @brush is not none { paint(event) }}
     on.pointerup={@brush = none}
     on.pointercancel={@brush = none}
