@@ -1,3 +1,6 @@
+import ./rules/country { Country }
+import ./tool { Tool }
+
 fn camera_of(width: F64, height: F64) -> Camera {
   var camera = Camera()
   camera.resize(width, height)
@@ -25,4 +28,20 @@ test "approaching a point closes in on it" {
   for _ in 0..400 { camera.approach(vec2(300, -150), 0.05) }
   expect (camera.point_under(600.0, 350.0) - vec2(300, -150)).length() < 1
   expect camera.zoom.scale > 2.5
+}
+
+// Zooms all the way in, and pans as far toward a point as the camera will go.
+fn aim(edit camera: Camera, point: Vec2) {
+  camera.follow(Motion { x: 0.0, y: 0.0, scale: closest })
+  (x, y) = camera.pixel_of(point)
+  camera.follow(Motion { x, y, dx: camera.width / 2.0 - x, dy: camera.height / 2.0 - y })
+}
+
+// A keyboard can only use a tool in the middle of the view.
+test "in a narrow window, each spring can be brought to the middle and filled" {
+  country = Country(377)
+  spring = country.wells[each(0..4)].place
+  var camera = camera_of(600.0, 850.0)
+  aim(edit camera, country.land.places[spring])
+  expect Tool.fill.site_near(country, camera.middle()) == spring
 }
