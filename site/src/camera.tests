@@ -45,3 +45,17 @@ test "in a narrow window, each spring can be brought to the middle and filled" {
   aim(edit camera, country.land.places[spring])
   expect Tool.fill.site_near(country, camera.middle()) == spring
 }
+
+type Pixels = Int where 200 <= it <= 4000
+
+test "in a window of any shape, any place can be brought to the middle" (
+  width: Pixels,
+  height: Pixels,
+  seed: u8,
+) {
+  for place in Country(seed).land.places {
+    var camera = camera_of(F64(width), F64(height))
+    aim(edit camera, place)
+    expect (camera.middle() - place).length() < 5
+  }
+}
