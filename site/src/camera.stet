@@ -5,7 +5,9 @@ import extra/zoomable/zoom { Extent, Zoom }
 
 // The plain with a margin round it, all of which shows when the camera is zoomed out.
 const picture = vec2(1780, 930)
-pub const closest = 5.0
+
+// This is close enough for the middle of the view to reach the rim of the plain.
+pub const closest = 8.0
 
 // `width` and `height` are the canvas's, in CSS pixels.
 pub type Camera {
@@ -25,10 +27,12 @@ pub fn Camera.resize(edit self, width: F64, height: F64) {
 // Pixels for each unit of the plain, when zoomed out.
 fn Camera.fit(self) -> F64 { min(@width / F64(picture.x), @height / F64(picture.y)) }
 
+// The keyboard uses a tool in the middle of the view, so how far that can go mustn't depend on the
+// window's shape. The zoom's frame is therefore the part that the picture fills when zoomed out.
 pub fn Camera.follow(edit self, motion: Motion) {
-  across = Extent(@width, F64(picture.x) * @fit())
-  down = Extent(@height, F64(picture.y) * @fit())
-  @zoom.follow(motion, across, down, closest)
+  (width, height) = (F64(picture.x) * @fit(), F64(picture.y) * @fit())
+  (x, y) = (motion.x - (@width - width) / 2.0, motion.y - (@height - height) / 2.0)
+  @zoom.follow(Motion { ..motion, x, y }, Extent(width, width), Extent(height, height), closest)
 }
 
 const following_scale = 2.6

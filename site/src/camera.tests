@@ -23,6 +23,17 @@ test "zooming keeps the point under the pointer where it is" {
   expect camera.view().size.x.is_near(1780.0 / 3, 0.1)
 }
 
+test "a window with margins zooms about the pointer too, and back out to the whole plain" {
+  (width, height) = each((900.0, 800.0), (3000.0, 800.0))
+  var camera = camera_of(width, height)
+  (x, y) = camera.pixel_of(vec2(-490, -165))
+  camera.follow(Motion { x, y, scale: 3.0 })
+  expect (camera.point_under(x, y) - vec2(-490, -165)).length() < 0.01
+
+  camera.follow(Motion { x, y, scale: 0.0 })
+  expect camera.view() == camera_of(width, height).view()
+}
+
 test "approaching a point closes in on it" {
   var camera = camera_of(1200.0, 700.0)
   for _ in 0..400 { camera.approach(vec2(300, -150), 0.05) }
