@@ -5,7 +5,7 @@ Elephant families live on a plain of water holes. Each elephant carries up to si
 The page opens in year 52 of a history that was really played out, half a minute before a drought. It needs a browser with WebGPU.
 
 - **Paint the rain** of the next thirty years on the chart, or send a drought or good years.
-- **Dig** a well that never fails, or **fill** one in. The elephants aren't told.
+- **Dig** a well that refills even in a drought, or **fill** one in. The elephants aren't told.
 - **Tap an elephant** to read her memories, see each bead tied to its well, and follow her.
 - Drag and zoom the plain, pause, or run a lifetime in about a minute. The help lists the keys.
 

@@ -4,7 +4,7 @@ import ./rules/country { Country }
 
 pub table Tool | label: Str | tip: Str {
   look         | "Look"     | "Tap an elephant to see what it remembers"
-  dig          | "Dig"      | "Open a well that never runs dry"
+  dig          | "Dig"      | "Open a well that refills even in a drought"
   fill         | "Fill"     | "Bury a well in sand"
 }
 

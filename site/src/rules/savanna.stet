@@ -109,7 +109,7 @@ pub fn Savanna.plan_drought(edit self, first_year: Int) {
 
 pub fn Savanna.plan_good_years(edit self) { @country.climate.plan_good_years() }
 
-// Opens a well that no drought can dry. No elephant knows of it until one comes across it.
+// Opens a well that refills in any drought. No elephant knows of it until one comes across it.
 pub fn Savanna.dig(edit self, place: Size) {
   claim identical(@population, old @population) and @changes_no_other_well(old self, place)
   claim @country.find_well(place) is some(k)
