@@ -7,13 +7,23 @@ The page opens in year 52 of a history that was really played out, half a minute
 - **Paint the rain** of the next thirty years on the chart, or send a drought or good years.
 - **Dig** a well that refills even in a drought, or **fill** one in. The elephants aren't told.
 - **Tap an elephant** to read her memories, see each bead tied to its well, and follow her.
-- Drag and zoom the plain, pause, or run a lifetime in about a minute. The help lists the keys.
+- Drag and zoom the plain, pause, or run a lifetime in about a minute. The help lists the keys. With the plain focused, the arrows pan it and + and - zoom.
 
 ```
 stet run     # serves it at http://127.0.0.1:8080
 stet test    # runs the tests, some of them in Chromium
 stet prove   # proves the claims
 ```
+
+## Questions for the owner
+
+The spec doesn't settle these. The counts are from 300 years on each of 40 lands, half of them with extra droughts.
+
+1. **Should a well stay crossed off once it has refilled?** It does, until the third new year, since the family can't know. So 71 of 676 searches began while a remembered well in range had water. It could be tried again after one year, or before any search, at the cost of more walks to dry wells.
+2. **Should elephants who split off or join a family take the list of dry wells with them?** They don't, so one could lead her new family to a well that she has just found dry. That caused none of 3,300 walks to a dry well. Taking it needs a rule for when two lists disagree.
+3. **Is the range a limit on the whole walk?** It's measured afresh at each place, and from the place ahead after a death on the road. So a family that changes its mind can walk farther than its range between drinks.
+4. **Should "Another land" skip lands where nobody remembers a spring?** It doesn't, and 17 of 600 open that way, because nobody who found one in the first drought is still alive.
+5. **Should digging give water at once?** A well dug in bare ground starts half full. One dug in a dry or filled well is empty until the next month, and a family that comes before then crosses it off.
 
 ## The rules
 
@@ -32,7 +42,7 @@ The proofs are about site/src/rules, and cover calls that return. It isn't prove
 **A family picks the best matching remembered well within its range, and explores only when none remains.**
 
 - Proved: a family that's looking for water chooses at each place, and at once when it loses a member. No bead in range is closer to this year's dryness than the chosen one, a tie goes to the elder, and it explores only when every bead is out of range or crossed off, and there's no water where it stands.
-- Proved of crossing off: in its turn, a family crosses off a well only while it stands there and there's no water, and always when it comes to a dry one or leaves one thirsty. Drinking its fill restores that well and no other. A new year restores just the wells that were crossed off three years before, and none stays crossed off longer.
+- Proved of crossing off: in its turn, a family crosses off a well only while it stands there and there's no water, and always when it comes to a dry one, sees it dry up as it gathers, or drinks and is left thirsty. Drinking its fill restores that well and no other. A new year restores just the wells that were crossed off three years before, and none stays crossed off longer.
 - Only tested: that the distances are the shortest walks, that the road it takes leads to the chosen well, that her own equal memories go to the nearer well, and that nothing else changes what a family has crossed off.
 
 **Water drunk is subtracted exactly from the well.**
@@ -42,7 +52,7 @@ The proofs are about site/src/rules, and cover calls that return. It isn't prove
 
 It's also proved that digging or filling changes no other well and no elephant, and that a month never fails to add water to an open spring or dug well that has room for it. It's only tested that no family acts on the change until it comes to that well or smells it.
 
-Nothing about the picture is proved. Tests open the page with a GPU and look for the grass, water, roads, trees, elephants, beads, bones, birds and rain, and they read its text. They use a software GPU, and it hasn't been tried on a real one.
+Nothing is proved about how roads wear and fade, or about the picture. Tests open the page with a GPU and look for the grass, water, roads, trees, elephants, beads, bones, birds and rain, and they read its text. They use a software GPU, and it hasn't been tried on a real one.
 
 ## Where the brief was silent
 
@@ -50,7 +60,7 @@ These are only tested, except where this or the last section says that they're p
 
 - A family's range is a fixed walk by road, about half the width of the plain. It chooses afresh at each place on the way. If it has to choose between two places, it measures from the one ahead.
 - A well that was found dry, or ran out before everyone had had her fill, is crossed off. It doesn't "remain" until the third new year after, or until the family happens to drink its fill there. The beads of it are kept. The list is the family's, so those who split off or join another leave it behind.
-- A family stops at any water that it comes to, even on the way to somewhere else. An explorer can smell water one road away.
+- A family stops at any water that it comes to, even on the way to somewhere else. An explorer can smell water one road away. Between drinks a family grazes away from the wells that it remembers, unless it's coming home from the badlands, when it makes for one.
 - The youngest drinks first, which is proved, and calves are the first to die of thirst.
 - A visit replaces a bead of the same well if the two years were within five points of dryness, out of a hundred, though only a drought replaces a drought. Otherwise a full string forgets the older of its two most alike memories, but never its only drought. It's proved that an elephant who has a memory of drought is never left without one. A bead can mislead, as when a pool still had water in a drought's first month.
 - Only cows are shown. A large family splits, the last one or two of a family join another that they meet, and strangers with no memories wander in when the plain is green and nearly empty.
