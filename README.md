@@ -15,16 +15,6 @@ stet test    # runs the tests, some of them in Chromium
 stet prove   # proves the claims
 ```
 
-## Questions for the owner
-
-The spec doesn't settle these. The counts are from 300 years on each of 40 lands, half of them with extra droughts.
-
-1. **Should a well stay crossed off once it has refilled?** It does, until the third new year, since the family can't know. So 71 of 676 searches began while a remembered well in range had water. It could be tried again after one year, or before any search, at the cost of more walks to dry wells.
-2. **Should elephants who split off or join a family take the list of dry wells with them?** They don't, so one could lead her new family to a well that she has just found dry. That caused none of 3,300 walks to a dry well. Taking it needs a rule for when two lists disagree.
-3. **Is the range a limit on the whole walk?** It's measured afresh at each place, and from the place ahead after a death on the road. So a family that changes its mind can walk farther than its range between drinks.
-4. **Should "Another land" skip lands where nobody remembers a spring?** It doesn't, and 17 of 600 open that way, because nobody who found one in the first drought is still alive.
-5. **Should digging give water at once?** A well dug in bare ground starts half full. One dug in a dry or filled well is empty until the next month, and a family that comes before then crosses it off.
-
 ## The rules
 
 The proofs are about site/src/rules, and cover calls that return. It isn't proved that nothing panics. The page can change the world only by ticking it, planning rain, digging and filling. Beside the proofs, a watcher (rules/watcher.tests) checks the whole world at every tick against books of its own, while a viewer meddles at random and through 130 years on each of four lands.
@@ -58,13 +48,14 @@ Nothing is proved about how roads wear and fade, or about the picture. Tests ope
 
 These are only tested, except where this or the last section says that they're proved.
 
-- A family's range is a fixed walk by road, about half the width of the plain. It chooses afresh at each place on the way. If it has to choose between two places, it measures from the one ahead.
-- A well that was found dry, or ran out before everyone had had her fill, is crossed off. It doesn't "remain" until the third new year after, or until the family happens to drink its fill there. The beads of it are kept. The list is the family's, so those who split off or join another leave it behind.
-- A family stops at any water that it comes to, even on the way to somewhere else. An explorer can smell water one road away. Between drinks a family grazes away from the wells that it remembers, unless it's coming home from the badlands, when it makes for one.
+- A family's range is a fixed walk by road, about half the width of the plain. It chooses afresh at each place on the way, and measures the range afresh there, so a family that changes its mind can walk farther than that between drinks. If it has to choose between two places, it measures from the one ahead.
+- A well that was found dry, or ran out before everyone had had her fill, is crossed off. One that's drunk dry with nobody left thirsty isn't. It doesn't "remain" until the third new year after, or until the family happens to drink its fill there. That's so even if it refills out of sight, since the family can't know. The beads of it are kept. The list is the family's, so those who split off or join another leave it behind.
+- A family drinks at any water that it comes to, even on the way to somewhere else. An explorer can smell water one road away. Between drinks a family grazes away from the wells that it remembers, unless it's coming home from the badlands, when it makes for one.
 - The youngest drinks first, which is proved, and calves are the first to die of thirst.
 - A visit replaces a bead of the same well if the two years were within five points of dryness, out of a hundred, though only a drought replaces a drought. Otherwise a full string forgets the older of its two most alike memories, but never its only drought. It's proved that an elephant who has a memory of drought is never left without one. A bead can mislead, as when a pool still had water in a drought's first month.
 - Only cows are shown. A large family splits, the last one or two of a family join another that they meet, and strangers with no memories wander in when the plain is green and nearly empty.
 - Left alone, a drought comes every 48 years.
+- The page opens on a land where most families meet the drought with an elder who remembers, and one doesn't. "Another land" may open where nobody remembers a spring.
 
 ## The code
 
