@@ -207,3 +207,59 @@ test "a family coming home doesn't make for a well that none of them has seen" {
   unseen = each(land.legs_from(pasture)).to
   expect pasture_after_a_spring([Well(unseen, :dug)]) == pasture
 }
+
+// The pair have just found a pan dry, in a lean year. The grandmother also remembers a spring.
+fn at_a_dry_pan(edit country: Country) -> Herd {
+  country.climate.set_year(2, 45)
+  country.climate.turn_year()
+  (pan, spring) = (place_at(country, 100, 200), place_at(country, 400, 500))
+  country.wells = [well_holding(pan, 0), Well(spring, :spring)]
+  var herd = pair_with([(spring, 85), (pan, 40)])
+  run_until(edit herd, edit country, :puzzled)
+  expect herd.found_dry.keys() == [pan]
+  herd
+}
+
+test "a family drinks before it leaves a dry pan that's dug, or that rain refills, as it stands there" {
+  var country = parched_country(), herd = at_a_dry_pan(edit country)
+  pan = herd.place
+  is_dug = each(true, false)
+  if is_dug { country.wells[0].dig() }
+  country.wells[0].pass_month(45, not is_dug)
+  water = country.wells[0].water
+  country.events.clear()
+  run_until(edit herd, edit country, :drinking)
+
+  expect herd.place == pan and not herd.has_found_dry(pan)
+  expect country.wells[0].water == water - 20
+  for member in herd.family.members {
+    expect member.beads.last() == Memory { place: pan, year: 2, dryness: 45 }
+  }
+
+  // So the story doesn't say that she turns for the spring.
+  expect not country.events.any(event => event.what is :recalled(_))
+}
+
+test "a family that's grazing by water drinks there, though it remembers a well elsewhere" {
+  var country = parched_country()
+  spring = place_at(country, 100, 200)
+  country.wells = [Well(0, :dug), Well(spring, :spring)]
+  var herd = pair_with([(spring, 90)])
+  run_until(edit herd, edit country, :drinking)
+  expect herd.place == 0
+}
+
+test "a family that has just drunk a spring dry leaves for another well, though more has seeped in" {
+  var country = parched_country()
+  other = place_at(country, 400, 500)
+  country.wells = [Well(0, :spring), Well(other, :spring)]
+  _ = country.wells[0].draw(country.wells[0].water - 100)
+  var herd = pair_with([(other, 80), (0, 90)])
+  for _ in 1..30 { herd.family.pass_month() }
+  run_until(edit herd, edit country, :drinking)
+  expect herd.place == 0 and herd.family.members.sum(member => member.thirst) == 600 - 100
+
+  country.wells[0].pass_month(90, false)
+  while herd.activity == :drinking { herd.step(edit country) }
+  expect country.has_water(0) and herd.leg == country.land.first_leg(0, other)
+}
