@@ -69,9 +69,8 @@ pub fn Herd.step(edit self, edit country: Country) {
   spec is_ready = old @leg is none and old @pause <= 0
   spec has_gathered = is_ready and old @activity == :gathering
   spec drinks = has_gathered and (old country).water_at(old @place) > 0
-  spec seeks = is_ready
-    and (old @activity is :grazing | :puzzled | :seeking
-      or (old @activity == :drinking and old @found_dry.has(@place)))
+  spec has_drunk_it_dry = old @activity == :drinking and old @found_dry.has(@place)
+  spec seeks = is_ready and (old @activity is :grazing | :puzzled | :seeking or has_drunk_it_dry)
 
   spec today = (old country).climate.today()
   spec visit = Memory { place: old @place, year: today.year, dryness: today.dryness }
@@ -112,6 +111,11 @@ pub fn Herd.step(edit self, edit country: Country) {
   claim if seeks { (old self).is_best_choice(@family, old country) }
   claim if not seeks and @activity == :seeking {
     old @activity == :seeking and @place == old @place and identical(@family, old @family)
+  }
+
+  // It never sets out for water from a well that has some, unless it has just drunk that well dry.
+  claim if @activity == :seeking and old @leg is none and @leg is not none {
+    (old country).water_at(old @place) == 0 or has_drunk_it_dry
   }
 
   // It never walks away from water to search for some, whatever it remembers or has crossed off.

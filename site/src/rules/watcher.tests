@@ -15,6 +15,8 @@ type Occasion =
   | found_dry
   | gathered_in_vain
   | drank_where_it_was_dry
+  | drank_before_leaving
+  | left_a_trickle
   | went_back_to_a_dry_well
   | explored
   | lost_its_leader
@@ -165,8 +167,12 @@ fn Watcher.is_due_to_choose(self, herd: Herd) -> Bool {
 }
 
 // A family that wants water chooses at each place, and between places whenever it loses someone.
+// But it first drinks any water where it stands, unless it has just drunk that well dry.
 fn Watcher.watch_choosing(edit self, before: Herd, herd: Herd) {
-  if @is_due_to_choose(before) {
+  if @is_due_to_choose(before) and @has_water(before.place) and before.activity != :drinking {
+    expect herd.activity == :gathering and herd.leg is none and herd.place == before.place
+    if @is_crossed_off(herd, herd.place) { @note(:drank_before_leaving) }
+  } else if @is_due_to_choose(before) {
     @expect_best_choice(herd, before.place)
     @expect_right_road(herd, before.place)
   } else if before.activity == :seeking {
@@ -211,6 +217,7 @@ fn Watcher.expect_right_road(edit self, herd: Herd, from: Size) {
   land = @savanna.country.land
   leg = herd.leg else panic("it should have set out")
   expect herd.activity == :seeking and land.legs_from(from).has(leg) and herd.place == leg.to
+  if @has_water(from) { @note(:left_a_trickle) }
   if goal is some(well) {
     expect leg.length + land.distances[leg.to][well] == land.distances[from][well]
     if @dry_years.has((herd.id, well)) { @note(:went_back_to_a_dry_well) }
@@ -283,7 +290,14 @@ fn Watcher.watch_lives(edit self, herds_before: [Herd], events: [Event]) {
 
 // ## The viewer
 
-type Meddling = rain(Dryness) | drought | dig(u8) | fill_in(u8) | fill_in_ahead_of(u8) | wait
+type Meddling =
+  | rain(Dryness)
+  | drought
+  | dig(u8)
+  | dig_at(u8)
+  | fill_in(u8)
+  | fill_in_ahead_of(u8)
+  | wait
 
 fn Watcher.meddle(edit self, meddling: Meddling) {
   next_year = @today().year + 1
@@ -291,6 +305,7 @@ fn Watcher.meddle(edit self, meddling: Meddling) {
     :rain(dryness) => @savanna.set_year(next_year, dryness)
     :drought => @savanna.plan_drought(next_year)
     :dig(place) => @dig(Int(place) % @savanna.country.land.places.size)
+    :dig_at(herd) => if @savanna.herds().get(Int(herd) % 6) is some(found) { @dig(found.place) }
     :fill_in(well) => @fill_in(@wells[Int(well) % @wells.size].place)
     :fill_in_ahead_of(herd) => if @savanna.herds().get(Int(herd) % 6) is some(found) {
       @fill_in(found.family.following?.memory.place else found.place)
