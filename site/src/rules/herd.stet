@@ -71,6 +71,8 @@ pub fn Herd.step(edit self, edit country: Country) {
   spec drinks = has_gathered and (old country).water_at(old @place) > 0
   spec has_drunk_it_dry = old @activity == :drinking and old @found_dry.has(@place)
   spec seeks = is_ready and (old @activity is :grazing | :puzzled | :seeking or has_drunk_it_dry)
+  spec drinks_first = seeks and (old country).water_at(old @place) > 0 and not has_drunk_it_dry
+  spec chooses = seeks and not drinks_first
 
   spec today = (old country).climate.today()
   spec visit = Memory { place: old @place, year: today.year, dryness: today.dryness }
@@ -107,9 +109,15 @@ pub fn Herd.step(edit self, edit country: Country) {
     }
   }
 
-  // It chooses whenever it wants water, and it never sets out to look for any without choosing.
-  claim if seeks { (old self).is_best_choice(@family, old country) }
-  claim if not seeks and @activity == :seeking {
+  // If it wants water and stands in some, it gathers there, whatever it remembers or has crossed
+  // off.
+  claim if drinks_first {
+    @activity == :gathering and @place == old @place and @leg is none
+  }
+
+  // Otherwise it chooses, and it never sets out to look for water without choosing.
+  claim if chooses { (old self).is_best_choice(@family, old country) }
+  claim if not chooses and @activity == :seeking {
     old @activity == :seeking and @place == old @place and identical(@family, old @family)
   }
 
@@ -124,7 +132,7 @@ pub fn Herd.step(edit self, edit country: Country) {
   }
 
   // It takes the first road of the way to the well that it has chosen.
-  claim if seeks and @family.following is some(recall) {
+  claim if chooses and @family.following is some(recall) {
     if recall.memory.place == old @place {
       @place == old @place and @leg is none
     } else {
@@ -178,13 +186,15 @@ fn Herd.set_out(edit self, leg: Leg) { (@leg, @place) = (leg, leg.to) }
 // A family stops for any water that it comes to, whatever it was doing.
 fn Herd.arrive(edit self, edit country: Country) {
   if country.has_water(@place) {
-    @begin(:gathering, pause: gathering_ticks)
+    @gather()
   } else if @family.following?.memory.place == @place {
     @find_dry(edit country)
   } else if country.find_well(@place) is not none {
     @cross_off(country)
   }
 }
+
+fn Herd.gather(edit self) { @begin(:gathering, pause: gathering_ticks) }
 
 fn Herd.find_dry(edit self, edit country: Country) {
   @cross_off(country)
@@ -198,9 +208,11 @@ fn Herd.move_on(edit self, edit country: Country) {
   match @activity {
     :roaming(pasture) if pasture == @place => @begin(:grazing, pause: 110 + country.rng.below(130))
     :roaming(pasture) => @set_out(country.land.first_leg(@place, pasture))
+    :grazing | :puzzled | :seeking if country.has_water(@place) => @gather()
     :grazing | :puzzled | :seeking => @seek(edit country)
     :gathering if country.has_water(@place) => @drink(edit country)
     :gathering => @find_dry(edit country)
+    // It has drunk the well dry and is still thirsty, so a trickle mustn't hold it here.
     :drinking if @has_found_dry(@place) => @seek(edit country)
     :drinking => @roam(edit country)
   }
@@ -231,7 +243,7 @@ fn Herd.seek(edit self, edit country: Country) {
   if @family.following is some(recall) {
     @follow(edit country, recall)
   } else if country.has_water(@place) {
-    @arrive(edit country)
+    @gather()
   } else {
     if @searched.is_empty() { country.report(@id, :began_exploring) }
     @searched.push(@place)
