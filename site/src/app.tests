@@ -208,6 +208,27 @@ test "the viewer digs a well in bare ground, and fills a spring" {
   expect (label.x + label.width / 2.0 - x).abs() < 2.0 and y < label.y < y + 30.0
 }
 
+test "a dry pan and a filled spring show water when they're dug in a pause" {
+  set_time_limit(8m)
+  var page = open_page()
+  page.run(45s)
+  page.tab.click("Pause")
+  country = page.twin.savanna.country
+  dry = country.wells.first_where(well => well.kind == :pan and well.water == 0) else panic("none")
+  sites = [dry, country.wells[0]].map(well => country.land.places[well.place])
+  page.tab.click("Fill")
+  page.tap(sites[1])
+  page.run(3s)
+  page.draw()
+  expect not sites.any(site => is_water(page.color_at(site)))
+
+  page.tab.click("Dig")
+  for site in sites { page.tap(site) }
+  page.run(3s)
+  page.draw()
+  expect sites.all(site => is_water(page.color_at(site)))
+}
+
 test "tapping an elephant shows her memories, and ties each bead to its well" {
   set_time_limit(8m)
   var page = open_page(1400, 900)

@@ -1,5 +1,5 @@
 import ./event { Event }
-import ./herd { Activity }
+import ./herd { Activity, pace }
 import ./land { Land }
 
 fn run_years(edit savanna: Savanna, years: Int) -> ignorable List<Event> {
@@ -113,4 +113,43 @@ test "over four centuries, nobody is copied or lost" {
   deaths = events.count(event => event.what is :died(_, _, _))
   expect Set.of(savanna.elephants().map(elephant => elephant.id)).size
     == founders + arrivals - deaths
+}
+
+fn herd_of(savanna: Savanna, id: Int) -> Herd {
+  savanna.herds().first_where(herd => herd.id == id) else panic("it's alive")
+}
+
+// Runs until a family is one tick from a dry pan that another, far off, has crossed off.
+fn run_to_a_dry_pan(edit savanna: Savanna) -> (Herd, Herd) {
+  for _ in 0..100 * ticks_per_year {
+    savanna.step()
+    for herd in savanna.herds() {
+      leg = herd.leg else continue
+      well = savanna.country.wells[savanna.country.find_well(leg.to) else continue]
+      if herd.walked + pace < F32(leg.length) or well.kind != :pan or well.water > 0 { continue }
+      other = savanna.herds().first_where(
+        found => found.has_found_dry(leg.to)
+          and savanna.country.land.distances[found.place][leg.to] > 500
+      ) else continue
+      return (herd, other)
+    }
+  }
+
+  panic("it never happened")
+}
+
+test "a family drinks at a pan that's dug just before it comes, and one far off isn't told" {
+  var savanna = Savanna.with_history(each(1..=3))
+  (coming, far_off) = run_to_a_dry_pan(edit savanna)
+  pan = coming.place
+  _ = savanna.take_events()
+  savanna.dig(pan)
+  expect savanna.country.wells.any(well => well.place == pan and well.water == 2000)
+
+  savanna.step()
+  while herd_of(savanna, coming.id).activity == :gathering { savanna.step() }
+  expect herd_of(savanna, coming.id).place == pan
+    and herd_of(savanna, coming.id).activity == :drinking
+  expect not savanna.take_events().any(event => event.what is :found_dry(place) and place == pan)
+  expect herd_of(savanna, far_off.id).has_found_dry(pan)
 }

@@ -32,3 +32,32 @@ test "a filled well stays dry in any rain, until it's dug out" {
   well.pass_month(100, false)
   expect well.water == 250
 }
+
+fn holding(kind: Kind, water: Size) -> Well {
+  var well = after_years(kind, 0, 10)
+  _ = well.draw(well.water - water)
+  well
+}
+
+test "digging brings a well up to half full at once, unless it's an open spring or dug well" {
+  (kind, before, after) = each(
+    (Kind.pan, 0, 2000),
+    (Kind.pan, 300, 2000),
+    (Kind.pool, 3100, 3100),
+    (Kind.dug, 50, 50),
+    (Kind.spring, 0, 0),
+  )
+
+  var well = holding(kind, Size(before))
+  gathered = well.gathered
+  well.dig()
+  expect well.water == after and well.gathered == gathered + after - before
+}
+
+test "a filled well that's dug out is half full at once" {
+  (kind, water) = each((Kind.pan, 2000), (Kind.pool, 2000), (Kind.dug, 2000), (Kind.spring, 2500))
+  var well = Well(0, kind)
+  well.fill_in()
+  well.dig()
+  expect well.water == water
+}
