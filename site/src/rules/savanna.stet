@@ -116,6 +116,12 @@ pub fn Savanna.dig(edit self, place: Size) {
     and @country.wells[k].is_open
     and @country.wells[k].kind is :spring | :dug
 
+  // It's half full at once, or keeps more if it had more. An open spring or dug well gains nothing.
+  claim @country.water_at(place) == match (old @country).find_well(place) {
+    none => 2000
+    some(k) => (old @country).wells[k].water_once_dug()
+  }
+
   if @country.find_well(place) is none { @country.wells.push(Well(place, :dug)) }
   for edit well in @country.wells {
     if well.place == place { well.dig() }

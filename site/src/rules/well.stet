@@ -80,6 +80,14 @@ pub fn Well.fill_in(edit self) {
   @is_open = false
 }
 
+pub spec fn Well.water_once_dug(self) -> Int {
+  match @kind {
+    :spring => if @is_open { @water } else { 2500 }
+    :dug => if @is_open { @water } else { 2000 }
+    :pan | :pool => max(@water, 2000)
+  }
+}
+
 // Digs down to the groundwater, whatever was here before. The water then seeps in month by month.
 pub fn Well.dig(edit self) {
   claim @is_open and @water == old @water and @drunk == old @drunk and @place == old @place
