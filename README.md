@@ -38,7 +38,8 @@ The proofs are about site/src/rules, and cover calls that return. It isn't prove
 
 **Water drunk is subtracted exactly from the well.**
 
-- Proved: a family drinks its thirst or all that's there, whichever is less, from the well where it stands. That well's water and the family's thirst each fall by just that much, and no other well changes. Across the whole world, what the wells count as drunk is what the elephants, living and dead, have drunk. All the water that a well ever gathered is still in it, was drunk, or was lost to sun and sand.
+- Proved: a family drinks its thirst or all that's there, whichever is less, from the well where it stands. That well's water and the family's thirst each fall by just that much, and no other well changes. Across the whole world, what the wells count as drunk is what the elephants, living and dead, have drunk. All the water that a well ever gathered, digging included, is still in it, was drunk, or was lost to sun and sand.
+- Proved of digging: it brings the well up to half full at once, which is 2,000 mouthfuls, or 2,500 for a reopened spring. A well that holds more keeps what it has, and an open spring or open dug well gains nothing.
 - Only tested: how much the rain brings and the sun takes, that each well gets this once a month, how fast thirst grows, and that no two wells share a place.
 
 It's also proved that digging or filling changes no other well and no elephant, and that a month never fails to add water to an open spring or dug well that has room for it. It's only tested that no family acts on the change until it comes to that well or smells it.

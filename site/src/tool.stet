@@ -10,12 +10,11 @@ pub table Tool | label: Str | tip: Str {
 
 // The places where a tool would change something. Digging also deepens a pan or a pool.
 pub fn Tool.sites(self, country: Country) -> List<Size> {
-  open = country.wells.filter(well => well.is_open)
-  deep = open.filter(well => well.kind is :spring | :dug).map(well => well.place)
+  deep = country.wells.filter(well => not well.can_be_dug()).map(well => well.place)
   match self {
     :look => []
     :dig => country.land.all_places().filter(place => not deep.has(place))
-    :fill => open.map(well => well.place)
+    :fill => country.wells.filter(well => well.is_open).map(well => well.place)
   }
 }
 

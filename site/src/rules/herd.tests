@@ -224,8 +224,7 @@ test "a family drinks before it leaves a dry pan that's dug, or that rain refill
   var country = parched_country(), herd = at_a_dry_pan(edit country)
   pan = herd.place
   is_dug = each(true, false)
-  if is_dug { country.wells[0].dig() }
-  country.wells[0].pass_month(45, not is_dug)
+  if is_dug { country.wells[0].dig() } else { country.wells[0].pass_month(45, true) }
   water = country.wells[0].water
   country.events.clear()
   run_until(edit herd, edit country, :drinking)

@@ -121,7 +121,8 @@ fn herd_of(savanna: Savanna, id: Int) -> Herd {
 
 // Runs until a family is one tick from a dry pan that another, far off, has crossed off.
 fn run_to_a_dry_pan(edit savanna: Savanna) -> (Herd, Herd) {
-  for _ in 0..100 * ticks_per_year {
+  for tick in 0..200 * ticks_per_year {
+    if tick % (10 * ticks_per_year) == 0 { savanna.plan_drought(savanna.today().year + 2) }
     savanna.step()
     for herd in savanna.herds() {
       leg = herd.leg else continue

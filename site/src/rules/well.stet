@@ -88,11 +88,18 @@ pub spec fn Well.water_once_dug(self) -> Int {
   }
 }
 
-// Digs down to the groundwater, whatever was here before. The water then seeps in month by month.
-pub fn Well.dig(edit self) {
-  claim @is_open and @water == old @water and @drunk == old @drunk and @place == old @place
-  claim @kind is :spring | :dug
+// An open spring or dug well goes down to the groundwater already.
+pub fn Well.can_be_dug(self) -> Bool { not @is_open or @kind is :pan | :pool }
 
+// Digs down to the groundwater, which at once leaves the well at least half full.
+pub fn Well.dig(edit self) {
+  claim @is_open and @kind is :spring | :dug and @place == old @place
+  claim @drunk == old @drunk and @lost == old @lost
+
+  if not @can_be_dug() { return }
   if @kind != :spring { @kind = :dug }
   @is_open = true
+  inflow = max(@kind.capacity / 2 - @water, 0)
+  @water += inflow
+  @gathered += inflow
 }

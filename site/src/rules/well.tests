@@ -30,7 +30,7 @@ test "a filled well stays dry in any rain, until it's dug out" {
 
   well.dig()
   well.pass_month(100, false)
-  expect well.water == 250
+  expect well.water == 2000 - 100 + 250
 }
 
 fn holding(kind: Kind, water: Size) -> Well {
