@@ -1,5 +1,5 @@
 import shading { Vec2, vec2 }
-import test_tabs { css }
+import test_tabs { BrowserTab, css }
 import ../page_helpers { Page, open_page }
 import ../scene/ground { slant }
 import ../story/names
@@ -82,4 +82,58 @@ test "the keys ring the elephant that U chooses" {
 
   page.tab.press("u")
   expect page.tab.has_text(css("aside h2"), "{names.of_elephant(walker.id)}, ")
+}
+
+// What each input does to the mark. It's none for one that leaves the mark as it was.
+table Input      | shows_mark: Bool? {
+  shortcut       | true
+  unbound_key    | true
+  shift          | true
+  key_on_plain   | true
+  key_on_chart   | true
+  key_in_help    | true
+  move           | false
+  touch          | false
+  right_click    | false
+  click_a_button | none
+}
+
+fn give(tab: BrowserTab, input: Input) {
+  match input {
+    :shortcut => tab.press("l")
+    :unbound_key => tab.press("x")
+    :shift => {
+      tab.key_down("shift")
+      tab.key_up("shift")
+    }
+    :key_on_plain => tab.press_in(canvas, "left")
+    :key_on_chart => tab.press_in(css(".plan .bars"), "right")
+    :key_in_help => {
+      tab.click("Help")
+      tab.press("escape")
+    }
+    :move => {
+      tab.point_at(canvas, 5.0, 100.0)
+      tab.point_at(canvas, 9.0, 100.0)
+    }
+    :touch => {
+      tab.finger_down(canvas, 5.0, 200.0)
+      tab.finger_up()
+    }
+    :right_click => tab.right_click(canvas)
+    :click_a_button => tab.click("Pause")
+  }
+}
+
+test "the middle is marked from any key until the pointer moves or presses on the plain" {
+  set_time_limit(8m)
+  tab = open_page().tab
+  expect not tab.is_visible(mark)
+  for before in [Input.shortcut, :move] {
+    for input in Input.all {
+      give(tab, before)
+      give(tab, input)
+      expect (input, tab.is_visible(mark)) == (input, input.shows_mark else (before == :shortcut))
+    }
+  }
 }
