@@ -8,6 +8,7 @@ The page opens in year 52 of a history that was really played out, half a minute
 - **Dig** a well that refills even in a drought, or **fill** one in. The elephants aren't told.
 - **Tap an elephant** to read her memories, see each bead tied to its well, and follow her.
 - Drag and zoom the plain, pause, or run a lifetime in about a minute. The help lists the keys. With the plain focused, the arrows pan it and + and - zoom.
+- U uses the tool in the middle of the view. From any key press until the pointer next moves or presses on the plain, the middle is marked, and the place or elephant that U would act on lights up.
 
 ```
 stet run     # serves it at http://127.0.0.1:8080

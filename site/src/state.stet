@@ -34,6 +34,7 @@ pub var speed: Speed = if Window.matches_media("(prefers-reduced-motion: reduce)
 
 pub var focus = Focus {}
 pub var is_following = false
+pub var is_middle_marked = false
 var unspent_ticks = 0.25
 
 pub fn advance(seconds: F64) {
@@ -104,11 +105,21 @@ fn keep_up_with_chosen(seconds: F64) {
   if @is_following { @camera.approach(walker.middle(), min(seconds * 3.0, 1.0)) }
 }
 
-// ## The pointer
+// ## The pointer and the keys
 
 pub fn set_tool(tool: Tool) { @focus.tool = tool }
 
-pub fn point_at(at: Vec2?) { @focus.pointer = at }
+pub fn point_at(at: Vec2) { (@focus.pointer, @is_middle_marked) = (at, false) }
+
+pub fn stop_pointing() { @focus.pointer = none }
+
+pub fn mark_middle() { @is_middle_marked = true }
+
+// The keys use a tool in the middle of the view, so while that's marked it stands in for the
+// pointer.
+pub fn shown_focus() -> Focus {
+  if @is_middle_marked { Focus { ..@focus, pointer: @camera.middle() } } else { @focus }
+}
 
 pub fn tap(at: Vec2) {
   site = @focus.tool.site_near(@world.savanna.country, at)

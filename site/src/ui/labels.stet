@@ -1,4 +1,4 @@
-// Words that lie over the plain, and move with it.
+// Words that lie over the plain and move with it, and the mark in the middle of the view.
 import shading { Vec2, vec2 }
 import ../state
 import ../story/names
@@ -17,6 +17,7 @@ live wells = {
 pub view Labels() {
   <div class="labels">
     for well in @wells { <Label at={well.at} class="well">{well.name}</Label> }
+    if state.is_middle_marked { <div class="middle"></div> }
   </div>
 }
 

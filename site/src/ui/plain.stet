@@ -39,7 +39,15 @@ task play {
     // A hidden tab gets no frames, so the gap is limited.
     state.advance(min(now - last_frame, 250.0) / 1000.0)
     last_frame = now
-    scene.draw(canvas, state.world, state.camera.view(), state.focus)
+    scene.draw(canvas, state.world, state.camera.view(), state.shown_focus())
+  }
+}
+
+// A handler on the page wouldn't hear a key that's pressed in a dialog.
+task watch_keys {
+  loop {
+    is_key = await Window.wait_for_input(false)
+    if is_key { state.mark_middle() }
   }
 }
 
@@ -54,7 +62,10 @@ pub view Plain() {
       tabindex="0"
       class="tool-{state.focus.tool.name}"
       on.mount={@screen = element}
-      on.pointerdown={if event.button == 0 { @pointers.press(event) }}
+      on.pointerdown={
+        if event.button == 0 { @pointers.press(event) }
+        state.point_at(state.camera.point_under(event.x, event.y))
+      }
       on.pointermove={
         if @pointers.move(event) is some(motion) { state.move_camera(motion) }
         state.point_at(state.camera.point_under(event.x, event.y))
@@ -62,7 +73,7 @@ pub view Plain() {
       on.pointerup={
         if @pointers.lift(event) { state.tap(state.camera.point_under(event.x, event.y)) }
       }
-      on.pointerleave={state.point_at(none)}
+      on.pointerleave={state.stop_pointing()}
       on.pointercancel={@pointers.cancel(event)}
       on.wheel.prevent={state.move_camera(gestures.wheel(event, always_zooms: true))}
       on.keydown={
