@@ -11,7 +11,9 @@ import ./scene/ink { Ink }
 import ./scene/overlay
 import ./scene/sky
 import ./scene/way
+import ./state { first_seed }
 import ./story/names
+import ./world { World }
 
 with test_tabs
 
@@ -290,8 +292,12 @@ test "the world is still there after the browser takes the GPU away for a while"
   expect is_water(page.color_at(country.land.places[country.wells[0].place]))
 }
 
-test "a browser without WebGPU is told so" {
+test "a browser without WebGPU is told so, and shows no well's name" {
   tab = open_tab("/")
   wait(1s)
   expect tab.is_visible("This page needs WebGPU.")
+  country = World(first_seed).savanna.country
+  for well in country.wells {
+    expect not tab.screen().contains(names.of_well(country, well.place))
+  }
 }
