@@ -1,13 +1,15 @@
 import shading { Vec2, vec2 }
-import test_tabs { BrowserTab, css }
+import test_tabs { BrowserTab, css, open_blank_tab, wait }
 import ../page_helpers { Page, open_page }
 import ../scene/ground { slant }
 import ../story/names
+import ../world { World }
 
 with test_tabs
 
 const canvas = css("canvas")
 const mark = css(".middle")
+const well_names = css(".labels .well")
 
 // Presses a key on the plain, and moves the twin's camera as the page's should move.
 fn steer(edit page: Page, key: Str) {
@@ -135,5 +137,27 @@ test "the middle is marked from any key until the pointer moves or presses on th
       give(tab, input)
       expect (input, tab.is_visible(mark)) == (input, input.shows_mark else (before == :shortcut))
     }
+  }
+}
+
+test "the wells' names show only once a frame is drawn, at first and after the GPU was lost" {
+  set_time_limit(8m)
+  tab = open_blank_tab()
+  tab.add_gpu()
+  tab.set_frame_rate(5)
+  tab.set_gpu_drawing(false)
+  tab.hide()  // A hidden tab gets its GPU, but no frames.
+  tab.visit("/")
+  for _ in 0..2 {
+    wait(10s)
+    expect tab.count(well_names) == 0
+    tab.show()
+    wait(1s)
+    expect tab.count(well_names) == World(state.first_seed).savanna.country.wells.size
+
+    tab.lose_gpu()
+    wait(1s)
+    expect tab.count(well_names) == 0
+    tab.hide()
   }
 }
