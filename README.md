@@ -2,7 +2,7 @@
 
 Elephant families live on a plain of water holes. Each elephant carries up to six memories, drawn as beads above her back: where she drank, and how dry that year was. Blue is a wet year and red is a drought. A thirsty family follows whoever remembers the year most like this one. In good years that's often a youngster, and the roads to the far springs grow over. Then the rain fails, and an old cow with one red bead turns down a road that nobody has walked for decades. A family that has lost its elder has to search.
 
-The page opens in year 52 of a history that was really played out, half a minute before a drought. It needs a browser with WebGPU.
+The page opens in year 52 of a history that was really played out, half a minute before a drought. It needs a browser with WebGPU, and shows no names on the plain while there's no picture.
 
 - **Paint the rain** of the next thirty years on the chart, or send a drought or good years.
 - **Dig** a well that refills even in a drought, or **fill** one in. The elephants aren't told.

@@ -131,8 +131,8 @@ test "the help opens and closes" {
 }
 
 test "moving to another land asks first, and leaves the dug wells behind" {
-  tab = open_blank_tab()
-  tab.visit("/")
+  set_time_limit(8m)
+  tab = open_page().tab
   tab.press("d")
   tab.press("u")
   tab.click("Another land")

@@ -13,6 +13,7 @@ import ./story { Story }
 
 var screen: HTMLCanvasElement? = none
 var has_gpu: Bool? = none
+var has_picture = false
 
 // A browser may take its GPU away, as after a long sleep, and then have none for a while.
 task find_gpu {
@@ -20,7 +21,7 @@ task find_gpu {
     @has_gpu = await gpu.start()
     if @has_gpu == true {
       await gpu.lost()
-      @has_gpu = none
+      (@has_gpu, @has_picture) = (none, false)
     }
 
     await sleep(2s)
@@ -40,6 +41,7 @@ task play {
     state.advance(min(now - last_frame, 250.0) / 1000.0)
     last_frame = now
     scene.draw(canvas, state.world, state.camera.view(), state.shown_focus())
+    @has_picture = true
   }
 }
 
@@ -81,7 +83,7 @@ pub view Plain() {
         state.move_camera(motion)
       }
     ></canvas>
-    <Labels/>
+    if @has_picture { <Labels/> }
     <Story/>
     <Card/>
     <Buttons
