@@ -1,5 +1,5 @@
 import shading { Vec2, vec2 }
-import test_tabs { BrowserTab, css, open_blank_tab, wait }
+import test_tabs { BrowserTab, becomes_true, css, open_blank_tab, wait }
 import ../page_helpers { Page, open_page }
 import ../scene/ground { slant }
 import ../story/names
@@ -160,4 +160,35 @@ test "the wells' names show only once a frame is drawn, at first and after the G
     expect tab.count(well_names) == 0
     tab.hide()
   }
+}
+
+const zoom_buttons = css(".zoomable-buttons button")
+
+// Runs until the story's last line is a long one, and pauses there.
+fn pause_on_a_long_line(tab: BrowserTab) {
+  tab.click("Watch the years")
+  expect becomes_true(30s, () => tab.has_text(css(".story button:last-child"), "knows the way"))
+  tab.click("Pause")
+}
+
+fn expect_story_clear(tab: BrowserTab) {
+  plain = tab.bounding_box(canvas)
+  (lines, buttons) = (tab.bounding_boxes(css(".story button")), tab.bounding_boxes(zoom_buttons))
+  expect buttons.size == 3 and not tab.overflows_horizontally(css(".story button"))
+  expect not lines.any(line => buttons.any(button => button.overlaps(line)))
+  for box in lines + buttons {
+    expect box.x >= 0.0 and box.x + box.width <= plain.width
+    expect box.y >= 0.0 and box.y + box.height <= plain.height
+  }
+}
+
+test "on a phone, a long line of the story can be read and the zoom buttons can be pressed" {
+  set_time_limit(8m)
+  (width, height) = each((390, 780), (320, 640))
+  tab = open_page(width, height).tab
+  pause_on_a_long_line(tab)
+  expect tab.bounding_box(css(".story button:last-child")).height > 40.0
+  expect_story_clear(tab)
+  for button in ["Zoom in", "Zoom out", "Show all"] { tab.click(button) }
+  expect tab.is_disabled("Zoom out")
 }
