@@ -192,3 +192,18 @@ test "on a phone, a long line of the story can be read and the zoom buttons can 
   for button in ["Zoom in", "Zoom out", "Show all"] { tab.click(button) }
   expect tab.is_disabled("Zoom out")
 }
+
+test "the zoom buttons never overlap the story at any width, with a mouse or a touch screen" {
+  set_time_limit(8m)
+  tab = open_blank_tab()
+  tab.add_gpu()
+  if each(false, true) { tab.add_touch_screen() }
+  tab.set_frame_rate(5)
+  tab.set_gpu_drawing(false)
+  tab.visit("/")
+  pause_on_a_long_line(tab)
+  for width in 320..=1400 by 20 {
+    tab.resize(width, 640)
+    expect_story_clear(tab)
+  }
+}
