@@ -64,4 +64,4 @@ These are only tested, except where this or the last section says that they're p
 
 It's all in site/src. rules/ is the world, and knows nothing of how it's drawn: start with recall.stet, and then herd.stet. The claims about the whole world are at the top of savanna.stet. scene/ moves the bodies and draws them, with every shape cut from a quad by its shader. story/ puts events into words, and ui/ has the views.
 
-The page uses Stet's look, icons, dialog, toasts, tooltips and shortcuts, with extra/gestures and the zoom rules and buttons of extra/zoomable. It leaves out the `Zoomable` view, which enlarges markup, because the canvas is redrawn sharp at each zoom. It leaves out extra/data_table, because a family's card is a few buttons with nothing to sort or filter. The story isn't told in toasts, because its lines are pressed to find an elephant and have to stay through a pause.
+The page uses Stet's look, icons, dialog, toasts, tooltips and shortcuts, with extra/gestures and the zoom rules and buttons of extra/zoomable, which are placed so that they never cover the story. It leaves out the `Zoomable` view, which enlarges markup, because the canvas is redrawn sharp at each zoom. It leaves out extra/data_table, because a family's card is a few buttons with nothing to sort or filter. The story isn't told in toasts, because its lines are pressed to find an elephant and have to stay through a pause.

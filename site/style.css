@@ -12,7 +12,9 @@ main { position: fixed; inset: 0; display: grid; grid-template: minmax(0, 1fr) a
 
 h1, h2 { font-family: var(--font-heading); }
 
-.plain { position: relative; overflow: hidden; }
+/* The story and the zoom buttons each have a column along the bottom, so they can't overlap. */
+.plain { position: relative; overflow: hidden; display: grid; grid-template-columns: 1fr auto 1fr; align-content: end; align-items: end; padding: 0.5rem; }
+.plain .zoomable-buttons { position: relative; inset: auto; grid-column: 3; justify-self: end; margin-left: 0.5rem; }
 canvas { position: absolute; inset: 0; width: 100%; height: 100%; touch-action: none; outline-offset: -3px; }
 .no-gpu { position: absolute; inset: 45% 0 auto; text-align: center; }
 
@@ -48,7 +50,7 @@ canvas { position: absolute; inset: 0; width: 100%; height: 100%; touch-action: 
 }
 
 /* The story */
-.story { position: absolute; inset: auto 3.5rem 0.7rem; display: grid; gap: 0.25rem; justify-items: center; pointer-events: none; }
+.story { position: relative; grid-column: 2; margin-bottom: 0.2rem; display: grid; gap: 0.25rem; justify-items: center; pointer-events: none; }
 .story button {
   display: block; height: auto; min-height: 0; padding: 0.2rem 0.8rem; border: 0; border-radius: 1rem; opacity: 1;
   font: 1rem/1.35 var(--font-heading); white-space: normal; color: var(--paper); background: #211812d0;
@@ -115,7 +117,6 @@ main > footer { display: grid; grid-template-columns: auto minmax(0, 1fr) auto; 
   .past .bars { gap: 0; }
   .plan .bars { gap: 1px; }
   .date { width: auto; }
-  .story { left: 0.5rem; }
   .story button { font-size: 0.88rem; }
   .story button:nth-last-child(3) { display: none; }
   aside, aside.left { inset: 3.4rem 0.5rem auto; width: auto; max-height: 33%; }
@@ -124,4 +125,8 @@ main > footer { display: grid; grid-template-columns: auto minmax(0, 1fr) auto; 
   .masthead p { display: none; }
   main > footer button { padding-inline: 0.4rem; font-size: 0.8rem; }
   .actions button svg { display: none; }
+}
+
+@media (max-width: 480px) {
+  .plain .zoomable-buttons { flex-direction: column; }
 }
