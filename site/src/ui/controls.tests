@@ -149,3 +149,17 @@ test "everything fits on a phone" {
     expect box.x >= 0.0 and box.x + box.width <= 390.0 and box.y + box.height <= 800.0
   }
 }
+
+test "at any width, the whole chart and its words are on the screen, and clear of the buttons" {
+  set_time_limit(8m)
+  tab = open_blank_tab()
+  tab.visit("/")
+  for width in 320..=1400 by 20 {
+    tab.resize(width, 640)
+    buttons = tab.bounding_boxes(css("footer button"))
+    expect not tab.overflows_horizontally(css(".rain figure, .rain figcaption"))
+    for box in tab.bounding_boxes(css(".bars, .rain figcaption")) {
+      expect box.x + box.width <= F64(width) and not buttons.any(button => button.overlaps(box))
+    }
+  }
+}
