@@ -95,9 +95,9 @@ main > footer { display: grid; grid-template-columns: auto minmax(0, 1fr) auto; 
 .weather { display: flex; gap: 0.35rem; align-items: center; justify-self: end; }
 
 /* The chart of the rain */
-.rain { display: grid; grid-template-columns: 1fr 1fr; gap: 0.5rem; }
-.rain figure { display: grid; grid-template-rows: minmax(3.4rem, 1fr) auto; gap: 0.2rem; margin: 0; min-width: 0; }
-.rain figcaption { margin: 0; font-size: 0.78rem; line-height: 1.2; color: #c7b598; white-space: nowrap; }
+.rain { display: grid; grid-template: minmax(3.4rem, 1fr) auto / 1fr 1fr; gap: 0.2rem 0.5rem; }
+.rain figure { display: grid; grid-row: span 2; grid-template-rows: subgrid; margin: 0; min-width: 0; }
+.rain figcaption { margin: 0; font-size: 0.78rem; line-height: 1.2; color: #c7b598; }
 .plan { padding-left: 0.5rem; border-left: 2px solid var(--paper); }
 .past figcaption { text-align: end; }
 .bars { display: grid; grid-auto-flow: column; grid-auto-columns: minmax(0, 1fr); gap: 1px; }
