@@ -32,7 +32,7 @@ The proofs are about site/src/rules, and cover calls that return. It isn't prove
 
 **A family picks the best matching remembered well within its range, and explores only when none remains.**
 
-- Proved: a family that's about to set out for water first gathers at any where it stands, whatever it remembers or has crossed off, and however the water came. It then has an ordinary drink, if the water is still there. There's one exception, so that nobody is held at a trickle: a family that has just drunk this well dry, and was left thirsty, goes on to choose. No other family ever sets out for water from a well that has some.
+- Proved: a family that's about to set out for water first gathers at any where it stands, whatever it remembers or has crossed off, and however the water came. It then has an ordinary drink, if the water is still there. There's one exception, so that nobody is held at a trickle: a family that has just drunk this well dry, and was left thirsty, goes on to choose, even if rain or digging has brought more as it drank. No other family ever sets out for water from a well that has some.
 - Proved: otherwise, a family that's looking for water chooses at each place, and at once when it loses a member. No bead in range is closer to this year's dryness than the chosen one, a tie goes to the elder, and it explores only when every bead is out of range or crossed off, and there's no water where it stands.
 - Proved of crossing off: in its turn, a family crosses off a well only while it stands there and there's no water, and always when it comes to a dry one, sees it dry up as it gathers, or drinks and is left thirsty. Drinking its fill restores that well and no other. A new year restores just the wells that were crossed off three years before, and none stays crossed off longer.
 - Only tested: that the distances are the shortest walks, that the road it takes leads to the chosen well, that her own equal memories go to the nearer well, and that nothing else changes what a family has crossed off.
@@ -45,7 +45,7 @@ The proofs are about site/src/rules, and cover calls that return. It isn't prove
 
 It's also proved that digging or filling changes no other well and no elephant, and that a month never fails to add water to an open spring or dug well that has room for it. It's only tested that no family acts on the change until it comes to that well or smells it.
 
-Nothing is proved about how roads wear and fade, or about the picture. Tests open the page with a GPU and look for the grass, water, roads, trees, elephants, beads, bones, birds and rain, and they read its text. They use a software GPU, and it hasn't been tried on a real one.
+Nothing is proved about how roads wear and fade, or about the picture, its marks or the page's layout. Tests open the page with a GPU and look for the grass, water, roads, trees, elephants, beads, bones, birds and rain, and they read its text. They use a software GPU, and it hasn't been tried on a real one.
 
 ## Where the brief was silent
 

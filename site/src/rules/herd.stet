@@ -89,6 +89,11 @@ pub fn Herd.step(edit self, edit country: Country) {
     identical(@family.members, old @family.members)
   }
 
+  // While it waits, it does nothing else, so a family that gathers stays until it's time to drink.
+  claim if old @leg is none and old @pause > 0 {
+    identical(self, Herd { ..old self, pause: old @pause - 1 })
+  }
+
   // It's only ever said to be drinking if there was water to drink.
   claim if @activity == :drinking and old @activity != :drinking {
     (old country).water_at(@place) > 0
