@@ -7,6 +7,7 @@ The page opens in year 52 of a history that was really played out, half a minute
 - **Paint the rain** of the next thirty years on the chart, or send a drought or good years.
 - **Dig** a well that refills even in a drought, or **fill** one in. The elephants aren't told.
 - **Tap an elephant** to read her memories, see each bead tied to its well, and follow her.
+- **Read the reckoning** of the latest drought, with its button or R. Then **try again** from the year before, and compare your tries.
 - Drag and zoom the plain, pause, or run a lifetime in about a minute. The help lists the keys. With the plain focused, the arrows pan it and + and - zoom.
 - U uses the tool in the middle of the view. From any key press until the pointer next moves or presses on the plain, the middle is marked, and the place or elephant that U would act on lights up.
 
@@ -46,6 +47,29 @@ The proofs are about site/src/rules, and cover calls that return. It isn't prove
 It's also proved that digging or filling changes no other well and no elephant, and that a month never fails to add water to an open spring or dug well that has room for it. It's only tested that no family acts on the change until it comes to that well or smells it.
 
 Nothing is proved about how roads wear and fade, or about the picture, its marks or the page's layout. Tests open the page with a GPU and look for the grass, water, roads, trees, elephants, beads, bones, birds and rain, and they read its text. They use a software GPU, and it hasn't been tried on a real one.
+
+## Reckoning up a drought
+
+**The reckoning** is of the latest drought since the land opened. Its panel stays up to date, and doesn't pause the world.
+
+- It begins with the year when the rains fail, which is a drought year. They return in the first lush, good or lean year, and it closes as the next year begins, unless that one is a drought too. What happens at a new year belongs to that year. Once closed it never changes, and the story gives its totals in a line that opens it.
+- For each family that was there at the beginning, it shows how many began and live, who held a drought bead then, and each death. An elephant counts with the family that she began in. Later calves and strangers count together as newcomers, and their deaths are in the totals.
+- It lists each well that the family drank from in a drought year, once, in order, by the name that it had then. The first such drink at each well says who led them, or "by chance" if they weren't following a bead of that well as they drank. A family that joins another lists no more wells, and nor do those who split off.
+- An elephant's name opens her card for as long as she's really alive.
+
+**Try again** asks first, and the world waits for the answer. It returns the world, paused, to the start of the year before the drought, or to the land's opening if that's later. The story is cleared and any card closes.
+
+- Only the rain isn't put back. The plan becomes the rain that really fell since then, followed by what was planned. Whatever doesn't fit in the thirty years comes into the plan as they pass, unless you send good years.
+- The panel keeps the latest five earlier tries. Each lists the wells that were dug or filled from the moment that it returns to until its reckoning closed, and is unfinished if it hadn't closed.
+- Until the rains fail again, Try again returns to the same moment and adds no try. If they fail in a different year, the tries are dropped. "Another land" drops everything.
+
+**Each family carries its name** on the plain, with a red bead while any member holds a drought bead. Where names would overlap, one steps aside.
+
+These must always hold:
+
+- Every elephant is counted once: began plus newcomers equals dead plus living.
+- After going back, no bead, water or road remains from the abandoned years.
+- The same rain, digging and filling give the same history at any speed, and the reckoning never changes what an elephant does.
 
 ## Where the brief was silent
 
