@@ -1,4 +1,6 @@
 // The savanna, together with all that moves only for the eye.
+import ./reckoning/reckoning { Reckoning }
+import ./rules/climate { weather }
 import ./rules/event { Event }
 import ./rules/savanna { Savanna, ticks_per_year }
 import ./scene/cast { Cast }
@@ -19,6 +21,7 @@ pub type World {
   pub readonly journal: Journal = Journal(),
   pub readonly cast: Cast = Cast(),
   pub readonly ponds: List<Pond> = [],
+  pub readonly reckoning: Reckoning? = none,
 }
 
 const ticks_to_settle = 200
@@ -35,8 +38,10 @@ pub fn World.new(seed: Int) -> World {
 
 // Moves the world on by one tick.
 pub fn World.step(edit self) {
+  is_new_year = (@savanna.tick + 1) % ticks_per_year == 0
+  if is_new_year { @turn_year() }
   @savanna.step()
-  if @savanna.tick % ticks_per_year == 0 { @journal.note_weather(@savanna.country.climate.record) }
+  if is_new_year { @journal.note_weather(@savanna.country.climate.record) }
   for event in @savanna.take_events() { @witness(event) }
   for edit remains in @remains { remains.step() }
   @remains.retain(remains => not remains.is_gone())
@@ -44,7 +49,18 @@ pub fn World.step(edit self) {
   @cast.step(@savanna)
 }
 
+// This comes before the year's first tick, so that all that happens in that tick belongs to it.
+fn World.turn_year(edit self) {
+  coming = @savanna.country.climate.next_year()
+  if edit @reckoning is some(reckoning) and reckoning.is_open() {
+    reckoning.turn_year(coming.dryness)
+  } else if weather(coming.dryness) == :drought {
+    @reckoning = Reckoning(coming.year, @savanna.herds())
+  }
+}
+
 fn World.witness(edit self, event: Event) {
+  if edit @reckoning is some(reckoning) { reckoning.note(event, @savanna) }
   @journal.note(event, @savanna)
   if event.what is :died(elephant, _, _) and @cast.walkers.get(elephant.id) is some(body) {
     @remains.push(Remains { body, memories: elephant.beads })

@@ -44,6 +44,8 @@ pub fn Climate.today(self) -> Today {
   Today { year: @record.size - 1, dryness: @record[@record.size - 1] }
 }
 
+pub fn Climate.next_year(self) -> Today { Today { year: @record.size, dryness: @plan[0] } }
+
 // Only a year that hasn't begun can be changed, so what an elephant remembers of a year stays true.
 pub fn Climate.set_year(edit self, year: Int, dryness: Dryness) {
   claim @record == old @record

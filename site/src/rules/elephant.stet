@@ -50,6 +50,12 @@ pub fn Elephant.new(id: Int, born: Int) -> Elephant {
 
 pub fn Elephant.age(self, year: Int) -> Int { year - @born }
 
+pub fn Elephant.holds_drought_bead(self) -> Bool {
+  claim result == remembers_drought(@beads)
+
+  @beads.any(bead => bead.is_of_drought())
+}
+
 // Drinks its fill, or all that there is. It remembers the well only if it got some water.
 pub fn Elephant.drink(edit self, edit well: Well, today: Today) {
   spec amount = min(old @thirst, old well.water)

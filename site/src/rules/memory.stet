@@ -13,7 +13,7 @@ pub fn Memory.of(place: Size, today: Today) -> Memory {
 // The smaller this is, the better the memory matches a year of that dryness.
 pub fn Memory.mismatch(self, dryness: Dryness) -> Int { (@dryness - dryness).abs() }
 
-fn Memory.is_of_drought(self) -> Bool { weather(@dryness) == :drought }
+pub fn Memory.is_of_drought(self) -> Bool { weather(@dryness) == :drought }
 
 const blur = 6
 

@@ -1,0 +1,24 @@
+import ../rules/savanna { ticks_per_year }
+import ../story/names
+import ../world { World }
+import ./reckoning { Reckoning }
+import ./roll { Totals }
+
+// Runs until this year has just begun.
+pub fn run_to(edit world: World, year: Int) {
+  while world.savanna.tick < year * ticks_per_year { world.step() }
+}
+
+pub fn latest(world: World) -> Reckoning { world.reckoning else panic("the rains have failed") }
+
+// Began, newcomers, died of thirst, died of age, and living.
+pub fn figures(reckoning: Reckoning) -> (Int, Int, Int, Int, Int) {
+  Totals { began, newcomers, died_of_thirst, died_of_age, living } = reckoning.roll.totals()
+  (began, newcomers, died_of_thirst, died_of_age, living)
+}
+
+pub fn place_of(world: World, name: Str) -> Size {
+  country = world.savanna.country
+  well = country.wells.first_where(found => names.of_well(country, found.place) == name)
+  well?.place else panic("there's no {name}")
+}

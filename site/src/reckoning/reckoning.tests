@@ -1,0 +1,61 @@
+import ../rules/savanna { ticks_per_year }
+import ../state { first_seed }
+import ../world { World }
+import ./helpers { figures, latest, place_of, run_to }
+
+test "left alone, the opening drought is reckoned over years 55 to 59" {
+  var world = World(first_seed)
+  run_to(edit world, 54)
+  expect world.reckoning is none
+
+  run_to(edit world, 60)
+  closed = latest(world)
+  expect (closed.first_year, closed.last_year, closed.stage) == (55, 59, :closed)
+  expect figures(closed) == (40, 0, 2, 1, 37)
+
+  // Chiku dies as year 60 begins.
+  chiku = closed.roll.entries.first_where(entry => names.of_elephant(entry.id) == "Chiku")
+    else panic("she began")
+  expect chiku.death is none and world.savanna.find(chiku.id) is none
+
+  world.savanna.dig(place_of(world, "Heron Pool"))
+  run_to(edit world, 70)
+  expect latest(world) == closed
+}
+
+test "with the springs filled, strangers and calves are newcomers, and the weak die after the rains" {
+  var world = World(first_seed)
+  run_to(edit world, 54)
+  for name in ["Moon", "Leopard", "Honey", "Echo"] {
+    world.savanna.fill_in(place_of(world, "{name} Spring"))
+  }
+
+  run_to(edit world, 60)
+  reckoning = latest(world)
+  expect figures(reckoning) == (40, 7, 37, 1, 9)
+  expect reckoning.journeys.all((_, journey) => journey.drinks.is_empty())
+  deaths = reckoning.roll.entries.filter_map(entry => entry.death)
+  expect deaths.count(death => death.tick / ticks_per_year == 59) == 11
+}
+
+// The first and last years of the latest reckoning and whether it's open, once these years have
+// come from year 81 on.
+fn span_after(rain: [Dryness]) -> (Size, Size, Bool) {
+  var world = World(first_seed)
+  run_to(edit world, 80)
+  for ahead, dryness in rain { world.savanna.set_year(81 + ahead, dryness) }
+  run_to(edit world, 80 + rain.size)
+  reckoning = latest(world)
+  (reckoning.first_year, reckoning.last_year, reckoning.is_open())
+}
+
+test span_after {
+  [74]                 => (55, 59, false)
+  [75]                 => (81, 81, true)
+  [90, 30]             => (81, 82, true)
+  [90, 54, 30]         => (81, 82, false)
+  [90, 30, 60]         => (81, 82, false)
+  [90, 55, 60, 30]     => (81, 84, true)
+  [90, 30, 90, 30, 30] => (81, 84, false)
+  [90, 30, 30, 90]     => (84, 84, true)
+}
