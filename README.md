@@ -54,7 +54,7 @@ Nothing is proved about how roads wear and fade, or about the picture, its marks
 
 - It begins with the year when the rains fail, which is a drought year. They return in the first lush, good or lean year, and it closes as the next year begins, unless that one is a drought too. What happens at a new year belongs to that year. Once closed it never changes, and the story gives its totals in a line that opens it.
 - For each family that was there at the beginning, it shows how many began and live, who held a drought bead then, and each death. An elephant counts with the family that she began in. Later calves and strangers count together as newcomers, and their deaths are in the totals.
-- It lists each well that the family drank from in a drought year, once, in order, by the name that it had then. The first such drink at each well says who led them, or "by chance" if they weren't following a bead of that well as they drank. A family that joins another lists no more wells, and nor do those who split off.
+- It lists each well that the family drank from in a drought year, once, in order, by the name that it had then. The first such drink at each well says who led them, or "by chance" if they weren't following a bead of that well. A leader who dies while they gather there still led them. A family that joins another lists no more wells, and nor do those who split off.
 - An elephant's name opens her card for as long as she's really alive.
 
 **Try again** asks first, and the world waits for the answer. It returns the world, paused, to the start of the year before the drought, or to the land's opening if that's later. The story is cleared and any card closes.

@@ -42,7 +42,9 @@ pub fn World.step(edit self) {
   if is_new_year { @turn_year() }
   @savanna.step()
   if is_new_year { @journal.note_weather(@savanna.country.climate.record) }
-  for event in @savanna.take_events() { @witness(event) }
+  events = @savanna.take_events()
+  for event in events { @witness(event) }
+  if edit @reckoning is some(reckoning) { reckoning.watch(events, @savanna) }
   for edit remains in @remains { remains.step() }
   @remains.retain(remains => not remains.is_gone())
   @season.step(@savanna)
@@ -60,7 +62,6 @@ fn World.turn_year(edit self) {
 }
 
 fn World.witness(edit self, event: Event) {
-  if edit @reckoning is some(reckoning) { reckoning.note(event, @savanna) }
   @journal.note(event, @savanna)
   if event.what is :died(elephant, _, _) and @cast.walkers.get(elephant.id) is some(body) {
     @remains.push(Remains { body, memories: elephant.beads })

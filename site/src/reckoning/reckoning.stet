@@ -21,8 +21,14 @@ table stage_in_new_year(stage: Stage, weather: Weather) -> Stage {
 // A well's name is kept, since digging changes it. `led_by` is none if they came by chance.
 pub data Drink { place: Size, well: Text, led_by: Recall? }
 
-// Where a family drank in the drought, and the herd that it joined.
-pub data Journey { drinks: List<Drink> = [], joined: Int? = none }
+// Where a family drank in the drought, and the herd that it joined. `came_by` is the bead that it
+// followed until it stopped to gather, so that a leader who dies at the water's edge has the
+// credit.
+pub type Journey {
+  pub readonly drinks: List<Drink> = [],
+  pub readonly joined: Int? = none,
+  came_by: Recall?,
+}
 
 // `journeys` has the families that were there at the beginning, by their herds' ids.
 pub type Reckoning {
@@ -37,7 +43,7 @@ pub type Reckoning {
 
 // `herds` are as they were just before the year began, since its first moment belongs to it.
 pub fn Reckoning.new(year: Size, herds: [Herd]) -> Reckoning {
-  journeys = Map.of(herds, herd => (herd.id, Journey {}))
+  journeys = Map.of(herds, herd => (herd.id, Journey { came_by: herd.family.following }))
   Reckoning { first_year: year, last_year: year, roll: Roll(herds), journeys }
 }
 
@@ -49,9 +55,18 @@ pub fn Reckoning.turn_year(edit self, dryness: Dryness) {
   if @is_open() { @last_year += 1 }
 }
 
-// `savanna` is as it is after the tick in which this happened.
-pub fn Reckoning.note(edit self, event: Event, savanna: Savanna) {
+// Call this after each tick, with what happened in it.
+pub fn Reckoning.watch(edit self, events: [Event], savanna: Savanna) {
   if not @is_open() { return }
+  for event in events { @note(event, savanna) }
+  for herd in savanna.herds() {
+    if herd.activity != :gathering and edit @journeys.get(herd.id) is some(journey) {
+      journey.came_by = herd.family.following
+    }
+  }
+}
+
+fn Reckoning.note(edit self, event: Event, savanna: Savanna) {
   match event.what {
     :born(_) | :wandered_in => @roll.add_newcomers(savanna.elephants())
     :died(elephant, cause, _) => {
@@ -75,6 +90,7 @@ pub fn Reckoning.note(edit self, event: Event, savanna: Savanna) {
 fn Journey.note_drink(edit self, place: Size, followed: Recall?, savanna: Savanna) {
   if weather(savanna.today().dryness) != :drought { return }
   if @drinks.any(drink => drink.place == place) { return }
-  led_by = if followed?.memory.place == place { followed } else { none }
+  bead = if followed is none { @came_by } else { followed }
+  led_by = if bead?.memory.place == place { bead } else { none }
   @drinks.push(Drink { place, well: names.of_well(savanna.country, place), led_by })
 }

@@ -38,6 +38,33 @@ test "with the springs filled, strangers and calves are newcomers, and the weak 
   expect deaths.count(death => death.tick / ticks_per_year == 59) == 11
 }
 
+test "a survivor who joins another family and then dies is counted with the one that she began in" {
+  (marula, tamarind) = (2, 4)
+  var world = World(6)
+  while world.reckoning?.journeys.get(marula)?.joined is none { world.step() }
+  at_joining = latest(world)
+  survivors = at_joining.roll.members(marula).filter(entry => entry.death is none)
+  expect survivors.map(entry => world.savanna.find(entry.id).map(found => found.0.id))
+    == [tamarind, tamarind]
+
+  // The drought goes on until it takes one of the two.
+  for ahead in 1..=10 {
+    world.savanna.set_year(world.savanna.today().year + ahead, 90)
+  }
+
+  for well in copy world.savanna.country.wells { world.savanna.fill_in(well.place) }
+  while survivors.all(entry => world.savanna.find(entry.id) is not none) { world.step() }
+  reckoning = latest(world)
+  members = reckoning.roll.members(marula)
+  expect (members.size, members.count(entry => entry.death is none)) == (7, 1)
+  expect reckoning.journeys[marula].joined == tamarind
+  expect reckoning.journeys[marula].drinks == at_joining.journeys[marula].drinks
+  for survivor in survivors {
+    expect reckoning.roll.entries.count(entry => entry.id == survivor.id) == 1
+    expect not reckoning.roll.members(tamarind).any(entry => entry.id == survivor.id)
+  }
+}
+
 // The first and last years of the latest reckoning and whether it's open, once these years have
 // come from year 81 on.
 fn span_after(rain: [Dryness]) -> (Size, Size, Bool) {
