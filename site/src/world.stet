@@ -12,7 +12,19 @@ import ./scene/pond { Pond }
 import ./scene/season { Season }
 import ./story/journal { Journal }
 
-// There is a pond for each well, in the same order.
+// All of a world that changes as time passes.
+data Snapshot {
+  savanna: Savanna,
+  season: Season,
+  remains: List<Remains>,
+  journal: Journal,
+  cast: Cast,
+  ponds: List<Pond>,
+}
+
+// There is a pond for each well, in the same order. `year_start` is the world as this year began,
+// or as the land opened if that's later. `before_drought` is what it was when the rains last
+// failed.
 pub type World {
   pub savanna: Savanna,
   pub readonly season: Season,
@@ -22,6 +34,8 @@ pub type World {
   pub readonly cast: Cast = Cast(),
   pub readonly ponds: List<Pond> = [],
   pub readonly reckoning: Reckoning? = none,
+  year_start: Frozen<Snapshot>? = none,
+  before_drought: Frozen<Snapshot>? = none,
 }
 
 const ticks_to_settle = 200
@@ -33,7 +47,19 @@ pub fn World.new(seed: Int) -> World {
 
   // The elephants need a moment to spread out and find their places.
   for _ in 0..ticks_to_settle { world.step() }
+  world.year_start = world.snapshot()
   world
+}
+
+fn World.snapshot(self) -> Frozen<Snapshot> {
+  Frozen.of(Snapshot {
+    savanna: @savanna,
+    season: @season,
+    remains: @remains,
+    journal: @journal,
+    cast: @cast,
+    ponds: @ponds,
+  })
 }
 
 // Moves the world on by one tick.
@@ -49,6 +75,7 @@ pub fn World.step(edit self) {
   @remains.retain(remains => not remains.is_gone())
   @season.step(@savanna)
   @cast.step(@savanna)
+  if is_new_year { @year_start = @snapshot() }
 }
 
 // This comes before the year's first tick, so that all that happens in that tick belongs to it.
@@ -58,7 +85,32 @@ fn World.turn_year(edit self) {
     reckoning.turn_year(coming.dryness)
   } else if weather(coming.dryness) == :drought {
     @reckoning = Reckoning(coming.year, @savanna.herds())
+    @before_drought = @year_start
   }
+}
+
+// The year that trying again would return to. It's none until a drought has come.
+pub fn World.year_to_try_from(self) -> Size? {
+  @before_drought.map(then => then.savanna.today().year)
+}
+
+// Goes back to before the latest drought, and plans the same rain.
+pub fn World.try_again(edit self) {
+  // No bead, water or road remains from the abandoned years, and nor do any bones.
+  claim if old @before_drought is some(then) {
+    @savanna.differs_only_in_its_plan(then.savanna)
+      and identical(@remains, then.remains)
+      and @savanna.country.climate.is_replay_of((old @savanna).country.climate)
+  }
+
+  then = @before_drought else panic("there's nothing to try again until a drought has come")
+  abandoned = replace(edit @savanna, then.savanna)
+  @savanna.replay_rain(abandoned)
+  (@season, @remains, @cast, @ponds) = (then.season, then.remains, then.cast, then.ponds)
+  @journal = then.journal
+  @journal.clear()
+  @year_start = then
+  @reckoning = none
 }
 
 fn World.witness(edit self, event: Event) {

@@ -1,4 +1,5 @@
 import shading { vec2 }
+import ./reckoning/helpers { expect_same_history, latest, place_of, run_to }
 import ./scene/ink { Ink }
 import ./scene/walker { Walker }
 import ./state { first_seed }
@@ -85,4 +86,57 @@ fn next_drink(edit savanna: Savanna, herd: Int) -> Size? {
   }
 
   none
+}
+
+fn expect_same_world(one: World, other: World) {
+  expect_same_history(one.savanna, other.savanna)
+  expect one.season == other.season and one.remains == other.remains
+  expect one.cast == other.cast and one.ponds == other.ponds
+}
+
+test "trying again returns to the start of the year before the drought, and the same years follow" {
+  var world = World(first_seed)
+  run_to(edit world, 54)
+  expect world.year_to_try_from() is none
+  at_54 = copy world
+  last_year = each(57, 70, 100)
+  run_to(edit world, last_year)
+  first_try = copy world
+  expect world.year_to_try_from() == 54 and world.remains != at_54.remains
+
+  world.try_again()
+  expect_same_world(world, at_54)
+  expect world.journal.lines.is_empty() and world.reckoning is none
+
+  run_to(edit world, last_year)
+  expect_same_world(world, first_try)
+  expect world.savanna.country.climate.plan == first_try.savanna.country.climate.plan
+  expect latest(world) == latest(first_try)
+}
+
+test "going back undoes later digging and filling, however often, and leaves what came before" {
+  var world = World(first_seed)
+  world.savanna.dig(place_of(world, "Kudu Pan"))
+  run_to(edit world, 54)
+  at_54 = copy world
+  for year in [56, 54, 63, 55] {
+    world.savanna.dig(place_of(world, "Heron Pool"))
+    world.savanna.fill_in(place_of(world, "Moon Spring"))
+    bare = world.savanna.country.land.all_places()
+      .filter(place => world.savanna.country.find_well(place) is none)
+    world.savanna.dig(bare[0])
+    world.settle(1)
+    run_to(edit world, year)
+    world.try_again()
+    expect_same_world(world, at_54)
+  }
+}
+
+test "a drought in the first new year goes back to the land's opening, and is still planned" {
+  var world = World(first_seed)
+  world.savanna.set_year(53, 90)
+  run_to(edit world, 56)
+  world.try_again()
+  expect_same_world(world, World(first_seed))
+  expect world.savanna.country.climate.plan[..6] == [90, 62, 84, 92, 88, 80]
 }

@@ -25,8 +25,8 @@ pub table weather(dryness: Dryness) -> Weather {
   else    => :drought
 }
 
-// `record` ends with this year, and `plan` begins with the next. `beyond` has the rest of a drought
-// that has begun to come into the plan.
+// `record` ends with this year, and `plan` begins with the next. `beyond` has the years after the
+// plan that are settled: the rest of a drought that has begun to come into it, or of a replay.
 pub type Climate {
   pub readonly record: List<Dryness>,
   pub readonly plan: List<Dryness>,
@@ -70,6 +70,25 @@ pub fn Climate.plan_good_years(edit self) {
 
   for edit dryness in @plan { dryness = good_year(edit @rng) }
   @beyond.clear()
+}
+
+// Plans the rain that has fallen by `later`, and then all that it has planned. Left alone, this
+// climate then becomes that one.
+pub fn Climate.replay(edit self, later: Climate) {
+  require later.record.size >= @record.size
+  claim @record == old @record and @is_replay_of(later)
+  claim @plan + @beyond == later.record[@record.size..] + later.plan + later.beyond
+
+  years = later.record[@record.size..] + later.plan + later.beyond
+  (@plan, @beyond, @rng) = (years[..years_planned], years[years_planned..], later.rng)
+}
+
+// Each planned year is as dry as it was by `later`, or else as it was then planned to be.
+pub spec fn Climate.is_replay_of(self, later: Climate) -> Bool {
+  every ahead, dryness in @plan {
+    year = @record.size + ahead
+    dryness == (later.record.get(year) else later.plan[year - later.record.size])
+  }
 }
 
 // Left alone, droughts come so far apart that only the old have seen the last one.

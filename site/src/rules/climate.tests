@@ -27,3 +27,24 @@ test "left alone, a drought comes every 48 years" (seed: u8) {
   worst_years = List.filled_by(121, year => year).filter(year => climate.record[year] == 92)
   expect worst_years == [46, 94]
 }
+
+test "a replay brings the same rain, however long ago it began and whatever was painted" (
+  seed: u8,
+  painted: List<Dryness>,
+  years_after: u8,
+) {
+  var replayed = Climate(seed), first = Climate(seed)
+  for dryness in painted {
+    first.set_year(first.next_year().year, dryness)
+    first.turn_year()
+  }
+
+  for _ in 0..years_after { first.turn_year() }
+  replayed.replay(first)
+  while replayed.record.size < first.record.size { replayed.turn_year() }
+  for _ in 0..100 {
+    expect replayed.record == first.record and replayed.plan == first.plan
+    replayed.turn_year()
+    first.turn_year()
+  }
+}

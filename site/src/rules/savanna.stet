@@ -109,6 +109,20 @@ pub fn Savanna.plan_drought(edit self, first_year: Int) {
 
 pub fn Savanna.plan_good_years(edit self) { @country.climate.plan_good_years() }
 
+// Plans the rain of a future that has been abandoned, and takes nothing else from it.
+pub fn Savanna.replay_rain(edit self, later: Savanna) {
+  claim @differs_only_in_its_plan(old self) and @country.climate.is_replay_of(later.country.climate)
+
+  @country.climate.replay(later.country.climate)
+}
+
+pub spec fn Savanna.differs_only_in_its_plan(self, other: Savanna) -> Bool {
+  @tick == other.tick
+    and identical(@population, other.population)
+    and identical(@country, Country { ..other.country, climate: @country.climate })
+    and @country.climate.record == other.country.climate.record
+}
+
 // Opens a well that refills in any drought. No elephant knows of it until one comes across it.
 pub fn Savanna.dig(edit self, place: Size) {
   claim identical(@population, old @population) and @changes_no_other_well(old self, place)

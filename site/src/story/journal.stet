@@ -30,6 +30,8 @@ pub fn Journal.age(edit self, seconds: F32) {
   @lines.retain(line => now - line.written_at < seconds_shown)
 }
 
+pub fn Journal.clear(edit self) { @lines.clear() }
+
 fn Journal.write(edit self, text: Str, about: Int? = none, bead: Dryness? = none) {
   @lines_written += 1
   @lines.push(Line { number: @lines_written, text, about, bead, written_at: @seconds })
