@@ -131,12 +131,12 @@ pub fn tap(at: Vec2) {
 }
 
 fn dig(place: Size) {
-  @world.savanna.dig(place)
+  @world.dig(place)
   toasts.show("You dug {names.of_well(@world.savanna.country, place)}. {who_remembers(place)}")
 }
 
 fn fill_in(place: Size) {
-  @world.savanna.fill_in(place)
+  @world.fill_in(place)
   toasts.show("You filled {names.of_well(@world.savanna.country, place)}. {who_remembers(place)}")
 }
 

@@ -1,6 +1,6 @@
 // The savanna, together with all that moves only for the eye.
-import ./reckoning/reckoning { Reckoning }
-import ./rules/climate { weather }
+import ./reckoning/reckoning { Work }
+import ./reckoning/tries { Tries }
 import ./rules/event { Event }
 import ./rules/savanna { Savanna, ticks_per_year }
 import ./scene/cast { Cast }
@@ -11,6 +11,7 @@ import ./scene/scenery
 import ./scene/pond { Pond }
 import ./scene/season { Season }
 import ./story/journal { Journal }
+import ./story/names
 
 // All of a world that changes as time passes.
 data Snapshot {
@@ -23,8 +24,8 @@ data Snapshot {
 }
 
 // There is a pond for each well, in the same order. `year_start` is the world as this year began,
-// or as the land opened if that's later. `before_drought` is what it was when the rains last
-// failed.
+// or as the land opened if that's later. `before_drought` is the last `year_start` before the
+// rains last failed.
 pub type World {
   pub savanna: Savanna,
   pub readonly season: Season,
@@ -33,7 +34,7 @@ pub type World {
   pub readonly journal: Journal = Journal(),
   pub readonly cast: Cast = Cast(),
   pub readonly ponds: List<Pond> = [],
-  pub readonly reckoning: Reckoning? = none,
+  pub readonly tries: Tries = Tries(),
   year_start: Frozen<Snapshot>? = none,
   before_drought: Frozen<Snapshot>? = none,
 }
@@ -70,7 +71,7 @@ pub fn World.step(edit self) {
   if is_new_year { @journal.note_weather(@savanna.country.climate.record) }
   events = @savanna.take_events()
   for event in events { @witness(event) }
-  if edit @reckoning is some(reckoning) { reckoning.watch(events, @savanna) }
+  @tries.watch(events, @savanna)
   for edit remains in @remains { remains.step() }
   @remains.retain(remains => not remains.is_gone())
   @season.step(@savanna)
@@ -80,13 +81,18 @@ pub fn World.step(edit self) {
 
 // This comes before the year's first tick, so that all that happens in that tick belongs to it.
 fn World.turn_year(edit self) {
-  coming = @savanna.country.climate.next_year()
-  if edit @reckoning is some(reckoning) and reckoning.is_open() {
-    reckoning.turn_year(coming.dryness)
-  } else if weather(coming.dryness) == :drought {
-    @reckoning = Reckoning(coming.year, @savanna.herds())
-    @before_drought = @year_start
-  }
+  has_begun = @tries.turn_year(@savanna.country.climate.next_year(), @savanna.herds())
+  if has_begun { @before_drought = @year_start }
+}
+
+pub fn World.dig(edit self, place: Size) {
+  @savanna.dig(place)
+  @tries.note_work(Work { act: :dug, place, well: names.of_well(@savanna.country, place) })
+}
+
+pub fn World.fill_in(edit self, place: Size) {
+  @savanna.fill_in(place)
+  @tries.note_work(Work { act: :filled, place, well: names.of_well(@savanna.country, place) })
 }
 
 // The year that trying again would return to. It's none until a drought has come.
@@ -110,7 +116,7 @@ pub fn World.try_again(edit self) {
   @journal = then.journal
   @journal.clear()
   @year_start = then
-  @reckoning = none
+  @tries.start_another()
 }
 
 fn World.witness(edit self, event: Event) {

@@ -106,7 +106,7 @@ test "trying again returns to the start of the year before the drought, and the 
 
   world.try_again()
   expect_same_world(world, at_54)
-  expect world.journal.lines.is_empty() and world.reckoning is none
+  expect world.journal.lines.is_empty() and world.tries.current is none
 
   run_to(edit world, last_year)
   expect_same_world(world, first_try)
@@ -116,15 +116,15 @@ test "trying again returns to the start of the year before the drought, and the 
 
 test "going back undoes later digging and filling, however often, and leaves what came before" {
   var world = World(first_seed)
-  world.savanna.dig(place_of(world, "Kudu Pan"))
+  world.dig(place_of(world, "Kudu Pan"))
   run_to(edit world, 54)
   at_54 = copy world
   for year in [56, 54, 63, 55] {
-    world.savanna.dig(place_of(world, "Heron Pool"))
-    world.savanna.fill_in(place_of(world, "Moon Spring"))
+    world.dig(place_of(world, "Heron Pool"))
+    world.fill_in(place_of(world, "Moon Spring"))
     bare = world.savanna.country.land.all_places()
       .filter(place => world.savanna.country.find_well(place) is none)
-    world.savanna.dig(bare[0])
+    world.dig(bare[0])
     world.settle(1)
     run_to(edit world, year)
     world.try_again()

@@ -9,7 +9,7 @@ pub fn run_to(edit world: World, year: Int) {
   while world.savanna.tick < year * ticks_per_year { world.step() }
 }
 
-pub fn latest(world: World) -> Reckoning { world.reckoning else panic("the rains have failed") }
+pub fn latest(world: World) -> Reckoning { world.tries.current else panic("the rains have failed") }
 
 // Began, newcomers, died of thirst, died of age, and living.
 pub fn figures(reckoning: Reckoning) -> (Int, Int, Int, Int, Int) {

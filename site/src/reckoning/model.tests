@@ -6,16 +6,19 @@ import ../rules/recall { Recall }
 import ../rules/savanna { Savanna, ticks_per_month, ticks_per_year }
 import ../world { World }
 import ./helpers { expect_same_history }
-import ./reckoning { Reckoning }
+import ./reckoning { Act, Reckoning }
 
 // `eves` has the herds as they were at the last moment before each year. `following` has the bead
-// that each family followed, which stays there if she dies while they gather.
+// that each family followed, which stays there if she dies while they gather. `works` has the tick
+// of each of the viewer's acts. `went_back_to` is the tick that the viewer last returned to.
 type Log {
   savanna: Savanna,
   eves: Map<Int, List<Herd>> = Map(),
   events: List<Event> = [],
   following: Map<Int, Recall?> = Map(),
   orphaned_drinks: Int = 0,
+  works: List<(Int, Act, Size)> = [],
+  went_back_to: Int = 0,
 }
 
 fn Log.step(edit self) {
@@ -38,9 +41,16 @@ fn Log.step(edit self) {
   }
 }
 
-// The first year of the latest drought, and the year that closed its reckoning, if one has.
-fn latest_span(record: [Dryness]) -> (Int, Int?)? {
-  var span: (Int, Int?)? = none, year = 53
+fn Log.work(edit self, act: Act, place: Size) {
+  if act == :dug { @savanna.dig(place) } else { @savanna.fill_in(place) }
+  @works.push((@savanna.tick, act, place))
+}
+
+// The first year of the latest drought since the land opened or the viewer went back, and the year
+// that closed its reckoning, if one has.
+fn Log.latest_span(self) -> (Int, Int?)? {
+  record = @savanna.country.climate.record
+  var span: (Int, Int?)? = none, year = max(53, @went_back_to / ticks_per_year + 1)
   while year < record.size {
     if record[year] >= 75 {
       closing = closing_year(record, year)
@@ -138,28 +148,55 @@ fn accounts_in(reckoning: Reckoning) -> List<Account> {
   })
 }
 
-// Runs both for a month, and compares them.
+// Runs both for a month with the same rain, and compares them.
 fn pass_month(edit world: World, edit log: Log) {
+  log.savanna.set_year(log.savanna.today().year + 1, world.savanna.country.climate.plan[0])
   for _ in 0..ticks_per_month {
     world.step()
     log.step()
   }
 
   expect_same_history(world.savanna, log.savanna)
-  (first, closing) = latest_span(log.savanna.country.climate.record) else {
-    expect world.reckoning is none
+  (first, closing) = log.latest_span() else {
+    expect world.tries.current is none
     return
   }
 
-  reckoning = world.reckoning else panic("the rains have failed")
+  reckoning = world.tries.current else panic("the rains have failed")
   last = (closing else log.savanna.today().year + 1) - 1
   expect (reckoning.first_year, reckoning.last_year) == (first, last)
   expect reckoning.is_open() == (closing is none)
   expect accounts_in(reckoning) == log.accounts(first, closing)
+  works = log.works.filter(work => first - 1 <= work.0 / ticks_per_year <= last)
+  expect reckoning.works.map(work => (work.act, work.place)) == works.map(work => (work.1, work.2))
+}
+
+// The slow way back is to play the land again from its opening, and stop in time.
+fn go_back(edit world: World, edit log: Log, opening: Savanna) {
+  to = log.latest_span().map(span => max((span.0 - 1) * ticks_per_year, opening.tick))
+    else log.went_back_to
+  expect world.year_to_try_from() == if to == 0 { none } else { to / ticks_per_year }
+  if to == 0 { return }
+
+  rain = world.savanna.country.climate.record + world.savanna.country.climate.plan
+  abandoned = replace(edit log, Log { savanna: opening, went_back_to: to })
+  while log.savanna.tick < to {
+    for (tick, act, place) in abandoned.works {
+      if tick == log.savanna.tick { log.work(act, place) }
+    }
+
+    next_year = log.savanna.today().year + 1
+    log.savanna.set_year(next_year, rain[next_year])
+    log.step()
+  }
+
+  world.try_again()
+  expect_same_history(world.savanna, log.savanna)
+  expect world.savanna.country.climate.plan == rain[to / ticks_per_year + 1..][..30]
 }
 
 type Years = Int where 1 <= it <= 6
-type Meddling = wait(months: u8) | rain(Dryness, Years) | dig(site: u8) | fill(well: u8)
+type Meddling = wait(months: u8) | rain(Dryness, Years) | dig(site: u8) | fill(well: u8) | go_back
 
 test "whatever the viewer does, the reckoning agrees with a slow one, and changes nothing" (
   seed: u8,
@@ -167,22 +204,25 @@ test "whatever the viewer does, the reckoning agrees with a slow one, and change
 ) {
   set_time_limit(8m)
   var world = World(seed), log = Log { savanna: world.savanna }
-  for meddling in meddlings.first_items(12) + [:wait(39)] {
+  opening = copy world.savanna
+  for meddling in meddlings.first_items(12) + [:wait(39), :go_back, :wait(39)] {
     country = copy log.savanna.country
     match meddling {
       :wait(months) => for _ in 0..months % 40 { pass_month(edit world, edit log) }
       :rain(dryness, years) => for ahead in 1..=years {
         world.savanna.set_year(country.climate.today().year + ahead, dryness)
-        log.savanna.set_year(country.climate.today().year + ahead, dryness)
       }
       :dig(site) => {
-        world.savanna.dig(Int(site) % country.land.places.size)
-        log.savanna.dig(Int(site) % country.land.places.size)
+        place = Int(site) % country.land.places.size
+        world.dig(place)
+        log.work(:dug, place)
       }
       :fill(well) => {
-        world.savanna.fill_in(country.wells[Int(well) % country.wells.size].place)
-        log.savanna.fill_in(country.wells[Int(well) % country.wells.size].place)
+        place = country.wells[Int(well) % country.wells.size].place
+        world.fill_in(place)
+        log.work(:filled, place)
       }
+      :go_back => go_back(edit world, edit log, opening)
     }
   }
 }
@@ -205,11 +245,10 @@ test "through decades of fitful rain on twelve lands, the reckoning agrees with 
     for year in 53..100 {
       rain: [Dryness; 11] = [90, 30, 88, 20, 90, 85, 60, 95, 80, 10, 25]
       world.savanna.set_year(year, rain[(year + seed) % rain.size])
-      log.savanna.set_year(year, rain[(year + seed) % rain.size])
       (events_before, orphaned_before) = (log.events.size, log.orphaned_drinks)
       for _ in 0..12 { pass_month(edit world, edit log) }
 
-      reckoning = world.reckoning else continue
+      reckoning = world.tries.current else continue
       if not reckoning.is_open() or reckoning.first_year == year { continue }
       if log.orphaned_drinks > orphaned_before { _ = seen.add(:lost_its_leader) }
       for occasion in occasions(reckoning, log.events[events_before..]) { _ = seen.add(occasion) }

@@ -30,6 +30,11 @@ pub type Journey {
   came_by: Recall?,
 }
 
+pub type Act = dug | filled
+
+// Something that the viewer did to a well, and the name that it had afterward.
+pub data Work { act: Act, place: Size, well: Text }
+
 // `journeys` has the families that were there at the beginning, by their herds' ids.
 pub type Reckoning {
   pub readonly first_year: Size,
@@ -37,14 +42,15 @@ pub type Reckoning {
   pub readonly stage: Stage = :waiting_for_rain,
   pub readonly roll: Roll,
   pub readonly journeys: Map<Int, Journey>,
+  pub readonly works: List<Work>,
 }
   // On closing it stops changing.
   claim every method { old @stage != :closed or identical(self, old self) }
 
 // `herds` are as they were just before the year began, since its first moment belongs to it.
-pub fn Reckoning.new(year: Size, herds: [Herd]) -> Reckoning {
+pub fn Reckoning.new(year: Size, herds: [Herd], take works: List<Work>) -> Reckoning {
   journeys = Map.of(herds, herd => (herd.id, Journey { came_by: herd.family.following }))
-  Reckoning { first_year: year, last_year: year, roll: Roll(herds), journeys }
+  Reckoning { first_year: year, last_year: year, roll: Roll(herds), journeys, works }
 }
 
 pub fn Reckoning.is_open(self) -> Bool { @stage != :closed }
@@ -53,6 +59,10 @@ pub fn Reckoning.is_open(self) -> Bool { @stage != :closed }
 pub fn Reckoning.turn_year(edit self, dryness: Dryness) {
   @stage = stage_in_new_year(@stage, weather(dryness))
   if @is_open() { @last_year += 1 }
+}
+
+pub fn Reckoning.note_work(edit self, work: Work) {
+  if @is_open() { @works.push(work) }
 }
 
 // Call this after each tick, with what happened in it.

@@ -6,7 +6,7 @@ import ./helpers { figures, latest, place_of, run_to }
 test "left alone, the opening drought is reckoned over years 55 to 59" {
   var world = World(first_seed)
   run_to(edit world, 54)
-  expect world.reckoning is none
+  expect world.tries.current is none
 
   run_to(edit world, 60)
   closed = latest(world)
@@ -18,7 +18,7 @@ test "left alone, the opening drought is reckoned over years 55 to 59" {
     else panic("she began")
   expect chiku.death is none and world.savanna.find(chiku.id) is none
 
-  world.savanna.dig(place_of(world, "Heron Pool"))
+  world.dig(place_of(world, "Heron Pool"))
   run_to(edit world, 70)
   expect latest(world) == closed
 }
@@ -27,7 +27,7 @@ test "with the springs filled, strangers and calves are newcomers, and the weak 
   var world = World(first_seed)
   run_to(edit world, 54)
   for name in ["Moon", "Leopard", "Honey", "Echo"] {
-    world.savanna.fill_in(place_of(world, "{name} Spring"))
+    world.fill_in(place_of(world, "{name} Spring"))
   }
 
   run_to(edit world, 60)
@@ -41,7 +41,7 @@ test "with the springs filled, strangers and calves are newcomers, and the weak 
 test "a survivor who joins another family and then dies is counted with the one that she began in" {
   (marula, tamarind) = (2, 4)
   var world = World(6)
-  while world.reckoning?.journeys.get(marula)?.joined is none { world.step() }
+  while world.tries.current?.journeys.get(marula)?.joined is none { world.step() }
   at_joining = latest(world)
   survivors = at_joining.roll.members(marula).filter(entry => entry.death is none)
   expect survivors.map(entry => world.savanna.find(entry.id).map(found => found.0.id))
@@ -52,7 +52,7 @@ test "a survivor who joins another family and then dies is counted with the one 
     world.savanna.set_year(world.savanna.today().year + ahead, 90)
   }
 
-  for well in copy world.savanna.country.wells { world.savanna.fill_in(well.place) }
+  for well in copy world.savanna.country.wells { world.fill_in(well.place) }
   while survivors.all(entry => world.savanna.find(entry.id) is not none) { world.step() }
   reckoning = latest(world)
   members = reckoning.roll.members(marula)
