@@ -8,13 +8,17 @@
 }
 
 html, body { margin: 0; height: 100%; overflow: hidden; }
-main { position: fixed; inset: 0; display: grid; grid-template: minmax(0, 1fr) auto / minmax(0, 1fr); background: var(--ink); }
+
+/* The plain lies under the title's row, and the panels begin below it, however the title wraps.
+   The second column is the reckoning's. */
+main { position: fixed; inset: 0; display: grid; grid-template: auto minmax(0, 1fr) auto / minmax(0, 1fr) auto; background: var(--ink); }
+.panels { display: contents; }
 
 h1, h2 { font-family: var(--font-heading); }
 
 /* The story and the zoom buttons each have a column along the bottom, so they can't overlap. */
-.plain { position: relative; overflow: hidden; display: grid; grid-template-columns: 1fr auto 1fr; align-content: end; align-items: end; padding: 0.5rem; }
-.plain .zoomable-buttons { position: relative; inset: auto; grid-column: 3; justify-self: end; margin-left: 0.5rem; }
+.plain { grid-area: 1 / 1 / 3 / 2; position: relative; overflow: hidden; display: grid; grid-template-columns: 1fr auto 1fr; align-content: end; align-items: end; padding: 0.5rem; }
+.plain .zoomable-buttons { position: relative; z-index: 3; inset: auto; grid-column: 3; justify-self: end; margin-left: 0.5rem; }
 canvas { position: absolute; inset: 0; width: 100%; height: 100%; touch-action: none; outline-offset: -3px; }
 .no-gpu { position: absolute; inset: 45% 0 auto; text-align: center; }
 
@@ -29,7 +33,7 @@ canvas { position: absolute; inset: 0; width: 100%; height: 100%; touch-action: 
 
 /* The title */
 .masthead {
-  position: absolute; z-index: 1; inset: 0 0 auto; display: flex; gap: 0.4rem; align-items: start; padding: 0.7rem 1rem 2rem;
+  grid-area: 1 / 1 / 2 / -1; z-index: 1; display: flex; gap: 0.4rem; align-items: start; margin-bottom: -1.5rem; padding: 0.7rem 1rem 2rem;
   color: var(--paper); background: linear-gradient(#211812a0, transparent); pointer-events: none;
 }
 .masthead hgroup { flex: 1; text-shadow: 0 1px 3px #211812; }
@@ -63,10 +67,10 @@ canvas { position: absolute; inset: 0; width: 100%; height: 100%; touch-action: 
 
 /* The chosen elephant */
 aside {
-  position: absolute; top: 4.2rem; right: 0.8rem; width: 20rem; max-height: calc(100% - 5rem); overflow: auto;
+  grid-area: 2 / 1; z-index: 2; place-self: start end; width: 20rem; max-height: calc(100% - 0.8rem); margin-inline: 0.8rem; overflow: auto;
   padding: 0.7rem 0.9rem; border-radius: 0.7rem; font-size: 0.85rem; color: var(--paper); background: #211812ec;
 }
-aside.left { right: auto; left: 0.8rem; }
+aside.left { justify-self: start; }
 aside header { display: flex; gap: 0.2rem; align-items: center; }
 aside h2 { flex: 1; margin: 0; font-size: 1.3rem; }
 aside h3 { margin: 0.6rem 0 0; padding-top: 0.6rem; border-top: 1px solid #fff2; font: 600 1rem var(--font-heading); }
@@ -83,8 +87,27 @@ aside h3 { margin: 0.6rem 0 0; padding-top: 0.6rem; border-top: 1px solid #fff2;
 .member progress { width: 100%; height: 4px; }
 .string { display: flex; gap: 2px; }
 
+/* The reckoning */
+.reckoning {
+  grid-area: 2 / 2; z-index: 2; width: 22rem; margin-inline: 0.5rem; overflow: auto; scroll-padding-block: 3.5rem;
+  padding: 0 0.9rem 0.7rem; border-radius: 0.7rem; font-size: 0.85rem; color: var(--paper); background: #2e2219;
+}
+.reckoning > header { position: sticky; top: 0; display: flex; gap: 0.4rem; align-items: center; padding-block: 0.5rem; background: inherit; }
+.reckoning h2 { flex: 1; margin: 0; font-size: 1.3rem; }
+.reckoning h3, .reckoning h4 { margin: 0; font: 600 1rem var(--font-heading); }
+.reckoning h4 { display: flex; gap: 0.5rem; justify-content: space-between; align-items: baseline; }
+.reckoning h4 span { font: 0.85rem var(--font-sans); color: #f0b45e; }
+.reckoning article { margin-top: 0.6rem; padding-top: 0.5rem; border-top: 1px solid #fff2; }
+.reckoning p { margin: 0.15rem 0 0; color: inherit; }
+.reckoning .note { color: #c7b598; }
+.reckoning .link { height: auto; min-height: 0; font: inherit; text-decoration: underline; }
+.totals { display: flex; gap: 0.4rem; justify-content: space-between; margin: 0.4rem 0 0; text-align: center; }
+.totals div { display: flex; flex-direction: column-reverse; justify-content: start; }
+.totals dd { margin: 0; font: 600 1.3rem/1.2 var(--font-heading); }
+.totals dt { font-size: 0.72rem; font-weight: 400; line-height: 1.15; color: #c7b598; }
+
 /* The panel along the bottom */
-main > footer { display: grid; grid-template-columns: auto minmax(0, 1fr) auto; gap: 0.5rem 1.5rem; padding: 0.7rem 1.1rem; color: var(--paper); }
+main > footer { grid-area: 3 / 1 / 4 / -1; display: grid; grid-template-columns: auto minmax(0, 1fr) auto; gap: 0.5rem 1.5rem; padding: 0.7rem 1.1rem; color: var(--paper); }
 .clock, .actions { display: grid; gap: 0.45rem; align-content: space-between; }
 .actions .row { --gap: 0.45rem; flex-wrap: nowrap; }
 .actions button, .clock button { flex: 1; }
@@ -119,14 +142,24 @@ main > footer { display: grid; grid-template-columns: auto minmax(0, 1fr) auto; 
   .date { width: auto; }
   .story button { font-size: 0.88rem; }
   .story button:nth-last-child(3) { display: none; }
-  aside, aside.left { inset: 3.4rem 0.5rem auto; width: auto; max-height: 33%; }
+  .panels { grid-area: 2 / 1; z-index: 4; display: flex; flex-direction: column; gap: 0.4rem; padding: 0 0.5rem 0.5rem; pointer-events: none; }
+  aside, .reckoning { align-self: stretch; width: auto; margin: 0; pointer-events: auto; }
+  aside { flex: none; max-height: 40%; }
   .masthead { padding-inline: 0.6rem; }
-  .masthead h1 { font-size: 1.05rem; line-height: 2; }
+  .masthead hgroup { align-self: center; }
+  .masthead h1 { font-size: 1.05rem; line-height: 1.05; }
   .masthead p { display: none; }
   main > footer button { padding-inline: 0.4rem; font-size: 0.8rem; }
   .actions button svg { display: none; }
 }
 
+/* A phone on its side has too little room above the controls. */
+@media (max-width: 820px) and (max-height: 480px) {
+  .panels:has(.reckoning) { grid-row: 2 / 4; }
+}
+
 @media (max-width: 480px) {
   .plain .zoomable-buttons { flex-direction: column; }
+  .masthead { gap: 0.25rem; }
+  .masthead button { padding-inline: 0; aspect-ratio: 1; }
 }

@@ -3,10 +3,13 @@ import widgets/dialog { ConfirmDialog }
 import widgets/shortcuts { Listener }
 import widgets/toasts { ToastList }
 import widgets/tooltips { Tooltips }
+import ./state
+import ./ui/card { Card }
 import ./ui/commands
 import ./ui/controls { Controls }
 import ./ui/masthead { Masthead }
 import ./ui/plain { Plain }
+import ./ui/reckoning { ReckoningPanel }
 
 view Page() {
   var listener = Listener()
@@ -17,6 +20,10 @@ view Page() {
   >
     <Masthead/>
     <Plain/>
+    <div class="panels">
+      <Card/>
+      if state.shows_reckoning { <ReckoningPanel/> }
+    </div>
     <Controls/>
     <Tooltips/>
     <ToastList/>

@@ -35,6 +35,7 @@ pub var speed: Speed = if Window.matches_media("(prefers-reduced-motion: reduce)
 pub var focus = Focus {}
 pub var is_following = false
 pub var is_middle_marked = false
+pub var shows_reckoning = false
 var unspent_ticks = 0.25
 
 pub fn advance(seconds: F64) {
@@ -82,6 +83,13 @@ pub fn plan_drought() { @world.savanna.plan_drought(next_year()) }
 pub fn plan_good_years() { @world.savanna.plan_good_years() }
 
 fn next_year() -> Int { @world.savanna.today().year + 1 }
+
+// ## The reckoning
+
+pub fn toggle_reckoning() {
+  @shows_reckoning = not @shows_reckoning
+  if not @shows_reckoning { Window.focus("reckoning-button") }
+}
 
 // ## The chosen elephant
 

@@ -2,7 +2,6 @@
 import ../rules/elephant { Elephant }
 import ../rules/event { Cause }
 import ../rules/herd { Herd }
-import ../rules/memory { remembers_drought }
 
 pub data Death { cause: Cause, age: Int, tick: Size }
 

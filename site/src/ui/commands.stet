@@ -12,7 +12,8 @@ pub type Action =
   | good_years
   | oldest
   | follow
-  | let_go
+  | reckoning
+  | close
 
 pub const all: List<Command<Action>> = [
   Command { id: :pause, label: "Pause or go on", keys: "p" },
@@ -27,7 +28,8 @@ pub const all: List<Command<Action>> = [
   Command { id: :use_tool, label: "Use the tool in the middle of the view", keys: "u" },
   Command { id: :oldest, label: "Find the oldest", keys: "o" },
   Command { id: :follow, label: "Follow the chosen elephant", keys: "c" },
-  Command { id: :let_go, label: "Close her card", keys: "escape" },
+  Command { id: :reckoning, label: "Open or close the reckoning", keys: "r" },
+  Command { id: :close, label: "Close her card, or else the reckoning", keys: "escape" },
 ]
 
 pub fn run(action: Action) {
@@ -40,6 +42,8 @@ pub fn run(action: Action) {
     :good_years => state.plan_good_years()
     :oldest => state.choose_the_oldest()
     :follow => state.toggle_following()
-    :let_go => state.choose(none)
+    :reckoning => state.toggle_reckoning()
+    :close if state.focus.chosen is none and state.shows_reckoning => state.toggle_reckoning()
+    :close => state.choose(none)
   }
 }

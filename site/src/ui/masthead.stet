@@ -21,6 +21,14 @@ pub view Masthead() {
     <button aria-label="Find the oldest" on.click={state.choose_the_oldest()}>
       <Icon name={icons.crown}/><span class="wide-only">"Find the oldest"</span>
     </button>
+    <button
+      id="reckoning-button"
+      aria-label="Reckoning"
+      aria-expanded={state.shows_reckoning}
+      on.click={state.toggle_reckoning()}
+    >
+      <Icon name={icons.scroll_text}/><span class="wide-only">"Reckoning"</span>
+    </button>
     <button class="icon" aria-label="Another land" data-tip="Another land" on.click={start_over()}>
       <Icon name={icons.map}/>
     </button>

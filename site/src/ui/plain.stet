@@ -7,7 +7,6 @@ import extra/zoomable/buttons { Buttons }
 import ../camera { closest }
 import ../scene/scene
 import ../state
-import ./card { Card }
 import ./labels { Labels }
 import ./story { Story }
 
@@ -85,7 +84,6 @@ pub view Plain() {
     ></canvas>
     if @has_picture { <Labels/> }
     <Story/>
-    <Card/>
     <Buttons
       can_zoom_in={@scale < closest}
       can_zoom_out={@scale > 1.0}
