@@ -11,6 +11,9 @@ import ./ui/masthead { Masthead }
 import ./ui/plain { Plain }
 import ./ui/reckoning { ReckoningPanel }
 
+// The years are never given up without asking.
+claim before state.try_again() { dialog.confirm returned true }
+
 view Page() {
   var listener = Listener()
 

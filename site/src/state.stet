@@ -91,6 +91,12 @@ pub fn toggle_reckoning() {
   if not @shows_reckoning { Window.focus("reckoning-button") }
 }
 
+pub fn try_again() {
+  @world.try_again()
+  @speed = :paused
+  choose(none)
+}
+
 // ## The chosen elephant
 
 pub fn chosen() -> (Herd, Elephant)? { @world.savanna.find(try @focus.chosen) }

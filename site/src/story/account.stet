@@ -1,5 +1,5 @@
 // Puts a reckoning into words.
-import ../reckoning/reckoning { Drink, Reckoning }
+import ../reckoning/reckoning { Act, Drink, Reckoning }
 import ../reckoning/roll { Entry }
 import ./names
 
@@ -41,6 +41,30 @@ pub fn accounts(reckoning: Reckoning) -> List<Account> {
   }
 
   all
+}
+
+// How many lived in each family, in one line.
+pub fn survivors(reckoning: Reckoning) -> Text {
+  reckoning.journeys.keys()
+    .map(family => {
+      "{names.of_family_alone(family)} {count(reckoning.roll.members(family))}"
+    })
+    .join(", ")
+}
+
+// What the viewer did. No well is named twice for the same act.
+pub fn works(reckoning: Reckoning) -> Text {
+  if reckoning.works.is_empty() { return "You dug and filled nothing." }
+  Act.all
+    .filter_map(act => {
+      var wells = Map<Size, Text>()
+      for work in reckoning.works {
+        if work.act == act and not wells.has(work.place) { wells[work.place] = work.well }
+      }
+
+      if wells.is_empty() { none } else { "You {act.name} {wells.values().join(", ")}." }
+    })
+    .join(" ")
 }
 
 fn count(members: [Entry]) -> Text {

@@ -76,3 +76,19 @@ test "a family that joins another says whom" {
   expect told(world, "Tamarind family")[0] == "6 of 7"
   expect told(world, "Ebony family")[1] == "Nuru, Penda and Zahra held drought beads."
 }
+
+test "a well that's dug and filled over and over is named once for each" {
+  var world = World(first_seed)
+  run_to(edit world, 55)
+  expect works(latest(world)) == "You dug and filled nothing."
+
+  (heron, moon) = (place_of(world, "Heron Pool"), place_of(world, "Moon Spring"))
+  world.fill_in(moon)
+  expect works(latest(world)) == "You filled Moon Spring."
+  for _ in 0..2 {
+    world.fill_in(heron)
+    world.dig(heron)
+  }
+
+  expect works(latest(world)) == "You dug Heron Well. You filled Moon Spring, Heron Pool."
+}

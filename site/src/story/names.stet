@@ -27,7 +27,9 @@ expect Set.of(family_names).size == herd_name_count
 
 pub fn of_elephant(id: Int) -> Text { elephant_names[id % elephant_name_count] }
 
-pub fn of_family(id: Int) -> Text { "{family_names[id % herd_name_count]} family" }
+pub fn of_family_alone(id: Int) -> Text { family_names[id % herd_name_count] }
+
+pub fn of_family(id: Int) -> Text { "{of_family_alone(id)} family" }
 
 // There are more places to dig than names, so the names come round again with a word in front.
 pub fn of_well(country: Country, place: Size) -> Text {

@@ -1,24 +1,63 @@
-// The panel about the latest drought.
+// The panel about the latest drought, and the earlier tries at it.
 import icons { Icon }
+import widgets/dialog
+import ../reckoning/reckoning { Reckoning }
 import ../reckoning/roll { Totals }
 import ../state
 import ../story/account { Account, Piece }
 
-// The panel is drawn from this, which changes far less often than the world does.
-data Report { title: Text, is_open: Bool, totals: Totals, accounts: List<Account> }
+// The panel is drawn from these, which change far less often than the world does.
+data Summary { number: Int, years: Text, is_open: Bool, totals: Totals, works: Text }
+data Report { summary: Summary, accounts: List<Account> }
 
-pub view ReckoningPanel() {
-  live report = state.world.tries.current.map(reckoning => Report {
-    title: "Try {state.world.tries.number()}, {account.years(reckoning)}",
+fn summarize(number: Int, reckoning: Reckoning) -> Summary {
+  Summary {
+    number,
+    years: account.years(reckoning),
     is_open: reckoning.is_open(),
     totals: reckoning.roll.totals(),
+    works: account.works(reckoning),
+  }
+}
+
+// The world waits for the answer, or else it might be about another drought by then.
+action ask_to_try_again() {
+  skip if running
+
+  year = state.world.year_to_try_from() else return
+  speed = state.speed
+  state.set_speed(:paused)
+  detail = "The plain goes back to year {year}, and the same rain is planned. "
+    + "All that you've dug or filled since then is undone."
+  if await dialog.confirm("Try this drought again?", detail: detail, accept: "Go back") {
+    state.try_again()
+  } else {
+    state.set_speed(speed)
+  }
+}
+
+pub view ReckoningPanel() {
+  live number = state.world.tries.number()
+  live report = state.world.tries.current.map(reckoning => Report {
+    summary: summarize(@number, reckoning),
     accounts: account.accounts(reckoning),
   })
+
+  live earlier = state.world.tries.earlier.map(
+    one => (summarize(one.number, one.reckoning), account.survivors(one.reckoning))
+  )
 
   // It takes the focus, so that the arrows scroll it and Tab goes on to its buttons.
   <section class="reckoning" aria-label="The reckoning" tabindex="0" autofocus>
     <header>
       <h2>"Reckoning"</h2>
+      <button
+        class="small"
+        disabled={state.world.year_to_try_from() is none}
+        on.click={ask_to_try_again()}
+      >
+        <Icon name={icons.rotate_ccw}/>"Try again"
+      </button>
       <button
         class="ghost icon small"
         aria-label="Close the reckoning"
@@ -29,19 +68,33 @@ pub view ReckoningPanel() {
     </header>
     if @report is some(shown) {
       <Current report={shown}/>
-    } else {
+    } else if @earlier.is_empty() {
       <p class="note">"No drought has come yet."</p>
+    } else {
+      <h3>"Try {@number}"</h3>
+      <p class="note">"The rains haven't failed again yet."</p>
+    }
+    if not @earlier.is_empty() {
+      <div class="earlier">
+        <h3>"Earlier tries"</h3>
+        for (summary, survivors) in @earlier key summary.number {
+          <Earlier summary={summary} survivors={survivors}/>
+        }
+      </div>
     }
   </section>
 }
 
 view Current(report: Report) {
+  summary = report.summary
+
   <div class="current">
-    <h3>{report.title}</h3>
-    if report.is_open {
+    <h3>"Try {summary.number}, {summary.years}"</h3>
+    if summary.is_open {
       <p class="note">"Still counting, until a year after the rains return."</p>
     }
-    <Figures totals={report.totals}/>
+    <Figures totals={summary.totals}/>
+    <p class="note">{summary.works}</p>
     for k, told in report.accounts key k {
       <article>
         <h4>{told.title} " " <span>"{told.count} live"</span></h4>
@@ -49,6 +102,18 @@ view Current(report: Report) {
       </article>
     }
   </div>
+}
+
+view Earlier(summary: Summary, survivors: Str) {
+  <article>
+    <h4>
+      "Try {summary.number}, {summary.years}"
+      if summary.is_open { " " <span>"unfinished"</span> }
+    </h4>
+    <Figures totals={summary.totals}/>
+    <p>{survivors}</p>
+    <p class="note">{summary.works}</p>
+  </article>
 }
 
 view Figures(totals: Totals) {

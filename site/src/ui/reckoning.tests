@@ -1,5 +1,7 @@
-import test_tabs { BrowserTab, becomes_true, css, open_blank_tab }
+import shading { vec2 }
+import test_tabs { BrowserTab, becomes_true, css, open_blank_tab, role, wait }
 import ../page_helpers { open_page }
+import ../reckoning/helpers { place_of }
 
 with test_tabs
 
@@ -82,4 +84,133 @@ test "at any width, the title, a card and the reckoning fit on the screen and ke
       expect not boxes[..k].any(other => other.overlaps(box))
     }
   }
+}
+
+fn try_again(tab: BrowserTab) {
+  tab.click("Try again")
+  tab.click("Go back")
+}
+
+// The heading, totals, families and works of each earlier try.
+fn earlier(tab: BrowserTab) -> List<Text> { tab.texts(css(".earlier :is(h4, dd, p)")) }
+
+const families_left_alone =
+  "Baobab 5 of 6, Mopane 6 of 7, Tamarind 6 of 6, Ebony 7 of 7, Fig 7 of 7, Palm 6 of 7"
+
+test "trying again goes back to year 54, paused, and the same drought comes at another speed" {
+  set_time_limit(8m)
+  tab = open_page().tab
+  tab.press("r")
+  run_to(tab, 53)
+  expect tab.is_disabled("Try again")
+  run_to(tab, 70)
+  first_try = tab.texts(css(".current :is(dd, h4, p)"))
+  tab.press("o")
+  expect tab.count(css(".story button")) > 0
+
+  try_again(tab)
+  wait(1s)
+  expect tab.texts(css(".date h2")) == ["Year 54"]
+    and tab.attribute("Pause", "aria-pressed") == "true"
+  expect tab.count(css("aside, .story button, .current")) == 0
+  expect tab.is_visible("The rains haven't failed again yet.")
+  expect earlier(tab) == [
+    "Try 1, years 55 to 59",
+    "40",
+    "0",
+    "2",
+    "1",
+    "37",
+    families_left_alone,
+    "You dug and filled nothing.",
+  ]
+
+  run_to(tab, 60, key: "2")
+  expect tab.texts(css(".current h3")) == ["Try 2, years 55 to 59"]
+  expect tab.texts(css(".current :is(dd, h4, p)")) == first_try
+}
+
+test "an earlier try still names the wells that going back has undone, until another land drops it" {
+  set_time_limit(8m)
+  var page = open_page()
+  (tab, country) = (page.tab, page.twin.savanna.country)
+  run_to(tab, 55)
+  tab.press("r")
+  try_again(tab)
+
+  // The plain is narrower while the panel is open, so it's closed for the digging.
+  for key in ["r", "d"] { tab.press(key) }
+  wait(1s)
+  for name in ["Heron", "Jackal", "Oryx"] {
+    page.tap(country.land.places[place_of(page.twin, "{name} Pool")])
+  }
+
+  run_to(tab, 60)
+  page.tap(country.land.places[country.land.nearest_place(vec2(-450, 350))])
+  tab.press("r")
+  expect totals(tab) == "40 0 0 1 39" and tab.has_text(css(".labels"), "Weaver Well")
+
+  try_again(tab)
+  expect tab.texts(css(".earlier h4")) == ["Try 1, year 55 unfinished", "Try 2, years 55 to 59"]
+  expect earlier(tab)[13..] == [
+    "39",
+    "Baobab 6 of 6, Mopane 6 of 7, Tamarind 6 of 6, Ebony 7 of 7, Fig 7 of 7, Palm 7 of 7",
+    "You dug Heron Well, Jackal Well, Oryx Well.",
+  ]
+  expect tab.has_text(css(".labels"), "Heron Pool") and not tab.has_text(css(".labels"), " Well")
+
+  tab.click("Another land")
+  tab.click("Move")
+  expect tab.is_visible("No drought has come yet.") and tab.is_disabled("Try again")
+  expect earlier(tab) == []
+}
+
+test "the world waits while Try again asks, and goes on as it was if the answer is no" {
+  set_time_limit(8m)
+  tab = open_page().tab
+  run_to(tab, 55)
+  for key in ["r", "3"] { tab.press(key) }
+  tab.click("Try again")
+  expect tab.has_text(role(:dialog), "goes back to year 54")
+  wait(3s)
+  tab.press("escape")
+  expect tab.texts(css(".date h2")) == ["Year 55"] and tab.is_visible(panel) and earlier(tab) == []
+  expect tab.attribute("Watch the decades", "aria-pressed") == "true"
+}
+
+test "on a phone, the whole panel can be read, and Try again is reached by touch or by keyboard" {
+  set_time_limit(8m)
+  by_touch = each(true, false)
+  tab = open_blank_tab()
+  tab.add_gpu()
+  if by_touch { tab.add_touch_screen() }
+  tab.resize(320, 640)
+  tab.set_frame_rate(5)
+  tab.set_gpu_drawing(false)
+  tab.visit("/")
+  plan = css(".plan .bars")
+  for _ in 0..10 { tab.press_in(plan, "down") }
+  run_to(tab, 60)
+  if by_touch { tab.tap("Reckoning") } else { tab.press("r") }
+  expect tab.texts(css(".current h3")) == ["Try 1, years 53 to 59"]
+
+  last_line = css(".current article:last-child > :last-child")
+  box = tab.bounding_box(panel)
+  expect not tab.overflows_horizontally(panel) and not tab.bounding_box(last_line).overlaps(box)
+  tab.scroll_by(panel, 0.0, 5000.0)
+  line = tab.bounding_box(last_line)
+  expect line.y > box.y and line.y + line.height <= box.y + box.height <= 640.0
+
+  if by_touch {
+    for target in ["Try again", "Go back"] { tab.tap(target) }
+  } else {
+    for key in ["tab", "enter"] { tab.press(key) }
+    tab.press_in("Go back", "enter")
+    expect tab.is_focused("Try again")
+  }
+
+  // The page opened in the third month.
+  expect tab.texts(css(".date h2")) == ["Year 52"]
+  expect tab.value(css(".date progress")) == "3"
+  expect tab.attribute(plan, "aria-valuetext") == "Year 53: drought"
 }
