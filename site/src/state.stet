@@ -86,6 +86,8 @@ fn next_year() -> Int { @world.savanna.today().year + 1 }
 
 // ## The reckoning
 
+pub fn show_reckoning() { @shows_reckoning = true }
+
 pub fn toggle_reckoning() {
   @shows_reckoning = not @shows_reckoning
   if not @shows_reckoning { Window.focus("reckoning-button") }

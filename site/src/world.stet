@@ -66,12 +66,19 @@ fn World.snapshot(self) -> Frozen<Snapshot> {
 // Moves the world on by one tick.
 pub fn World.step(edit self) {
   is_new_year = (@savanna.tick + 1) % ticks_per_year == 0
+  was_reckoning = @tries.is_reckoning()
   if is_new_year { @turn_year() }
   @savanna.step()
   if is_new_year { @journal.note_weather(@savanna.country.climate.record) }
   events = @savanna.take_events()
   for event in events { @witness(event) }
   @tries.watch(events, @savanna)
+
+  // This line comes last, so that a busy new year can't push it out of the story.
+  if was_reckoning and @tries.current is some(reckoning) and not reckoning.is_open() {
+    @journal.note_closing(reckoning)
+  }
+
   for edit remains in @remains { remains.step() }
   @remains.retain(remains => not remains.is_gone())
   @season.step(@savanna)

@@ -140,3 +140,21 @@ test "a drought in the first new year goes back to the land's opening, and is st
   expect_same_world(world, World(first_seed))
   expect world.savanna.country.climate.plan[..6] == [90, 62, 84, 92, 88, 80]
 }
+
+test "the story gives a reckoning's totals once, as it closes, after all else of that new year" {
+  var world = World(first_seed)
+  run_to(edit world, 60)
+  expect world.journal.lines.map(line => (line.text, line.opens_reckoning))[1..] == [
+    ("Chiku dies at 61.", false),
+    (
+      "The reckoning of years 55 to 59: 40 began, no newcomers, 2 died of thirst, 1 of age, 37 living.",
+      true,
+    ),
+  ]
+
+  world.animate(13)
+  while world.savanna.today().year < 63 {
+    world.step()
+    expect not world.journal.lines.any(line => line.opens_reckoning)
+  }
+}

@@ -1,6 +1,6 @@
 // Puts a reckoning into words.
 import ../reckoning/reckoning { Act, Drink, Reckoning }
-import ../reckoning/roll { Entry }
+import ../reckoning/roll { Entry, Totals }
 import ./names
 
 // An elephant's name is kept apart from the other words, so that it can be pressed.
@@ -19,6 +19,12 @@ pub data Account { title: Text, count: Text, sentences: List<List<Piece>> }
 pub fn years(reckoning: Reckoning) -> Text {
   (first, last) = (reckoning.first_year, reckoning.last_year)
   if first == last { "year {first}" } else { "years {first} to {last}" }
+}
+
+pub fn totals(reckoning: Reckoning) -> Text {
+  Totals { began, newcomers, died_of_thirst, died_of_age, living } = reckoning.roll.totals()
+  came = if newcomers == 0 { "no newcomers" } else { newcomers.with_noun("newcomer", "newcomers") }
+  "{began} began, {came}, {died_of_thirst} died of thirst, {died_of_age} of age, {living} living"
 }
 
 // The newcomers come last, if there are any.

@@ -1,10 +1,12 @@
 // Turns what happens into a few lines of story, and leaves out the everyday.
+import ../reckoning/reckoning { Reckoning }
 import ../rules/climate { Dryness, weather }
 import ../rules/elephant { Elephant }
 import ../rules/event { Cause, Event }
 import ../rules/recall { Recall }
 import ../rules/savanna { Savanna }
 import ../scene/way
+import ./account
 import ./names
 
 const most_lines = 3
@@ -12,7 +14,14 @@ const seconds_shown: F32 = 12
 
 // `about` is the elephant to look at, and `bead` is the dryness of the memory that the line is
 // about.
-pub data Line { key number: Int, text: Text, about: Int?, bead: Dryness?, written_at: F32 }
+pub data Line {
+  key number: Int,
+  text: Text,
+  about: Int?,
+  bead: Dryness?,
+  opens_reckoning: Bool,
+  written_at: F32,
+}
 
 // `quests` has the well that each family is being led to by an old memory.
 pub type Journal {
@@ -32,9 +41,23 @@ pub fn Journal.age(edit self, seconds: F32) {
 
 pub fn Journal.clear(edit self) { @lines.clear() }
 
-fn Journal.write(edit self, text: Str, about: Int? = none, bead: Dryness? = none) {
+fn Journal.write(
+  edit self,
+  text: Str,
+  about: Int? = none,
+  bead: Dryness? = none,
+  opens_reckoning: Bool = false,
+) {
   @lines_written += 1
-  @lines.push(Line { number: @lines_written, text, about, bead, written_at: @seconds })
+  @lines.push(Line {
+    number: @lines_written,
+    text,
+    about,
+    bead,
+    opens_reckoning,
+    written_at: @seconds,
+  })
+
   if @lines.size > most_lines { _ = @lines.remove(0) }
 }
 
@@ -46,6 +69,11 @@ pub fn Journal.note_weather(edit self, record: [Dryness]) {
   (was_drought, is_drought) = (before.map(weather) == :drought, weather(now) == :drought)
   if is_drought == was_drought { return }
   @write(if is_drought { "The rains fail." } else { "The rains return." }, bead: now)
+}
+
+pub fn Journal.note_closing(edit self, reckoning: Reckoning) {
+  text = "The reckoning of {account.years(reckoning)}: {account.totals(reckoning)}."
+  @write(text, opens_reckoning: true)
 }
 
 pub fn Journal.note(edit self, event: Event, savanna: Savanna) {

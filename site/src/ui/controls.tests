@@ -125,7 +125,7 @@ test "the help opens and closes" {
   tab = open_blank_tab()
   tab.visit("/")
   tab.click("Help")
-  expect tab.is_visible("How they find water")
+  expect tab.is_visible("How they find water") and tab.is_visible("Reckon up a drought")
   tab.click("Back to the plain")
   expect not tab.is_visible("How they find water")
 }

@@ -66,12 +66,22 @@ view Help(on.close) {
       "When every such well has let them down, they search. "
       "Calves remember where they're taken, and memories die with their owners."
     </p>
+    <h2>"Reckon up a drought"</h2>
+    <p>
+      "The Reckoning button, or R, tells who lived through the latest drought, and who led each family to water. "
+      "It counts from the year when the rains fail until a year after they return."
+    </p>
+    <p>
+      "Try again goes back to the year before. Your later digging and filling are undone, and the same rain is planned. "
+      "Your last five tries are kept, so that you can see what made a difference."
+    </p>
     <h2>"Things to try"</h2>
     <ul>
       <li>"Find the oldest, and follow her into a drought."</li>
       <li>"Fill the spring that she's walking to."</li>
       <li>"Keep the years good until the last red bead is gone, and then send a drought."</li>
       <li>"Dig a well in the path of a family that's searching."</li>
+      <li>"Try a drought again, and dig so that nobody dies of thirst."</li>
     </ul>
     <details><summary>"Keys"</summary><shortcuts.Sheet commands={commands.all}/></details>
     <footer><button class="primary" on.click={on.close()}>"Back to the plain"</button></footer>

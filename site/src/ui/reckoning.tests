@@ -214,3 +214,14 @@ test "on a phone, the whole panel can be read, and Try again is reached by touch
   expect tab.value(css(".date progress")) == "3"
   expect tab.attribute(plan, "aria-valuetext") == "Year 53: drought"
 }
+
+test "the story's line of totals opens the panel, and leaves it open" {
+  set_time_limit(8m)
+  tab = open_page().tab
+  run_to(tab, 60)
+  line = "The reckoning of years 55 to 59: 40 began, no newcomers, 2 died of thirst, 1 of age, 37 living."
+  for _ in 0..2 {
+    tab.click(line)
+    expect totals(tab) == "40 0 2 1 37"
+  }
+}

@@ -1,4 +1,5 @@
-// The latest lines of the journal. Pressing one finds the elephant that it's about.
+// The latest lines of the journal. Pressing one finds the elephant that it's about, or opens the
+// reckoning.
 import ../state
 import ./swatch { Bead }
 
@@ -7,7 +8,12 @@ live lines = state.world.journal.lines
 pub view Story() {
   <div class="story" role="log" aria-label="What's happening">
     for line in @lines {
-      <button disabled={line.about is none} on.click={state.choose(line.about)}>
+      <button
+        disabled={line.about is none and not line.opens_reckoning}
+        on.click={
+          if line.opens_reckoning { state.show_reckoning() } else { state.choose(line.about) }
+        }
+      >
         if line.bead is some(dryness) { <Bead dryness={dryness}/> }
         {line.text}
       </button>
