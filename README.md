@@ -63,7 +63,7 @@ Nothing is proved about how roads wear and fade, or about the picture, its marks
 - The panel keeps the latest five earlier tries. Each lists the wells that were dug or filled from the moment that it returns to until its reckoning closed, and is unfinished if it hadn't closed.
 - Until the rains fail again, Try again returns to the same moment and adds no try. If they fail in a different year, the tries are dropped. "Another land" drops everything.
 
-**Each family carries its name** on the plain, with a red bead while any member holds a drought bead. Where names would overlap, one steps aside.
+**Each family carries its name** on the plain, with a red bead while any member holds a drought bead. It hangs below the family, and moves farther down to clear a well's name or another family's.
 
 These must always hold:
 

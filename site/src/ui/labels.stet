@@ -2,6 +2,8 @@
 import shading { Vec2, vec2 }
 import ../state
 import ../story/names
+import ./swatch { Bead }
+import ./tags { Tag }
 
 data WellLabel { key place: Size, name: Text, at: Vec2 }
 
@@ -15,8 +17,12 @@ live wells = {
 }
 
 pub view Labels() {
+  live families =
+    tags.of_families(state.world, state.camera, @wells.map(well => (well.name, well.at)))
+
   <div class="labels">
     for well in @wells { <Label at={well.at} class="well">{well.name}</Label> }
+    for tag in @families { <FamilyName tag={tag}/> }
     if state.is_middle_marked { <div class="middle"></div> }
   </div>
 }
@@ -24,4 +30,20 @@ pub view Labels() {
 view Label(at: Vec2, children: view(), ...span) {
   (x, y) = state.camera.pixel_of(at)
   <span style.translate="{x.round()}px {y.round()}px" ...>children()</span>
+}
+
+view FamilyName(tag: Tag) {
+  plot = tag.plot
+
+  <span
+    class="family"
+    style.translate="{plot.x}px {plot.y}px"
+    style.width="{plot.width}px"
+    style.height="{plot.height}px"
+  >
+    if tag.has_red_bead {
+      <Bead dryness={90} role="img" aria-label="Remembers a drought"/>
+    }
+    {tag.name}
+  </span>
 }

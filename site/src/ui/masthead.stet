@@ -59,7 +59,8 @@ view Help(on.close) {
     <h2>"How they find water"</h2>
     <p>
       "Every elephant keeps up to six memories, each of a well where she drank and how dry that year was. "
-      "Blue beads are wet years, and red ones are droughts."
+      "Blue beads are wet years, and red ones are droughts. "
+      "A family's name has a red bead while any of them remembers a drought."
     </p>
     <p>
       "A thirsty family follows whoever remembers the year most like this one, if the well is within a long walk. "

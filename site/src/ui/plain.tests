@@ -207,3 +207,32 @@ test "the zoom buttons never overlap the story at any width, with a mouse or a t
     expect_story_clear(tab)
   }
 }
+
+const family_names = css(".labels .family")
+
+test "in year 53 six families carry their names, and all but one a red bead" {
+  set_time_limit(8m)
+  var page = open_page()
+  page.run(15s)
+  expect page.tab.texts(family_names) == ["Baobab", "Mopane", "Tamarind", "Ebony", "Fig", "Palm"]
+  expect page.tab.texts(css(".labels .family:not(:has(.bead))")) == ["Baobab"]
+  for k, box in page.tab.bounding_boxes(family_names) {
+    (x, y) = page.camera.pixel_of(page.twin.cast.middle_of(page.twin.savanna.herds()[k]))
+    expect (box.x + box.width / 2.0).is_near(x, 2.0) and y < box.y < y + 90.0
+  }
+}
+
+test "no family's name lies over another name, though they crowd the springs in the drought" {
+  set_time_limit(8m)
+  (width, height) = each((1000, 680), (320, 640))
+  tab = open_page(width, height).tab
+  tab.press("3")
+  for _ in 0..35 {
+    wait(200ms)
+    (families, wells) = (tab.bounding_boxes(family_names), tab.bounding_boxes(well_names))
+    expect families.size == 6 and not tab.overflows_horizontally(family_names)
+    for k, family in families {
+      expect not (families[..k] + wells).any(other => other.overlaps(family))
+    }
+  }
+}
