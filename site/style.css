@@ -72,7 +72,7 @@ canvas { position: absolute; inset: 0; width: 100%; height: 100%; touch-action: 
 /* The chosen elephant */
 aside {
   grid-area: 2 / 1; z-index: 2; place-self: start end; width: 20rem; max-height: calc(100% - 0.8rem); margin-inline: 0.8rem; overflow: auto;
-  padding: 0.7rem 0.9rem; border-radius: 0.7rem; font-size: 0.85rem; color: var(--paper); background: #211812ec;
+  scroll-padding-bottom: 1.5rem; padding: 0.7rem 0.9rem 0; border-radius: 0.7rem; font-size: 0.85rem; color: var(--paper); background: var(--ink);
 }
 aside.left { justify-self: start; }
 aside header { display: flex; gap: 0.2rem; align-items: center; }
@@ -94,7 +94,7 @@ aside h3 { margin: 0.6rem 0 0; padding-top: 0.6rem; border-top: 1px solid #fff2;
 /* The reckoning */
 .reckoning {
   grid-area: 2 / 2; z-index: 2; width: 22rem; margin-inline: 0.5rem; overflow: auto; scroll-padding-block: 3.5rem;
-  padding: 0 0.9rem 0.7rem; border-radius: 0.7rem; font-size: 0.85rem; color: var(--paper); background: #2e2219;
+  padding: 0 0.9rem; border-radius: 0.7rem; font-size: 0.85rem; color: var(--paper); background: #2e2219;
 }
 .reckoning > header { position: sticky; top: 0; display: flex; gap: 0.4rem; align-items: center; padding-block: 0.5rem; background: inherit; }
 .reckoning h2 { flex: 1; margin: 0; font-size: 1.3rem; }
@@ -110,6 +110,11 @@ aside h3 { margin: 0.6rem 0 0; padding-top: 0.6rem; border-top: 1px solid #fff2;
 .totals div { display: flex; flex-direction: column-reverse; justify-content: start; }
 .totals dd { margin: 0; font: 600 1.3rem/1.2 var(--font-heading); }
 .totals dt { font-size: 0.72rem; font-weight: 400; line-height: 1.15; color: #c7b598; }
+
+/* The foot of a box that scrolls */
+.more-below, .no-more { height: 1.25rem; margin-inline: -0.9rem; }
+.more-below { position: sticky; bottom: 0; display: flex; gap: 0.2rem; align-items: center; justify-content: center; font-size: 0.75rem; color: #f0b45e; background: #45331f; }
+.no-more { position: relative; margin-top: -1.25rem; background: inherit; }
 
 /* The panel along the bottom */
 main > footer { grid-area: 3 / 1 / 4 / -1; display: grid; grid-template-columns: auto minmax(0, 1fr) auto; gap: 0.5rem 1.5rem; padding: 0.7rem 1.1rem; color: var(--paper); }

@@ -8,6 +8,7 @@ import ../rules/memory { Memory }
 import ../rules/recall
 import ../state
 import ../story/names
+import ./more_below { MoreBelow }
 import ./swatch { Bead }
 
 // The card is drawn from this, which changes far less often than the world does.
@@ -104,6 +105,7 @@ pub view Card() {
     <div class="members">
       for member in shown.members { <Member member={member}/> }
     </div>
+    <MoreBelow/>
   </aside>
 }
 

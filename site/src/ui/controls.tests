@@ -150,6 +150,28 @@ test "everything fits on a phone" {
   }
 }
 
+test "on a phone, a card says that there's more below until its end is reached, clear of the title" {
+  (width, height) = each((320, 640), (390, 780))
+  tab = open_blank_tab()
+  tab.resize(width, height)
+  tab.visit("/")
+  tab.click("Find the oldest")
+  (card, sign, cover) = (css("aside"), css("aside .more-below"), css("aside .no-more"))
+  box = tab.bounding_box(card)
+  expect not tab.bounding_box(css("h1")).overlaps(box)
+  expect tab.bounding_box(sign).overlaps(box) and not tab.bounding_box(cover).overlaps(box)
+
+  tab.scroll_by(card, 0.0, 1000.0)
+  last_member = tab.bounding_box(css(".member:last-child"))
+  expect last_member.overlaps(box)
+    and last_member.y + last_member.height <= tab.bounding_box(sign).y + 1.0
+  expect tab.bounding_box(sign).y.is_near(tab.bounding_box(cover).y, 1.0)
+
+  // A card that fits has nothing more to show.
+  tab.resize(1000, 680)
+  expect tab.bounding_box(sign) == tab.bounding_box(cover)
+}
+
 test "at any width, the whole chart and its words are on the screen, and clear of the buttons" {
   set_time_limit(8m)
   tab = open_blank_tab()

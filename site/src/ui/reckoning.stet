@@ -5,6 +5,7 @@ import ../reckoning/reckoning { Reckoning }
 import ../reckoning/roll { Totals }
 import ../state
 import ../story/account { Account, Piece }
+import ./more_below { MoreBelow }
 
 // The panel is drawn from these, which change far less often than the world does.
 data Summary { number: Int, years: Text, is_open: Bool, totals: Totals, works: Text }
@@ -82,6 +83,7 @@ pub view ReckoningPanel() {
         }
       </div>
     }
+    <MoreBelow/>
   </section>
 }
 
