@@ -106,6 +106,8 @@ aside h3 { margin: 0.6rem 0 0; padding-top: 0.6rem; border-top: 1px solid #fff2;
 .reckoning .note { color: #c7b598; }
 .reckoning .link { height: auto; min-height: 0; font: inherit; text-decoration: underline; }
 .earlier { margin-top: 1.2rem; }
+.earlier ul { display: grid; grid-template-columns: 1fr 1fr; margin: 0.3rem 0 0; padding: 0; list-style: none; }
+.earlier li { margin: 0; }
 .totals { display: flex; gap: 0.4rem; justify-content: space-between; margin: 0.4rem 0 0; text-align: center; }
 .totals div { display: flex; flex-direction: column-reverse; justify-content: start; }
 .totals dd { margin: 0; font: 600 1.3rem/1.2 var(--font-heading); }

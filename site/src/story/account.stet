@@ -49,13 +49,11 @@ pub fn accounts(reckoning: Reckoning) -> List<Account> {
   all
 }
 
-// How many lived in each family, in one line.
-pub fn survivors(reckoning: Reckoning) -> Text {
-  reckoning.journeys.keys()
-    .map(family => {
-      "{names.of_family_alone(family)} {count(reckoning.roll.members(family))}"
-    })
-    .join(", ")
+// How many lived in each family.
+pub fn survivors(reckoning: Reckoning) -> List<Text> {
+  reckoning.journeys.keys().map(
+    family => "{names.of_family_alone(family)} {count(reckoning.roll.members(family))}"
+  )
 }
 
 // What the viewer did. No well is named twice for the same act.

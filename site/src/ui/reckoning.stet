@@ -106,14 +106,16 @@ view Current(report: Report) {
   </div>
 }
 
-view Earlier(summary: Summary, survivors: Str) {
+view Earlier(summary: Summary, survivors: List<Text>) {
   <article>
     <h4>
       "Try {summary.number}, {summary.years}"
       if summary.is_open { " " <span>"unfinished"</span> }
     </h4>
     <Figures totals={summary.totals}/>
-    <p>{survivors}</p>
+    <ul>
+      for family in survivors { <li>{family}</li> }
+    </ul>
     <p class="note">{summary.works}</p>
   </article>
 }

@@ -91,11 +91,12 @@ fn try_again(tab: BrowserTab) {
   tab.click("Go back")
 }
 
-// The heading, totals, families and works of each earlier try.
-fn earlier(tab: BrowserTab) -> List<Text> { tab.texts(css(".earlier :is(h4, dd, p)")) }
-
-const families_left_alone =
-  "Baobab 5 of 6, Mopane 6 of 7, Tamarind 6 of 6, Ebony 7 of 7, Fig 7 of 7, Palm 6 of 7"
+// The heading, totals, families and works of the earlier try at this place in the list, from 1.
+fn earlier(tab: BrowserTab, place: Int) -> List<Text> {
+  ["h4", "dd", "li", "p"].map(
+    tag => tab.texts(css(".earlier article:nth-of-type({place}) {tag}")).join(", ")
+  )
+}
 
 test "trying again goes back to year 54, paused, and the same drought comes at another speed" {
   set_time_limit(8m)
@@ -114,14 +115,10 @@ test "trying again goes back to year 54, paused, and the same drought comes at a
     and tab.attribute("Pause", "aria-pressed") == "true"
   expect tab.count(css("aside, .story button, .current")) == 0
   expect tab.is_visible("The rains haven't failed again yet.")
-  expect earlier(tab) == [
+  expect earlier(tab, 1) == [
     "Try 1, years 55 to 59",
-    "40",
-    "0",
-    "2",
-    "1",
-    "37",
-    families_left_alone,
+    "40, 0, 2, 1, 37",
+    "Baobab 5 of 6, Mopane 6 of 7, Tamarind 6 of 6, Ebony 7 of 7, Fig 7 of 7, Palm 6 of 7",
     "You dug and filled nothing.",
   ]
 
@@ -152,8 +149,8 @@ test "an earlier try still names the wells that going back has undone, until ano
 
   try_again(tab)
   expect tab.texts(css(".earlier h4")) == ["Try 1, year 55 unfinished", "Try 2, years 55 to 59"]
-  expect earlier(tab)[13..] == [
-    "39",
+  expect earlier(tab, 2)[1..] == [
+    "40, 0, 0, 1, 39",
     "Baobab 6 of 6, Mopane 6 of 7, Tamarind 6 of 6, Ebony 7 of 7, Fig 7 of 7, Palm 7 of 7",
     "You dug Heron Well, Jackal Well, Oryx Well.",
   ]
@@ -162,7 +159,7 @@ test "an earlier try still names the wells that going back has undone, until ano
   tab.click("Another land")
   tab.click("Move")
   expect tab.is_visible("No drought has come yet.") and tab.is_disabled("Try again")
-  expect earlier(tab) == []
+  expect tab.count(css(".earlier")) == 0
 }
 
 test "the world waits while Try again asks, and goes on as it was if the answer is no" {
@@ -174,7 +171,9 @@ test "the world waits while Try again asks, and goes on as it was if the answer 
   expect tab.has_text(role(:dialog), "goes back to year 54")
   wait(3s)
   tab.press("escape")
-  expect tab.texts(css(".date h2")) == ["Year 55"] and tab.is_visible(panel) and earlier(tab) == []
+  expect tab.texts(css(".date h2")) == ["Year 55"]
+    and tab.is_visible(panel)
+    and tab.count(css(".earlier")) == 0
   expect tab.attribute("Watch the decades", "aria-pressed") == "true"
 }
 
