@@ -65,6 +65,9 @@ fn World.snapshot(self) -> Frozen<Snapshot> {
 
 // Moves the world on by one tick.
 pub fn World.step(edit self) {
+  // Neither the reckoning nor anything else here has a say in what an elephant does.
+  claim identical(@savanna, left_to_itself(old @savanna))
+
   is_new_year = (@savanna.tick + 1) % ticks_per_year == 0
   was_reckoning = @tries.is_reckoning()
   if is_new_year { @turn_year() }
@@ -84,6 +87,13 @@ pub fn World.step(edit self) {
   @season.step(@savanna)
   @cast.step(@savanna)
   if is_new_year { @year_start = @snapshot() }
+}
+
+spec fn left_to_itself(savanna: Savanna) -> Savanna {
+  var next = savanna
+  next.step()
+  _ = next.take_events()
+  next
 }
 
 // This comes before the year's first tick, so that all that happens in that tick belongs to it.

@@ -57,6 +57,14 @@ pub fn Reckoning.is_open(self) -> Bool { @stage != :closed }
 
 // Call this just before a year of this dryness begins.
 pub fn Reckoning.turn_year(edit self, dryness: Dryness) {
+  spec is_waiting = old @stage == :waiting_for_rain
+
+  // It closes a year after the rains return, unless that year is a drought. A dry year isn't rain.
+  claim @is_open() == (is_waiting or (old @stage == :rains_returned and dryness >= 75))
+  claim (@stage == :rains_returned) == (is_waiting and dryness < 55)
+  claim @first_year == old @first_year and identical(@roll, old @roll)
+  claim @last_year == old @last_year + if @is_open() { 1 } else { 0 }
+
   @stage = stage_in_new_year(@stage, weather(dryness))
   if @is_open() { @last_year += 1 }
 }
@@ -77,6 +85,8 @@ pub fn Reckoning.watch(edit self, events: [Event], savanna: Savanna) {
 }
 
 fn Reckoning.note(edit self, event: Event, savanna: Savanna) {
+  proved require @is_open()
+
   match event.what {
     :born(_) | :wandered_in => @roll.add_newcomers(savanna.elephants())
     :died(elephant, cause, _) => {

@@ -23,6 +23,13 @@ pub type Roll { pub readonly entries: List<Entry> = [] }
   }
 
 pub fn Roll.new(herds: [Herd]) -> Roll {
+  // Everyone who's there at the beginning is on it, and it has no newcomers and no dead.
+  claim every herd in herds {
+    every member in herd.family.members { result.entries.any(entry => entry.id == member.id) }
+  }
+
+  claim every entry in result.entries { entry.family is not none and entry.death is none }
+
   var roll = Roll {}
   for herd in herds {
     for member in herd.family.members {

@@ -51,9 +51,8 @@ pub fn accounts(reckoning: Reckoning) -> List<Account> {
 
 // How many lived in each family.
 pub fn survivors(reckoning: Reckoning) -> List<Text> {
-  reckoning.journeys.keys().map(
-    family => "{names.of_family_alone(family)} {count(reckoning.roll.members(family))}"
-  )
+  reckoning.journeys.keys()
+    .map(family => "{names.of_family_alone(family)} {count(reckoning.roll.members(family))}")
 }
 
 // What the viewer did. No well is named twice for the same act.

@@ -15,7 +15,7 @@ pub type Action =
   | reckoning
   | close
 
-pub const all: List<Command<Action>> = [
+pub live all: List<Command<Action>> = [
   Command { id: :pause, label: "Pause or go on", keys: "p" },
   Command { id: :speed(:walking), label: "Walking pace", keys: "1" },
   Command { id: :speed(:years), label: "Watch the years", keys: "2" },

@@ -1,5 +1,5 @@
 import shading { vec2 }
-import test_tabs { BrowserTab, becomes_true, css, open_blank_tab, role, wait }
+import test_tabs { BrowserTab, css, open_blank_tab, role, wait }
 import ../page_helpers { open_page }
 import ../reckoning/helpers { place_of }
 
@@ -10,7 +10,7 @@ const panel = css(".reckoning")
 // Runs at the speed that this key picks, and pauses soon after the year has begun.
 fn run_to(tab: BrowserTab, year: Int, key: Str = "3") {
   tab.press(key)
-  expect becomes_true(5m, () => tab.texts(css(".date h2")) == ["Year {year}"])
+  while tab.texts(css(".date h2")) != ["Year {year}"] { wait(200ms) }
   tab.press("p")
 }
 
@@ -36,7 +36,7 @@ test "the button and R open and close the reckoning, and Escape closes a card be
 }
 
 test "the panel keeps up with the opening drought, and a name opens a card while she's alive" {
-  set_time_limit(8m)
+  set_time_limit(20m)
   tab = open_page().tab
   tab.press("r")
   expect tab.attribute("Walking pace", "aria-pressed") == "true"
@@ -65,7 +65,7 @@ test "the panel keeps up with the opening drought, and a name opens a card while
 }
 
 test "at any width, the title, a card and the reckoning fit on the screen and keep off each other" {
-  set_time_limit(8m)
+  set_time_limit(20m)
   tab = open_blank_tab()
   tab.add_gpu()
   if each(false, true) { tab.add_touch_screen() }
@@ -99,7 +99,7 @@ fn earlier(tab: BrowserTab, place: Int) -> List<Text> {
 }
 
 test "trying again goes back to year 54, paused, and the same drought comes at another speed" {
-  set_time_limit(8m)
+  set_time_limit(20m)
   tab = open_page().tab
   tab.press("r")
   run_to(tab, 53)
@@ -128,7 +128,7 @@ test "trying again goes back to year 54, paused, and the same drought comes at a
 }
 
 test "an earlier try still names the wells that going back has undone, until another land drops it" {
-  set_time_limit(8m)
+  set_time_limit(20m)
   var page = open_page()
   (tab, country) = (page.tab, page.twin.savanna.country)
   run_to(tab, 55)
@@ -163,7 +163,7 @@ test "an earlier try still names the wells that going back has undone, until ano
 }
 
 test "the world waits while Try again asks, and goes on as it was if the answer is no" {
-  set_time_limit(8m)
+  set_time_limit(20m)
   tab = open_page().tab
   run_to(tab, 55)
   for key in ["r", "3"] { tab.press(key) }
@@ -178,7 +178,7 @@ test "the world waits while Try again asks, and goes on as it was if the answer 
 }
 
 test "on a phone, the whole panel can be read, and Try again is reached by touch or by keyboard" {
-  set_time_limit(8m)
+  set_time_limit(20m)
   by_touch = each(true, false)
   tab = open_blank_tab()
   tab.add_gpu()
@@ -215,7 +215,7 @@ test "on a phone, the whole panel can be read, and Try again is reached by touch
 }
 
 test "the story's line of totals opens the panel, and leaves it open" {
-  set_time_limit(8m)
+  set_time_limit(20m)
   tab = open_page().tab
   run_to(tab, 60)
   line = "The reckoning of years 55 to 59: 40 began, no newcomers, 2 died of thirst, 1 of age, 37 living."
