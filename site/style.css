@@ -50,7 +50,7 @@ canvas { position: absolute; inset: 0; width: 100%; height: 100%; touch-action: 
 .labels .well { font: italic 0.78rem/1 var(--font-heading); color: #fff8e6; text-shadow: 0 0 3px #2a1a0e, 0 1px 2px #2a1a0e; }
 .labels .family {
   display: flex; gap: 4px; align-items: center; justify-content: center; border-radius: 9px;
-  font: 600 11.5px/1 var(--font-sans); color: var(--paper); background: #211812c0;
+  font: 600 11.5px/1 var(--font-sans); color: var(--paper); background: #211812c0; will-change: translate;
 }
 .labels .middle {
   position: absolute; inset: 0; width: 1.5rem; height: 1.5rem; margin: auto; filter: drop-shadow(0 0 1px #2a1a0e) drop-shadow(0 0 1px #2a1a0e);
