@@ -19,11 +19,11 @@ stet prove   # proves the claims
 
 ## The rules
 
-The proofs are about site/src/rules, and cover calls that return. It isn't proved that nothing panics. The page can change the world only by ticking it, planning rain, digging and filling. Beside the proofs, a watcher (rules/watcher.tests) checks the whole world at every tick against books of its own, while a viewer meddles at random and through 130 years on each of four lands.
+The proofs are about site/src/rules, the reckoning and going back, and cover calls that return. It isn't proved that nothing panics. The page can change the world only by ticking it, planning rain, digging, filling and going back. Beside the proofs, a watcher (rules/watcher.tests) checks the whole world at every tick against books of its own, while a viewer meddles at random and through 130 years on each of four lands.
 
 **Every memory comes from a visit that the elephant really made.**
 
-- Proved: an elephant starts with no beads, has at most six, and each records one of her own drinks. A drink costs her one bead at most, and only if her string was full or the bead was of that well in a like year. In a family's turn, whoever gets water gains a bead of the place where the family stands and of this year, calves too, and nobody else's beads change. Nobody gains one by a birth, a death, a split or a join. Every bead in the world is of a well that exists, and has the true dryness of its year, which can't be changed once it has begun.
+- Proved: an elephant starts with no beads, has at most six, and each records one of her own drinks. A drink costs her one bead at most, and only if her string was full or the bead was of that well in a like year. In a family's turn, whoever gets water gains a bead of the place where the family stands and of this year, calves too, and nobody else's beads change. Nobody gains one by a birth, a death, a split or a join. Every bead in the world is of a well that exists, and has the true dryness of its year, which can't be changed once it has begun, except by going back to before it.
 - Only tested: that a family gets to a place only by walking there, that each family has one turn in a tick and drinks at no other time, and that the years keep time with the clock.
 
 **A memory disappears with its owner.**
@@ -56,6 +56,7 @@ Nothing is proved about how roads wear and fade, or about the picture, its marks
 - For each family that was there at the beginning, it shows how many began and live, who held a drought bead then, and each death. An elephant counts with the family that she began in. Later calves and strangers count together as newcomers, and their deaths are in the totals.
 - It lists each well that the family drank from in a drought year, once, in order, by the name that it had then. The first such drink at each well says who led them, or "by chance" if they weren't following a bead of that well. A leader who dies while they gather there still led them. A family that joins another lists no more wells, and nor do those who split off.
 - An elephant's name opens her card for as long as she's really alive.
+- The panel stands beside the plain, or over it in a narrow window. It takes the focus as it opens. Escape closes a card first, and then the panel. Each says "More below" until it has been scrolled to its end.
 
 **Try again** asks first, and the world waits for the answer. It returns the world, paused, to the start of the year before the drought, or to the land's opening if that's later. The story is cleared and any card closes.
 
@@ -65,15 +66,26 @@ Nothing is proved about how roads wear and fade, or about the picture, its marks
 
 **Each family carries its name** on the plain, with a red bead while any member holds a drought bead. It hangs below the family, and moves farther down to clear a well's name or another family's.
 
-These must always hold:
+**Every elephant is counted once.**
 
-- Every elephant is counted once: began plus newcomers equals dead plus living.
-- After going back, no bead, water or road remains from the abandoned years.
-- The same rain, digging and filling give the same history at any speed, and the reckoning never changes what an elephant does.
+- Proved: began plus newcomers always equals dead plus living. Everyone who's there at the beginning is counted, and nobody twice. Once counted, nobody is dropped, changes family or dies twice. A closed reckoning never changes.
+- Only tested: that each is put under the right family, that every newcomer and death is noted, and the wells and their leaders. A slow reckoning (reckoning/model.tests) works all that out afterward from a log, and is compared each month while a viewer meddles and goes back.
+
+**After going back, no bead, water or road remains from the abandoned years.**
+
+- Proved: the elephants, wells, roads, bones and past rain are just those of a copy that was saved, and the thirty planned years are the rain that fell since, followed by what was planned. The page goes back only after a yes.
+- Only tested: that the copy is of the right moment, and that the same years then follow.
+
+**The same rain, digging and filling give the same history at any speed.**
+
+- Proved: a tick does to the savanna just what it would do with no reckoning, story or picture.
+- Only tested: that the speed changes nothing but how many ticks a frame has.
+
+It's also proved, of each new year that they're told of, that the tries begin a reckoning just when a drought comes and none is open, that it closes by the rule above, and that the earlier tries are dropped just when the rains fail in a different year. Going back keeps the latest five, numbered in order, and adds one only if the rains have failed. That they're told of each year at the right tick is only tested, and so are the panel, its words and the families' names.
 
 ## Where the brief was silent
 
-These are only tested, except where this or the last section says that they're proved.
+These are only tested, except where this or an earlier section says that they're proved.
 
 - A family's range is a fixed walk by road, about half the width of the plain. It chooses afresh at each place on the way, and measures the range afresh there, so a family that changes its mind can walk farther than that between drinks. If it has to choose between two places, it measures from the one ahead.
 - A well that was found dry, or ran out before everyone had had her fill, is crossed off. One that's drunk dry with nobody left thirsty isn't. It doesn't "remain" until the third new year after, or until the family happens to drink its fill there. That's so even if it refills out of sight, since the family can't know. The beads of it are kept. The list is the family's, so those who split off or join another leave it behind.
@@ -86,6 +98,6 @@ These are only tested, except where this or the last section says that they're p
 
 ## The code
 
-It's all in site/src. rules/ is the world, and knows nothing of how it's drawn: start with recall.stet, and then herd.stet. The claims about the whole world are at the top of savanna.stet. scene/ moves the bodies and draws them, with every shape cut from a quad by its shader. story/ puts events into words, and ui/ has the views.
+It's all in site/src. rules/ is the world, and knows nothing of how it's drawn: start with recall.stet, and then herd.stet. The claims about the whole world are at the top of savanna.stet. reckoning/ counts what a drought did and keeps the tries, and world.stet saves the copies to go back to. scene/ moves the bodies and draws them, with every shape cut from a quad by its shader. story/ puts events into words, and ui/ has the views.
 
-The page uses Stet's look, icons, dialog, toasts, tooltips and shortcuts, with extra/gestures and the zoom rules and buttons of extra/zoomable, which are placed so that they never cover the story. It leaves out the `Zoomable` view, which enlarges markup, because the canvas is redrawn sharp at each zoom. It leaves out extra/data_table, because a family's card is a few buttons with nothing to sort or filter. The story isn't told in toasts, because its lines are pressed to find an elephant and have to stay through a pause.
+The page uses Stet's look, icons, dialog, toasts, tooltips and shortcuts, with extra/gestures and the zoom rules and buttons of extra/zoomable, which are placed so that they never cover the story. It leaves out the `Zoomable` view, which enlarges markup, because the canvas is redrawn sharp at each zoom. It leaves out extra/data_table, because a family's card is a few buttons with nothing to sort or filter, and the reckoning and its five tries are mostly sentences in a narrow column. The reckoning isn't a dialog's `Sheet`, which would stop the viewer from digging while it's open, or one of extra/panes, since it has one width and lies over the plain on a phone. Going back doesn't use extra/undo, because it returns to one moment again and again, and keeps the rain. The story isn't told in toasts, because its lines are pressed to find an elephant and have to stay through a pause.
