@@ -68,8 +68,8 @@ Nothing is proved about how roads wear and fade, or about the picture, its marks
 
 **Every elephant is counted once.**
 
-- Proved: began plus newcomers always equals dead plus living. Everyone who's there at the beginning is counted, and nobody twice. Once counted, nobody is dropped, changes family or dies twice. A closed reckoning never changes.
-- Only tested: that each is put under the right family, that every newcomer and death is noted, and the wells and their leaders. A slow reckoning (reckoning/model.tests) works all that out afterward from a log, and is compared each month while a viewer meddles and goes back.
+- Proved: began plus newcomers always equals dead plus living. The count starts with every member of the families that it's given, and never has anyone twice. Once counted, nobody is dropped, changes family or dies twice. A closed reckoning never changes.
+- Only tested: that it's given the families as the year begins, that each elephant is put under the right family, that every newcomer and death is noted, and the wells and their leaders. A slow reckoning (reckoning/model.tests) works all that out afterward from a log, and is compared each month while a viewer meddles and goes back.
 
 **After going back, no bead, water or road remains from the abandoned years.**
 
@@ -81,7 +81,7 @@ Nothing is proved about how roads wear and fade, or about the picture, its marks
 - Proved: a tick does to the savanna just what it would do with no reckoning, story or picture.
 - Only tested: that the speed changes nothing but how many ticks a frame has.
 
-It's also proved, of each new year that they're told of, that the tries begin a reckoning just when a drought comes and none is open, that it closes by the rule above, and that the earlier tries are dropped just when the rains fail in a different year. Going back keeps the latest five, numbered in order, and adds one only if the rains have failed. That they're told of each year at the right tick is only tested, and so are the panel, its words and the families' names.
+It's also proved, of each new year that they're told of, that the tries begin a reckoning just when a drought comes and none is open, that it closes by the rule above, and that the earlier tries are dropped just when the rains fail in a different year. Going back keeps the latest five, numbered in order, and adds one only if the rains have failed. That they're told of each year at the right tick, and of each going back, is only tested, and so are the panel, its words and the families' names.
 
 ## Where the brief was silent
 

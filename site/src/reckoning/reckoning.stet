@@ -44,6 +44,7 @@ pub type Reckoning {
   pub readonly journeys: Map<Int, Journey>,
   pub readonly works: List<Work>,
 }
+  claim every method { @roll.carries_on(old @roll) }
   // On closing it stops changing.
   claim every method { old @stage != :closed or identical(self, old self) }
 

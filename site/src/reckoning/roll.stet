@@ -15,12 +15,14 @@ pub type Roll { pub readonly entries: List<Entry> = [] }
   claim every later in 0..@entries.size {
     every earlier in 0..later { @entries[earlier].id != @entries[later].id }
   }
-  // Nobody is dropped, changes family or dies twice.
-  claim every method {
-    @entries.size >= old @entries.size and every k, was in old @entries {
-      @entries[k] == Entry { ..was, death: was.death else @entries[k].death }
-    }
+  claim every method { @carries_on(old self) }
+
+// Nobody has been dropped, changed family or died twice.
+pub spec fn Roll.carries_on(self, before: Roll) -> Bool {
+  @entries.size >= before.entries.size and every k, was in before.entries {
+    @entries[k] == Entry { ..was, death: was.death else @entries[k].death }
   }
+}
 
 pub fn Roll.new(herds: [Herd]) -> Roll {
   // Everyone who's there at the beginning is on it, and it has no newcomers and no dead.

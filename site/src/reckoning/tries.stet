@@ -35,6 +35,9 @@ pub fn Tries.is_reckoning(self) -> Bool { @current is some(reckoning) and reckon
 pub fn Tries.turn_year(edit self, coming: Today, herds: [Herd]) -> Bool {
   claim result == (coming.dryness >= 75 and not old @is_reckoning())
   claim if result { @is_reckoning() and @current?.first_year == coming.year }
+  claim if not result and old @current is some(was) {
+    @is_reckoning() == (was.stage == :waiting_for_rain or (was.is_open() and coming.dryness >= 75))
+  }
 
   // The earlier tries are dropped just when the rains fail in a different year.
   claim every was in old @earlier {
