@@ -6,6 +6,7 @@ The page opens in year 52 of a history that was really played out, half a minute
 
 - **Paint the rain** of the next thirty years on the chart, or send a drought or good years.
 - **Dig** a well that refills even in a drought, or **fill** one in. The elephants aren't told.
+- **Undo** your latest dig or fill, with its button or Z.
 - **Tap an elephant** to read her memories, see each bead tied to its well, and follow her.
 - **Read the reckoning** of the latest drought, with its button or R. Then **try again** from the year before, and compare your tries.
 - Drag and zoom the plain, pause, or run a lifetime in about a minute. The help lists the keys. With the plain focused, the arrows pan it and + and - zoom.
@@ -82,6 +83,21 @@ Nothing is proved about how roads wear and fade, or about the picture, its marks
 - Only tested: that the speed changes nothing but how many ticks a frame has.
 
 It's also proved, of each new year that they're told of, that the tries begin a reckoning just when a drought comes and none is open, that it closes by the rule above, and that the earlier tries are dropped just when the rains fail in a different year. Going back keeps the latest five, numbered in order, and adds one only if the rains have failed. That they're told of each year at the right tick, and of each going back, is only tested, and so are the panel, its words and the families' names.
+
+## Taking back a tap
+
+**Undo** takes back the latest dig or fill, paused or running, and a message says what it was. It doesn't ask, and leaves the speed, the tool and the view alone.
+
+- The place becomes what it would be by now without the tap. It has its old name, and the water that the rain and sun would have left it, less whatever has really been drunk there since. Bare ground is bare again, and its name goes to the next new well.
+- Time doesn't go back, and the elephants aren't told. A family that has crossed the well off still has, and one that's gathering there may find no water.
+- There's one step. A tap that changes nothing doesn't count, and nor does looking or painting the rain. With nothing to take back, the button is disabled and Z does nothing.
+- The try no longer lists that dig or fill.
+- Try again puts Undo back as it was at that moment, along with the wells. So a tap from before then is there again even if it was taken back later, and can be taken back again.
+
+Two older rules outrank Undo:
+
+- **A dig can't be taken back once elephants have drunk water that wouldn't have been there without it.** On bare ground or at a filled well, that's the first mouthful. At a pan or a pool, it's the first drink that it couldn't have given in full. Otherwise water drunk wouldn't be subtracted exactly from any well, and a bead could be of a well that doesn't exist. A fill can always be taken back.
+- **A closed reckoning never changes.** Undo still puts the place right, but a try that has closed goes on listing the dig or fill that it was played with.
 
 ## Where the brief was silent
 
