@@ -1,4 +1,5 @@
 // The whole world, and its clock. Nothing here knows how it's drawn.
+import ./alteration { Alteration }
 import ./climate { Dryness, Today }
 import ./country { Country }
 import ./elephant { Elephant }
@@ -13,10 +14,12 @@ pub const ticks_per_year = 12 * ticks_per_month
 // The rains fall in the first months of each year.
 pub const rainy_months = 5
 
+// `latest` is the viewer's latest dig or fill, until it's taken back.
 pub type Savanna {
   pub readonly country: Country,
   population: Population,
   pub readonly tick: Size = 0,
+  latest: Alteration? = none,
 }
   // What the wells count as drunk is just what the elephants, living and dead, have drunk.
   claim @country.drunk() == @population.drunk()
@@ -87,7 +90,12 @@ fn Savanna.pass_year(edit self) {
 
 fn Savanna.pass_month(edit self) {
   (dryness, month) = (@today().dryness, @tick / ticks_per_month % 12)
-  for edit well in @country.wells { well.pass_month(dryness, month < rainy_months) }
+  is_rainy = month < rainy_months
+  if @latest is some(latest) {
+    @latest = latest.next_month(@country.wells, dryness, is_rainy)
+  }
+
+  for edit well in @country.wells { well.pass_month(dryness, is_rainy) }
   prove every k, was in old @country.wells { @country.wells[k].place == was.place }
   prove @population.remembers_truly(@country)
   @population.pass_month(edit @country)
@@ -119,6 +127,7 @@ pub fn Savanna.replay_rain(edit self, later: Savanna) {
 pub spec fn Savanna.differs_only_in_its_plan(self, other: Savanna) -> Bool {
   @tick == other.tick
     and identical(@population, other.population)
+    and identical(@latest, other.latest)
     and identical(@country, Country { ..other.country, climate: @country.climate })
     and @country.climate.record == other.country.climate.record
 }
@@ -136,9 +145,12 @@ pub fn Savanna.dig(edit self, place: Size) {
     some(k) => (old @country).wells[k].water_once_dug()
   }
 
-  if @country.find_well(place) is none { @country.wells.push(Well(place, :dug)) }
-  for edit well in @country.wells {
-    if well.place == place { well.dig() }
+  if @country.find_well(place) is some(well) {
+    @latest = Alteration { well, untouched: @country.wells[well] }
+    @country.wells[well].dig()
+  } else {
+    @latest = Alteration { well: @country.wells.size, untouched: none }
+    @country.wells.push(Well(place, :dug))
   }
 }
 
@@ -147,7 +159,26 @@ pub fn Savanna.fill_in(edit self, place: Size) {
   claim identical(@population, old @population) and @changes_no_other_well(old self, place)
   claim if @country.find_well(place) is some(k) { not @country.wells[k].is_open }
 
-  if @country.find_well(place) is some(well) { @country.wells[well].fill_in() }
+  well = @country.find_well(place) else return
+  @latest = Alteration { well, untouched: @country.wells[well] }
+  @country.wells[well].fill_in()
+}
+
+// The place of the latest dig or fill, if that can be taken back.
+pub fn Savanna.place_to_undo(self) -> Size? {
+  latest = try @latest
+  if latest.can_be_undone(@country.wells) { @country.wells[latest.well].place } else { none }
+}
+
+// Takes back the latest dig or fill. Time doesn't go back, and nobody is told.
+pub fn Savanna.undo(edit self) {
+  require @place_to_undo() is not none
+
+  latest = @latest.take() else panic("there's something to undo")
+  match latest.well_if_undone(@country.wells) {
+    some(well) => @country.wells[latest.well] = well
+    none => _ = @country.wells.remove(latest.well)
+  }
 }
 
 pub spec fn Savanna.changes_no_other_well(self, before: Savanna, place: Size) -> Bool {

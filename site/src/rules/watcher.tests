@@ -29,9 +29,12 @@ type Occasion =
 
 // `wells` is what the wells should be, and `dry_years` has the year in which a family last found a
 // place dry. `elephants` are as they were a tick ago, and `dead` has the ids of all who have gone.
+// `untapped` is what the wells would be without the latest tap, while that can be taken back.
 type Watcher {
   savanna: Savanna,
   wells: List<Well>,
+  untapped: List<Well>? = none,
+  tapped: Size = 0,
   dry_years: Map<(Int, Size), Int> = Map(),
   elephants: Map<Int, Elephant> = Map(),
   dead: Set<Int> = Set(),
@@ -66,6 +69,9 @@ fn Watcher.watch(edit self, ticks: Int) {
     if @is_new_month() {
       (dryness, month) = (@today().dryness, @savanna.tick / ticks_per_month % 12)
       for edit well in @wells { well.pass_month(dryness, is_rainy_month(month)) }
+      if edit @untapped is some(wells) {
+        for edit well in wells { well.pass_month(dryness, is_rainy_month(month)) }
+      }
     }
 
     // The families take their turns in order, which matters when two share a well.
@@ -77,6 +83,7 @@ fn Watcher.watch(edit self, ticks: Int) {
     }
 
     expect @savanna.country.wells == @wells
+    expect @savanna.place_to_undo() == if @untapped is none { none } else { @tapped }
     @watch_travel(herds)
     @watch_lives(herds, @savanna.take_events())
   }
@@ -118,7 +125,16 @@ fn Watcher.draw(edit self, herd: Herd, thirst: Size) -> Size {
   land = @savanna.country.land
   expect herd.position(land) == land.places[herd.place]
   well = @well_at(herd.place) else panic("there's no well where it drank")
-  @wells[well].draw(thirst)
+  drunk = @wells[well].draw(thirst)
+  @draw_untapped(well, drunk)
+  drunk
+}
+
+// A tap stands for good once somebody has drunk water that wouldn't have been there without it.
+fn Watcher.draw_untapped(edit self, well: Size, drunk: Size) {
+  edit wells = @untapped else return
+  given = if well < wells.size { wells[well].draw(drunk) } else { 0 }
+  if given < drunk { @untapped = none }
 }
 
 // ## Which wells remain
@@ -297,6 +313,7 @@ type Meddling =
   | dig_at(u8)
   | fill_in(u8)
   | fill_in_ahead_of(u8)
+  | undo
   | wait
 
 fn Watcher.meddle(edit self, meddling: Meddling) {
@@ -310,18 +327,33 @@ fn Watcher.meddle(edit self, meddling: Meddling) {
     :fill_in_ahead_of(herd) => if @savanna.herds().get(Int(herd) % 6) is some(found) {
       @fill_in(found.family.following?.memory.place else found.place)
     }
+    :undo => @undo()
     :wait => {}
   }
 }
 
 fn Watcher.dig(edit self, place: Size) {
+  (@untapped, @tapped) = (@wells, place)
   @savanna.dig(place)
   if @well_at(place) is some(well) { @wells[well].dig() } else { @wells.push(Well(place, :dug)) }
 }
 
 fn Watcher.fill_in(edit self, place: Size) {
   @savanna.fill_in(place)
-  if @well_at(place) is some(well) { @wells[well].fill_in() }
+  well = @well_at(place) else return
+  (@untapped, @tapped) = (@wells, place)
+  @wells[well].fill_in()
+}
+
+fn Watcher.undo(edit self) {
+  wells = @untapped.take() else return
+  elephants = @savanna.elephants()
+  @savanna.undo()
+  expect @savanna.country.wells == wells and @savanna.place_to_undo() is none
+  expect @savanna.elephants().map(she => (she.id, she.thirst, she.drunk, she.beads))
+    == elephants.map(she => (she.id, she.thirst, she.drunk, she.beads))
+  @wells = wells
+  expect elephants.all(she => she.beads.all(bead => @well_at(bead.place) is not none))
 }
 
 test "every rule holds at every tick, whatever the viewer does and whenever" (
@@ -360,4 +392,49 @@ test "every rule holds through good times and hard, in which everything happens 
   }
 
   expect Occasion.all.filter(occasion => not seen.has(occasion)).is_empty()
+}
+
+// What became of a tap that the viewer meant to take back.
+type Regret =
+  | undid_a_fill
+  | undid_bare_ground
+  | undid_as_they_gathered
+  | undid_after_a_drink
+  | too_late_on_bare_ground
+  | too_late_at_a_well
+
+// Taps where a family is going, waits, and then tries to take it back.
+fn Watcher.regret(edit self, herd: u8, is_filling: Bool, ticks: Int) -> List<Regret> {
+  place = (@savanna.herds().get(Int(herd) % 6) else return []).place
+  was = @well_at(place).map(well => @wells[well])
+  if is_filling and was is not none { @fill_in(place) } else { @dig(place) }
+  @watch(ticks)
+  now = @wells[@well_at(place) else panic("it has a well")]
+  is_in_time = @untapped is not none
+  @undo()
+  Regret.all.filter(regret => match regret {
+    :undid_a_fill => is_in_time and not now.is_open
+    :undid_bare_ground => is_in_time and was is none
+    :undid_as_they_gathered => is_in_time
+      and was is none
+      and @savanna.herds().any(found => found.place == place and found.activity == :gathering)
+    :undid_after_a_drink => is_in_time and was?.kind == :pool and was?.drunk != now.drunk
+    :too_late_on_bare_ground => not is_in_time and was is none
+    :too_late_at_a_well => not is_in_time and was is not none
+  })
+}
+
+test "every rule holds while taps are taken back, sooner or later, in good years and in drought" {
+  set_time_limit(4m)
+  var seen = List<Regret>()
+  for seed in 1..=3 {
+    var watcher = Watcher(seed)
+    for turn in 0..120 {
+      if turn % 24 == 6 { watcher.meddle(:drought) }
+      seen.append(watcher.regret(u8(turn), turn % 5 == 0, turn * 137 % 700))
+      watcher.watch(100)
+    }
+  }
+
+  expect Regret.all.filter(regret => not seen.has(regret)) == []
 }

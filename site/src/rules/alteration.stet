@@ -1,0 +1,32 @@
+// A dig or a fill that may yet be taken back, and what its place would be without it.
+import ./climate { Dryness }
+import ./well { Well }
+
+// `well` is an index into the country's wells. `untouched` is that well as it would be without the
+// tap, apart from this month's drinks, and is none if the ground was bare.
+pub data Alteration { well: Size, untouched: Well? }
+
+// All that has been drunk at the place, and that the untouched well has yet to give.
+fn Alteration.owed(self, wells: [Well]) -> Size { wells[@well].drunk - (@untouched?.drunk else 0) }
+
+// A drink can't be taken back, so it has to come out of the water that would have been there.
+pub fn Alteration.can_be_undone(self, wells: [Well]) -> Bool {
+  @owed(wells) <= (@untouched?.water else 0)
+}
+
+// The well as it would be by now. It's none for bare ground.
+pub fn Alteration.well_if_undone(self, wells: [Well]) -> Well? {
+  require @can_be_undone(wells)
+
+  var well = try @untouched
+  _ = well.draw(@owed(wells))
+  well
+}
+
+// It's none once it can't be undone, since later rain doesn't make up for an earlier drink.
+pub fn Alteration.next_month(self, wells: [Well], dryness: Dryness, is_rainy: Bool) -> Alteration? {
+  if not @can_be_undone(wells) { return none }
+  var untouched = @well_if_undone(wells)
+  if edit untouched is some(well) { well.pass_month(dryness, is_rainy) }
+  Alteration { well: @well, untouched }
+}
