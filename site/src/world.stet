@@ -112,6 +112,13 @@ pub fn World.fill_in(edit self, place: Size) {
   @tries.note_work(Work { act: :filled, place, well: names.of_well(@savanna.country, place) })
 }
 
+// Takes back the latest dig or fill. A well in bare ground was the newest, so its pond is the last.
+pub fn World.undo(edit self) {
+  @savanna.undo()
+  @ponds.truncate(@savanna.country.wells.size)
+  @tries.forget_latest_work()
+}
+
 // The year that trying again would return to. It's none until a drought has come.
 pub fn World.year_to_try_from(self) -> Size? {
   @before_drought.map(then => then.savanna.today().year)

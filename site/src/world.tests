@@ -1,8 +1,10 @@
 import shading { vec2 }
-import ./reckoning/helpers { expect_same_history, latest, place_of, run_to }
+import ./reckoning/helpers { expect_same_history, figures, latest, place_of, run_to }
+import ./rules/well { Well }
 import ./scene/ink { Ink }
 import ./scene/walker { Walker }
 import ./state { first_seed }
+import ./story/account
 
 test "any land opens with families on it, and runs through its first drought" {
   set_time_limit(2m)
@@ -157,4 +159,150 @@ test "the story gives a reckoning's totals once, as it closes, after all else of
     world.step()
     expect not world.journal.lines.any(line => line.opens_reckoning)
   }
+}
+
+// ## Undo
+
+fn in_year_54() -> World {
+  var world = World(first_seed)
+  run_to(edit world, 54)
+  world
+}
+
+fn well_named(world: World, name: Str) -> Well {
+  world.savanna.country.wells.first_where(well => well.place == place_of(world, name))
+    else panic("it has a name")
+}
+
+fn bare_places(world: World) -> List<Size> {
+  country = world.savanna.country
+  country.land.all_places().filter(place => country.find_well(place) is none)
+}
+
+fn can_undo(world: World) -> Bool { world.savanna.place_to_undo() is not none }
+
+test "a spring that's filled and taken back at once has all its water, and the try is unspoiled" {
+  var world = in_year_54()
+  expect not can_undo(world)
+  world.fill_in(place_of(world, "Honey Spring"))
+  world.undo()
+  spring = well_named(world, "Honey Spring")
+  expect spring.is_open and spring.water == 5000 and not can_undo(world)
+
+  run_to(edit world, 60)
+  expect figures(latest(world)) == (40, 0, 2, 1, 37)
+  expect account.works(latest(world)) == "You dug and filled nothing."
+}
+
+test "any tap that's taken back before the world moves on gives the same history as none" {
+  set_time_limit(2m)
+  var untapped = in_year_54()
+  var world = copy untapped
+  for year in 55..=61 {
+    for place in world.savanna.country.land.all_places() {
+      world.dig(place)
+      world.undo()
+      if world.savanna.country.find_well(place) is none { continue }
+      world.fill_in(place)
+      world.undo()
+    }
+
+    run_to(edit world, year)
+    run_to(edit untapped, year)
+    expect_same_world(world, untapped)
+    expect world.tries == untapped.tries and world.journal == untapped.journal
+  }
+}
+
+test "bare ground loses its pond and its name, which the next new well takes" {
+  var world = in_year_54()
+  (bare, ponds) = (bare_places(world), world.ponds.map(pond => pond.at))
+  world.dig(bare[0])
+  if each(true, false) { world.settle(1) }
+  expect place_of(world, "Weaver Well") == bare[0]
+  world.undo()
+  expect bare_places(world) == bare and world.ponds.map(pond => pond.at) == ponds
+
+  world.dig(bare[1])
+  world.settle(1)
+  expect place_of(world, "Weaver Well") == bare[1]
+  expect world.ponds.map(pond => pond.at) == ponds + [world.savanna.country.land.places[bare[1]]]
+}
+
+test "only the latest of two digs is taken back" {
+  var world = in_year_54()
+  for name in ["Heron Pool", "Jackal Pool"] { world.dig(place_of(world, name)) }
+  world.undo()
+  expect well_named(world, "Jackal Pool").water == 3528 and not can_undo(world)
+  expect well_named(world, "Heron Well").kind == :dug
+  run_to(edit world, 55)
+  expect account.works(latest(world)) == "You dug Heron Well."
+}
+
+test "a pool that's taken back a year later is as if it had been left alone" {
+  var world = in_year_54()
+  var left_alone = copy world
+  world.dig(place_of(world, "Heron Pool"))
+  run_to(edit world, 55)
+  run_to(edit left_alone, 55)
+  world.undo()
+  expect well_named(world, "Heron Pool").water == 1366
+  expect well_named(world, "Heron Pool") == well_named(left_alone, "Heron Pool")
+  run_to(edit world, 56)
+  expect well_named(world, "Heron Pool").water == 0
+}
+
+test "a spring that's taken back in the drought is full, and the try no longer lists it" {
+  var world = in_year_54()
+  world.fill_in(place_of(world, "Echo Spring"))
+  run_to(edit world, 57)
+  expect account.works(latest(world)) == "You filled Echo Spring."
+  world.undo()
+  spring = well_named(world, "Echo Spring")
+  expect spring.is_open and spring.water == 5000
+  run_to(edit world, 60)
+  expect account.works(latest(world)) == "You dug and filled nothing."
+  expect figures(latest(world)).4 == 37
+}
+
+test "a fill is taken back after its reckoning has closed, which doesn't change" {
+  var world = in_year_54()
+  world.fill_in(place_of(world, "Echo Spring"))
+  run_to(edit world, 61)
+  closed = latest(world)
+  world.undo()
+  expect well_named(world, "Echo Spring").is_open and latest(world) == closed
+  expect account.works(closed) == "You filled Echo Spring."
+}
+
+test "a dig stands once it has watered a family that would have found the pool dry" {
+  var world = in_year_54()
+  world.dig(place_of(world, "Oryx Pool"))
+  run_to(edit world, 55)
+  expect can_undo(world)
+  for year in [58, 70] {
+    run_to(edit world, year)
+    expect not can_undo(world)
+  }
+}
+
+test "going back leaves nothing to undo of a later tap" {
+  var world = in_year_54()
+  world.fill_in(place_of(world, "Echo Spring"))
+  run_to(edit world, 55)
+  world.try_again()
+  expect not can_undo(world)
+}
+
+test "going back brings back an earlier tap, which can be taken back from that moment" {
+  var world = World(first_seed)
+  world.fill_in(place_of(world, "Echo Spring"))
+  run_to(edit world, 55)
+  if each(true, false) { world.undo() } else { world.dig(place_of(world, "Heron Pool")) }
+  world.try_again()
+  expect not well_named(world, "Echo Spring").is_open
+  earlier = copy world.tries.earlier
+  world.undo()
+  expect well_named(world, "Echo Spring") == well_named(in_year_54(), "Echo Spring")
+  expect world.tries.earlier == earlier and not can_undo(world)
 }

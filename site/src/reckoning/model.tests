@@ -10,7 +10,8 @@ import ./reckoning { Act, Reckoning }
 
 // `eves` has the herds as they were at the last moment before each year. `following` has the bead
 // that each family followed, which stays there if she dies while they gather. `works` has the tick
-// of each of the viewer's acts. `went_back_to` is the tick that the viewer last returned to.
+// of each of the viewer's acts, and `undos` has it for each that was taken back, by its index.
+// `went_back_to` is the tick that the viewer last returned to.
 type Log {
   savanna: Savanna,
   eves: Map<Int, List<Herd>> = Map(),
@@ -18,6 +19,7 @@ type Log {
   following: Map<Int, Recall?> = Map(),
   orphaned_drinks: Int = 0,
   works: List<(Int, Act, Size)> = [],
+  undos: Map<Int, Int> = Map(),
   went_back_to: Int = 0,
 }
 
@@ -44,6 +46,22 @@ fn Log.step(edit self) {
 fn Log.work(edit self, act: Act, place: Size) {
   if act == :dug { @savanna.dig(place) } else { @savanna.fill_in(place) }
   @works.push((@savanna.tick, act, place))
+}
+
+fn Log.undo(edit self) {
+  @savanna.undo()
+  @undos[@works.size - 1] = @savanna.tick
+}
+
+// What was dug or filled in these years, and not taken back before they ended.
+fn Log.works_standing(self, first: Int, last: Int) -> List<(Act, Size)> {
+  var standing = List<(Act, Size)>()
+  for k, (tick, act, place) in @works {
+    is_undone = @undos.get(k) is some(undone) and undone / ticks_per_year <= last
+    if first <= tick / ticks_per_year <= last and not is_undone { standing.push((act, place)) }
+  }
+
+  standing
 }
 
 // The first year of the latest drought since the land opened or the viewer went back, and the year
@@ -167,8 +185,7 @@ fn pass_month(edit world: World, edit log: Log) {
   expect (reckoning.first_year, reckoning.last_year) == (first, last)
   expect reckoning.is_open() == (closing is none)
   expect accounts_in(reckoning) == log.accounts(first, closing)
-  works = log.works.filter(work => first - 1 <= work.0 / ticks_per_year <= last)
-  expect reckoning.works.map(work => (work.act, work.place)) == works.map(work => (work.1, work.2))
+  expect reckoning.works.map(work => (work.act, work.place)) == log.works_standing(first - 1, last)
 }
 
 // The slow way back is to play the land again from its opening, and stop in time.
@@ -181,8 +198,9 @@ fn go_back(edit world: World, edit log: Log, opening: Savanna) {
   rain = world.savanna.country.climate.record + world.savanna.country.climate.plan
   abandoned = replace(edit log, Log { savanna: opening, went_back_to: to })
   while log.savanna.tick < to {
-    for (tick, act, place) in abandoned.works {
+    for k, (tick, act, place) in abandoned.works {
       if tick == log.savanna.tick { log.work(act, place) }
+      if abandoned.undos.get(k) == log.savanna.tick { log.undo() }
     }
 
     next_year = log.savanna.today().year + 1
@@ -192,11 +210,19 @@ fn go_back(edit world: World, edit log: Log, opening: Savanna) {
 
   world.try_again()
   expect_same_history(world.savanna, log.savanna)
+  expect world.savanna.place_to_undo() == log.savanna.place_to_undo()
   expect world.savanna.country.climate.plan == rain[to / ticks_per_year + 1..][..30]
 }
 
 type Years = Int where 1 <= it <= 6
-type Meddling = wait(months: u8) | rain(Dryness, Years) | dig(site: u8) | fill(well: u8) | go_back
+
+type Meddling =
+  | wait(months: u8)
+  | rain(Dryness, Years)
+  | dig(site: u8)
+  | fill(well: u8)
+  | undo
+  | go_back
 
 test "whatever the viewer does, the reckoning agrees with a slow one, and changes nothing" (
   seed: u8,
@@ -221,6 +247,10 @@ test "whatever the viewer does, the reckoning agrees with a slow one, and change
         place = country.wells[Int(well) % country.wells.size].place
         world.fill_in(place)
         log.work(:filled, place)
+      }
+      :undo => if log.savanna.place_to_undo() is not none {
+        world.undo()
+        log.undo()
       }
       :go_back => go_back(edit world, edit log, opening)
     }

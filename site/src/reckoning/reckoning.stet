@@ -74,6 +74,11 @@ pub fn Reckoning.note_work(edit self, work: Work) {
   if @is_open() { @works.push(work) }
 }
 
+// A closed reckoning goes on listing the work that its try was played with.
+pub fn Reckoning.forget_latest_work(edit self) {
+  if @is_open() { _ = @works.pop() }
+}
+
 // Call this after each tick, with what happened in it.
 pub fn Reckoning.watch(edit self, events: [Event], savanna: Savanna) {
   if not @is_open() { return }

@@ -70,6 +70,12 @@ pub fn Tries.note_work(edit self, work: Work) {
   if edit @current is some(reckoning) { reckoning.note_work(work) }
 }
 
+// Each list runs up to now, so it either ends with the latest work, or began later and is empty.
+pub fn Tries.forget_latest_work(edit self) {
+  _ = @works_this_year.pop()
+  if edit @current is some(reckoning) { reckoning.forget_latest_work() }
+}
+
 // Call this on going back. It adds a try only if the rains have failed since the last one.
 pub fn Tries.start_another(edit self) {
   claim @current is none
