@@ -54,9 +54,13 @@ fn portray(herd: Herd, elephant: Elephant, country: Country) -> Portrait {
 }
 
 fn doing(herd: Herd, country: Country) -> Text {
+  // A well can be taken back while they gather round it, until they've drunk.
+  is_bare = country.find_well(herd.place) is none
   match herd.activity {
     :roaming(_) => "Walking to pasture"
     :grazing => "Grazing"
+    :gathering if is_bare => "Gathering on bare ground"
+    :puzzled if is_bare => "Finding only bare ground"
     :gathering => "Gathering at {names.of_well(country, herd.place)}"
     :drinking => "Drinking at {names.of_well(country, herd.place)}"
     :puzzled => "Finding {names.of_well(country, herd.place)} dry"

@@ -1,6 +1,8 @@
 import ../rules/family { Family }
 import ../rules/helpers { elephant_with }
 import ../rules/well { Well }
+import ../state { first_seed }
+import ../world { World }
 
 test "the card says which well was found dry, which is too far, and which the family is going to" {
   var country = Country(1)
@@ -41,4 +43,19 @@ test "a family whose well is filled as it gathers isn't said to be drinking" {
   while herd.activity == :gathering { herd.step(edit country) }
   expect doing(herd, country) == "Finding Moon Spring dry"
   expect country.events.any(event => event.what is :found_dry(0))
+}
+
+test "a family whose new well is taken back as it gathers finds only bare ground" {
+  var world = World(first_seed)
+  k = world.savanna.herds().find_where(
+    herd => herd.leg is not none and world.savanna.country.find_well(herd.place) is none
+  ) else panic("some family is walking to bare ground")
+  world.dig(world.savanna.herds()[k].place)
+  while world.savanna.herds()[k].activity != :gathering { world.step() }
+  expect doing(world.savanna.herds()[k], world.savanna.country) == "Gathering at Weaver Well"
+
+  world.undo()
+  expect doing(world.savanna.herds()[k], world.savanna.country) == "Gathering on bare ground"
+  while world.savanna.herds()[k].activity == :gathering { world.step() }
+  expect doing(world.savanna.herds()[k], world.savanna.country) == "Finding only bare ground"
 }
