@@ -123,7 +123,8 @@ main > footer { grid-area: 3 / 1 / 4 / -1; display: grid; grid-template-columns:
 .clock, .actions { display: grid; gap: 0.45rem; align-content: space-between; }
 .actions .row { --gap: 0.45rem; flex-wrap: nowrap; }
 .actions button, .clock button { flex: 1; }
-.clock .segmented, .actions .segmented { display: flex; }
+.actions .undo { flex: none; }
+.clock .segmented, .actions .segmented { display: flex; flex: 1; }
 .date { display: grid; grid-template-columns: auto 1fr; gap: 0.2rem 0.6rem; align-items: baseline; width: 12rem; }
 .date h2 { margin: 0; font-size: 1.45rem; line-height: 1.1; font-variant-numeric: lining-nums tabular-nums; white-space: nowrap; }
 .date progress { grid-column: 1 / -1; width: 100%; height: 3px; }
@@ -147,7 +148,7 @@ main > footer { grid-area: 3 / 1 / 4 / -1; display: grid; grid-template-columns:
 .bars:focus-visible .cursor { outline: 2px solid var(--paper); }
 
 @media (max-width: 820px) {
-  main > footer { grid-template-columns: 1fr 1fr; gap: 0.6rem; padding: 0.6rem; font-size: 0.85rem; }
+  main > footer { grid-template-columns: minmax(0, 1fr) 1fr; gap: 0.6rem; padding: 0.6rem; font-size: 0.85rem; }
   .rain { grid-area: 1 / 1 / 2 / -1; grid-template-columns: 1fr 2.2fr; }
   .past .bars { gap: 0; }
   .plan .bars { gap: 1px; }
@@ -162,7 +163,7 @@ main > footer { grid-area: 3 / 1 / 4 / -1; display: grid; grid-template-columns:
   .masthead h1 { font-size: 1.05rem; line-height: 1.05; }
   .masthead p { display: none; }
   main > footer button { padding-inline: 0.4rem; font-size: 0.8rem; }
-  .actions button svg { display: none; }
+  .actions button:not(.undo) svg { display: none; }
 }
 
 /* A phone on its side has too little room above the controls. */
@@ -174,4 +175,11 @@ main > footer { grid-area: 3 / 1 / 4 / -1; display: grid; grid-template-columns:
   .plain .zoomable-buttons { flex-direction: column; }
   .masthead { gap: 0.25rem; }
   .masthead button { padding-inline: 0; aspect-ratio: 1; }
+}
+
+/* The date leaves room for the tools and Undo, even in a drought of a later century. */
+@media (max-width: 370px) {
+  .date { column-gap: 0.25rem; }
+  .date h2 { font-size: 1.05rem; }
+  .weather { gap: 0.25rem; font-size: 0.75rem; }
 }

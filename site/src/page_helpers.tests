@@ -60,6 +60,21 @@ pub fn Page.color_at(self, point: Vec2) -> TestColor {
   @tab.color_at(css("canvas"), x, y)
 }
 
+// Runs at the speed that this key picks, and pauses soon after the year has begun.
+pub fn run_to(tab: BrowserTab, year: Int, key: Str = "3") {
+  tab.press(key)
+  while tab.texts(css(".date h2")) != ["Year {year}"] { wait(200ms) }
+  tab.press("p")
+}
+
+pub fn try_again(tab: BrowserTab) {
+  tab.click("Try again")
+  tab.click("Go back")
+}
+
+// Began, newcomers, died of thirst, died of age, and living.
+pub fn totals(tab: BrowserTab) -> Text { tab.texts(css(".current .totals dd")).join(" ") }
+
 pub fn is_green(color: TestColor) -> Bool { color.g > color.r + 10 and color.g > color.b + 30 }
 
 pub fn is_earth(color: TestColor) -> Bool { color.r > color.g + 10 and color.g > color.b + 15 }

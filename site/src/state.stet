@@ -156,6 +156,29 @@ fn fill_in(place: Size) {
   toasts.show("You filled {names.of_well(@world.savanna.country, place)}. {who_remembers(place)}")
 }
 
+pub live can_undo = @world.savanna.place_to_undo() is not none
+
+pub fn undo() {
+  place = @world.savanna.place_to_undo() else return
+  was_filled = is_filled(place)
+  name = names.of_well(@world.savanna.country, place)
+  @world.undo()
+  if was_filled {
+    toasts.show("You took back filling {name}. It's open again.")
+  } else {
+    toasts.show("You took back digging {name}. It's {what_is_at(place)} again.")
+  }
+}
+
+fn is_filled(place: Size) -> Bool {
+  @world.savanna.country.wells.any(well => well.place == place and not well.is_open)
+}
+
+fn what_is_at(place: Size) -> Text {
+  if @world.savanna.country.find_well(place) is none { return "bare ground" }
+  if is_filled(place) { "filled" } else { names.of_well(@world.savanna.country, place) }
+}
+
 fn who_remembers(place: Size) -> Text {
   match @world.savanna.elephants().count(member => member.beads.any(bead => bead.place == place)) {
     0 => "No elephant remembers it."

@@ -8,6 +8,7 @@ pub type Action =
   | speed(Speed)
   | tool(Tool)
   | use_tool
+  | undo
   | drought
   | good_years
   | oldest
@@ -26,6 +27,7 @@ pub live all: List<Command<Action>> = [
   Command { id: :tool(:dig), label: "Dig", keys: "d" },
   Command { id: :tool(:fill), label: "Fill", keys: "f" },
   Command { id: :use_tool, label: "Use the tool in the middle of the view", keys: "u" },
+  Command { id: :undo, label: "Undo the latest dig or fill", keys: "z" },
   Command { id: :oldest, label: "Find the oldest", keys: "o" },
   Command { id: :follow, label: "Follow the chosen elephant", keys: "c" },
   Command { id: :reckoning, label: "Open or close the reckoning", keys: "r" },
@@ -38,6 +40,7 @@ pub fn run(action: Action) {
     :speed(speed) => state.set_speed(speed)
     :tool(tool) => state.set_tool(tool)
     :use_tool => state.tap(state.camera.middle())
+    :undo => state.undo()
     :drought => state.plan_drought()
     :good_years => state.plan_good_years()
     :oldest => state.choose_the_oldest()

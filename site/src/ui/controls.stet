@@ -24,7 +24,7 @@ pub view Controls() {
           <Icon name={icons.cloud_rain}/>"Good years"
         </button>
       </div>
-      <Tools/>
+      <div class="row"><Tools/><Undo/></div>
     </div>
   </footer>
 }
@@ -66,6 +66,18 @@ view Tools() {
       </button>
     }
   </div>
+}
+
+view Undo() {
+  <button
+    class="icon undo"
+    aria-label="Undo"
+    data-tip="Undo your latest dig or fill"
+    disabled={not state.can_undo}
+    on.click={state.undo()}
+  >
+    <Icon name={icons.undo_2}/>
+  </button>
 }
 
 table icon_of(tool: Tool) -> icons.Drawing {

@@ -126,6 +126,7 @@ test "the help opens and closes" {
   tab.visit("/")
   tab.click("Help")
   expect tab.is_visible("How they find water") and tab.is_visible("Reckon up a drought")
+  expect tab.is_visible("Take back a wrong tap")
   tab.click("Back to the plain")
   expect not tab.is_visible("How they find water")
 }

@@ -67,6 +67,12 @@ view Help(on.close) {
       "When every such well has let them down, they search. "
       "Calves remember where they're taken, and memories die with their owners."
     </p>
+    <h2>"Take back a wrong tap"</h2>
+    <p>
+      "The Undo button beside the tools, or Z, takes back your latest dig or fill. "
+      "Time doesn't go back, and the elephants aren't told. "
+      "It's too late once they've drunk water that only your digging brought, and a reckoning that has closed stays as it is."
+    </p>
     <h2>"Reckon up a drought"</h2>
     <p>
       "The Reckoning button, or R, tells who lived through the latest drought, and who led each family to water. "

@@ -1,21 +1,11 @@
 import shading { vec2 }
 import test_tabs { BrowserTab, css, open_blank_tab, role, wait }
-import ../page_helpers { open_page }
+import ../page_helpers { open_page, run_to, totals, try_again }
 import ../reckoning/helpers { place_of }
 
 with test_tabs
 
 const panel = css(".reckoning")
-
-// Runs at the speed that this key picks, and pauses soon after the year has begun.
-fn run_to(tab: BrowserTab, year: Int, key: Str = "3") {
-  tab.press(key)
-  while tab.texts(css(".date h2")) != ["Year {year}"] { wait(200ms) }
-  tab.press("p")
-}
-
-// Began, newcomers, died of thirst, died of age, and living.
-fn totals(tab: BrowserTab) -> Text { tab.texts(css(".current .totals dd")).join(" ") }
 
 test "the button and R open and close the reckoning, and Escape closes a card before it" {
   tab = open_blank_tab()
@@ -84,11 +74,6 @@ test "at any width, the title, a card and the reckoning fit on the screen and ke
       expect not boxes[..k].any(other => other.overlaps(box))
     }
   }
-}
-
-fn try_again(tab: BrowserTab) {
-  tab.click("Try again")
-  tab.click("Go back")
 }
 
 // The heading, totals, families and works of the earlier try at this place in the list, from 1.

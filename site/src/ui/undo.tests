@@ -1,0 +1,204 @@
+import shading { Vec2, vec2 }
+import test_tabs { BrowserTab, css, open_blank_tab, wait }
+import ../page_helpers { Page, is_water, open_page, run_to, totals, try_again }
+import ../reckoning/helpers { place_of }
+
+with test_tabs
+
+const messages = css(".toasts")
+const well_names = css(".labels .well")
+
+// Paused at the year's start, with the panel closed, since the plain is narrower while it's open.
+fn in_year_54() -> Page {
+  page = open_page()
+  run_to(page.tab, 55)
+  page.tab.press("r")
+  try_again(page.tab)
+  page.tab.press("r")
+  wait(1s)
+  page
+}
+
+fn Page.use(self, tool: Str, well: Str) {
+  @tab.click(tool)
+  @tap(@twin.savanna.country.land.places[place_of(@twin, well)])
+}
+
+fn Page.place_near(self, point: Vec2) -> Vec2 {
+  land = @twin.savanna.country.land
+  land.places[land.nearest_place(point)]
+}
+
+// What the open panel says that the viewer dug and filled.
+fn works(tab: BrowserTab) -> Text { tab.texts(css(".current > .note")).last() else "" }
+
+fn is_pressed(tab: BrowserTab, button: Str) -> Bool {
+  tab.attribute(button, "aria-pressed") == "true"
+}
+
+test "there's nothing to undo as the page opens, or on another land" {
+  set_time_limit(8m)
+  page = open_page()
+  tab = page.tab
+  tab.press("z")
+  expect tab.is_disabled("Undo") and not tab.has_text(css("main"), "You took back")
+  page.use("Fill", "Honey Spring")
+  expect not tab.is_disabled("Undo")
+
+  tab.click("Another land")
+  tab.click("Move")
+  tab.press("z")
+  expect tab.is_disabled("Undo") and not tab.has_text(css("main"), "You took back")
+}
+
+test "Z takes back a fill without asking, and leaves the speed, the tool and the view alone" {
+  set_time_limit(20m)
+  page = in_year_54()
+  tab = page.tab
+  page.use("Fill", "Honey Spring")
+  tab.click("Zoom in")
+  view = tab.bounding_boxes(well_names)
+  tab.press("z")
+  wait(1s)
+  expect tab.is_visible("You took back filling Honey Spring. It's open again.")
+  expect tab.is_disabled("Undo") and tab.bounding_boxes(well_names) == view
+  expect is_pressed(tab, "Pause") and is_pressed(tab, "Fill")
+
+  run_to(tab, 60)
+  tab.press("r")
+  expect totals(tab) == "40 0 2 1 37" and works(tab) == "You dug and filled nothing."
+}
+
+test "a well in bare ground leaves no water, hollow or name, and the next one takes its name" {
+  set_time_limit(20m)
+  var page = in_year_54()
+  (tab, site) = (page.tab, page.place_near(vec2(-450, 350)))
+  points = [site, site + vec2(30, 0), site + vec2(-39, 0)]
+  page.draw()
+  (bare, names) = (points.map(point => page.color_at(point)), tab.texts(well_names))
+
+  tab.click("Dig")
+  page.tap(site)
+  tab.click("Look")
+  wait(2s)
+  page.draw()
+  expect is_water(page.color_at(site)) and tab.texts(well_names) == names + ["Weaver Well"]
+  expect page.color_at(points[1]) != bare[1] and page.color_at(points[2]) != bare[2]
+
+  tab.click("Undo")
+  page.draw()
+  expect tab.is_visible("You took back digging Weaver Well. It's bare ground again.")
+  expect points.map(point => page.color_at(point)) == bare and tab.texts(well_names) == names
+
+  tab.click("Dig")
+  page.tap(page.place_near(vec2(450, 350)))
+  expect tab.texts(well_names) == names + ["Weaver Well"]
+}
+
+test "a second Z takes back nothing more" {
+  set_time_limit(20m)
+  page = in_year_54()
+  tab = page.tab
+  for pool in ["Heron Pool", "Jackal Pool"] { page.use("Dig", pool) }
+  for _ in 0..2 { tab.press("z") }
+  expect tab.is_visible("You took back digging Jackal Well. It's Jackal Pool again.")
+  expect tab.texts(well_names).has("Jackal Pool") and tab.texts(well_names).has("Heron Well")
+
+  run_to(tab, 55)
+  tab.press("r")
+  expect works(tab) == "You dug Heron Well."
+}
+
+test "a fill is taken back years later while the world runs, and the panel drops it" {
+  set_time_limit(20m)
+  page = in_year_54()
+  tab = page.tab
+  page.use("Fill", "Echo Spring")
+  run_to(tab, 57)
+  for key in ["r", "1"] { tab.press(key) }
+  expect works(tab) == "You filled Echo Spring."
+  tab.press("z")
+  expect works(tab) == "You dug and filled nothing." and is_pressed(tab, "Walking pace")
+
+  run_to(tab, 60)
+  expect totals(tab).ends_with(" 37") and works(tab) == "You dug and filled nothing."
+}
+
+test "a tap that changes nothing, a card and painted rain don't count as the latest" {
+  set_time_limit(20m)
+  page = in_year_54()
+  (tab, plan) = (page.tab, css(".plan .bars"))
+  page.use("Fill", "Moon Spring")
+  page.use("Dig", "Moon Spring")
+  page.use("Dig", "Leopard Spring")
+  tab.press("o")
+  for _ in 55..70 { tab.press_in(plan, "right") }
+  for _ in 0..10 { tab.press("down") }
+
+  tab.click("Undo")
+  expect tab.is_visible("You took back digging Moon Spring. It's filled again.")
+  expect tab.attribute(plan, "aria-valuetext") == "Year 70: drought"
+    and tab.count(css("aside")) == 1
+  run_to(tab, 55)
+  tab.press("r")
+  expect works(tab) == "You filled Moon Spring."
+}
+
+test "Undo is disabled once a family has drunk what only the digging brought" {
+  set_time_limit(20m)
+  page = in_year_54()
+  tab = page.tab
+  page.use("Dig", "Oryx Pool")
+  run_to(tab, 55)
+  expect not tab.is_disabled("Undo")
+  run_to(tab, 58)
+  tab.press("z")
+  expect tab.is_disabled("Undo") and tab.texts(well_names).has("Oryx Well")
+}
+
+test "on a phone, Undo is reached by touch or by keyboard, and the keys still work after it" {
+  set_time_limit(8m)
+  by_touch = each(true, false)
+  tab = open_blank_tab()
+  if by_touch { tab.add_touch_screen() }
+  tab.resize(320, 640)
+  tab.visit("/")
+  for key in ["d", "u"] { tab.press(key) }
+  expect tab.bounding_box("Undo").width >= 32.0
+  if by_touch {
+    tab.tap("Undo")
+  } else {
+    tab.press_in("Fill", "tab")
+    expect tab.is_focused("Undo")
+    tab.press("enter")
+  }
+
+  expect tab.has_text(messages, "You took back digging ") and tab.is_disabled("Undo")
+  tab.press("l")
+  expect is_pressed(tab, "Look")
+}
+
+// The date is at its widest in a drought, and once its year has three digits.
+test "at any width, Undo is beside the tools and covers nothing, and their words fit" {
+  set_time_limit(20m)
+  tab = open_blank_tab()
+  tab.add_gpu()
+  if each(false, true) { tab.add_touch_screen() }
+  tab.set_frame_rate(5)
+  tab.set_gpu_drawing(false)
+  tab.visit("/")
+  run_to(tab, 104)
+  expect tab.texts(css(".date .weather")) == ["drought"]
+  for width in 320..=1400 by 20 {
+    tab.resize(width, 640)
+    (undo, fill) = (tab.bounding_box("Undo"), tab.bounding_box("Fill"))
+    expect undo.x > fill.x and undo.y <= fill.y and fill.y + fill.height <= undo.y + undo.height
+    expect not tab.overflows_horizontally(css(".actions button, .date, .clock"))
+    boxes =
+      tab.bounding_boxes(css(".actions button, [aria-label=Speed], .date h2, .weather, .bars"))
+    for k, box in boxes {
+      expect box.x >= 0.0 and box.x + box.width <= F64(width) and box.y + box.height <= 640.0
+      expect not boxes[..k].any(other => other.overlaps(box))
+    }
+  }
+}
