@@ -6,6 +6,15 @@ import ./well { Well }
 // tap, apart from this month's drinks, and is none if the ground was bare.
 pub data Alteration { well: Size, untouched: Well? }
 
+// It's of a well that's there. One that was dug in bare ground is the newest.
+pub spec fn Alteration.fits(self, wells: [Well]) -> Bool {
+  @well < wells.size and match @untouched {
+    some(untouched) =>
+      untouched.place == wells[@well].place and untouched.drunk <= wells[@well].drunk
+    none => @well == wells.size - 1
+  }
+}
+
 // All that has been drunk at the place, and that the untouched well has yet to give.
 fn Alteration.owed(self, wells: [Well]) -> Size { wells[@well].drunk - (@untouched?.drunk else 0) }
 
@@ -17,6 +26,15 @@ pub fn Alteration.can_be_undone(self, wells: [Well]) -> Bool {
 // The well as it would be by now. It's none for bare ground.
 pub fn Alteration.well_if_undone(self, wells: [Well]) -> Well? {
   require @can_be_undone(wells)
+
+  // Every mouthful that was drunk there has come out of it.
+  claim match @untouched {
+    some(was) => result is some(well)
+      and (well.place, well.kind, well.is_open) == (was.place, was.kind, was.is_open)
+      and well.drunk == wells[@well].drunk
+      and well.water == was.water - (well.drunk - was.drunk)
+    none => result is none and wells[@well].drunk == 0
+  }
 
   var well = try @untouched
   _ = well.draw(@owed(wells))

@@ -1,6 +1,6 @@
 // Everything that a family meets on its way.
 import random
-import ./climate { Climate }
+import ./climate { Climate, Dryness }
 import ./event { Event, Happening }
 import ./land { Land }
 import ./memory { Memory }
@@ -42,8 +42,22 @@ pub spec fn Country.water_at(self, place: Size) -> Int {
 // All that the wells count as drunk.
 pub spec fn Country.drunk(self) -> Int { @wells.sum(well => well.drunk) }
 
+// The wells are where they were, and none counts less as drunk.
+pub spec fn Country.keeps_the_wells_of(self, before: Country) -> Bool {
+  @wells.size == before.wells.size and every k, was in before.wells {
+    @wells[k].place == was.place and @wells[k].drunk >= was.drunk
+  }
+}
+
 pub spec fn Country.bears_out(self, bead: Memory) -> Bool {
-  @climate.record.get(bead.year) == bead.dryness and any well in @wells { well.place == bead.place }
+  @climate.record.get(bead.year) == bead.dryness
+    and any well in @wells { well.place == bead.place and well.drunk > 0 }
+}
+
+pub fn Country.pass_month(edit self, dryness: Dryness, is_rainy: Bool) {
+  claim @keeps_the_wells_of(old self) and @drunk() == old @drunk()
+
+  for edit well in @wells { well.pass_month(dryness, is_rainy) }
 }
 
 pub fn Country.report(edit self, herd: Int, take what: Happening) {

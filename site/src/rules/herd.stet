@@ -89,6 +89,13 @@ pub fn Herd.step(edit self, edit country: Country) {
     identical(@family.members, old @family.members)
   }
 
+  // So a well that anybody remembers has been drunk from.
+  claim every k, member in @family.members {
+    every bead in member.beads {
+      (old @family).members[k].beads.has(bead) or country.bears_out(bead)
+    }
+  }
+
   // While it waits, it does nothing else, so a family that gathers stays until it's time to drink.
   claim if old @leg is none and old @pause > 0 {
     identical(self, Herd { ..old self, pause: old @pause - 1 })

@@ -96,17 +96,19 @@ fn Population.emptiest_pasture(self, country: Country) -> Size {
 pub fn Population.step(edit self, edit country: Country) {
   spec year = (old country).climate.today().year
   claim @drunk() - old @drunk() == country.drunk() - old country.drunk()
+  claim country.keeps_the_wells_of(old country)
   claim if (old self).remembers_truly(old country) { @remembers_truly(country) }
   claim if old @has_no_stale_findings(year) { @has_no_stale_findings(year) }
 
   for edit herd in @herds {
     // The wells stay where they are, so a bead that was true stays true.
-    invariant country.wells.size == old country.wells.size
-      and every k, was in old country.wells { country.wells[k].place == was.place }
+    invariant country.keeps_the_wells_of(old country)
+    invariant if (old self).remembers_truly(old country) { @remembers_truly(country) }
 
-    invariant if (old self).remembers_truly(old country) { @remembers_truly(old country) }
-
+    spec before = country
     herd.step(edit country)
+    prove country.keeps_the_wells_of(before)
+    prove every bead: Memory { not before.bears_out(bead) or country.bears_out(bead) }
   }
 }
 

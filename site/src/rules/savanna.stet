@@ -23,10 +23,12 @@ pub type Savanna {
 }
   // What the wells count as drunk is just what the elephants, living and dead, have drunk.
   claim @country.drunk() == @population.drunk()
-  // Every bead is of a well that's there, and of a year that has come and was just that dry.
+  // Every bead is of a well that's there and has been drunk from, and of a year that has come and
+  // was just that dry.
   claim @population.remembers_truly(@country)
   // No well stays crossed off past the third new year.
   claim @population.has_no_stale_findings(@country.climate.today().year)
+  claim if @latest is some(latest) { latest.fits(@country.wells) }
   // The past can't be changed.
   claim every method {
     @country.climate.record.size >= old @country.climate.record.size
@@ -95,8 +97,7 @@ fn Savanna.pass_month(edit self) {
     @latest = latest.next_month(@country.wells, dryness, is_rainy)
   }
 
-  for edit well in @country.wells { well.pass_month(dryness, is_rainy) }
-  prove every k, was in old @country.wells { @country.wells[k].place == was.place }
+  @country.pass_month(dryness, is_rainy)
   prove @population.remembers_truly(@country)
   @population.pass_month(edit @country)
   proof population.stays_true(@population, old @population, @country)
@@ -173,12 +174,64 @@ pub fn Savanna.place_to_undo(self) -> Size? {
 // Takes back the latest dig or fill. Time doesn't go back, and nobody is told.
 pub fn Savanna.undo(edit self) {
   require @place_to_undo() is not none
+  spec place = old @place_to_undo()
+
+  // It changes no elephant, and nothing in the country but the well at that place.
+  claim identical(@population, old @population) and @tick == old @tick
+  claim identical(@country, Country { ..old @country, wells: @country.wells })
+  claim @country.wells.size <= old @country.wells.size and every k, was in old @country.wells {
+    was.place == place or (k < @country.wells.size and identical(@country.wells[k], was))
+  }
+
+  claim @place_to_undo() is none
 
   latest = @latest.take() else panic("there's something to undo")
   match latest.well_if_undone(@country.wells) {
     some(well) => @country.wells[latest.well] = well
     none => _ = @country.wells.remove(latest.well)
   }
+}
+
+// Any tap can be taken back before the world moves on, and then all is as it was.
+pub proof fn undoing_at_once_restores_all(before: Savanna, place: Size, is_digging: Bool) {
+  require is_digging or before.country.find_well(place) is not none
+  claim if before.after_tap(place, is_digging) returns some(tapped) {
+    tapped.place_to_undo() == place
+      and if tapped.after_undo() returns some(undone) { undone.differs_only_in_undo(before) }
+  }
+}
+
+// What can be undone has no say in a tick, so the same history then follows.
+pub proof fn undo_has_no_say_in_a_tick(one: Savanna, other: Savanna) {
+  require one.differs_only_in_undo(other)
+  claim if one.after_step() returns some(next) {
+    if other.after_step() returns some(other_next) { next.differs_only_in_undo(other_next) }
+  }
+}
+
+spec fn Savanna.differs_only_in_undo(self, other: Savanna) -> Bool {
+  @tick == other.tick
+    and identical(@country, other.country)
+    and identical(@population, other.population)
+}
+
+// Only the proofs use these three. To a proof, each is none if its call doesn't return.
+fn Savanna.after_tap(self, place: Size, is_digging: Bool) -> Savanna? {
+  var next = self
+  if is_digging { next.dig(place) } else { next.fill_in(place) }
+  next
+}
+
+fn Savanna.after_undo(self) -> Savanna? {
+  var next = self
+  next.undo()
+  next
+}
+
+fn Savanna.after_step(self) -> Savanna? {
+  var next = self
+  next.step()
+  next
 }
 
 pub spec fn Savanna.changes_no_other_well(self, before: Savanna, place: Size) -> Bool {

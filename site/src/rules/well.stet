@@ -22,7 +22,7 @@ pub type Well {
 }
   // All the water that ever came in is still there, was drunk, or was lost to the sun and the sand.
   claim @gathered == @water + @drunk + @lost
-  claim @water <= @kind.capacity
+  claim @water <= @kind.capacity and @drunk >= 0
   claim @is_open or @water == 0
 
 pub fn Well.new(place: Size, kind: Kind) -> Well {
