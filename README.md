@@ -20,11 +20,11 @@ stet prove   # proves the claims
 
 ## The rules
 
-The proofs are about site/src/rules, the reckoning and going back, and cover calls that return. It isn't proved that nothing panics. The page can change the world only by ticking it, planning rain, digging, filling and going back. Beside the proofs, a watcher (rules/watcher.tests) checks the whole world at every tick against books of its own, while a viewer meddles at random and through 130 years on each of four lands.
+The proofs are about site/src/rules, the reckoning and going back, and cover calls that return. It isn't proved that nothing panics. The page can change the world only by ticking it, planning rain, digging, filling, undoing and going back. Beside the proofs, a watcher (rules/watcher.tests) checks the whole world at every tick against books of its own, while a viewer meddles at random and through 130 years on each of four lands.
 
 **Every memory comes from a visit that the elephant really made.**
 
-- Proved: an elephant starts with no beads, has at most six, and each records one of her own drinks. A drink costs her one bead at most, and only if her string was full or the bead was of that well in a like year. In a family's turn, whoever gets water gains a bead of the place where the family stands and of this year, calves too, and nobody else's beads change. Nobody gains one by a birth, a death, a split or a join. Every bead in the world is of a well that exists, and has the true dryness of its year, which can't be changed once it has begun, except by going back to before it.
+- Proved: an elephant starts with no beads, has at most six, and each records one of her own drinks. A drink costs her one bead at most, and only if her string was full or the bead was of that well in a like year. In a family's turn, whoever gets water gains a bead of the place where the family stands and of this year, calves too, and nobody else's beads change. Nobody gains one by a birth, a death, a split or a join. Every bead in the world is of a well that exists and has been drunk from, and has the true dryness of its year, which can't be changed once it has begun, except by going back to before it.
 - Only tested: that a family gets to a place only by walking there, that each family has one turn in a tick and drinks at no other time, and that the years keep time with the clock.
 
 **A memory disappears with its owner.**
@@ -41,7 +41,7 @@ The proofs are about site/src/rules, the reckoning and going back, and cover cal
 
 **Water drunk is subtracted exactly from the well.**
 
-- Proved: a family drinks its thirst or all that's there, whichever is less, from the well where it stands. That well's water and the family's thirst each fall by just that much, and no other well changes. Across the whole world, what the wells count as drunk is what the elephants, living and dead, have drunk. All the water that a well ever gathered, digging included, is still in it, was drunk, or was lost to sun and sand.
+- Proved: a family drinks its thirst or all that's there, whichever is less, from the well where it stands. That well's water and the family's thirst each fall by just that much, and no other well changes. Across the whole world, what the wells count as drunk is what the elephants, living and dead, have drunk. All the water that a well ever gathered, digging included, is still in it, was drunk, or was lost to sun and sand. After an Undo, those are the books of the well as it would have been, with the real drinks.
 - Proved of digging: it brings the well up to half full at once, which is 2,000 mouthfuls, or 2,500 for a reopened spring. A well that holds more keeps what it has, and an open spring or open dug well gains nothing.
 - Only tested: how much the rain brings and the sun takes, that each well gets this once a month, how fast thirst grows, and that no two wells share a place.
 
@@ -99,6 +99,16 @@ Two older rules outrank Undo:
 - **A dig can't be taken back once elephants have drunk water that wouldn't have been there without it.** On bare ground or at a filled well, that's the first mouthful. At a pan or a pool, it's the first drink that it couldn't have given in full. Otherwise water drunk wouldn't be subtracted exactly from any well, and a bead could be of a well that doesn't exist. A fill can always be taken back.
 - **A closed reckoning never changes.** Undo still puts the place right, but a try that has closed goes on listing the dig or fill that it was played with.
 
+**Undo changes no other well, and no elephant.**
+
+- Proved: it changes nothing in the savanna but the well at that one place, and leaves nothing more to take back. Every mouthful that was drunk there stays counted, and every bead is still of a well that exists.
+- Only tested: that the place gets just the rain and sun that it would have had, and just when it becomes too late. The watcher keeps a second set of wells without the tap, and compares them. The try's list, the names, the message, the button and which taps count are only tested too.
+
+**A tap that's taken back before the world moves on gives the same history as no tap at all.**
+
+- Proved: any dig or fill can be taken back at once, and the elephants, wells, roads, rain and chance are then just as they were. What Undo keeps has no say in a tick.
+- Only tested: that the reckoning, the story and the picture are the same too.
+
 ## Where the brief was silent
 
 These are only tested, except where this or an earlier section says that they're proved.
@@ -114,6 +124,6 @@ These are only tested, except where this or an earlier section says that they're
 
 ## The code
 
-It's all in site/src. rules/ is the world, and knows nothing of how it's drawn: start with recall.stet, and then herd.stet. The claims about the whole world are at the top of savanna.stet. reckoning/ counts what a drought did and keeps the tries, and world.stet saves the copies to go back to. scene/ moves the bodies and draws them, with every shape cut from a quad by its shader. story/ puts events into words, and ui/ has the views.
+It's all in site/src. rules/ is the world, and knows nothing of how it's drawn: start with recall.stet, and then herd.stet. The claims about the whole world are at the top of savanna.stet, and alteration.stet keeps what Undo needs. reckoning/ counts what a drought did and keeps the tries, and world.stet saves the copies to go back to. scene/ moves the bodies and draws them, with every shape cut from a quad by its shader. story/ puts events into words, and ui/ has the views.
 
-The page uses Stet's look, icons, dialog, toasts, tooltips and shortcuts, with extra/gestures and the zoom rules and buttons of extra/zoomable, which are placed so that they never cover the story. It leaves out the `Zoomable` view, which enlarges markup, because the canvas is redrawn sharp at each zoom. It leaves out extra/data_table, because a family's card is a few buttons with nothing to sort or filter, and the reckoning and its five tries are mostly sentences in a narrow column. The reckoning isn't a dialog's `Sheet`, which would stop the viewer from digging while it's open, or one of extra/panes, since it has one width and lies over the plain on a phone. Going back doesn't use extra/undo, because it returns to one moment again and again, and keeps the rain. The story isn't told in toasts, because its lines are pressed to find an elephant and have to stay through a pause.
+The page uses Stet's look, icons, dialog, toasts, tooltips and shortcuts, with extra/gestures and the zoom rules and buttons of extra/zoomable, which are placed so that they never cover the story. It leaves out the `Zoomable` view, which enlarges markup, because the canvas is redrawn sharp at each zoom. It leaves out extra/data_table, because a family's card is a few buttons with nothing to sort or filter, and the reckoning and its five tries are mostly sentences in a narrow column. The reckoning isn't a dialog's `Sheet`, which would stop the viewer from digging while it's open, or one of extra/panes, since it has one width and lies over the plain on a phone. Going back doesn't use extra/undo, because it returns to one moment again and again, and keeps the rain. Nor does Undo, because it restores one well as it would be by now, and not a copy of how it was. The story isn't told in toasts, because its lines are pressed to find an elephant and have to stay through a pause.
