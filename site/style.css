@@ -42,7 +42,7 @@ canvas { position: absolute; inset: 0; width: 100%; height: 100%; touch-action: 
 .masthead button { border-color: transparent; color: var(--paper); background: #211812d0; pointer-events: auto; }
 .help { width: min(36rem, 92vw); }
 .help p { color: inherit; }
-.help h2 { font-size: 1.25rem; }
+.help h2 { font-size: 1.25rem; outline: none; }
 
 /* Words on the plain */
 .labels { position: absolute; inset: 0; pointer-events: none; }

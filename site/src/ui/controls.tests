@@ -131,6 +131,15 @@ test "the help opens and closes" {
   expect not tab.is_visible("How they find water")
 }
 
+test "the help opens at its top, though it's taller than the window" {
+  tab = open_blank_tab()
+  tab.resize(320, 640)
+  tab.visit("/")
+  tab.click("Help")
+  expect 0.0 < tab.bounding_box(css(".help h2:first-child")).y < 100.0
+  expect tab.bounding_box("Back to the plain").y > 640.0
+}
+
 test "moving to another land asks first, and leaves the dug wells behind" {
   set_time_limit(8m)
   tab = open_page().tab

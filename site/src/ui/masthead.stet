@@ -56,7 +56,8 @@ view Beads(drynesses: List<Dryness>) {
 
 view Help(on.close) {
   <dialog.Dialog aria-label="Help" class="help" on.close={on.close()}>
-    <h2>"How they find water"</h2>
+    // The focus would otherwise go to the first control, and scroll the help to its foot.
+    <h2 tabindex="-1" autofocus>"How they find water"</h2>
     <p>
       "Every elephant keeps up to six memories, each of a well where she drank and how dry that year was. "
       "Blue beads are wet years, and red ones are droughts. "
