@@ -20,30 +20,42 @@ stet prove   # proves the claims
 
 ## The rules
 
-The proofs are about site/src/rules, the reckoning and going back, and cover calls that return. It isn't proved that nothing panics. The page can change the world only by ticking it, planning rain, digging, filling, undoing and going back. Beside the proofs, a watcher (rules/watcher.tests) checks the whole world at every tick against books of its own, while a viewer meddles at random and through 130 years on each of four lands.
+The proofs are about site/src/rules, the reckoning and going back. They share three gaps:
+
+- Most are about one step, such as a family's turn, a month or a new year. It's only tested that each step is taken once and at the right time, and that no other code gives a drink or changes what a family has crossed off.
+- It's only tested that no two elephants share an id, and no two wells share a place.
+- It isn't proved that nothing panics.
+
+The page can change a land only by ticking it, planning rain, digging, filling, undoing and going back. Beside the proofs, a watcher (rules/watcher.tests) checks the whole world at every tick against books of its own, while a viewer meddles at random and through 130 years on each of four lands.
 
 **Every memory comes from a visit that the elephant really made.**
 
-- Proved: an elephant starts with no beads, has at most six, and each records one of her own drinks. A drink costs her one bead at most, and only if her string was full or the bead was of that well in a like year. In a family's turn, whoever gets water gains a bead of the place where the family stands and of this year, calves too, and nobody else's beads change. Nobody gains one by a birth, a death, a split or a join. Every bead in the world is of a well that exists and has been drunk from, and has the true dryness of its year, which can't be changed once it has begun, except by going back to before it.
-- Only tested: that a family gets to a place only by walking there, that each family has one turn in a tick and drinks at no other time, and that the years keep time with the clock.
+- Proved: an elephant starts with no beads and has at most six. Each records one of her own drinks. Nobody gains one by a birth, a death, a split or a join.
+- Proved: when a family drinks, whoever gets water gains a bead of that well and this year, calves too. Nobody else's beads change. A drinker forgets one bead at most, and only if her string was full or the bead was of that well in a like year.
+- Proved: every bead is of a well that exists and has been drunk from, and has the true dryness of its year. Once a year has begun, only going back to before it can change its rain.
+- Only tested: that a family gets to a place only by walking there.
 
 **A memory disappears with its owner.**
 
-- Proved: a family only ever follows a bead that one of its members holds. Burying a family's dead takes out just those whose time has come, and leaves the others as they were. A split or a join copies and loses nobody.
-- Only tested: whose time has come, that the dead are buried every month, and that no two elephants share an id.
+- Proved: a family only ever follows a bead that one of its members holds. Burying a family's dead takes out just those whose time has come, and leaves the others as they were. When families split or join, no elephant is lost or copied.
+- Only tested: whose time has come.
 
 **A family picks the best matching remembered well within its range, and explores only when none remains.**
 
-- Proved: a family that's about to set out for water first gathers at any where it stands, whatever it remembers or has crossed off, and however the water came. It then has an ordinary drink, if the water is still there. There's one exception, so that nobody is held at a trickle: a family that has just drunk this well dry, and was left thirsty, goes on to choose, even if rain or digging has brought more as it drank. No other family ever sets out for water from a well that has some.
-- Proved: otherwise, a family that's looking for water chooses at each place, and at once when it loses a member. No bead in range is closer to this year's dryness than the chosen one, a tie goes to the elder, and it explores only when every bead is out of range or crossed off, and there's no water where it stands.
-- Proved of crossing off: in its turn, a family crosses off a well only while it stands there and there's no water, and always when it comes to a dry one, sees it dry up as it gathers, or drinks and is left thirsty. Drinking its fill restores that well and no other. A new year restores just the wells that were crossed off three years before, and none stays crossed off longer.
-- Only tested: that the distances are the shortest walks, that the road it takes leads to the chosen well, that her own equal memories go to the nearer well, and that nothing else changes what a family has crossed off.
+A family crosses off a well that has let it down, and a crossed-off well doesn't remain.
+
+- Proved: a family that's looking for water chooses a bead at each place, and at once when it loses a member. Of its beads that are in range and not crossed off, it follows the one closest to this year's dryness, and a tie goes to the elder. It explores only when it has no such bead and there's no water where it stands.
+- Proved: a family that wants water and stands at some gathers there instead, whatever it remembers or has crossed off, and however the water came. Once it has gathered, it drinks, if the water is still there. There's one exception, so that nobody is held at a trickle: a family that has just drunk this well dry, and is still thirsty, goes on to choose, even if rain or digging has since brought more.
+- Not proved: that every elephant who gathers gets that drink. She should, but the last one or two of a family miss it if they join another that has just drunk (REVIEWS.md).
+- Proved: a family crosses off a well when it comes to it dry, sees it dry up as it gathers, or drinks and is left thirsty. It never crosses off one that has water, or one that it isn't standing at. The well is restored at the third new year after, or when the family drinks its fill there.
+- Only tested: how far the range is, that the distances are the shortest walks, that the road taken leads to the chosen well, and that of one elephant's equally good beads, the nearer well is chosen.
 
 **Water drunk is subtracted exactly from the well.**
 
-- Proved: a family drinks its thirst or all that's there, whichever is less, from the well where it stands. That well's water and the family's thirst each fall by just that much, and no other well changes. Across the whole world, what the wells count as drunk is what the elephants, living and dead, have drunk. All the water that a well ever gathered, digging included, is still in it, was drunk, or was lost to sun and sand. After an Undo, those are the books of the well as it would have been, with the real drinks.
-- Proved of digging: it brings the well up to half full at once, which is 2,000 mouthfuls, or 2,500 for a reopened spring. A well that holds more keeps what it has, and an open spring or open dug well gains nothing.
-- Only tested: how much the rain brings and the sun takes, that each well gets this once a month, how fast thirst grows, and that no two wells share a place.
+- Proved: a family drinks its thirst or all that's there, whichever is less, from the well where it stands. That well's water and the family's thirst each fall by just that much, and no other well changes.
+- Proved: what the wells count as drunk is just what the elephants, living and dead, have drunk. All the water that a well ever gathered, digging included, is still in it, was drunk, or was lost to sun and sand. Both still hold after an Undo.
+- Proved: digging brings a well up to half full at once, which is 2,000 mouthfuls, or 2,500 for a reopened spring. A well that holds more keeps what it has, and an open spring or open dug well gains nothing.
+- Only tested: how much the rain brings and the sun takes, and how fast thirst grows.
 
 It's also proved that digging or filling changes no other well and no elephant, and that a month never fails to add water to an open spring or dug well that has room for it. It's only tested that no family acts on the change until it comes to that well or smells it.
 
@@ -69,8 +81,8 @@ Nothing is proved about how roads wear and fade, or about the picture, its marks
 
 **Every elephant is counted once.**
 
-- Proved: began plus newcomers always equals dead plus living. The count starts with every member of the families that it's given, and never has anyone twice. Once counted, nobody is dropped, changes family or dies twice. A closed reckoning never changes.
-- Only tested: that it's given the families as the year begins, that each elephant is put under the right family, that every newcomer and death is noted, and the wells and their leaders. A slow reckoning (reckoning/model.tests) works all that out afterward from a log, and is compared each month while a viewer meddles and goes back.
+- Proved: began plus newcomers always equals dead plus living. The count starts with every member of the families that it's given, and never has anyone twice. Once counted, nobody is dropped or changes family, and a death that's been noted stays as it is. A closed reckoning never changes.
+- Only tested: that it's given all the families, that each elephant is put under the right family, that every newcomer and death is noted, and the wells and their leaders. A slow reckoning (reckoning/model.tests) works all that out afterward from a log, and is compared each month while a viewer meddles and goes back.
 
 **After going back, no bead, water or road remains from the abandoned years.**
 
@@ -82,7 +94,10 @@ Nothing is proved about how roads wear and fade, or about the picture, its marks
 - Proved: a tick does to the savanna just what it would do with no reckoning, story or picture.
 - Only tested: that the speed changes nothing but how many ticks a frame has.
 
-It's also proved, of each new year that they're told of, that the tries begin a reckoning just when a drought comes and none is open, that it closes by the rule above, and that the earlier tries are dropped just when the rains fail in a different year. Going back keeps the latest five, numbered in order, and adds one only if the rains have failed. That they're told of each year at the right tick, and of each going back, is only tested, and so are the panel, its words and the families' names.
+**A reckoning begins and closes in the right years, and the right tries are kept.**
+
+- Proved: a reckoning begins just when a drought year comes and none is open, and closes by the rule above. The earlier tries are dropped just when the rains fail in a different year. Going back keeps the latest five, numbered in order, and adds one only if the rains have failed.
+- Only tested: the wells that each try lists, the panel, its words and the families' names.
 
 ## Taking back a tap
 
@@ -102,11 +117,11 @@ Two older rules outrank Undo:
 **Undo changes no other well, and no elephant.**
 
 - Proved: it changes nothing in the savanna but the well at that one place, and leaves nothing more to take back. Every mouthful that was drunk there stays counted, and every bead is still of a well that exists.
-- Only tested: that the place gets just the rain and sun that it would have had, and just when it becomes too late. The watcher keeps a second set of wells without the tap, and compares them. The try's list, the names, the message, the button and which taps count are only tested too.
+- Only tested: that an Undo after the world has moved on makes the place what it would have been, that a fill can always be taken back, and just when it's too late for a dig. The watcher keeps a second set of wells without the tap, and compares them. The try's list, the names, the message, the button and which taps count are only tested too.
 
 **A tap that's taken back before the world moves on gives the same history as no tap at all.**
 
-- Proved: any dig or fill can be taken back at once, and the elephants, wells, roads, rain and chance are then just as they were. What Undo keeps has no say in a tick.
+- Proved: any dig or fill can be taken back at once, and the elephants, wells, roads, rain and chance are then just as they were. Having a tap to take back changes nothing that the elephants or the wells do.
 - Only tested: that the reckoning, the story and the picture are the same too.
 
 ## Where the brief was silent
