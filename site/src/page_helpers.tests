@@ -10,9 +10,10 @@ pub data Page { tab: BrowserTab, twin: World, camera: Camera }
 const frames_per_second = 5
 const frame_time = 1s / frames_per_second
 
-pub fn open_page(width: Int = 1000, height: Int = 680) -> Page {
+pub fn open_page(width: Int = 1000, height: Int = 680, has_touch_screen: Bool = false) -> Page {
   tab = open_blank_tab()
   tab.add_gpu()
+  if has_touch_screen { tab.add_touch_screen() }
   tab.resize(width, height)
   tab.set_frame_rate(frames_per_second)
   tab.set_gpu_drawing(false)
@@ -70,6 +71,15 @@ pub fn run_to(tab: BrowserTab, year: Int, key: Str = "3") {
 pub fn try_again(tab: BrowserTab) {
   tab.click("Try again")
   tab.click("Go back")
+}
+
+// Paused at the year's start, with the panel closed, since the plain is narrower while it's open.
+pub fn go_to_year_54(tab: BrowserTab) {
+  run_to(tab, 55)
+  tab.press("r")
+  try_again(tab)
+  tab.press("r")
+  wait(1s)
 }
 
 // Began, newcomers, died of thirst, died of age, and living.

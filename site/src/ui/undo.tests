@@ -1,6 +1,6 @@
 import shading { Vec2, vec2 }
 import test_tabs { BrowserTab, css, open_blank_tab, wait }
-import ../page_helpers { Page, is_water, open_page, run_to, totals, try_again }
+import ../page_helpers { Page, go_to_year_54, is_water, open_page, run_to, totals }
 import ../reckoning/helpers { place_of }
 
 with test_tabs
@@ -8,14 +8,9 @@ with test_tabs
 const messages = css(".toasts")
 const well_names = css(".labels .well")
 
-// Paused at the year's start, with the panel closed, since the plain is narrower while it's open.
 fn in_year_54() -> Page {
   page = open_page()
-  run_to(page.tab, 55)
-  page.tab.press("r")
-  try_again(page.tab)
-  page.tab.press("r")
-  wait(1s)
+  go_to_year_54(page.tab)
   page
 }
 

@@ -1,0 +1,49 @@
+// One touch does one thing, and only where that finger is.
+import test_tabs { BoundingBox, BrowserTab, css, wait }
+import ../page_helpers { go_to_year_54, open_page }
+
+with test_tabs
+
+const canvas = css("canvas")
+const name_on_card = css("aside h2")
+
+fn phone_in_year_54() -> BrowserTab {
+  tab = open_page(390, 844, has_touch_screen: true).tab
+  go_to_year_54(tab)
+  tab
+}
+
+fn middle(box: BoundingBox) -> (F64, F64) { (box.x + box.width / 2.0, box.y + box.height / 2.0) }
+
+fn tap_plain(tab: BrowserTab, at: (F64, F64)) {
+  tab.finger_down(canvas, at.0, at.1)
+  tab.finger_up()
+}
+
+fn drag_plain(tab: BrowserTab, from: (F64, F64), to: (F64, F64)) {
+  tab.finger_down(canvas, from.0, from.1)
+  tab.finger_move(canvas, to.0, to.1)
+  tab.finger_up()
+  wait(1s)
+}
+
+test "a tap on a calf opens her own card, whichever of its buttons appears under the finger" {
+  set_time_limit(20m)
+  tab = phone_in_year_54()
+  var calf = (267.0, 240.0)
+  tap_plain(tab, calf)
+  expect tab.texts(name_on_card) == ["Lindiwe, 3"]
+
+  buttons = ["Close", "Follow", css(".member:first-child")].map(button => tab.bounding_box(button))
+  tab.tap("Close")
+  for button in buttons {
+    drag_plain(tab, calf, middle(button))
+    calf = middle(button)
+    tap_plain(tab, calf)
+    wait(1s)
+    expect tab.texts(name_on_card) == ["Lindiwe, 3"]
+    expect tab.attribute("Follow", "aria-pressed") == "false"
+    tab.tap("Close")
+    expect tab.count(css("aside")) == 0
+  }
+}
