@@ -124,6 +124,14 @@ Two older rules outrank Undo:
 - Proved: any dig or fill can be taken back at once, and the elephants, wells, roads, rain and chance are then just as they were. Having a tap to take back changes nothing that the elephants or the wells do.
 - Only tested: that the reckoning, the story and the picture are the same too.
 
+## On a phone
+
+All of this is only tested, in Chromium with an emulated touch screen.
+
+**One touch does one thing, and only where that finger is.**
+
+- A tap on the plain does just what a click there does. It never also presses a card or a message that it has brought up.
+
 ## Where the brief was silent
 
 These are only tested, except where this or an earlier section says that they're proved.

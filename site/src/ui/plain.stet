@@ -74,6 +74,9 @@ pub view Plain() {
       on.pointerup={
         if @pointers.lift(event) { state.tap(state.camera.point_under(event.x, event.y)) }
       }
+      // A browser follows a tap with a click, on whatever is under the finger by then, such as the
+      // card that the tap has opened. This stops that click, which would also have given the focus.
+      on.touchend.prevent={if @screen is some(canvas) { canvas.focus(focus_visible: false) }}
       on.pointerleave={state.stop_pointing()}
       on.pointercancel={@pointers.cancel(event)}
       on.wheel.prevent={state.move_camera(gestures.wheel(event, always_zooms: true))}
