@@ -1,5 +1,6 @@
 import shading { vec2 }
 import ./reckoning/helpers { expect_same_history, figures, latest, place_of, run_to }
+import ./rules/elephant { Elephant }
 import ./rules/well { Well }
 import ./scene/ink { Ink }
 import ./scene/walker { Walker }
@@ -88,6 +89,36 @@ fn next_drink(edit savanna: Savanna, herd: Int) -> Size? {
   }
 
   none
+}
+
+fn elephants_named(world: World, wanted: [Str]) -> List<Elephant> {
+  world.savanna.elephants().filter(she => wanted.has(names.of_elephant(she.id)))
+}
+
+test "the last two of the Ebony family drink at the well where they join the Baobab family" {
+  var world = in_year_54()
+  world.fill_in(place_of(world, "Moon Spring"))
+  well = place_of(world, "Warthog Pan")
+  world.dig(well)
+  world.savanna.plan_drought(55)
+  run_to(edit world, 59)
+  var before = copy world
+  while world.savanna.herds().any(herd => names.of_family(herd.id) == "Ebony family") {
+    before = world
+    world.step()
+  }
+
+  (were, are) = (elephants_named(before, ["Efua", "Oni"]), elephants_named(world, ["Efua", "Oni"]))
+  expect world.savanna.today().year == 59 and are.size == 2
+  expect are.sum(she => she.drunk) - were.sum(she => she.drunk) == 1100
+  expect are.all(she => she.thirst == 0 and she.beads.last()?.place == well)
+  expect well_named(world, "Warthog Well").water == 3670 - 1100
+  expect well_named(world, "Warthog Well").drunk == well_named(before, "Warthog Well").drunk + 1100
+  expect world.journal.lines.last()?.text
+    == "What's left of the Ebony family joins the Baobab family."
+
+  run_to(edit world, 60)
+  expect elephants_named(world, ["Efua", "Oni"]).size == 2
 }
 
 fn expect_same_world(one: World, other: World) {
