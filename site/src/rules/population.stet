@@ -204,12 +204,27 @@ fn Population.take_in_strays(edit self, edit country: Country) {
     }
   }
 
+  // Nobody who has gathered at a well is led away thirsty while it has water.
+  claim every was in old @herds {
+    if was.activity == :gathering and country.water_at(was.place) > 0 {
+      every she in was.family.members { @is_gathering_or_sated(she.id, was.place) }
+    }
+  }
+
   stray = @herds.find_where(herd => is_stray(herd) and @herds.any(host => can_host(host, herd)))
     else return
   host = @herds.find_where(herd => can_host(herd, @herds[stray])) else panic("they have met one")
   country.report(@herds[stray].id, :joined(@herds[host].id))
   @herds[host].family.take_in(copy @herds[stray].family)
   _ = @herds.remove(stray)
+}
+
+spec fn Population.is_gathering_or_sated(self, id: Int, place: Size) -> Bool {
+  any herd in @herds {
+    herd.place == place and any she in herd.family.members {
+      she.id == id and (herd.activity == :gathering or she.thirst == 0)
+    }
+  }
 }
 
 spec fn has_met(strays: Herd, host: Herd) -> Bool {

@@ -25,6 +25,7 @@ type Occasion =
   | died_of_thirst
   | split
   | joined
+  | joined_as_they_gathered
   | strangers
 
 // `wells` is what the wells should be, and `dry_years` has the year in which a family last found a
@@ -84,6 +85,7 @@ fn Watcher.watch(edit self, ticks: Int) {
 
     expect @savanna.country.wells == @wells
     expect @savanna.place_to_undo() == if @untapped is none { none } else { @tapped }
+    @watch_gathering(herds)
     @watch_travel(herds)
     @watch_lives(herds, @savanna.take_events())
   }
@@ -135,6 +137,20 @@ fn Watcher.draw_untapped(edit self, well: Size, drunk: Size) {
   edit wells = @untapped else return
   given = if well < wells.size { wells[well].draw(drunk) } else { 0 }
   if given < drunk { @untapped = none }
+}
+
+// Whatever becomes of her family, an elephant who has gathered at a well stays gathering there
+// until she drinks, dies or sees it dry.
+fn Watcher.watch_gathering(edit self, herds_before: [Herd]) {
+  for before in herds_before {
+    if before.activity != :gathering { continue }
+    for was in before.family.members {
+      (herd, she) = @savanna.find(was.id) else continue
+      if herd.activity == :gathering and herd.place == before.place { continue }
+      expect she.drunk > was.drunk or not @has_water(before.place)
+      if herd.id != before.id and she.drunk > was.drunk { @note(:joined_as_they_gathered) }
+    }
+  }
 }
 
 // ## Which wells remain
