@@ -26,7 +26,7 @@ The proofs are about site/src/rules, the reckoning and going back. They share th
 - It's only tested that no two elephants share an id, and no two wells share a place.
 - It isn't proved that nothing panics.
 
-The page can change a land only by ticking it, planning rain, digging, filling, undoing and going back. Beside the proofs, a watcher (rules/watcher.tests) checks the whole world at every tick against books of its own, while a viewer meddles at random and through 130 years on each of four lands.
+The page can change a land only by ticking it, planning rain, digging, filling, undoing and going back. Beside the proofs, a watcher (rules/watcher.tests) checks the whole world at every tick against books of its own, while a viewer meddles at random and through 130 years on each of five lands.
 
 **Every memory comes from a visit that the elephant really made.**
 
@@ -46,9 +46,15 @@ A family crosses off a well that has let it down, and a crossed-off well doesn't
 
 - Proved: a family that's looking for water chooses a bead at each place, and at once when it loses a member. Of its beads that are in range and not crossed off, it follows the one closest to this year's dryness, and a tie goes to the elder. It explores only when it has no such bead and there's no water where it stands.
 - Proved: a family that wants water and stands at some gathers there instead, whatever it remembers or has crossed off, and however the water came. Once it has gathered, it drinks, if the water is still there. There's one exception, so that nobody is held at a trickle: a family that has just drunk this well dry, and is still thirsty, goes on to choose, even if rain or digging has since brought more.
-- Not proved: that every elephant who gathers gets that drink. She should, but the last one or two of a family miss it if they join another that has just drunk (REVIEWS.md).
 - Proved: a family crosses off a well when it comes to it dry, sees it dry up as it gathers, or drinks and is left thirsty. It never crosses off one that has water, or one that it isn't standing at. The well is restored at the third new year after, or when the family drinks its fill there.
 - Only tested: how far the range is, that the distances are the shortest walks, that the road taken leads to the chosen well, and that of one elephant's equally good beads, the nearer well is chosen.
+
+**An elephant who gathers at water gets her drink before she leaves, if she lives and the water lasts.**
+
+The last one or two of a family still join another that they meet. If they're gathering at water, they first drink at once, or else with their hosts if those are gathering too.
+
+- Proved: a family that has gathered stays until it drinks or finds the well dry. After a join, everyone who was gathering at a well that still has water is gathering there yet, or has no thirst left. Nobody drinks as they join but gathering strays.
+- Only tested: that nothing else, such as a death, a split or a new year, ends a gathering. The watcher follows each elephant from the moment that she gathers.
 
 **Water drunk is subtracted exactly from the well.**
 

@@ -181,6 +181,36 @@ pub fn Herd.step(edit self, edit country: Country) {
   }
 }
 
+// A family that's gathering at water stops waiting and takes its turn, which is to drink.
+pub fn Herd.drink_early(edit self, edit country: Country) {
+  proved require @leg is none
+  spec drinks = old @activity == :gathering and (old country).water_at(old @place) > 0
+  spec today = (old country).climate.today()
+  spec visit = Memory { place: old @place, year: today.year, dryness: today.dryness }
+
+  claim @place == old @place and country.keeps_the_wells_of(old country)
+  claim @family.drunk() - old @family.drunk() == country.drunk() - old country.drunk()
+  claim every place, year in @found_dry {
+    (old @found_dry).get(place) == year or year == today.year
+  }
+
+  claim every k, member in @family.members {
+    every bead in member.beads {
+      (old @family).members[k].beads.has(bead) or country.bears_out(bead)
+    }
+  }
+
+  claim if drinks {
+    has_learned_only(@family, old @family, visit) and (@is_sated() or country.water_at(@place) == 0)
+  } else {
+    identical(self, old self) and identical(country, old country)
+  }
+
+  if @activity != :gathering or not country.has_water(@place) { return }
+  @pause = 0
+  @step(edit country)
+}
+
 fn Herd.walk(edit self, edit country: Country, leg: Leg) {
   country.trails.tread(country.land, leg, @walked)
   @walked += pace

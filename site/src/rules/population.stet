@@ -20,9 +20,10 @@ pub type Population {
   census: Census = Census(),
   drunk_by_the_dead: Int = 0,
 }
-  // Nobody gains a memory or a mouthful by a birth, a death, a split or a join.
-  claim every method except [step] { @drunk() == old @drunk() }
-  claim every method except [step] {
+  // Nobody gains a memory or a mouthful by a birth, a death, a split or a join. Families drink only
+  // in these two methods.
+  claim every method except [step, take_in_strays] { @drunk() == old @drunk() }
+  claim every method except [step, take_in_strays] {
     every id: Int {
       every bead: Memory { @holders(id, bead) <= old @holders(id, bead) }
     }
@@ -133,8 +134,6 @@ pub fn Population.pass_month(edit self, edit country: Country) {
   }
 
   @herds.retain(herd => not herd.family.members.is_empty())
-  @take_in_strays(edit country)
-  @split_the_largest(edit country)
 }
 
 fn bury_the_dead(edit herd: Herd, edit country: Country, edit drunk_by_the_dead: Int) {
@@ -196,8 +195,12 @@ fn Population.add_calf(edit self, edit country: Country, herd: Size) {
 }
 
 // The last few of a family join another that stops where they do, and bring their memories.
-fn Population.take_in_strays(edit self, edit country: Country) {
-  claim every elephant: Elephant { @copies_of(elephant) == old @copies_of(elephant) }
+pub fn Population.take_in_strays(edit self, edit country: Country) {
+  spec year = (old country).climate.today().year
+  claim @drunk() - old @drunk() == country.drunk() - old country.drunk()
+  claim country.keeps_the_wells_of(old country)
+  claim if (old self).remembers_truly(old country) { @remembers_truly(country) }
+  claim if old @has_no_stale_findings(year) { @has_no_stale_findings(year) }
   claim every strays in old @herds {
     every host in old @herds {
       not has_met(strays, host) or @herds.size == old @herds.size - 1
@@ -211,9 +214,36 @@ fn Population.take_in_strays(edit self, edit country: Country) {
     }
   }
 
+  // Nobody else gets a drink by it, or changes at all.
+  claim every was in old @herds {
+    (was.activity == :gathering and was.family.members.size <= 2)
+      or every she in was.family.members { @copies_of(she) > 0 }
+  }
+
   stray = @herds.find_where(herd => is_stray(herd) and @herds.any(host => can_host(host, herd)))
     else return
   host = @herds.find_where(herd => can_host(herd, @herds[stray])) else panic("they have met one")
+
+  // If they've gathered at water, they drink before they go, unless their hosts are about to.
+  if @herds[host].activity != :gathering { @herds[stray].drink_early(edit country) }
+  prove every bead: Memory { not (old country).bears_out(bead) or country.bears_out(bead) }
+  spec watered = self
+  @join(edit country, stray, host)
+  proof if (old self).remembers_truly(old country) { stays_true(self, watered, country) }
+}
+
+fn Population.join(edit self, edit country: Country, stray: Size, host: Size) {
+  proved require stray != host
+  claim every elephant: Elephant { @copies_of(elephant) == old @copies_of(elephant) }
+
+  // The strays do as their hosts do, and everyone else carries on.
+  claim every k, was in old @herds {
+    leads = if k == stray { host } else { k }
+    now = @herds[if leads > stray { leads - 1 } else { leads }]
+    (now.place, now.activity) == ((old @herds)[leads].place, (old @herds)[leads].activity)
+      and every she in was.family.members { now.family.copies_of(she) > 0 }
+  }
+
   country.report(@herds[stray].id, :joined(@herds[host].id))
   @herds[host].family.take_in(copy @herds[stray].family)
   _ = @herds.remove(stray)
@@ -243,7 +273,7 @@ fn can_host(host: Herd, strays: Herd) -> Bool {
 
 // A full family parts where it's grazing. The eldest stays, so those who leave may have no one
 // who remembers a drought.
-fn Population.split_the_largest(edit self, edit country: Country) {
+pub fn Population.split_the_largest(edit self, edit country: Country) {
   claim every elephant: Elephant { @copies_of(elephant) == old @copies_of(elephant) }
 
   if @herds.size >= most_herds { return }

@@ -75,11 +75,14 @@ fn Watcher.watch(edit self, ticks: Int) {
       }
     }
 
+    events = @savanna.take_events()
+    watered = @watch_strays(herds, events)
+
     // The families take their turns in order, which matters when two share a well.
     for herd in copy @savanna.herds() {
       before = herds.first_where(other => other.id == herd.id) else herd
       @watch_choosing(before, herd)
-      @watch_drinking(before, herd)
+      @watch_drinking(before, herd, watered)
       @watch_finding(before, herd)
     }
 
@@ -87,7 +90,7 @@ fn Watcher.watch(edit self, ticks: Int) {
     expect @savanna.place_to_undo() == if @untapped is none { none } else { @tapped }
     @watch_gathering(herds)
     @watch_travel(herds)
-    @watch_lives(herds, @savanna.take_events())
+    @watch_lives(herds, events)
   }
 }
 
@@ -99,20 +102,47 @@ fn ids(herd: Herd) -> List<Int> { herd.family.members.map(member => member.id) }
 
 // Each elephant grows ten mouthfuls thirstier in a month. Nothing else changes her thirst or her
 // beads but a drink, which comes out of the well that she's standing at.
-fn Watcher.watch_drinking(edit self, before: Herd, herd: Herd) {
+fn Watcher.watch_drinking(edit self, before: Herd, herd: Herd, watered: [Int]) {
   for member in reverse herd.family.members {
-    was = @elephants.get(member.id) else Elephant(member.id, member.born)
-    thirst = was.thirst + if @is_new_month() { 10 } else { 0 }
-    if @is_new_month() { expect thirst <= member.endurance(@today().year) }
-    drunk = if has_just_drunk(before, herd) { @draw(herd, thirst) } else { 0 }
-    expect member.thirst == thirst - drunk
-    if drunk == 0 {
-      expect member.beads == was.beads
-    } else {
-      visit = Memory { place: herd.place, year: @today().year, dryness: @today().dryness }
-      expect member.beads.last() == visit and member.beads.size >= was.beads.size
-      expect member.beads.all(bead => bead == visit or was.beads.has(bead))
+    if not watered.has(member.id) { @watch_thirst(member, herd, has_just_drunk(before, herd)) }
+  }
+}
+
+// Strays who were gathering at water drink as they join a family that isn't, and nobody else does.
+// This returns their ids.
+fn Watcher.watch_strays(edit self, herds_before: [Herd], events: [Event]) -> List<Int> {
+  var watered = List<Int>()
+  for event in events {
+    :joined(host) = event.what else continue
+    strays = herds_before.first_where(herd => herd.id == event.herd) else continue
+    if strays.activity != :gathering or not @has_water(strays.place) { continue }
+    if herds_before.any(herd => herd.id == host and herd.activity == :gathering) { continue }
+    for member in reverse @savanna.elephants() {
+      is_newborn = events.any(
+        other => other.herd == strays.id and other.what is :born(calf) and calf == member.id
+      )
+      if ids(strays).has(member.id) or is_newborn {
+        @watch_thirst(member, strays, true)
+        watered.push(member.id)
+      }
     }
+  }
+
+  watered
+}
+
+fn Watcher.watch_thirst(edit self, member: Elephant, herd: Herd, drinks: Bool) {
+  was = @elephants.get(member.id) else Elephant(member.id, member.born)
+  thirst = was.thirst + if @is_new_month() { 10 } else { 0 }
+  if @is_new_month() { expect thirst <= member.endurance(@today().year) }
+  drunk = if drinks { @draw(herd, thirst) } else { 0 }
+  expect member.thirst == thirst - drunk
+  if drunk == 0 {
+    expect member.beads == was.beads
+  } else {
+    visit = Memory { place: herd.place, year: @today().year, dryness: @today().dryness }
+    expect member.beads.last() == visit and member.beads.size >= was.beads.size
+    expect member.beads.all(bead => bead == visit or was.beads.has(bead))
   }
 }
 
@@ -400,7 +430,7 @@ fn Watcher.watch_hard_times(edit self, years: Int) {
 test "every rule holds through good times and hard, in which everything happens at least once" {
   set_time_limit(4m)
   var seen = List<Occasion>()
-  for seed in 1..=4 {
+  for seed in [1, 2, 3, 4, 9] {
     var watcher = Watcher(seed)
     watcher.watch(60 * ticks_per_year)
     watcher.watch_hard_times(70)
