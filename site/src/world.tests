@@ -325,15 +325,80 @@ test "going back leaves nothing to undo of a later tap" {
   expect not can_undo(world)
 }
 
-test "going back brings back an earlier tap, which can be taken back from that moment" {
+test "going back leaves an earlier tap that still stands, which can be taken back from that moment" {
   var world = World(first_seed)
   world.fill_in(place_of(world, "Echo Spring"))
   run_to(edit world, 55)
-  if each(true, false) { world.undo() } else { world.dig(place_of(world, "Heron Pool")) }
+  world.dig(place_of(world, "Heron Pool"))
+  if each(true, false) { world.undo() }
   world.try_again()
   expect not well_named(world, "Echo Spring").is_open
   earlier = copy world.tries.earlier
   world.undo()
   expect well_named(world, "Echo Spring") == well_named(in_year_54(), "Echo Spring")
   expect world.tries.earlier == earlier and not can_undo(world)
+}
+
+fn run_into_54(edit world: World) {
+  run_to(edit world, 54)
+  for _ in 0..100 { world.step() }
+}
+
+test "a spring that was filled as the land opened and taken back in year 54 is open in every try" {
+  var world = World(first_seed)
+  world.fill_in(place_of(world, "Honey Spring"))
+  run_into_54(edit world)
+  world.undo()
+  run_to(edit world, 60)
+  for _ in 0..2 {
+    world.try_again()
+    spring = well_named(world, "Honey Spring")
+    expect spring.is_open and spring.water == 5000 and not can_undo(world)
+    run_to(edit world, 60)
+    expect figures(latest(world)) == (40, 0, 2, 1, 37)
+  }
+}
+
+test "an early fill that's taken back after going back stays so, and the first try keeps its dead" {
+  var world = World(first_seed)
+  world.fill_in(place_of(world, "Honey Spring"))
+  run_to(edit world, 60)
+  expect figures(latest(world)).2 == 14
+  world.try_again()
+  expect not well_named(world, "Honey Spring").is_open and can_undo(world)
+
+  world.undo()
+  run_to(edit world, 60)
+  world.try_again()
+  expect well_named(world, "Honey Spring").is_open and not can_undo(world)
+  expect world.tries.earlier.map(one => figures(one.reckoning).2) == [14, 2]
+}
+
+test "an early dig stays taken back, though another tap has come since" {
+  var world = World(first_seed)
+  world.dig(place_of(world, "Heron Pool"))
+  run_into_54(edit world)
+  world.undo()
+  world.fill_in(place_of(world, "Moon Spring"))
+  run_to(edit world, 60)
+  world.try_again()
+  expect well_named(world, "Heron Pool").water == 3528
+  expect well_named(world, "Moon Spring").is_open and not can_undo(world)
+}
+
+test "going back shows no trace of a tap that was taken back, even for a moment" {
+  var world = World(first_seed), left_alone = World(first_seed)
+  if each(true, false) {
+    world.fill_in(place_of(world, "Honey Spring"))
+  } else {
+    world.dig(world.savanna.country.land.nearest_place(vec2(-450, 350)))
+  }
+
+  world.settle(1)
+  run_to(edit world, 55)
+  world.undo()
+  world.try_again()
+  run_to(edit left_alone, 54)
+  expect_same_history(world.savanna, left_alone.savanna)
+  expect world.ponds == left_alone.ponds
 }

@@ -1,6 +1,6 @@
 import shading { Vec2, vec2 }
 import test_tabs { BrowserTab, css, open_blank_tab, wait }
-import ../page_helpers { Page, go_to_year_54, is_water, open_page, run_to, totals }
+import ../page_helpers { Page, go_to_year_54, is_water, open_page, run_to, totals, try_again }
 import ../reckoning/helpers { place_of }
 
 with test_tabs
@@ -149,6 +149,24 @@ test "Undo is disabled once a family has drunk what only the digging brought" {
   run_to(tab, 58)
   tab.press("z")
   expect tab.is_disabled("Undo") and tab.texts(well_names).has("Oryx Well")
+}
+
+test "Try again leaves an early fill to be taken back, and never brings it back after that" {
+  set_time_limit(20m)
+  page = open_page()
+  tab = page.tab
+  page.use("Fill", "Honey Spring")
+  run_to(tab, 60)
+  tab.press("r")
+  try_again(tab)
+  expect not tab.is_disabled("Undo")
+
+  tab.press("z")
+  run_to(tab, 55)
+  try_again(tab)
+  expect tab.is_disabled("Undo")
+  run_to(tab, 60)
+  expect totals(tab) == "40 0 2 1 37" and tab.texts(css(".earlier dd"))[2] == "14"
 }
 
 test "on a phone, Undo is reached by touch or by keyboard, and the keys still work after it" {
