@@ -1,11 +1,12 @@
 import shading { vec2 }
 import ./reckoning/helpers { expect_same_history, figures, latest, place_of, run_to }
 import ./rules/elephant { Elephant }
-import ./rules/well { Well }
+import ./rules/well { Kind, Well }
 import ./scene/ink { Ink }
 import ./scene/walker { Walker }
 import ./state { first_seed }
 import ./story/account
+import ./tool { Tool }
 
 test "any land opens with families on it, and runs through its first drought" {
   set_time_limit(2m)
@@ -401,4 +402,50 @@ test "going back shows no trace of a tap that was taken back, even for a moment"
   run_to(edit left_alone, 54)
   expect_same_history(world.savanna, left_alone.savanna)
   expect world.ponds == left_alone.ponds
+}
+
+// The viewer may do each of these things, in this order.
+data Round { tap: (Bool, u8)?, sends_drought: Bool, ticks: u16, undoes: Bool, goes_back: Bool }
+
+fn kinds_of(savanna: Savanna) -> List<(Size, Kind, Bool)> {
+  savanna.country.wells.map(well => (well.place, well.kind, well.is_open))
+}
+
+test "the land shows just the taps that still stand, however often the viewer goes back" (
+  rounds: [Round; 8],
+) {
+  set_time_limit(8m)
+  var world = World(first_seed)
+  opening = copy world.savanna
+
+  // Each has its tick, whether it's a dig, and its place.
+  var standing = List<(Int, Bool, Size)>()
+  for round in rounds {
+    if round.tap is some((is_digging, site)) {
+      tool: Tool = if is_digging { :dig } else { :fill }
+      places = tool.sites(world.savanna.country)
+      place = places[Int(site) % places.size]
+      if is_digging { world.dig(place) } else { world.fill_in(place) }
+      standing.push((world.savanna.tick, is_digging, place))
+    }
+
+    if round.sends_drought { world.savanna.plan_drought(world.savanna.today().year + 1) }
+    for _ in 0..ticks_per_year / 2 + Int(round.ticks) % (2 * ticks_per_year) { world.step() }
+    if round.undoes and can_undo(world) {
+      world.undo()
+      _ = standing.pop()
+    }
+
+    if round.goes_back and world.year_to_try_from() is not none {
+      world.try_again()
+      standing.retain(tap => tap.0 < world.savanna.tick)
+    }
+
+    var expected = copy opening
+    for (_, is_digging, place) in standing {
+      if is_digging { expected.dig(place) } else { expected.fill_in(place) }
+    }
+
+    expect kinds_of(world.savanna) == kinds_of(expected)
+  }
 }

@@ -188,7 +188,8 @@ fn pass_month(edit world: World, edit log: Log) {
   expect reckoning.works.map(work => (work.act, work.place)) == log.works_standing(first - 1, last)
 }
 
-// The slow way back is to play the land again from its opening, and stop in time.
+// The slow way back is to play the land again from its opening, and stop in time. A tap from
+// before then that was taken back later is taken back on arriving.
 fn go_back(edit world: World, edit log: Log, opening: Savanna) {
   to = log.latest_span().map(span => max((span.0 - 1) * ticks_per_year, opening.tick))
     else log.went_back_to
@@ -208,6 +209,7 @@ fn go_back(edit world: World, edit log: Log, opening: Savanna) {
     log.step()
   }
 
+  if abandoned.undos.get(log.works.size - 1) is some(undone) and undone >= to { log.undo() }
   world.try_again()
   expect_same_history(world.savanna, log.savanna)
   expect world.savanna.place_to_undo() == log.savanna.place_to_undo()
@@ -224,14 +226,10 @@ type Meddling =
   | undo
   | go_back
 
-test "whatever the viewer does, the reckoning agrees with a slow one, and changes nothing" (
-  seed: u8,
-  meddlings: List<Meddling>,
-) {
-  set_time_limit(8m)
+fn play(seed: Int, meddlings: [Meddling]) {
   var world = World(seed), log = Log { savanna: world.savanna }
   opening = copy world.savanna
-  for meddling in meddlings.first_items(12) + [:wait(39), :go_back, :wait(39)] {
+  for meddling in meddlings {
     country = copy log.savanna.country
     match meddling {
       :wait(months) => for _ in 0..months % 40 { pass_month(edit world, edit log) }
@@ -255,6 +253,38 @@ test "whatever the viewer does, the reckoning agrees with a slow one, and change
       :go_back => go_back(edit world, edit log, opening)
     }
   }
+}
+
+test "whatever the viewer does, the reckoning agrees with a slow one, and changes nothing" (
+  seed: u8,
+  meddlings: List<Meddling>,
+) {
+  set_time_limit(8m)
+  play(seed, meddlings.first_items(12) + [:wait(39), :go_back, :wait(39)])
+}
+
+// The land opens 22 months before year 54, which is where going back leads.
+test "any early tap that's taken back, at any time, is gone after going back, and nothing else is" (
+  seed: u8,
+  is_digging: Bool,
+  site: u8,
+  months: u8,
+  meanwhile: Meddling,
+) {
+  set_time_limit(8m)
+  tap: Meddling = if is_digging { :dig(site) } else { :fill(site) }
+  play(seed, [
+    tap,
+    :wait(20),
+    :wait(months),
+    :undo,
+    meanwhile,
+    :wait(15),
+    :go_back,
+    :undo,
+    :wait(13),
+    :go_back,
+  ])
 }
 
 // The things that have to happen while a reckoning is open, or else a long run has shown little.
