@@ -79,7 +79,7 @@ Nothing is proved about how roads wear and fade, or about the picture, its marks
 
 **Try again** asks first, and the world waits for the answer. It returns the world, paused, to the start of the year before the drought, or to the land's opening if that's later. The story is cleared and any card closes.
 
-- Only the rain isn't put back. The plan becomes the rain that really fell since then, followed by what was planned. Whatever doesn't fit in the thirty years comes into the plan as they pass, unless you send good years.
+- Neither the rain nor a tap that's been taken back is put back. The plan becomes the rain that really fell since then, followed by what was planned. Whatever doesn't fit in the thirty years comes into the plan as they pass, unless you send good years.
 - The panel keeps the latest five earlier tries. Each lists the wells that were dug or filled from the moment that it returns to until its reckoning closed, and is unfinished if it hadn't closed.
 - Until the rains fail again, Try again returns to the same moment and adds no try. If they fail in a different year, the tries are dropped. "Another land" drops everything.
 
@@ -92,7 +92,7 @@ Nothing is proved about how roads wear and fade, or about the picture, its marks
 
 **After going back, no bead, water or road remains from the abandoned years.**
 
-- Proved: the elephants, wells, roads, bones and past rain are just those of a copy that was saved, and the thirty planned years are the rain that fell since, followed by what was planned. The page goes back only after a yes.
+- Proved: the elephants, wells, roads, bones and past rain are just those of a copy that was saved, less any tap that Undo has taken out of it, and the thirty planned years are the rain that fell since, followed by what was planned. The page goes back only after a yes.
 - Only tested: that the copy is of the right moment, and that the same years then follow.
 
 **The same rain, digging and filling give the same history at any speed.**
@@ -113,7 +113,7 @@ Nothing is proved about how roads wear and fade, or about the picture, its marks
 - Time doesn't go back, and the elephants aren't told. A family that has crossed the well off still has, and one that's gathering there may find no water.
 - There's one step. A tap that changes nothing doesn't count, and nor does looking or painting the rain. With nothing to take back, the button is disabled and Z does nothing.
 - The try no longer lists that dig or fill.
-- Try again puts Undo back as it was at that moment, along with the wells. So a tap from before then is there again even if it was taken back later, and can be taken back again.
+- A tap from before the moment that Try again returns to is still there, and Undo is as it was then. But if that tap has since been taken back, its place is as it would have been then without it, and Undo is disabled. The elephants and the roads return as they really were.
 
 Two older rules outrank Undo:
 
@@ -124,6 +124,11 @@ Two older rules outrank Undo:
 
 - Proved: it changes nothing in the savanna but the well at that one place, and leaves nothing more to take back. Every mouthful that was drunk there stays counted, and every bead is still of a well that exists.
 - Only tested: that an Undo after the world has moved on makes the place what it would have been, that a fill can always be taken back, and just when it's too late for a dig. The watcher keeps a second set of wells without the tap, and compares them. The try's list, the names, the message, the button and which taps count are only tested too.
+
+**A tap that's taken back never returns, however often you go back.**
+
+- Proved: after an Undo, neither of the copies that are saved for going back has that tap to take back. Taking it out of a copy does to its savanna just what an Undo does, and a copy that doesn't have it is left alone.
+- Only tested: that a tap is told from any other by its tick, and so that the right copies lose it. Tests draw taps, Undos and goings back, and compare the wells with a list of the taps that still stand, and the whole land with a slow replay.
 
 **A tap that's taken back before the world moves on gives the same history as no tap at all.**
 

@@ -114,9 +114,41 @@ pub fn World.fill_in(edit self, place: Size) {
 
 // Takes back the latest dig or fill. A well in bare ground was the newest, so its pond is the last.
 pub fn World.undo(edit self) {
+  // It's gone from the saved copies too, so going back can't bring it back.
+  claim if @year_start is some(then) { not then.savanna.shares_tap_with(old @savanna) }
+  claim if @before_drought is some(then) { not then.savanna.shares_tap_with(old @savanna) }
+
+  @year_start = @year_start.map(then => without_tap(then, @savanna))
+  @before_drought = @before_drought.map(then => without_tap(then, @savanna))
   @savanna.undo()
   @ponds.truncate(@savanna.country.wells.size)
   @tries.forget_latest_work()
+}
+
+// A saved copy, as it would be if the tap that's now being taken back had been taken back then.
+fn without_tap(saved: Frozen<Snapshot>, now: Savanna) -> Frozen<Snapshot> {
+  claim if saved.savanna.shares_tap_with(now) {
+    identical(result.savanna, undone(saved.savanna)) and identical(result.remains, saved.remains)
+  } else {
+    identical(result, saved)
+  }
+
+  if not saved.savanna.shares_tap_with(now) { return saved }
+  var savanna = saved.savanna, ponds = saved.ponds
+  place = savanna.place_to_undo() else panic("it has the tap")
+  savanna.undo()
+  ponds.truncate(savanna.country.wells.size)
+  if savanna.country.find_well(place) is some(k) and edit ponds.get(k) is some(pond) {
+    pond.follow(savanna.country.wells[k], 1)
+  }
+
+  Frozen.of(Snapshot { ..saved, savanna, ponds })
+}
+
+spec fn undone(savanna: Savanna) -> Savanna {
+  var next = savanna
+  next.undo()
+  next
 }
 
 // The year that trying again would return to. It's none until a drought has come.

@@ -396,6 +396,7 @@ test "going back shows no trace of a tap that was taken back, even for a moment"
   }
 
   world.settle(1)
+  left_alone.settle(1)
   run_to(edit world, 55)
   world.undo()
   world.try_again()

@@ -3,8 +3,9 @@ import ./climate { Dryness }
 import ./well { Well }
 
 // `well` is an index into the country's wells. `untouched` is that well as it would be without the
-// tap, apart from this month's drinks, and is none if the ground was bare.
-pub data Alteration { well: Size, untouched: Well? }
+// tap, apart from this month's drinks, and is none if the ground was bare. `tick` is when the tap
+// was made.
+pub data Alteration { well: Size, untouched: Well?, tick: Size }
 
 // It's of a well that's there. One that was dug in bare ground is the newest.
 pub spec fn Alteration.fits(self, wells: [Well]) -> Bool {
@@ -46,5 +47,5 @@ pub fn Alteration.next_month(self, wells: [Well], dryness: Dryness, is_rainy: Bo
   if not @can_be_undone(wells) { return none }
   var untouched = @well_if_undone(wells)
   if edit untouched is some(well) { well.pass_month(dryness, is_rainy) }
-  Alteration { well: @well, untouched }
+  Alteration { ..self, untouched }
 }

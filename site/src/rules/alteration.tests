@@ -1,7 +1,7 @@
 // A pan that held 900 mouthfuls is dug, and this much is drunk from it.
 fn dug_pan(drunk: Size) -> (Alteration, List<Well>) {
   var well = Well(7, :pan)
-  alteration = Alteration { well: 0, untouched: well }
+  alteration = Alteration { well: 0, untouched: well, tick: 0 }
   well.dig()
   _ = well.draw(drunk)
   (alteration, [well])
@@ -21,7 +21,7 @@ test "one mouthful more than would have been there makes a dig stand, whatever r
 
 test "a well in bare ground stands from its first mouthful" {
   var wells = [Well(7, :dug)]
-  alteration = Alteration { well: 0, untouched: none }
+  alteration = Alteration { well: 0, untouched: none, tick: 0 }
   expect alteration.can_be_undone(wells) and alteration.well_if_undone(wells) is none
   _ = wells[0].draw(1)
   expect not alteration.can_be_undone(wells)

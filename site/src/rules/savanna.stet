@@ -151,10 +151,10 @@ pub fn Savanna.dig(edit self, place: Size) {
   }
 
   if @country.find_well(place) is some(well) {
-    @latest = Alteration { well, untouched: @country.wells[well] }
+    @latest = Alteration { well, untouched: @country.wells[well], tick: @tick }
     @country.wells[well].dig()
   } else {
-    @latest = Alteration { well: @country.wells.size, untouched: none }
+    @latest = Alteration { well: @country.wells.size, untouched: none, tick: @tick }
     @country.wells.push(Well(place, :dug))
   }
 }
@@ -165,7 +165,7 @@ pub fn Savanna.fill_in(edit self, place: Size) {
   claim if @country.find_well(place) is some(k) { not @country.wells[k].is_open }
 
   well = @country.find_well(place) else return
-  @latest = Alteration { well, untouched: @country.wells[well] }
+  @latest = Alteration { well, untouched: @country.wells[well], tick: @tick }
   @country.wells[well].fill_in()
 }
 
@@ -173,6 +173,12 @@ pub fn Savanna.fill_in(edit self, place: Size) {
 pub fn Savanna.place_to_undo(self) -> Size? {
   latest = try @latest
   if latest.can_be_undone(@country.wells) { @country.wells[latest.well].place } else { none }
+}
+
+// Whether this is an earlier copy of `later`, and the tap that `later` can take back is in it too.
+// A copy is saved before any tap of its own tick, so the tick tells its latest from any since.
+pub fn Savanna.shares_tap_with(self, later: Savanna) -> Bool {
+  @place_to_undo() is not none and @latest?.tick == later.latest?.tick
 }
 
 // Takes back the latest dig or fill. Time doesn't go back, and nobody is told.

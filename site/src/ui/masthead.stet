@@ -71,7 +71,7 @@ view Help(on.close) {
     <h2>"Take back a wrong tap"</h2>
     <p>
       "The Undo button beside the tools, or Z, takes back your latest dig or fill. "
-      "Time doesn't go back, and the elephants aren't told. "
+      "Time doesn't go back, the elephants aren't told, and Try again won't bring the tap back. "
       "It's too late once they've drunk water that only your digging brought, and a reckoning that has closed stays as it is."
     </p>
     <h2>"Reckon up a drought"</h2>
