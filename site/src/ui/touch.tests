@@ -87,3 +87,40 @@ test "wherever it lands and whatever it brings up, a tap does just what a click 
     }
   }
 }
+
+const chart = css(".plan .bars")
+
+// The height of each planned year's bar.
+fn rain(tab: BrowserTab) -> List<F64> {
+  tab.bounding_boxes(css(".plan .bar > div")).map(bar => bar.height)
+}
+
+// A point near the foot of a bar. `ahead` is 0 for next year.
+fn foot_of(box: BoundingBox, ahead: Int) -> (F64, F64) {
+  (box.width * (F64(ahead) + 0.5) / 30.0, box.height * 0.9)
+}
+
+// The years that have changed since `before`, each of which is now a drought.
+fn dried_years(tab: BrowserTab, before: [F64]) -> List<Int> {
+  (now, full) = (rain(tab), tab.bounding_box(chart).height)
+  changed = List.filled_by(30, k => k).filter(k => now[k] != before[k])
+  expect changed.all(k => now[k] < full * 0.25)
+  changed.map(k => 55 + k)
+}
+
+test "a second finger on the chart paints nothing, and one finger paints all that it passes" {
+  set_time_limit(20m)
+  tab = phone_in_year_54()
+  (box, before) = (tab.bounding_box(chart), rain(tab))
+  [at_63, at_70, at_77] = [63, 70, 77].map(year => foot_of(box, year - 55)) else panic("three")
+  tab.finger_down(chart, at_63.0, at_63.1)
+  tab.finger_down(chart, at_77.0, at_77.1, finger: 2)
+  tab.finger_move(chart, at_70.0, at_70.1, finger: 2)
+  for finger in each([1, 2], [2, 1]) { tab.finger_up(finger: finger) }
+  expect dried_years(tab, before) == [63]
+
+  tab.finger_down(chart, at_63.0, at_63.1)
+  tab.finger_move(chart, at_77.0, at_77.1)
+  tab.finger_up()
+  expect dried_years(tab, before) == List.filled_by(15, k => 63 + k)
+}
