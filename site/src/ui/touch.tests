@@ -1,5 +1,6 @@
 // One touch does one thing, and only where that finger is.
-import test_tabs { BoundingBox, BrowserTab, css, wait }
+import random
+import test_tabs { BoundingBox, BrowserTab, css, open_blank_tab, wait }
 import ../page_helpers { go_to_year_54, open_page }
 
 with test_tabs
@@ -123,4 +124,54 @@ test "a second finger on the chart paints nothing, and one finger paints all tha
   tab.finger_move(chart, at_77.0, at_77.1)
   tab.finger_up()
   expect dried_years(tab, before) == List.filled_by(15, k => 63 + k)
+}
+
+test "however fingers and a mouse come and go, only the first one down paints, and where it goes" {
+  set_time_limit(20m)
+  tab = open_blank_tab()
+  tab.add_touch_screen()
+  tab.resize(390, 844)
+  tab.visit("/")
+  box = tab.bounding_box(chart)
+
+  // `fingers` has the year that each finger is on, while it's down.
+  var rng = random.new(1), fingers = Map<Int, Int>(), painter: Int? = none, before = rain(tab)
+  for _ in 0..120 {
+    (finger, to, depth) = (1 + rng.below(3), rng.below(30), 0.1 + rng.float() * 0.8)
+    (x, y, from) = (foot_of(box, to).0, box.height * depth, copy fingers.get(finger))
+    var paints = false
+    match rng.below(12) {
+      0 => tab.point_at(chart, x, y)
+      1 if not fingers.is_empty() => {
+        tab.cancel_touch()
+        fingers.clear()
+        painter = none
+      }
+      2..=6 if from is not none => {
+        tab.finger_up(finger: finger)
+        _ = fingers.swap_remove(finger)
+        if painter == finger { painter = none }
+      }
+      else => {
+        if from is none {
+          tab.finger_down(chart, x, y, finger: finger)
+          painter = painter else finger
+        } else {
+          tab.finger_move(chart, x, y, finger: finger)
+        }
+
+        fingers[finger] = to
+        paints = painter == finger
+      }
+    }
+
+    after = rain(tab)
+    if paints { expect after[to].is_near(box.height - y, 1.5) }
+    for k in 0..30 {
+      is_passed = paints and min(from else to, to) <= k <= max(from else to, to)
+      expect is_passed or after[k] == before[k]
+    }
+
+    before = after
+  }
 }
