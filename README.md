@@ -142,6 +142,7 @@ All of this is only tested, in Chromium with an emulated touch screen.
 **One touch does one thing, and only where that finger is.**
 
 - A tap on the plain does just what a click there does. It never also presses a card or a message that it has brought up.
+- One finger paints the rain at a time. One that comes down on the chart while another is painting does nothing until it's lifted, even if the other lifts first.
 
 ## Where the brief was silent
 

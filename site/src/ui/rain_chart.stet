@@ -29,19 +29,23 @@ view Past() {
   </div>
 }
 
+// The one pointer that's painting, and the year and the dryness where it last was.
+data Brush { pointer: Int, at: (Int, Dryness) }
+
 view Plan() {
-  // The year and the dryness where the brush last was, while it's down.
-  var brush: (Int, Dryness)? = none
+  var brush: Brush? = none
   var cursor = 0
+
+  fn is_painting(event: PointerEvent) -> Bool { @brush?.pointer == event.id }
 
   fn paint(event: PointerEvent) {
     ahead = (event.x / event.width * years_planned).floor().to_int_clamped(0, years_planned - 1)
     dryness = (event.y / event.height * 100.0).round().to_int_clamped(0, 100)
-    for (k, between) in stroke(@brush else (ahead, dryness), (ahead, dryness)) {
+    for (k, between) in stroke(@brush?.at else (ahead, dryness), (ahead, dryness)) {
       state.plan_year(k, between)
     }
 
-    (@brush, @cursor) = ((ahead, dryness), ahead)
+    (@brush, @cursor) = (Brush { pointer: event.id, at: (ahead, dryness) }, ahead)
   }
 
   fn nudge(change: Int) {
@@ -56,10 +60,10 @@ view Plan() {
     aria-orientation="vertical"
     aria-valuenow={100 - @plan[@cursor]}
     aria-valuetext="Year {@record.size + @cursor}: {weather(@plan[@cursor]).label}"
-    on.pointerdown={if event.button == 0 { paint(event) }}
-    on.pointermove={if @brush is not none { paint(event) }}
-    on.pointerup={@brush = none}
-    on.pointercancel={@brush = none}
+    on.pointerdown={if event.button == 0 and @brush is none { paint(event) }}
+    on.pointermove={if is_painting(event) { paint(event) }}
+    on.pointerup={if is_painting(event) { @brush = none }}
+    on.pointercancel={if is_painting(event) { @brush = none }}
     on.keydown.left={@cursor = max(@cursor - 1, 0)}
     on.keydown.right={@cursor = min(@cursor + 1, years_planned - 1)}
     on.keydown.up={nudge(-10)}
