@@ -1,0 +1,64 @@
+// The card can be read in any window from 568 by 320 up.
+import test_tabs { BoundingBox, BrowserTab, css, open_blank_tab }
+
+with test_tabs
+
+const card = css("aside")
+
+fn is_within(inner: BoundingBox, outer: BoundingBox) -> Bool {
+  inner.x >= outer.x
+    and inner.y >= outer.y
+    and inner.x + inner.width <= outer.x + outer.width
+    and inner.y + inner.height <= outer.y + outer.height + 0.5
+}
+
+// The part of the card that "More below" doesn't hide.
+fn readable_part(tab: BrowserTab) -> BoundingBox {
+  box = tab.bounding_box(card)
+  BoundingBox { ..box, height: tab.bounding_box(css("aside .more-below")).y - box.y }
+}
+
+// Her name, Follow, Close and her first three memories.
+fn expect_top_shown(tab: BrowserTab, width: Int, height: Int) {
+  window = BoundingBox { x: 0.0, y: 0.0, width: F64(width), height: F64(height) }
+  readable = readable_part(tab)
+  parts = tab.bounding_boxes(css("aside header > *, .memories li:nth-child(-n+3)"))
+  expect parts.size == 6 and is_within(tab.bounding_box(card), window)
+  expect (width, height, parts.count(part => is_within(part, readable))) == (width, height, 6)
+}
+
+// Wherever a control shares the card's place, the card is on top, or else `point_at` fails.
+fn expect_uncovered(tab: BrowserTab) {
+  box = tab.bounding_box(card)
+  for other in tab.bounding_boxes(css("button:not(aside *), .bars, .reckoning, .toast")) {
+    if not other.overlaps(box) { continue }
+    x = (max(other.x, box.x) + min(other.x + other.width, box.x + box.width)) / 2.0
+    y = (max(other.y, box.y) + min(other.y + other.height, box.y + box.height)) / 2.0
+    tab.point_at(card, x - box.x, y - box.y)
+  }
+}
+
+test "on a phone held sideways, the oldest's card can be read, pressed and scrolled to its end" {
+  set_time_limit(8m)
+  (width, height) = each((568, 320), (667, 375), (844, 390))
+  tab = open_blank_tab()
+  tab.add_touch_screen()
+  tab.resize(width, height)
+  tab.visit("/")
+  tab.tap("Find the oldest")
+  expect tab.texts(css("aside h2")) == ["Bahati, 62"]
+  expect tab.texts(css(".memories small"))[..3]
+    == ["year 3, lean", "year 6, dry", "year 10, drought"]
+  expect_top_shown(tab, width, height)
+  tab.tap("Follow")
+  expect tab.attribute("Follow", "aria-pressed") == "true"
+
+  tab.scroll_by(card, 0.0, 1000.0)
+  last = css(".member:last-child")
+  expect tab.has_text(last, "Isoke") and is_within(tab.bounding_box(last), readable_part(tab))
+  expect_uncovered(tab)
+
+  tab.scroll_by(card, 0.0, -1000.0)
+  tab.tap("Close")
+  expect tab.count(card) == 0
+}
