@@ -62,3 +62,41 @@ test "on a phone held sideways, the oldest's card can be read, pressed and scrol
   tab.tap("Close")
   expect tab.count(card) == 0
 }
+
+// The sizes are on both sides of each of the style sheet's limits.
+test "in any window, the card opens whole at its top, and no control or message covers it" {
+  set_time_limit(20m)
+  (has_touch_screen, has_reckoning) =
+    each((true, false), (true, true), (false, false), (false, true))
+  tab = open_blank_tab()
+  if has_touch_screen { tab.add_touch_screen() }
+  tab.visit("/")
+  if has_reckoning { tab.press("r") }
+  for key in ["d", "u", "z", "o"] { tab.press(key) }
+  for height in [320, 375, 430, 480, 481, 600, 601, 900] {
+    for width in [568, 667, 820, 821, 1200] {
+      tab.resize(width, height)
+      expect tab.is_visible(css(".toast")) and not tab.overflows_horizontally(card)
+      expect_top_shown(tab, width, height)
+      expect_uncovered(tab)
+
+      // Where there's room, it keeps off the controls.
+      if height > 480 {
+        box = tab.bounding_box(card)
+        controls = tab.bounding_boxes(css(".masthead button, .zoomable-buttons, main > footer"))
+        expect (width, height, controls.any(other => other.overlaps(box))) == (width, height, false)
+      }
+    }
+  }
+}
+
+test "another elephant's card opens at its top, though the last was scrolled to its end" {
+  tab = open_blank_tab()
+  tab.resize(667, 375)
+  tab.visit("/")
+  tab.click("Find the oldest")
+  tab.scroll_by(card, 0.0, 1000.0)
+  tab.click(css(".member", showing: "Desta"))
+  expect tab.texts(css("aside h2")) == ["Desta, 13"]
+  expect_top_shown(tab, 667, 375)
+}
