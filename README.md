@@ -137,12 +137,18 @@ Two older rules outrank Undo:
 
 ## On a phone
 
-All of this is only tested, in Chromium with an emulated touch screen.
+All of this is only tested, in Chromium with an emulated touch screen. It hasn't been tried on a real phone.
 
 **One touch does one thing, and only where that finger is.**
 
 - A tap on the plain does just what a click there does. It never also presses a card or a message that it has brought up.
 - One finger paints the rain at a time. One that comes down on the chart while another is painting does nothing until it's lifted, even if the other lifts first.
+
+**In any window from 568 by 320 up, an elephant's card can be read.**
+
+- It opens with her name, Follow, Close and her first three memories whole, and scrolls to the rest. Choosing another elephant scrolls it back to its top.
+- No control or message covers it. While it's open, only the newest message shows, in the title's row.
+- It keeps off the zoom buttons and the controls if there's room, and otherwise lies over them until it's closed. In a short, narrow window, it and the reckoning stand side by side.
 
 ## Where the brief was silent
 

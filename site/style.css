@@ -31,6 +31,11 @@ canvas { position: absolute; inset: 0; width: 100%; height: 100%; touch-action: 
 .tool-dig, .tool-fill { cursor: crosshair; }
 .toasts { --toasts-inset: 0.8rem 0 auto 0; margin-inline: auto; }
 
+/* Nothing can lie over a message, so while a card is open only the newest shows, in the title's row. */
+main:has(aside) .toasts { --toasts-inset: 0.25rem 0 auto 0; padding-block: 0; }
+main:has(aside) .toast { padding-block: 0.2rem; font-size: 0.8rem; line-height: 1.2; }
+main:has(aside) .toast:not(:first-child) { display: none; }
+
 /* The title */
 .masthead {
   grid-area: 1 / 1 / 2 / -1; z-index: 1; display: flex; gap: 0.4rem; align-items: start; margin-bottom: -1.5rem; padding: 0.7rem 1rem 2rem;
@@ -69,10 +74,12 @@ canvas { position: absolute; inset: 0; width: 100%; height: 100%; touch-action: 
 .story .bead { margin-right: 0.45em; }
 @keyframes appear { from { opacity: 0; } }
 
-/* The chosen elephant */
+/* The chosen elephant. Her card stops above the zoom buttons, unless it then couldn't show her name
+   and three memories, when it lies over whatever is below. */
 aside {
-  grid-area: 2 / 1; z-index: 2; place-self: start end; width: 20rem; max-height: calc(100% - 0.8rem); margin-inline: 0.8rem; overflow: auto;
-  scroll-padding-bottom: 1.5rem; padding: 0.7rem 0.9rem 0; border-radius: 0.7rem; font-size: 0.85rem; color: var(--paper); background: var(--ink);
+  --least-height: 8.75rem; --most-height: calc(100% - 4rem);
+  grid-area: 2 / 1; z-index: 4; place-self: start end; width: 20rem; max-height: max(var(--most-height), var(--least-height)); margin-inline: 0.8rem; overflow: auto;
+  scroll-padding-bottom: 1.5rem; padding: 0.7rem 0.9rem 0; border-radius: 0.7rem; font-size: 0.85rem; color: var(--paper); background: var(--ink); box-shadow: 0 0 0 1px #45331f;
 }
 aside.left { justify-self: start; }
 aside header { display: flex; gap: 0.2rem; align-items: center; }
@@ -157,13 +164,28 @@ main > footer { grid-area: 3 / 1 / 4 / -1; display: grid; grid-template-columns:
   .story button:nth-last-child(3) { display: none; }
   .panels { grid-area: 2 / 1; z-index: 4; display: flex; flex-direction: column; gap: 0.4rem; padding: 0 0.5rem 0.5rem; pointer-events: none; }
   aside, .reckoning { align-self: stretch; width: auto; margin: 0; pointer-events: auto; }
-  aside { flex: none; max-height: 40%; }
+  aside { --most-height: 40%; flex: none; }
   .masthead { padding-inline: 0.6rem; }
   .masthead hgroup { align-self: center; }
   .masthead h1 { font-size: 1.05rem; line-height: 1.05; }
   .masthead p { display: none; }
   main > footer button { padding-inline: 0.4rem; font-size: 0.8rem; }
   .actions button:not(.undo) svg { display: none; }
+}
+
+/* In a short window, the card is wide enough that no memory takes two lines. */
+@media (min-width: 568px) and (max-height: 600px) {
+  aside { width: 24rem; }
+}
+
+/* In a short and narrow one, it stands beside the plain or the reckoning. */
+@media (min-width: 568px) and (max-width: 820px) and (max-height: 600px) {
+  .panels { flex-direction: row; justify-content: end; }
+  aside, .reckoning { align-self: start; }
+  aside { --most-height: calc(100% - 3.5rem); flex: 0 1 auto; }
+  aside.left { margin-right: auto; }
+  aside:has(+ .reckoning) { --most-height: 100%; }
+  .reckoning { flex: 1 0 18rem; max-height: 100%; }
 }
 
 /* A phone on its side has too little room above the controls. */

@@ -87,9 +87,15 @@ pub view Card() {
     if @side_she_is_near != 0 { @is_on_the_left = @side_she_is_near > 0 }
   }
 
+  // Each elephant's card opens at her name, wherever the last one was scrolled to.
+  task open_at_top {
+    restart on state.focus.chosen
+    Window.scroll("card", 0, 0)
+  }
+
   shown = @portrait else return
 
-  <aside aria-label="The chosen elephant" class.left={@is_on_the_left}>
+  <aside id="card" aria-label="The chosen elephant" class.left={@is_on_the_left}>
     <header>
       <h2>{shown.name}</h2>
       <button

@@ -63,7 +63,7 @@ test "on a phone held sideways, the oldest's card can be read, pressed and scrol
   expect tab.count(card) == 0
 }
 
-// The sizes are on both sides of each of the style sheet's limits.
+// The sizes are on both sides of the style sheet's limits.
 test "in any window, the card opens whole at its top, and no control or message covers it" {
   set_time_limit(20m)
   (has_touch_screen, has_reckoning) =
