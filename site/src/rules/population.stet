@@ -118,7 +118,6 @@ pub fn Population.pass_month(edit self, edit country: Country) {
   claim if old @has_no_stale_findings(year) { @has_no_stale_findings(year) }
 
   for k in 0..@herds.size {
-    invariant if old @has_no_stale_findings(year) { @has_no_stale_findings(year) }
     invariant @drunk() == old @drunk()
     invariant every id: Int {
       every bead: Memory { @holders(id, bead) <= old @holders(id, bead) }
