@@ -30,7 +30,7 @@ The page can change a land only by ticking it, planning rain, digging, filling, 
 
 **Every memory comes from a visit that the elephant really made.**
 
-- Proved: an elephant starts with no beads and has at most six. Each records one of her own drinks. Nobody gains one by a birth, a death, a split or a join.
+- Proved: an elephant starts with no beads and has at most six. Each records one of her own drinks. Nobody gains one by a birth, a death, a split or a join, though strays may have an ordinary drink just before they join.
 - Proved: when a family drinks, whoever gets water gains a bead of that well and this year, calves too. Nobody else's beads change. A drinker forgets one bead at most, and only if her string was full or the bead was of that well in a like year.
 - Proved: every bead is of a well that exists and has been drunk from, and has the true dryness of its year. Once a year has begun, only going back to before it can change its rain.
 - Only tested: that a family gets to a place only by walking there.
@@ -53,7 +53,7 @@ A family crosses off a well that has let it down, and a crossed-off well doesn't
 
 The last one or two of a family still join another that they meet. If they're gathering at water, they first drink at once, or else with their hosts if those are gathering too.
 
-- Proved: a family that has gathered stays until it drinks or finds the well dry. After a join, everyone who was gathering at a well that still has water is gathering there yet, or has no thirst left. Nobody drinks as they join but gathering strays.
+- Proved: a family that has gathered stays until it drinks or finds the well dry. After a join, everyone who was gathering at a well that still has water is gathering there yet, or has no thirst left. Only the last one or two of a family, and only if they were gathering, drink before a join.
 - Only tested: that nothing else, such as a death, a split or a new year, ends a gathering. The watcher follows each elephant from the moment that she gathers.
 
 **Water drunk is subtracted exactly from the well.**
@@ -79,7 +79,7 @@ Nothing is proved about how roads wear and fade, or about the picture, its marks
 
 **Try again** asks first, and the world waits for the answer. It returns the world, paused, to the start of the year before the drought, or to the land's opening if that's later. The story is cleared and any card closes.
 
-- Neither the rain nor a tap that's been taken back is put back. The plan becomes the rain that really fell since then, followed by what was planned. Whatever doesn't fit in the thirty years comes into the plan as they pass, unless you send good years.
+- All else is put back, except for the rain and a tap that's been taken back. The plan becomes the rain that really fell since then, followed by what was planned. Whatever doesn't fit in the thirty years comes into the plan as they pass, unless you send good years.
 - The panel keeps the latest five earlier tries. Each lists the wells that were dug or filled from the moment that it returns to until its reckoning closed, and is unfinished if it hadn't closed.
 - Until the rains fail again, Try again returns to the same moment and adds no try. If they fail in a different year, the tries are dropped. "Another land" drops everything.
 

@@ -42,6 +42,10 @@ spec fn Population.copies_of(self, elephant: Elephant) -> Int {
   @herds.sum(herd => herd.family.copies_of(elephant))
 }
 
+spec fn Population.count_with(self, id: Int) -> Int {
+  @herds.sum(herd => herd.family.members.count(member => member.id == id))
+}
+
 pub spec fn Population.remembers_truly(self, country: Country) -> Bool {
   every herd in @herds {
     every member in herd.family.members {
@@ -206,6 +210,9 @@ pub fn Population.take_in_strays(edit self, edit country: Country) {
     }
   }
 
+  // A drink changes an elephant, so here she's known by her id. Nobody is lost or copied.
+  claim every id: Int { @count_with(id) == old @count_with(id) }
+
   // Nobody who has gathered at a well is led away thirsty while it has water.
   claim every was in old @herds {
     if was.activity == :gathering and country.water_at(was.place) > 0 {
@@ -233,6 +240,7 @@ pub fn Population.take_in_strays(edit self, edit country: Country) {
 
 fn Population.join(edit self, edit country: Country, stray: Size, host: Size) {
   proved require stray != host
+  claim every id: Int { @count_with(id) == old @count_with(id) }
   claim every elephant: Elephant { @copies_of(elephant) == old @copies_of(elephant) }
 
   // The strays do as their hosts do, and everyone else carries on.
