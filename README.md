@@ -51,7 +51,7 @@ A family crosses off a well that has let it down, and a crossed-off well doesn't
 
 **An elephant who gathers at water gets her drink before she leaves, if she lives and the water lasts.**
 
-The last one or two of a family still join another that they meet. If they're gathering at water, they first drink at once, or else with their hosts if those are gathering too.
+The last one or two of a family still join another that they meet. If they're gathering at water, they first drink at once, or else with their hosts if those are gathering too. Strays who join a gathering family drink with it, even if they've just drunk.
 
 - Proved: a family that has gathered stays until it drinks or finds the well dry. After a join, everyone who was gathering at a well that still has water is gathering there yet, or has no thirst left. Only the last one or two of a family, and only if they were gathering, drink before a join.
 - Only tested: that nothing else, such as a death, a split or a new year, ends a gathering. The watcher follows each elephant from the moment that she gathers.
@@ -80,8 +80,8 @@ Nothing is proved about how roads wear and fade, or about the picture, its marks
 **Try again** asks first, and the world waits for the answer. It returns the world, paused, to the start of the year before the drought, or to the land's opening if that's later. The story is cleared and any card closes.
 
 - All else is put back, except for the rain and a tap that's been taken back. The plan becomes the rain that really fell since then, followed by what was planned. Whatever doesn't fit in the thirty years comes into the plan as they pass, unless you send good years.
-- The panel keeps the latest five earlier tries. Each lists the wells that were dug or filled from the moment that it returns to until its reckoning closed, and is unfinished if it hadn't closed.
-- Until the rains fail again, Try again returns to the same moment and adds no try. If they fail in a different year, the tries are dropped. "Another land" drops everything.
+- The panel keeps the latest five earlier tries. Each lists the wells that were dug or filled from the moment that it returns to until its reckoning closed, and is unfinished if it hadn't closed. The list doesn't say how a well was left, or where a new one was dug.
+- Until the rains fail again, Try again returns to the same moment and adds no try. If they fail in a different year, the tries are dropped. Drought, pressed after Try again, can move the drought and so drop them. "Another land" drops everything.
 
 **Each family carries its name** on the plain, with a red bead while any member holds a drought bead. It hangs below the family, and moves farther down to clear a well's name or another family's.
 
@@ -117,7 +117,7 @@ Nothing is proved about how roads wear and fade, or about the picture, its marks
 
 Two older rules outrank Undo:
 
-- **A dig can't be taken back once elephants have drunk water that wouldn't have been there without it.** On bare ground or at a filled well, that's the first mouthful. At a pan or a pool, it's the first drink that it couldn't have given in full. Otherwise water drunk wouldn't be subtracted exactly from any well, and a bead could be of a well that doesn't exist. A fill can always be taken back.
+- **A dig can't be taken back once elephants have drunk water that wouldn't have been there without it.** On bare ground or at a filled well, that's the first mouthful. At a pan or a pool, it's the first drink that it couldn't have given in full. Otherwise water drunk wouldn't be subtracted exactly from any well, and a bead could be of a well that doesn't exist. That can happen within seconds, and only the help says why Undo is then disabled. A fill can always be taken back.
 - **A closed reckoning never changes.** Undo still puts the place right, but a try that has closed goes on listing the dig or fill that it was played with.
 
 **Undo changes no other well, and no elephant.**
@@ -154,7 +154,7 @@ All of this is only tested, in Chromium with an emulated touch screen. It hasn't
 
 These are only tested, except where this or an earlier section says that they're proved.
 
-- A family's range is a fixed walk by road, about half the width of the plain. It chooses afresh at each place on the way, and measures the range afresh there, so a family that changes its mind can walk farther than that between drinks. If it has to choose between two places, it measures from the one ahead.
+- A family's range is a fixed walk by road, about half the width of the plain. It chooses afresh at each place on the way, and measures the range afresh there, so a family that changes its mind can walk farther than that between drinks. When the year turns, it can turn back short of a full spring. If it has to choose between two places, it measures from the one ahead.
 - A well that was found dry, or ran out before everyone had had her fill, is crossed off. One that's drunk dry with nobody left thirsty isn't. It doesn't "remain" until the third new year after, or until the family happens to drink its fill there. That's so even if it refills out of sight, since the family can't know. The beads of it are kept. The list is the family's, so those who split off or join another leave it behind.
 - A family drinks at any water that it comes to, even on the way to somewhere else. An explorer can smell water one road away. Between drinks a family grazes away from the wells that it remembers, unless it's coming home from the badlands, when it makes for one.
 - The youngest drinks first, which is proved, and calves are the first to die of thirst.
