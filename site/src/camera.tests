@@ -1,7 +1,7 @@
 import ./rules/country { Country }
 import ./tool { Tool }
 
-fn camera_of(width: F64, height: F64) -> Camera {
+pub fn camera_of(width: F64, height: F64) -> Camera {
   var camera = Camera()
   camera.resize(width, height)
   camera

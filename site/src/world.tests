@@ -1,12 +1,15 @@
 import shading { vec2 }
-import ./reckoning/helpers { expect_same_history, figures, latest, place_of, run_to }
 import ./rules/elephant { Elephant }
-import ./rules/well { Kind, Well }
+import ./rules/well { Kind }
 import ./scene/ink { Ink }
 import ./scene/walker { Walker }
 import ./state { first_seed }
 import ./story/account
 import ./tool { Tool }
+import ./world_helpers {
+  bare_places, can_undo, dig, expect_same_history, expect_same_world, figures, fill, in_year_54,
+  latest, place_of, run_to, well_named,
+}
 
 test "any land opens with families on it, and runs through its first drought" {
   set_time_limit(2m)
@@ -98,7 +101,7 @@ fn elephants_named(world: World, wanted: [Str]) -> List<Elephant> {
 
 test "the last two of the Ebony family drink at the well where they join the Baobab family" {
   var world = in_year_54()
-  world.fill_in(place_of(world, "Moon Spring"))
+  fill(edit world, "Moon Spring")
   well = place_of(world, "Warthog Pan")
   world.dig(well)
   world.savanna.plan_drought(55)
@@ -122,15 +125,8 @@ test "the last two of the Ebony family drink at the well where they join the Bao
   expect elephants_named(world, ["Efua", "Oni"]).size == 2
 }
 
-fn expect_same_world(one: World, other: World) {
-  expect_same_history(one.savanna, other.savanna)
-  expect one.season == other.season and one.remains == other.remains
-  expect one.cast == other.cast and one.ponds == other.ponds
-}
-
 test "trying again returns to the start of the year before the drought, and the same years follow" {
-  var world = World(first_seed)
-  run_to(edit world, 54)
+  var world = in_year_54()
   expect world.year_to_try_from() is none
   at_54 = copy world
   last_year = each(57, 70, 100)
@@ -150,15 +146,13 @@ test "trying again returns to the start of the year before the drought, and the 
 
 test "going back undoes later digging and filling, however often, and leaves what came before" {
   var world = World(first_seed)
-  world.dig(place_of(world, "Kudu Pan"))
+  dig(edit world, "Kudu Pan")
   run_to(edit world, 54)
   at_54 = copy world
   for year in [56, 54, 63, 55] {
-    world.dig(place_of(world, "Heron Pool"))
-    world.fill_in(place_of(world, "Moon Spring"))
-    bare = world.savanna.country.land.all_places()
-      .filter(place => world.savanna.country.find_well(place) is none)
-    world.dig(bare[0])
+    dig(edit world, "Heron Pool")
+    fill(edit world, "Moon Spring")
+    world.dig(bare_places(world)[0])
     world.settle(1)
     run_to(edit world, year)
     world.try_again()
@@ -195,28 +189,10 @@ test "the story gives a reckoning's totals once, as it closes, after all else of
 
 // ## Undo
 
-fn in_year_54() -> World {
-  var world = World(first_seed)
-  run_to(edit world, 54)
-  world
-}
-
-fn well_named(world: World, name: Str) -> Well {
-  world.savanna.country.wells.first_where(well => well.place == place_of(world, name))
-    else panic("it has a name")
-}
-
-fn bare_places(world: World) -> List<Size> {
-  country = world.savanna.country
-  country.land.all_places().filter(place => country.find_well(place) is none)
-}
-
-fn can_undo(world: World) -> Bool { world.savanna.place_to_undo() is not none }
-
 test "a spring that's filled and taken back at once has all its water, and the try is unspoiled" {
   var world = in_year_54()
   expect not can_undo(world)
-  world.fill_in(place_of(world, "Honey Spring"))
+  fill(edit world, "Honey Spring")
   world.undo()
   spring = well_named(world, "Honey Spring")
   expect spring.is_open and spring.water == 5000 and not can_undo(world)
@@ -263,7 +239,7 @@ test "bare ground loses its pond and its name, which the next new well takes" {
 
 test "only the latest of two digs is taken back" {
   var world = in_year_54()
-  for name in ["Heron Pool", "Jackal Pool"] { world.dig(place_of(world, name)) }
+  for name in ["Heron Pool", "Jackal Pool"] { dig(edit world, name) }
   world.undo()
   expect well_named(world, "Jackal Pool").water == 3528 and not can_undo(world)
   expect well_named(world, "Heron Well").kind == :dug
@@ -274,7 +250,7 @@ test "only the latest of two digs is taken back" {
 test "a pool that's taken back a year later is as if it had been left alone" {
   var world = in_year_54()
   var left_alone = copy world
-  world.dig(place_of(world, "Heron Pool"))
+  dig(edit world, "Heron Pool")
   run_to(edit world, 55)
   run_to(edit left_alone, 55)
   world.undo()
@@ -286,7 +262,7 @@ test "a pool that's taken back a year later is as if it had been left alone" {
 
 test "a spring that's taken back in the drought is full, and the try no longer lists it" {
   var world = in_year_54()
-  world.fill_in(place_of(world, "Echo Spring"))
+  fill(edit world, "Echo Spring")
   run_to(edit world, 57)
   expect account.works(latest(world)) == "You filled Echo Spring."
   world.undo()
@@ -299,7 +275,7 @@ test "a spring that's taken back in the drought is full, and the try no longer l
 
 test "a fill is taken back after its reckoning has closed, which doesn't change" {
   var world = in_year_54()
-  world.fill_in(place_of(world, "Echo Spring"))
+  fill(edit world, "Echo Spring")
   run_to(edit world, 61)
   closed = latest(world)
   world.undo()
@@ -309,7 +285,7 @@ test "a fill is taken back after its reckoning has closed, which doesn't change"
 
 test "a dig stands once it has watered a family that would have found the pool dry" {
   var world = in_year_54()
-  world.dig(place_of(world, "Oryx Pool"))
+  dig(edit world, "Oryx Pool")
   run_to(edit world, 55)
   expect can_undo(world)
   for year in [58, 70] {
@@ -320,7 +296,7 @@ test "a dig stands once it has watered a family that would have found the pool d
 
 test "going back leaves nothing to undo of a later tap" {
   var world = in_year_54()
-  world.fill_in(place_of(world, "Echo Spring"))
+  fill(edit world, "Echo Spring")
   run_to(edit world, 55)
   world.try_again()
   expect not can_undo(world)
@@ -328,9 +304,9 @@ test "going back leaves nothing to undo of a later tap" {
 
 test "going back leaves an earlier tap that still stands, which can be taken back from that moment" {
   var world = World(first_seed)
-  world.fill_in(place_of(world, "Echo Spring"))
+  fill(edit world, "Echo Spring")
   run_to(edit world, 55)
-  world.dig(place_of(world, "Heron Pool"))
+  dig(edit world, "Heron Pool")
   if each(true, false) { world.undo() }
   world.try_again()
   expect not well_named(world, "Echo Spring").is_open
@@ -347,7 +323,7 @@ fn run_into_54(edit world: World) {
 
 test "a spring that was filled as the land opened and taken back in year 54 is open in every try" {
   var world = World(first_seed)
-  world.fill_in(place_of(world, "Honey Spring"))
+  fill(edit world, "Honey Spring")
   run_into_54(edit world)
   world.undo()
   run_to(edit world, 60)
@@ -362,7 +338,7 @@ test "a spring that was filled as the land opened and taken back in year 54 is o
 
 test "an early fill that's taken back after going back stays so, and the first try keeps its dead" {
   var world = World(first_seed)
-  world.fill_in(place_of(world, "Honey Spring"))
+  fill(edit world, "Honey Spring")
   run_to(edit world, 60)
   expect figures(latest(world)).2 == 14
   world.try_again()
@@ -377,10 +353,10 @@ test "an early fill that's taken back after going back stays so, and the first t
 
 test "an early dig stays taken back, though another tap has come since" {
   var world = World(first_seed)
-  world.dig(place_of(world, "Heron Pool"))
+  dig(edit world, "Heron Pool")
   run_into_54(edit world)
   world.undo()
-  world.fill_in(place_of(world, "Moon Spring"))
+  fill(edit world, "Moon Spring")
   run_to(edit world, 60)
   world.try_again()
   expect well_named(world, "Heron Pool").water == 3528
@@ -390,7 +366,7 @@ test "an early dig stays taken back, though another tap has come since" {
 test "going back shows no trace of a tap that was taken back, even for a moment" {
   var world = World(first_seed), left_alone = World(first_seed)
   if each(true, false) {
-    world.fill_in(place_of(world, "Honey Spring"))
+    fill(edit world, "Honey Spring")
   } else {
     world.dig(world.savanna.country.land.nearest_place(vec2(-450, 350)))
   }

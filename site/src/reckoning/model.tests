@@ -1,11 +1,12 @@
 // A slow reckoning, worked out afterward from a log of a savanna that nobody was reckoning up.
 import ../rules/climate { Dryness }
 import ../rules/event { Cause, Event }
+import ../rules/helpers { ids }
 import ../rules/herd { Herd }
 import ../rules/recall { Recall }
 import ../rules/savanna { Savanna, ticks_per_month, ticks_per_year }
 import ../world { World }
-import ./helpers { expect_same_history }
+import ../world_helpers { expect_same_history }
 import ./reckoning { Act, Reckoning }
 
 // `eves` has the herds as they were at the last moment before each year. `following` has the bead
@@ -100,18 +101,16 @@ data Account {
   joined: Int? = none,
 }
 
-fn deaths_among(ids: [Int], events: [Event]) -> List<(Int, Int, Cause)> {
+fn deaths_among(these: [Int], events: [Event]) -> List<(Int, Int, Cause)> {
   events
     .filter_map(event => match event.what {
-      :died(she, cause, _) if ids.has(she.id) => (she.id, event.year - she.born, cause)
+      :died(she, cause, _) if these.has(she.id) => (she.id, event.year - she.born, cause)
       else => none
     })
     .sorted_by(death => death.0)
 }
 
-fn ids_in(herds: [Herd]) -> List<Int> {
-  herds.flat_map(herd => herd.family.members.map(member => member.id)).sorted()
-}
+fn ids_in(herds: [Herd]) -> List<Int> { herds.flat_map(ids).sorted() }
 
 fn Log.account_of(self, herd: Herd, events: [Event], alive: [Int]) -> Account {
   began = ids_in([herd])

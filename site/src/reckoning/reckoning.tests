@@ -1,11 +1,10 @@
 import ../rules/savanna { ticks_per_year }
 import ../state { first_seed }
 import ../world { World }
-import ./helpers { figures, latest, place_of, run_to }
+import ../world_helpers { dig, figures, fill, in_year_54, latest, run_to }
 
 test "left alone, the opening drought is reckoned over years 55 to 59" {
-  var world = World(first_seed)
-  run_to(edit world, 54)
+  var world = in_year_54()
   expect world.tries.current is none
 
   run_to(edit world, 60)
@@ -18,17 +17,14 @@ test "left alone, the opening drought is reckoned over years 55 to 59" {
     else panic("she began")
   expect chiku.death is none and world.savanna.find(chiku.id) is none
 
-  world.dig(place_of(world, "Heron Pool"))
+  dig(edit world, "Heron Pool")
   run_to(edit world, 70)
   expect latest(world) == closed
 }
 
 test "with the springs filled, strangers and calves are newcomers, and the weak die after the rains" {
-  var world = World(first_seed)
-  run_to(edit world, 54)
-  for name in ["Moon", "Leopard", "Honey", "Echo"] {
-    world.fill_in(place_of(world, "{name} Spring"))
-  }
+  var world = in_year_54()
+  for name in ["Moon", "Leopard", "Honey", "Echo"] { fill(edit world, "{name} Spring") }
 
   run_to(edit world, 60)
   reckoning = latest(world)

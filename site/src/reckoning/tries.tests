@@ -1,14 +1,15 @@
 import ../rules/climate { Dryness }
 import ../state { first_seed }
 import ../world { World }
-import ./helpers { figures, latest, place_of, run_to }
+import ../world_helpers { dig, figures, fill, latest, run_to }
 
 // Each earlier try's number, its first year, and whether it was left unfinished.
 fn kept(world: World) -> List<(Int, Size, Bool)> {
   world.tries.earlier.map(one => (one.number, one.reckoning.first_year, one.reckoning.is_open()))
 }
 
-fn works(reckoning: Reckoning) -> List<Text> {
+// What the try lists as dug and filled.
+fn listed(reckoning: Reckoning) -> List<Text> {
   reckoning.works.map(work => "{work.act.name} {work.well}")
 }
 
@@ -16,13 +17,13 @@ test "digging the pools on another try saves everyone from thirst, and the first
   var world = World(first_seed)
   run_to(edit world, 70)
   world.try_again()
-  for name in ["Heron", "Jackal", "Oryx"] { world.dig(place_of(world, "{name} Pool")) }
+  for name in ["Heron", "Jackal", "Oryx"] { dig(edit world, "{name} Pool") }
   run_to(edit world, 60)
   expect figures(latest(world)) == (40, 0, 0, 1, 39)
 
   world.try_again()
   expect world.tries.earlier.map(one => figures(one.reckoning).4) == [37, 39]
-  expect world.tries.earlier.map(one => works(one.reckoning))
+  expect world.tries.earlier.map(one => listed(one.reckoning))
     == [[], ["dug Heron Well", "dug Jackal Well", "dug Oryx Well"]]
 }
 
@@ -30,17 +31,17 @@ test "a try lists the work from the moment that it returns to until it closes, a
   var world = World(first_seed)
   for (year, well) in [(53, "Kudu"), (54, "Stork"), (55, "Zebra"), (59, "Crane"), (60, "Warthog")] {
     run_to(edit world, year)
-    world.fill_in(place_of(world, "{well} Pan"))
+    fill(edit world, "{well} Pan")
   }
 
-  expect works(latest(world)) == ["filled Stork Pan", "filled Zebra Pan", "filled Crane Pan"]
+  expect listed(latest(world)) == ["filled Stork Pan", "filled Zebra Pan", "filled Crane Pan"]
 
   // This is undone before the rains fail, so it's part of no try.
   world.try_again()
-  world.dig(place_of(world, "Heron Pool"))
+  dig(edit world, "Heron Pool")
   world.try_again()
   run_to(edit world, 55)
-  expect works(latest(world)) == [] and kept(world) == [(1, 55, false)]
+  expect listed(latest(world)) == [] and kept(world) == [(1, 55, false)]
 }
 
 test "the latest five earlier tries keep their numbers, until another drought comes" {

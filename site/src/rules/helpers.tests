@@ -1,5 +1,6 @@
 import ./climate { Dryness, Today }
 import ./elephant { Elephant }
+import ./herd { Herd }
 import ./well { Well }
 
 // An elephant that has drunk at each of these places, in a year of that dryness.
@@ -13,3 +14,5 @@ pub fn elephant_with(id: Int, born: Int, visits: [(Size, Dryness)]) -> Elephant 
 
   elephant
 }
+
+pub fn ids(herd: Herd) -> List<Int> { herd.family.members.map(member => member.id) }

@@ -1,13 +1,11 @@
 import ./climate { Dryness }
-import ./helpers { elephant_with }
+import ./helpers { elephant_with, ids }
 
 // Elephants five years apart, with ids from `first_id`, who each remember the place with their id.
 fn herd_of(id: Int, size: Int, first_id: Size, place: Size) -> Herd {
   members = List.filled_by(size, k => elephant_with(first_id + k, k * 5 - 55, [(first_id + k, 80)]))
   Herd(id, Family(members), place, place)
 }
-
-fn ids(herd: Herd) -> List<Int> { herd.family.members.map(member => member.id) }
 
 test "a full family splits, and those who leave take their memories with them" {
   var country = Country(1), population = Population { herds: [herd_of(1, largest_family, 10, 0)] }

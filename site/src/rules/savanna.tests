@@ -115,7 +115,7 @@ test "over four centuries, nobody is copied or lost" {
     == founders + arrivals - deaths
 }
 
-fn herd_of(savanna: Savanna, id: Int) -> Herd {
+fn herd_with_id(savanna: Savanna, id: Int) -> Herd {
   savanna.herds().first_where(herd => herd.id == id) else panic("it's alive")
 }
 
@@ -148,9 +148,9 @@ test "a family drinks at a pan that's dug just before it comes, and one far off 
   expect savanna.country.wells.any(well => well.place == pan and well.water == 2000)
 
   savanna.step()
-  while herd_of(savanna, coming.id).activity == :gathering { savanna.step() }
-  expect herd_of(savanna, coming.id).place == pan
-    and herd_of(savanna, coming.id).activity == :drinking
+  while herd_with_id(savanna, coming.id).activity == :gathering { savanna.step() }
+  expect herd_with_id(savanna, coming.id).place == pan
+    and herd_with_id(savanna, coming.id).activity == :drinking
   expect not savanna.take_events().any(event => event.what is :found_dry(place) and place == pan)
-  expect herd_of(savanna, far_off.id).has_found_dry(pan)
+  expect herd_with_id(savanna, far_off.id).has_found_dry(pan)
 }

@@ -3,6 +3,7 @@
 import ./climate { Dryness, Today, weather }
 import ./elephant { Elephant }
 import ./event { Event }
+import ./helpers { ids }
 import ./herd { Herd }
 import ./memory { Memory }
 import ./savanna { Savanna, ticks_per_month, ticks_per_year }
@@ -95,8 +96,6 @@ fn Watcher.watch(edit self, ticks: Int) {
 }
 
 fn is_rainy_month(month: Int) -> Bool { month < 5 }
-
-fn ids(herd: Herd) -> List<Int> { herd.family.members.map(member => member.id) }
 
 // ## Water and memories
 

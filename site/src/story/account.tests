@@ -1,6 +1,6 @@
-import ../reckoning/helpers { latest, place_of, run_to }
 import ../state { first_seed }
 import ../world { World }
+import ../world_helpers { dig, fill, in_year_54, latest, place_of, run_to }
 
 // The count, and then each sentence.
 fn told(world: World, title: Str) -> List<Text> {
@@ -34,9 +34,8 @@ test "left alone, each family's drought is told" {
 }
 
 test "with the pools dug, one family is led to Oryx and another chances on Jackal" {
-  var world = World(first_seed)
-  run_to(edit world, 54)
-  for name in ["Heron", "Jackal", "Oryx"] { world.dig(place_of(world, "{name} Pool")) }
+  var world = in_year_54()
+  for name in ["Heron", "Jackal", "Oryx"] { dig(edit world, "{name} Pool") }
   run_to(edit world, 60)
   expect told(world, "Baobab family") == [
     "6 of 6",
@@ -48,11 +47,8 @@ test "with the pools dug, one family is led to Oryx and another chances on Jacka
 }
 
 test "with the springs filled, the strangers and calves are told of apart from the families" {
-  var world = World(first_seed)
-  run_to(edit world, 54)
-  for name in ["Moon", "Leopard", "Honey", "Echo"] {
-    world.fill_in(place_of(world, "{name} Spring"))
-  }
+  var world = in_year_54()
+  for name in ["Moon", "Leopard", "Honey", "Echo"] { fill(edit world, "{name} Spring") }
 
   run_to(edit world, 60)
   expect told(world, "Newcomers") == ["7 of 7"]

@@ -1,7 +1,7 @@
 import shading { vec2 }
 import test_tabs { BrowserTab, css, open_blank_tab, role, wait }
 import ../page_helpers { open_page, run_to, totals, try_again }
-import ../reckoning/helpers { place_of }
+import ../world_helpers { place_of }
 
 with test_tabs
 

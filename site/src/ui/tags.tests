@@ -1,11 +1,6 @@
+import ../camera { camera_of }
 import ../rules/savanna { ticks_per_year }
 import ../state { first_seed }
-
-fn camera_of(width: F64, height: F64) -> Camera {
-  var camera = Camera()
-  camera.resize(width, height)
-  camera
-}
 
 test "the Baobab family gains its red bead as it drinks at Moon Spring in year 58" {
   var world = World(first_seed)

@@ -1,7 +1,7 @@
 import shading { Vec2, vec2 }
 import test_tabs { BrowserTab, css, open_blank_tab, wait }
 import ../page_helpers { Page, go_to_year_54, is_water, open_page, run_to, totals, try_again }
-import ../reckoning/helpers { place_of }
+import ../world_helpers { place_of }
 
 with test_tabs
 
