@@ -1,7 +1,8 @@
 import shading { Vec2, vec2 }
 import test_tabs { css, open_tab, wait }
 import ./page_helpers {
-  Page, is_earth, is_gray, is_green, is_leaf, is_pale, is_red, is_water, open_page,
+  Page, card, is_earth, is_gray, is_green, is_leaf, is_pale, is_red, is_water, messages,
+  name_on_card, open_page,
 }
 import ./rules/trails { stretches_per_road }
 import ./scene/beads
@@ -188,7 +189,7 @@ test "the viewer digs a well in bare ground, and fills a spring" {
   set_time_limit(8m)
   var page = open_page()
   country = page.twin.savanna.country
-  site = country.land.places[country.land.nearest_place(vec2(-450, 350))]
+  site = page.place_near(vec2(-450, 350))
   spring = country.land.places[country.wells[0].place]
   page.draw()
   expect not is_water(page.color_at(site)) and is_water(page.color_at(spring))
@@ -202,7 +203,7 @@ test "the viewer digs a well in bare ground, and fills a spring" {
   page.draw()
   expect is_water(page.color_at(site)) and is_earth(page.color_at(spring))
   expect page.tab.is_visible("You dug Weaver Well. No elephant remembers it.")
-  expect page.tab.has_text(css(".toasts"), "You filled Moon Spring.")
+  expect page.tab.has_text(messages, "You filled Moon Spring.")
 
   // The new well's name is just below it.
   (label, (x, y)) =
@@ -240,7 +241,7 @@ test "tapping an elephant shows her memories, and ties each bead to its well" {
   (herd, _) = savanna.find(elder.id) else panic("she's alive")
   page.tap(page.twin.cast.walkers[elder.id].middle())
 
-  expect page.tab.texts(css("aside h2")) == ["{names.of_elephant(elder.id)}, {52 - elder.born}"]
+  expect page.tab.texts(name_on_card) == ["{names.of_elephant(elder.id)}, {52 - elder.born}"]
   expect page.tab.count(css("aside .member")) == herd.family.members.size
   expect page.tab.count(css(".remembered")) == Set.of(elder.beads.map(bead => bead.year)).size
   rows = page.tab.texts(css(".memories li"))
@@ -257,7 +258,7 @@ test "tapping an elephant shows her memories, and ties each bead to its well" {
 
   page.tab.click("Close")
   page.draw()
-  expect page.tab.count(css("aside")) == 0
+  expect page.tab.count(card) == 0
   expect is_water(page.color_at(savanna.country.land.places[drought.place]))
 }
 

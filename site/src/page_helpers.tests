@@ -1,22 +1,63 @@
-// A page test keeps a twin of the page's world, which tells it where to look in the picture.
+// What any test needs to open the page, to work it and to read it.
 import shading { Vec2 }
 import test_tabs { BrowserTab, TestColor, css, open_blank_tab, wait }
-import ./camera { Camera }
+import ./camera { Camera, camera_of }
 import ./state
 import ./world { World }
+import ./world_helpers { place_of }
 
+// ## The parts of the page
+
+pub const canvas = css("canvas")
+pub const card = css("aside")
+pub const name_on_card = css("aside h2")
+pub const panel = css(".reckoning")
+pub const chart = css(".plan .bars")
+pub const messages = css(".toasts")
+pub const well_names = css(".labels .well")
+
+// ## Opening it
+
+// `twin` is a second world, kept in step with the page's, which tells a test where to look in the
+// picture.
 pub data Page { tab: BrowserTab, twin: World, camera: Camera }
 
 const frames_per_second = 5
 const frame_time = 1s / frames_per_second
 
-pub fn open_page(width: Int = 1000, height: Int = 680, has_touch_screen: Bool = false) -> Page {
+fn blank_tab(width: Int, height: Int, has_touch_screen: Bool) -> BrowserTab {
   tab = open_blank_tab()
-  tab.add_gpu()
   if has_touch_screen { tab.add_touch_screen() }
   tab.resize(width, height)
+  tab
+}
+
+// This is much quicker, but there's no picture and the years don't pass.
+pub fn open_without_gpu(
+  width: Int = 1000,
+  height: Int = 680,
+  has_touch_screen: Bool = false,
+) -> BrowserTab {
+  tab = blank_tab(width, height, has_touch_screen)
+  tab.visit("/")
+  tab
+}
+
+// It has yet to visit the page.
+pub fn blank_tab_with_gpu(
+  width: Int = 1000,
+  height: Int = 680,
+  has_touch_screen: Bool = false,
+) -> BrowserTab {
+  tab = blank_tab(width, height, has_touch_screen)
+  tab.add_gpu()
   tab.set_frame_rate(frames_per_second)
   tab.set_gpu_drawing(false)
+  tab
+}
+
+pub fn open_page(width: Int = 1000, height: Int = 680, has_touch_screen: Bool = false) -> Page {
+  tab = blank_tab_with_gpu(width, height, has_touch_screen)
   tab.visit("/")
 
   // The page has drawn its first short frame by now. Each later wait holds a whole number of them.
@@ -24,11 +65,27 @@ pub fn open_page(width: Int = 1000, height: Int = 680, has_touch_screen: Bool = 
   var twin = World(state.first_seed)
   pass_frame(edit twin, 100ms)
 
-  canvas = tab.bounding_box(css("canvas"))
-  var camera = Camera()
-  camera.resize(canvas.width, canvas.height)
-  Page { tab, twin, camera }
+  plain = tab.bounding_box(canvas)
+  Page { tab, twin, camera: camera_of(plain.width, plain.height) }
 }
+
+// Paused at the year's start, with the panel closed, since the plain is narrower while it's open.
+// The twin stays as the land opened.
+pub fn open_page_in_year_54(
+  width: Int = 1000,
+  height: Int = 680,
+  has_touch_screen: Bool = false,
+) -> Page {
+  page = open_page(width, height, has_touch_screen)
+  watch_until(page.tab, 55)
+  page.tab.press("r")
+  try_again(page.tab)
+  page.tab.press("r")
+  wait(1s)
+  page
+}
+
+// ## Working it
 
 // Lets time pass for the page and its twin.
 pub fn Page.run(edit self, time: Duration) {
@@ -51,18 +108,19 @@ pub fn Page.draw(edit self) {
 
 pub fn Page.tap(self, point: Vec2) {
   (x, y) = @camera.pixel_of(point)
-  @tab.point_at(css("canvas"), x, y)
+  @tab.point_at(canvas, x, y)
   @tab.pointer_down()
   @tab.pointer_up()
 }
 
-pub fn Page.color_at(self, point: Vec2) -> TestColor {
-  (x, y) = @camera.pixel_of(point)
-  @tab.color_at(css("canvas"), x, y)
+// Picks a tool, and uses it on the well that had this name as the land opened.
+pub fn Page.use(self, tool: Str, well: Str) {
+  @tab.click(tool)
+  @tap(@twin.savanna.country.land.places[place_of(@twin, well)])
 }
 
 // Runs at the speed that this key picks, and pauses soon after the year has begun.
-pub fn run_to(tab: BrowserTab, year: Int, key: Str = "3") {
+pub fn watch_until(tab: BrowserTab, year: Int, key: Str = "3") {
   tab.press(key)
   while tab.texts(css(".date h2")) != ["Year {year}"] { wait(200ms) }
   tab.press("p")
@@ -73,17 +131,27 @@ pub fn try_again(tab: BrowserTab) {
   tab.click("Go back")
 }
 
-// Paused at the year's start, with the panel closed, since the plain is narrower while it's open.
-pub fn go_to_year_54(tab: BrowserTab) {
-  run_to(tab, 55)
-  tab.press("r")
-  try_again(tab)
-  tab.press("r")
-  wait(1s)
+// ## Reading it
+
+pub fn is_pressed(tab: BrowserTab, button: Str) -> Bool {
+  tab.attribute(button, "aria-pressed") == "true"
+}
+
+pub fn Page.place_near(self, point: Vec2) -> Vec2 {
+  land = @twin.savanna.country.land
+  land.places[land.nearest_place(point)]
 }
 
 // Began, newcomers, died of thirst, died of age, and living.
 pub fn totals(tab: BrowserTab) -> Text { tab.texts(css(".current .totals dd")).join(" ") }
+
+// What the open panel says that the viewer dug and filled.
+pub fn taps_told(tab: BrowserTab) -> Text { tab.texts(css(".current > .note")).last() else "" }
+
+pub fn Page.color_at(self, point: Vec2) -> TestColor {
+  (x, y) = @camera.pixel_of(point)
+  @tab.color_at(canvas, x, y)
+}
 
 pub fn is_green(color: TestColor) -> Bool { color.g > color.r + 10 and color.g > color.b + 30 }
 

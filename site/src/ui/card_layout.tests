@@ -1,9 +1,8 @@
 // The card can be read in any window from 568 by 320 up.
-import test_tabs { BoundingBox, BrowserTab, css, open_blank_tab }
+import test_tabs { BoundingBox, BrowserTab, css }
+import ../page_helpers { card, is_pressed, name_on_card, open_without_gpu }
 
 with test_tabs
-
-const card = css("aside")
 
 fn is_within(inner: BoundingBox, outer: BoundingBox) -> Bool {
   inner.x >= outer.x
@@ -41,17 +40,14 @@ fn expect_uncovered(tab: BrowserTab) {
 test "on a phone held sideways, the oldest's card can be read, pressed and scrolled to its end" {
   set_time_limit(8m)
   (width, height) = each((568, 320), (667, 375), (844, 390))
-  tab = open_blank_tab()
-  tab.add_touch_screen()
-  tab.resize(width, height)
-  tab.visit("/")
+  tab = open_without_gpu(width, height, has_touch_screen: true)
   tab.tap("Find the oldest")
-  expect tab.texts(css("aside h2")) == ["Bahati, 62"]
+  expect tab.texts(name_on_card) == ["Bahati, 62"]
   expect tab.texts(css(".memories small"))[..3]
     == ["year 3, lean", "year 6, dry", "year 10, drought"]
   expect_top_shown(tab, width, height)
   tab.tap("Follow")
-  expect tab.attribute("Follow", "aria-pressed") == "true"
+  expect is_pressed(tab, "Follow")
 
   tab.scroll_by(card, 0.0, 1000.0)
   last = css(".member:last-child")
@@ -68,9 +64,7 @@ test "in any window, the card opens whole at its top, and no control or message 
   set_time_limit(20m)
   (has_touch_screen, has_reckoning) =
     each((true, false), (true, true), (false, false), (false, true))
-  tab = open_blank_tab()
-  if has_touch_screen { tab.add_touch_screen() }
-  tab.visit("/")
+  tab = open_without_gpu(has_touch_screen: has_touch_screen)
   if has_reckoning { tab.press("r") }
   for key in ["d", "u", "z", "o"] { tab.press(key) }
   for height in [320, 375, 430, 480, 481, 600, 601, 900] {
@@ -91,12 +85,10 @@ test "in any window, the card opens whole at its top, and no control or message 
 }
 
 test "another elephant's card opens at its top, though the last was scrolled to its end" {
-  tab = open_blank_tab()
-  tab.resize(667, 375)
-  tab.visit("/")
+  tab = open_without_gpu(667, 375)
   tab.click("Find the oldest")
   tab.scroll_by(card, 0.0, 1000.0)
   tab.click(css(".member", showing: "Desta"))
-  expect tab.texts(css("aside h2")) == ["Desta, 13"]
+  expect tab.texts(name_on_card) == ["Desta, 13"]
   expect_top_shown(tab, 667, 375)
 }

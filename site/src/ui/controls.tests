@@ -1,11 +1,11 @@
-import test_tabs { BrowserTab, becomes_true, css, open_blank_tab, wait }
-import ../page_helpers { open_page }
+import test_tabs { BrowserTab, becomes_true, css, open_blank_tab, open_tab, wait }
+import ../page_helpers {
+  canvas, card, chart, is_pressed, messages, name_on_card, open_page, open_without_gpu,
+}
 import ../state { first_seed }
 import ../world { World }
 
 with test_tabs
-
-const plan = css(".plan .bars")
 
 // The year and its weather, as the panel shows them.
 fn date(tab: BrowserTab) -> List<Text> { tab.texts(css(".date h2, .date .weather")) }
@@ -42,12 +42,12 @@ test "good years call off the drought, and the other button brings one next year
 test "one quick drag along the foot of the chart dries every year that it passes" {
   set_time_limit(8m)
   tab = open_page().tab
-  box = tab.bounding_box(plan)
-  tab.point_at(plan, box.width * 10.5 / 30.0, box.height * 0.9)
+  box = tab.bounding_box(chart)
+  tab.point_at(chart, box.width * 10.5 / 30.0, box.height * 0.9)
   tab.pointer_down()
-  tab.point_at(plan, box.width * 20.5 / 30.0, box.height * 0.9)
+  tab.point_at(chart, box.width * 20.5 / 30.0, box.height * 0.9)
   tab.pointer_up()
-  tab.point_at(plan, box.width * 25.5 / 30.0, box.height * 0.9)
+  tab.point_at(chart, box.width * 25.5 / 30.0, box.height * 0.9)
 
   // The drought that was already planned has its four worst years near the start.
   bars = tab.bounding_boxes(css(".plan .bar > div"))
@@ -56,10 +56,9 @@ test "one quick drag along the foot of the chart dries every year that it passes
 }
 
 test "a right click doesn't paint the rain" {
-  tab = open_blank_tab()
-  tab.visit("/")
+  tab = open_tab("/")
   rain = tab.bounding_boxes(css(".plan .bar > div"))
-  tab.right_click(plan)
+  tab.right_click(chart)
   expect tab.bounding_boxes(css(".plan .bar > div")) == rain
 }
 
@@ -67,27 +66,26 @@ test "a right click doesn't use the tool, where a left click does" {
   set_time_limit(8m)
   tab = open_page().tab
   tab.click("Dig")
-  tab.right_click(css("canvas"))
+  tab.right_click(canvas)
   expect not tab.has_text(css("main"), "You dug")
-  tab.click(css("canvas"))
+  tab.click(canvas)
   expect tab.has_text(css("main"), "You dug")
 }
 
 test "the arrow keys plan the rain too" {
-  tab = open_blank_tab()
-  tab.visit("/")
-  tab.press_in(plan, "right")
-  expect tab.attribute(plan, "aria-valuetext") == "Year 54: dry"
+  tab = open_tab("/")
+  tab.press_in(chart, "right")
+  expect tab.attribute(chart, "aria-valuetext") == "Year 54: dry"
   for _ in 0..5 { tab.press("down") }
-  expect tab.attribute(plan, "aria-valuetext") == "Year 54: drought"
-  expect tab.attribute(plan, "aria-valuenow") == "0"
+  expect tab.attribute(chart, "aria-valuetext") == "Year 54: drought"
+  expect tab.attribute(chart, "aria-valuenow") == "0"
 }
 
 test "it starts paused for someone who has asked for less motion" {
   tab = open_blank_tab()
   tab.set_reduced_motion(true)
   tab.visit("/")
-  expect tab.attribute("Pause", "aria-pressed") == "true"
+  expect is_pressed(tab, "Pause")
 }
 
 test "the story tells of an elder who turns for a spring, and pressing the line finds her" {
@@ -99,31 +97,28 @@ test "the story tells of an elder who turns for a spring, and pressing the line 
   tab.click("Pause")
   line = tab.texts(css(".story button")).first_where(text => text.contains(" turns for ")) else ""
   tab.click(line)
-  expect line.starts_with("{tab.texts(css("aside h2"))[0]}, turns for ")
+  expect line.starts_with("{tab.texts(name_on_card)[0]}, turns for ")
   expect tab.has_text(css(".memories"), "best match")
 }
 
 test "the keys pause, pick a tool and find the oldest elephant" {
-  tab = open_blank_tab()
-  tab.visit("/")
+  tab = open_tab("/")
   tab.press("p")
   tab.press("d")
-  expect tab.attribute("Pause", "aria-pressed") == "true"
-    and tab.attribute("Dig", "aria-pressed") == "true"
+  expect is_pressed(tab, "Pause") and is_pressed(tab, "Dig")
 
   tab.press("u")
-  expect tab.has_text(css(".toasts"), "You dug ")
+  expect tab.has_text(messages, "You dug ")
 
   tab.press("o")
   oldest_age = World(first_seed).savanna.elephants().map(elephant => elephant.age(52)).max() else 0
-  expect tab.texts(css("aside h2"))[0].ends_with(", {oldest_age}")
+  expect tab.texts(name_on_card)[0].ends_with(", {oldest_age}")
   tab.press("escape")
-  expect tab.count(css("aside")) == 0
+  expect tab.count(card) == 0
 }
 
 test "the help opens and closes" {
-  tab = open_blank_tab()
-  tab.visit("/")
+  tab = open_tab("/")
   tab.click("Help")
   expect tab.is_visible("How they find water") and tab.is_visible("Reckon up a drought")
   expect tab.is_visible("Take back a wrong tap")
@@ -132,9 +127,7 @@ test "the help opens and closes" {
 }
 
 test "the help opens at its top, though it's taller than the window" {
-  tab = open_blank_tab()
-  tab.resize(320, 640)
-  tab.visit("/")
+  tab = open_without_gpu(320, 640)
   tab.click("Help")
   expect 0.0 < tab.bounding_box(css(".help h2:first-child")).y < 100.0
   expect tab.bounding_box("Back to the plain").y > 640.0
@@ -162,11 +155,9 @@ test "everything fits on a phone" {
 
 test "on a phone, a card says that there's more below until its end is reached, clear of the title" {
   (width, height) = each((320, 640), (390, 780))
-  tab = open_blank_tab()
-  tab.resize(width, height)
-  tab.visit("/")
+  tab = open_without_gpu(width, height)
   tab.click("Find the oldest")
-  (card, sign, cover) = (css("aside"), css("aside .more-below"), css("aside .no-more"))
+  (sign, cover) = (css("aside .more-below"), css("aside .no-more"))
   box = tab.bounding_box(card)
   expect not tab.bounding_box(css("h1")).overlaps(box)
   expect tab.bounding_box(sign).overlaps(box) and not tab.bounding_box(cover).overlaps(box)
@@ -184,8 +175,7 @@ test "on a phone, a card says that there's more below until its end is reached, 
 
 test "at any width, the whole chart and its words are on the screen, and clear of the buttons" {
   set_time_limit(8m)
-  tab = open_blank_tab()
-  tab.visit("/")
+  tab = open_tab("/")
   for width in 320..=1400 by 20 {
     tab.resize(width, 640)
     buttons = tab.bounding_boxes(css("footer button"))

@@ -1,15 +1,15 @@
 import shading { Vec2, vec2 }
-import test_tabs { BrowserTab, becomes_true, css, open_blank_tab, wait }
-import ../page_helpers { Page, open_page }
+import test_tabs { BrowserTab, becomes_true, css, wait }
+import ../page_helpers {
+  Page, blank_tab_with_gpu, canvas, chart, messages, name_on_card, open_page, well_names,
+}
 import ../scene/ground { slant }
 import ../story/names
 import ../world { World }
 
 with test_tabs
 
-const canvas = css("canvas")
 const mark = css(".middle")
-const well_names = css(".labels .well")
 
 // Presses a key on the plain, and moves the twin's camera as the page's should move.
 fn steer(edit page: Page, key: Str) {
@@ -66,7 +66,7 @@ test "the keys mark the middle and light the pan that U digs, until the pointer 
   page.tab.point_at(canvas, 5.0, 100.0)
   page.tab.press("u")
   name = names.of_well(country, pan.place).replace("Pan", "Well")
-  expect page.tab.has_text(css(".toasts"), "You dug {name}.")
+  expect page.tab.has_text(messages, "You dug {name}.")
 }
 
 test "the keys ring the elephant that U chooses" {
@@ -83,7 +83,7 @@ test "the keys ring the elephant that U chooses" {
   expect blue_at(edit page, ring) < lit - 20
 
   page.tab.press("u")
-  expect page.tab.has_text(css("aside h2"), "{names.of_elephant(walker.id)}, ")
+  expect page.tab.has_text(name_on_card, "{names.of_elephant(walker.id)}, ")
 }
 
 // What each input does to the mark. It's none for one that leaves the mark as it was.
@@ -109,7 +109,7 @@ fn give(tab: BrowserTab, input: Input) {
       tab.key_up("shift")
     }
     :key_on_plain => tab.press_in(canvas, "left")
-    :key_on_chart => tab.press_in(css(".plan .bars"), "right")
+    :key_on_chart => tab.press_in(chart, "right")
     :key_in_help => {
       tab.click("Help")
       tab.press("escape")
@@ -142,10 +142,7 @@ test "the middle is marked from any key until the pointer moves or presses on th
 
 test "the wells' names show only once a frame is drawn, at first and after the GPU was lost" {
   set_time_limit(8m)
-  tab = open_blank_tab()
-  tab.add_gpu()
-  tab.set_frame_rate(5)
-  tab.set_gpu_drawing(false)
+  tab = blank_tab_with_gpu()
   tab.hide()  // A hidden tab gets its GPU, but no frames.
   tab.visit("/")
   for _ in 0..2 {
@@ -195,12 +192,7 @@ test "on a phone, a long line of the story can be read and the zoom buttons can 
 
 test "the zoom buttons never overlap the story at any width, with a mouse or a touch screen" {
   set_time_limit(8m)
-  tab = open_blank_tab()
-  tab.add_gpu()
-  if each(false, true) { tab.add_touch_screen() }
-  tab.set_frame_rate(5)
-  tab.set_gpu_drawing(false)
-  tab.visit("/")
+  tab = open_page(has_touch_screen: each(false, true)).tab
   pause_on_a_long_line(tab)
   for width in 320..=1400 by 20 {
     tab.resize(width, 640)

@@ -1,15 +1,14 @@
 import shading { vec2 }
-import test_tabs { BrowserTab, css, open_blank_tab, role, wait }
-import ../page_helpers { open_page, run_to, totals, try_again }
-import ../world_helpers { place_of }
+import test_tabs { BrowserTab, css, open_tab, role, wait }
+import ../page_helpers {
+  card, chart, is_pressed, name_on_card, open_page, open_page_in_year_54, panel, totals, try_again,
+  watch_until,
+}
 
 with test_tabs
 
-const panel = css(".reckoning")
-
 test "the button and R open and close the reckoning, and Escape closes a card before it" {
-  tab = open_blank_tab()
-  tab.visit("/")
+  tab = open_tab("/")
   tab.click("Reckoning")
   expect tab.is_visible("No drought has come yet.") and tab.is_focused(panel)
   tab.press("r")
@@ -20,7 +19,7 @@ test "the button and R open and close the reckoning, and Escape closes a card be
   expect not tab.is_visible(panel)
 
   for key in ["r", "o", "escape"] { tab.press(key) }
-  expect tab.is_visible(panel) and tab.count(css("aside")) == 0
+  expect tab.is_visible(panel) and tab.count(card) == 0
   tab.press("escape")
   expect not tab.is_visible(panel)
 }
@@ -29,17 +28,17 @@ test "the panel keeps up with the opening drought, and a name opens a card while
   set_time_limit(20m)
   tab = open_page().tab
   tab.press("r")
-  expect tab.attribute("Walking pace", "aria-pressed") == "true"
-  run_to(tab, 53)
+  expect is_pressed(tab, "Walking pace")
+  watch_until(tab, 53)
   expect tab.is_visible("No drought has come yet.")
 
-  run_to(tab, 55)
+  watch_until(tab, 55)
   expect tab.texts(css(".current h3")) == ["Try 1, year 55"] and totals(tab) == "40 0 0 0 40"
   expect tab.has_text(panel, "Still counting")
   tab.click("Chiku")
-  expect tab.texts(css("aside h2")) == ["Chiku, 56"]
+  expect tab.texts(name_on_card) == ["Chiku, 56"]
 
-  run_to(tab, 60)
+  watch_until(tab, 60)
   expect tab.texts(css(".current h3")) == ["Try 1, years 55 to 59"]
   expect tab.texts(css(".totals dt"))
     == ["Began", "Newcomers", "Died of thirst", "Died of age", "Living"]
@@ -56,13 +55,8 @@ test "the panel keeps up with the opening drought, and a name opens a card while
 
 test "at any width, the title, a card and the reckoning fit on the screen and keep off each other" {
   set_time_limit(20m)
-  tab = open_blank_tab()
-  tab.add_gpu()
-  if each(false, true) { tab.add_touch_screen() }
-  tab.set_frame_rate(5)
-  tab.set_gpu_drawing(false)
-  tab.visit("/")
-  run_to(tab, 60)
+  tab = open_page(has_touch_screen: each(false, true)).tab
+  watch_until(tab, 60)
   for key in ["r", "o"] { tab.press(key) }
   for width in 320..=1400 by 20 {
     tab.resize(width, 640)
@@ -87,17 +81,16 @@ test "trying again goes back to year 54, paused, and the same drought comes at a
   set_time_limit(20m)
   tab = open_page().tab
   tab.press("r")
-  run_to(tab, 53)
+  watch_until(tab, 53)
   expect tab.is_disabled("Try again")
-  run_to(tab, 70)
+  watch_until(tab, 70)
   first_try = tab.texts(css(".current :is(dd, h4, p)"))
   tab.press("o")
   expect tab.count(css(".story button")) > 0
 
   try_again(tab)
   wait(1s)
-  expect tab.texts(css(".date h2")) == ["Year 54"]
-    and tab.attribute("Pause", "aria-pressed") == "true"
+  expect tab.texts(css(".date h2")) == ["Year 54"] and is_pressed(tab, "Pause")
   expect tab.count(css("aside, .story button, .current")) == 0
   expect tab.is_visible("The rains haven't failed again yet.")
   expect earlier(tab, 1) == [
@@ -107,28 +100,18 @@ test "trying again goes back to year 54, paused, and the same drought comes at a
     "You dug and filled nothing.",
   ]
 
-  run_to(tab, 60, key: "2")
+  watch_until(tab, 60, key: "2")
   expect tab.texts(css(".current h3")) == ["Try 2, years 55 to 59"]
   expect tab.texts(css(".current :is(dd, h4, p)")) == first_try
 }
 
 test "an earlier try still names the wells that going back has undone, until another land drops it" {
   set_time_limit(20m)
-  var page = open_page()
-  (tab, country) = (page.tab, page.twin.savanna.country)
-  run_to(tab, 55)
-  tab.press("r")
-  try_again(tab)
-
-  // The plain is narrower while the panel is open, so it's closed for the digging.
-  for key in ["r", "d"] { tab.press(key) }
-  wait(1s)
-  for name in ["Heron", "Jackal", "Oryx"] {
-    page.tap(country.land.places[place_of(page.twin, "{name} Pool")])
-  }
-
-  run_to(tab, 60)
-  page.tap(country.land.places[country.land.nearest_place(vec2(-450, 350))])
+  page = open_page_in_year_54()
+  tab = page.tab
+  for name in ["Heron", "Jackal", "Oryx"] { page.use("Dig", "{name} Pool") }
+  watch_until(tab, 60)
+  page.tap(page.place_near(vec2(-450, 350)))
   tab.press("r")
   expect totals(tab) == "40 0 0 1 39" and tab.has_text(css(".labels"), "Weaver Well")
 
@@ -150,7 +133,7 @@ test "an earlier try still names the wells that going back has undone, until ano
 test "the world waits while Try again asks, and goes on as it was if the answer is no" {
   set_time_limit(20m)
   tab = open_page().tab
-  run_to(tab, 55)
+  watch_until(tab, 55)
   for key in ["r", "3"] { tab.press(key) }
   tab.click("Try again")
   expect tab.has_text(role(:dialog), "goes back to year 54")
@@ -159,22 +142,15 @@ test "the world waits while Try again asks, and goes on as it was if the answer 
   expect tab.texts(css(".date h2")) == ["Year 55"]
     and tab.is_visible(panel)
     and tab.count(css(".earlier")) == 0
-  expect tab.attribute("Watch the decades", "aria-pressed") == "true"
+  expect is_pressed(tab, "Watch the decades")
 }
 
 test "on a phone, the whole panel can be read, and Try again is reached by touch or by keyboard" {
   set_time_limit(20m)
   by_touch = each(true, false)
-  tab = open_blank_tab()
-  tab.add_gpu()
-  if by_touch { tab.add_touch_screen() }
-  tab.resize(320, 640)
-  tab.set_frame_rate(5)
-  tab.set_gpu_drawing(false)
-  tab.visit("/")
-  plan = css(".plan .bars")
-  for _ in 0..10 { tab.press_in(plan, "down") }
-  run_to(tab, 60)
+  tab = open_page(320, 640, has_touch_screen: by_touch).tab
+  for _ in 0..10 { tab.press_in(chart, "down") }
+  watch_until(tab, 60)
   if by_touch { tab.tap("Reckoning") } else { tab.press("r") }
   expect tab.texts(css(".current h3")) == ["Try 1, years 53 to 59"]
 
@@ -196,13 +172,13 @@ test "on a phone, the whole panel can be read, and Try again is reached by touch
   // The page opened in the third month.
   expect tab.texts(css(".date h2")) == ["Year 52"]
   expect tab.value(css(".date progress")) == "3"
-  expect tab.attribute(plan, "aria-valuetext") == "Year 53: drought"
+  expect tab.attribute(chart, "aria-valuetext") == "Year 53: drought"
 }
 
 test "the story's line of totals opens the panel, and leaves it open" {
   set_time_limit(20m)
   tab = open_page().tab
-  run_to(tab, 60)
+  watch_until(tab, 60)
   line = "The reckoning of years 55 to 59: 40 began, no newcomers, 2 died of thirst, 1 of age, 37 living."
   for _ in 0..2 {
     tab.click(line)

@@ -1,18 +1,11 @@
 // One touch does one thing, and only where that finger is.
 import random
-import test_tabs { BoundingBox, BrowserTab, css, open_blank_tab, wait }
-import ../page_helpers { go_to_year_54, open_page }
+import test_tabs { BoundingBox, BrowserTab, css, wait }
+import ../page_helpers {
+  canvas, card, chart, name_on_card, open_page, open_page_in_year_54, open_without_gpu,
+}
 
 with test_tabs
-
-const canvas = css("canvas")
-const name_on_card = css("aside h2")
-
-fn phone_in_year_54() -> BrowserTab {
-  tab = open_page(390, 844, has_touch_screen: true).tab
-  go_to_year_54(tab)
-  tab
-}
 
 fn middle(box: BoundingBox) -> (F64, F64) { (box.x + box.width / 2.0, box.y + box.height / 2.0) }
 
@@ -29,7 +22,7 @@ fn drag_plain(tab: BrowserTab, from: (F64, F64), to: (F64, F64)) {
 
 test "a tap on a calf opens her own card, whichever of its buttons appears under the finger" {
   set_time_limit(20m)
-  tab = phone_in_year_54()
+  tab = open_page_in_year_54(390, 844, has_touch_screen: true).tab
   var calf = (267.0, 240.0)
   tap_plain(tab, calf)
   expect tab.texts(name_on_card) == ["Lindiwe, 3"]
@@ -44,7 +37,7 @@ test "a tap on a calf opens her own card, whichever of its buttons appears under
     expect tab.texts(name_on_card) == ["Lindiwe, 3"]
     expect tab.attribute("Follow", "aria-pressed") == "false"
     tab.tap("Close")
-    expect tab.count(css("aside")) == 0
+    expect tab.count(card) == 0
   }
 }
 
@@ -89,8 +82,6 @@ test "wherever it lands and whatever it brings up, a tap does just what a click 
   }
 }
 
-const chart = css(".plan .bars")
-
 // The height of each planned year's bar.
 fn rain(tab: BrowserTab) -> List<F64> {
   tab.bounding_boxes(css(".plan .bar > div")).map(bar => bar.height)
@@ -111,7 +102,7 @@ fn dried_years(tab: BrowserTab, before: [F64]) -> List<Int> {
 
 test "a second finger on the chart paints nothing, and one finger paints all that it passes" {
   set_time_limit(20m)
-  tab = phone_in_year_54()
+  tab = open_page_in_year_54(390, 844, has_touch_screen: true).tab
   (box, before) = (tab.bounding_box(chart), rain(tab))
   [at_63, at_70, at_77] = [63, 70, 77].map(year => foot_of(box, year - 55)) else panic("three")
   tab.finger_down(chart, at_63.0, at_63.1)
@@ -128,10 +119,7 @@ test "a second finger on the chart paints nothing, and one finger paints all tha
 
 test "however fingers and a mouse come and go, only the first one down paints, and where it goes" {
   set_time_limit(20m)
-  tab = open_blank_tab()
-  tab.add_touch_screen()
-  tab.resize(390, 844)
-  tab.visit("/")
+  tab = open_without_gpu(390, 844, has_touch_screen: true)
   box = tab.bounding_box(chart)
 
   // `fingers` has the year that each finger is on, while it's down.

@@ -1,35 +1,11 @@
-import shading { Vec2, vec2 }
-import test_tabs { BrowserTab, css, open_blank_tab, wait }
-import ../page_helpers { Page, go_to_year_54, is_water, open_page, run_to, totals, try_again }
-import ../world_helpers { place_of }
+import shading { vec2 }
+import test_tabs { css, wait }
+import ../page_helpers {
+  card, chart, is_pressed, is_water, messages, open_page, open_page_in_year_54, open_without_gpu,
+  taps_told, totals, try_again, watch_until, well_names,
+}
 
 with test_tabs
-
-const messages = css(".toasts")
-const well_names = css(".labels .well")
-
-fn in_year_54() -> Page {
-  page = open_page()
-  go_to_year_54(page.tab)
-  page
-}
-
-fn Page.use(self, tool: Str, well: Str) {
-  @tab.click(tool)
-  @tap(@twin.savanna.country.land.places[place_of(@twin, well)])
-}
-
-fn Page.place_near(self, point: Vec2) -> Vec2 {
-  land = @twin.savanna.country.land
-  land.places[land.nearest_place(point)]
-}
-
-// What the open panel says that the viewer dug and filled.
-fn works(tab: BrowserTab) -> Text { tab.texts(css(".current > .note")).last() else "" }
-
-fn is_pressed(tab: BrowserTab, button: Str) -> Bool {
-  tab.attribute(button, "aria-pressed") == "true"
-}
 
 test "there's nothing to undo as the page opens, or on another land" {
   set_time_limit(8m)
@@ -48,7 +24,7 @@ test "there's nothing to undo as the page opens, or on another land" {
 
 test "Z takes back a fill without asking, and leaves the speed, the tool and the view alone" {
   set_time_limit(20m)
-  page = in_year_54()
+  page = open_page_in_year_54()
   tab = page.tab
   page.use("Fill", "Honey Spring")
   tab.click("Zoom in")
@@ -59,14 +35,14 @@ test "Z takes back a fill without asking, and leaves the speed, the tool and the
   expect tab.is_disabled("Undo") and tab.bounding_boxes(well_names) == view
   expect is_pressed(tab, "Pause") and is_pressed(tab, "Fill")
 
-  run_to(tab, 60)
+  watch_until(tab, 60)
   tab.press("r")
-  expect totals(tab) == "40 0 2 1 37" and works(tab) == "You dug and filled nothing."
+  expect totals(tab) == "40 0 2 1 37" and taps_told(tab) == "You dug and filled nothing."
 }
 
 test "a well in bare ground leaves no water, hollow or name, and the next one takes its name" {
   set_time_limit(20m)
-  var page = in_year_54()
+  var page = open_page_in_year_54()
   (tab, site) = (page.tab, page.place_near(vec2(-450, 350)))
   points = [site, site + vec2(30, 0), site + vec2(-39, 0)]
   page.draw()
@@ -92,61 +68,60 @@ test "a well in bare ground leaves no water, hollow or name, and the next one ta
 
 test "a second Z takes back nothing more" {
   set_time_limit(20m)
-  page = in_year_54()
+  page = open_page_in_year_54()
   tab = page.tab
   for pool in ["Heron Pool", "Jackal Pool"] { page.use("Dig", pool) }
   for _ in 0..2 { tab.press("z") }
   expect tab.is_visible("You took back digging Jackal Well. It's Jackal Pool again.")
   expect tab.texts(well_names).has("Jackal Pool") and tab.texts(well_names).has("Heron Well")
 
-  run_to(tab, 55)
+  watch_until(tab, 55)
   tab.press("r")
-  expect works(tab) == "You dug Heron Well."
+  expect taps_told(tab) == "You dug Heron Well."
 }
 
 test "a fill is taken back years later while the world runs, and the panel drops it" {
   set_time_limit(20m)
-  page = in_year_54()
+  page = open_page_in_year_54()
   tab = page.tab
   page.use("Fill", "Echo Spring")
-  run_to(tab, 57)
+  watch_until(tab, 57)
   for key in ["r", "1"] { tab.press(key) }
-  expect works(tab) == "You filled Echo Spring."
+  expect taps_told(tab) == "You filled Echo Spring."
   tab.press("z")
-  expect works(tab) == "You dug and filled nothing." and is_pressed(tab, "Walking pace")
+  expect taps_told(tab) == "You dug and filled nothing." and is_pressed(tab, "Walking pace")
 
-  run_to(tab, 60)
-  expect totals(tab).ends_with(" 37") and works(tab) == "You dug and filled nothing."
+  watch_until(tab, 60)
+  expect totals(tab).ends_with(" 37") and taps_told(tab) == "You dug and filled nothing."
 }
 
 test "a tap that changes nothing, a card and painted rain don't count as the latest" {
   set_time_limit(20m)
-  page = in_year_54()
-  (tab, plan) = (page.tab, css(".plan .bars"))
+  page = open_page_in_year_54()
+  tab = page.tab
   page.use("Fill", "Moon Spring")
   page.use("Dig", "Moon Spring")
   page.use("Dig", "Leopard Spring")
   tab.press("o")
-  for _ in 55..70 { tab.press_in(plan, "right") }
+  for _ in 55..70 { tab.press_in(chart, "right") }
   for _ in 0..10 { tab.press("down") }
 
   tab.click("Undo")
   expect tab.is_visible("You took back digging Moon Spring. It's filled again.")
-  expect tab.attribute(plan, "aria-valuetext") == "Year 70: drought"
-    and tab.count(css("aside")) == 1
-  run_to(tab, 55)
+  expect tab.attribute(chart, "aria-valuetext") == "Year 70: drought" and tab.count(card) == 1
+  watch_until(tab, 55)
   tab.press("r")
-  expect works(tab) == "You filled Moon Spring."
+  expect taps_told(tab) == "You filled Moon Spring."
 }
 
 test "Undo is disabled once a family has drunk what only the digging brought" {
   set_time_limit(20m)
-  page = in_year_54()
+  page = open_page_in_year_54()
   tab = page.tab
   page.use("Dig", "Oryx Pool")
-  run_to(tab, 55)
+  watch_until(tab, 55)
   expect not tab.is_disabled("Undo")
-  run_to(tab, 58)
+  watch_until(tab, 58)
   tab.press("z")
   expect tab.is_disabled("Undo") and tab.texts(well_names).has("Oryx Well")
 }
@@ -156,26 +131,23 @@ test "Try again leaves an early fill to be taken back, and never brings it back 
   page = open_page()
   tab = page.tab
   page.use("Fill", "Honey Spring")
-  run_to(tab, 60)
+  watch_until(tab, 60)
   tab.press("r")
   try_again(tab)
   expect not tab.is_disabled("Undo")
 
   tab.press("z")
-  run_to(tab, 55)
+  watch_until(tab, 55)
   try_again(tab)
   expect tab.is_disabled("Undo")
-  run_to(tab, 60)
+  watch_until(tab, 60)
   expect totals(tab) == "40 0 2 1 37" and tab.texts(css(".earlier dd"))[2] == "14"
 }
 
 test "on a phone, Undo is reached by touch or by keyboard, and the keys still work after it" {
   set_time_limit(8m)
   by_touch = each(true, false)
-  tab = open_blank_tab()
-  if by_touch { tab.add_touch_screen() }
-  tab.resize(320, 640)
-  tab.visit("/")
+  tab = open_without_gpu(320, 640, has_touch_screen: by_touch)
   for key in ["d", "u"] { tab.press(key) }
   expect tab.bounding_box("Undo").width >= 32.0
   if by_touch {
@@ -194,13 +166,8 @@ test "on a phone, Undo is reached by touch or by keyboard, and the keys still wo
 // The date is at its widest in a drought, and once its year has three digits.
 test "at any width, Undo is beside the tools and covers nothing, and their words fit" {
   set_time_limit(20m)
-  tab = open_blank_tab()
-  tab.add_gpu()
-  if each(false, true) { tab.add_touch_screen() }
-  tab.set_frame_rate(5)
-  tab.set_gpu_drawing(false)
-  tab.visit("/")
-  run_to(tab, 104)
+  tab = open_page(has_touch_screen: each(false, true)).tab
+  watch_until(tab, 104)
   expect tab.texts(css(".date .weather")) == ["drought"]
   for width in 320..=1400 by 20 {
     tab.resize(width, 640)
