@@ -1,29 +1,22 @@
 // The card can be read in any window from 568 by 320 up.
 import test_tabs { BoundingBox, BrowserTab, css }
 import ../page_helpers { card, is_pressed, name_on_card, open_without_gpu }
+import ./layout_helpers { expect_clear_of, expect_within, window }
 
 with test_tabs
 
-fn is_within(inner: BoundingBox, outer: BoundingBox) -> Bool {
-  inner.x >= outer.x
-    and inner.y >= outer.y
-    and inner.x + inner.width <= outer.x + outer.width
-    and inner.y + inner.height <= outer.y + outer.height + 0.5
-}
-
-// The part of the card that "More below" doesn't hide.
+// The part of the card that "More below" doesn't hide, with half a pixel to spare for rounding.
 fn readable_part(tab: BrowserTab) -> BoundingBox {
   box = tab.bounding_box(card)
-  BoundingBox { ..box, height: tab.bounding_box(css("aside .more-below")).y - box.y }
+  BoundingBox { ..box, height: tab.bounding_box(css("aside .more-below")).y - box.y + 0.5 }
 }
 
 // Her name, Follow, Close and her first three memories.
 fn expect_top_shown(tab: BrowserTab, width: Int, height: Int) {
-  window = BoundingBox { x: 0.0, y: 0.0, width: F64(width), height: F64(height) }
-  readable = readable_part(tab)
   parts = tab.bounding_boxes(css("aside header > *, .memories li:nth-child(-n+3)"))
-  expect parts.size == 6 and is_within(tab.bounding_box(card), window)
-  expect (width, height, parts.count(part => is_within(part, readable))) == (width, height, 6)
+  expect parts.size == 6
+  expect_within([tab.bounding_box(card)], window(width, height))
+  expect_within(parts, readable_part(tab))
 }
 
 // Wherever a control shares the card's place, the card is on top, or else `point_at` fails.
@@ -51,7 +44,8 @@ test "on a phone held sideways, the oldest's card can be read, pressed and scrol
 
   tab.scroll_by(card, 0.0, 1000.0)
   last = css(".member:last-child")
-  expect tab.has_text(last, "Isoke") and is_within(tab.bounding_box(last), readable_part(tab))
+  expect tab.has_text(last, "Isoke")
+  expect_within([tab.bounding_box(last)], readable_part(tab))
   expect_uncovered(tab)
 
   tab.scroll_by(card, 0.0, -1000.0)
@@ -76,9 +70,8 @@ test "in any window, the card opens whole at its top, and no control or message 
 
       // Where there's room, it keeps off the controls.
       if height > 480 {
-        box = tab.bounding_box(card)
         controls = tab.bounding_boxes(css(".masthead button, .zoomable-buttons, main > footer"))
-        expect (width, height, controls.any(other => other.overlaps(box))) == (width, height, false)
+        expect_clear_of([tab.bounding_box(card)], controls)
       }
     }
   }

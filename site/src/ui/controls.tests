@@ -4,6 +4,7 @@ import ../page_helpers {
 }
 import ../state { first_seed }
 import ../world { World }
+import ./layout_helpers { expect_clear_of, expect_within, window }
 
 with test_tabs
 
@@ -148,9 +149,8 @@ test "everything fits on a phone" {
   set_time_limit(8m)
   tab = open_page(390, 800).tab
   tab.click("Find the oldest")
-  for box in tab.bounding_boxes(css("footer button, .masthead button, .bars, aside")) {
-    expect box.x >= 0.0 and box.x + box.width <= 390.0 and box.y + box.height <= 800.0
-  }
+  boxes = tab.bounding_boxes(css("footer button, .masthead button, .bars, aside"))
+  expect_within(boxes, window(390, 800))
 }
 
 test "on a phone, a card says that there's more below until its end is reached, clear of the title" {
@@ -178,10 +178,9 @@ test "at any width, the whole chart and its words are on the screen, and clear o
   tab = open_tab("/")
   for width in 320..=1400 by 20 {
     tab.resize(width, 640)
-    buttons = tab.bounding_boxes(css("footer button"))
     expect not tab.overflows_horizontally(css(".rain figure, .rain figcaption"))
-    for box in tab.bounding_boxes(css(".bars, .rain figcaption")) {
-      expect box.x + box.width <= F64(width) and not buttons.any(button => button.overlaps(box))
-    }
+    boxes = tab.bounding_boxes(css(".bars, .rain figcaption"))
+    expect_within(boxes, window(width, 640))
+    expect_clear_of(boxes, tab.bounding_boxes(css("footer button")))
   }
 }

@@ -6,6 +6,7 @@ import ../page_helpers {
 import ../scene/ground { slant }
 import ../story/names
 import ../world { World }
+import ./layout_helpers { expect_apart, expect_clear_of, expect_within }
 
 with test_tabs
 
@@ -169,14 +170,10 @@ fn pause_on_a_long_line(tab: BrowserTab) {
 }
 
 fn expect_story_clear(tab: BrowserTab) {
-  plain = tab.bounding_box(canvas)
   (lines, buttons) = (tab.bounding_boxes(css(".story button")), tab.bounding_boxes(zoom_buttons))
   expect buttons.size == 3 and not tab.overflows_horizontally(css(".story button"))
-  expect not lines.any(line => buttons.any(button => button.overlaps(line)))
-  for box in lines + buttons {
-    expect box.x >= 0.0 and box.x + box.width <= plain.width
-    expect box.y >= 0.0 and box.y + box.height <= plain.height
-  }
+  expect_clear_of(lines, buttons)
+  expect_within(lines + buttons, tab.bounding_box(canvas))
 }
 
 test "on a phone, a long line of the story can be read and the zoom buttons can be pressed" {
@@ -223,8 +220,7 @@ test "no family's name lies over another name, though they crowd the springs in 
     wait(200ms)
     (families, wells) = (tab.bounding_boxes(family_names), tab.bounding_boxes(well_names))
     expect families.size == 6 and not tab.overflows_horizontally(family_names)
-    for k, family in families {
-      expect not (families[..k] + wells).any(other => other.overlaps(family))
-    }
+    expect_apart(families)
+    expect_clear_of(families, wells)
   }
 }

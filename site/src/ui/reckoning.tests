@@ -4,6 +4,7 @@ import ../page_helpers {
   card, chart, is_pressed, name_on_card, open_page, open_page_in_year_54, panel, totals, try_again,
   watch_until,
 }
+import ./layout_helpers { expect_apart, expect_within, window }
 
 with test_tabs
 
@@ -63,10 +64,8 @@ test "at any width, the title, a card and the reckoning fit on the screen and ke
     expect not tab.overflows_horizontally(css(".reckoning, aside, .masthead"))
     boxes = tab.bounding_boxes(css("h1, .masthead button, aside, .reckoning, main > footer"))
     expect boxes.size == 8 and tab.bounding_box(panel).height > 200.0
-    for k, box in boxes {
-      expect box.x >= 0.0 and box.x + box.width <= F64(width) and box.y + box.height <= 640.0
-      expect not boxes[..k].any(other => other.overlaps(box))
-    }
+    expect_within(boxes, window(width, 640))
+    expect_apart(boxes)
   }
 }
 

@@ -4,10 +4,9 @@ import test_tabs { BoundingBox, BrowserTab, css, wait }
 import ../page_helpers {
   canvas, card, chart, name_on_card, open_page, open_page_in_year_54, open_without_gpu,
 }
+import ./layout_helpers { middle }
 
 with test_tabs
-
-fn middle(box: BoundingBox) -> (F64, F64) { (box.x + box.width / 2.0, box.y + box.height / 2.0) }
 
 fn tap_plain(tab: BrowserTab, at: (F64, F64)) {
   tab.finger_down(canvas, at.0, at.1)

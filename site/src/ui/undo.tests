@@ -4,6 +4,7 @@ import ../page_helpers {
   card, chart, is_pressed, is_water, messages, open_page, open_page_in_year_54, open_without_gpu,
   taps_told, totals, try_again, watch_until, well_names,
 }
+import ./layout_helpers { expect_apart, expect_within, window }
 
 with test_tabs
 
@@ -176,9 +177,7 @@ test "at any width, Undo is beside the tools and covers nothing, and their words
     expect not tab.overflows_horizontally(css(".actions button, .date, .clock"))
     boxes =
       tab.bounding_boxes(css(".actions button, [aria-label=Speed], .date h2, .weather, .bars"))
-    for k, box in boxes {
-      expect box.x >= 0.0 and box.x + box.width <= F64(width) and box.y + box.height <= 640.0
-      expect not boxes[..k].any(other => other.overlaps(box))
-    }
+    expect_within(boxes, window(width, 640))
+    expect_apart(boxes)
   }
 }
