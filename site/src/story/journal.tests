@@ -1,5 +1,8 @@
 import ../rules/helpers { elephant_with }
 import ../rules/savanna { ticks_per_year }
+import ../state { first_seed }
+import ../world { World }
+import ../world_helpers { run_to }
 
 // Every line that's written in a world's first years.
 fn story_of(seed: Int, years: Int) -> List<Text> {
@@ -88,4 +91,22 @@ test "only the latest three lines show, each for twelve seconds" {
 
   journal.age(7)
   expect journal.lines.size == 1
+}
+
+test "the story gives a reckoning's totals once, as it closes, after all else of that new year" {
+  var world = World(first_seed)
+  run_to(edit world, 60)
+  expect world.journal.lines.map(line => (line.text, line.opens_reckoning))[1..] == [
+    ("Chiku dies at 61.", false),
+    (
+      "The reckoning of years 55 to 59: 40 began, no newcomers, 2 died of thirst, 1 of age, 37 living.",
+      true,
+    ),
+  ]
+
+  world.animate(13)
+  while world.savanna.today().year < 63 {
+    world.step()
+    expect not world.journal.lines.any(line => line.opens_reckoning)
+  }
 }
