@@ -1,7 +1,7 @@
-// The card can be read in any window from 568 by 320 up.
+// The card can be read in any window from 568 by 320 up, and on a phone held upright.
 import test_tabs { BoundingBox, BrowserTab, css }
-import ../page_helpers { card, is_pressed, name_on_card, open_without_gpu }
-import ./layout_helpers { expect_clear_of, expect_within, window }
+import ../page_helpers { card, is_pressed, name_on_card, open_page, open_without_gpu, panel, watch_until }
+import ./layout_helpers { expect_apart, expect_clear_of, expect_within, window }
 
 with test_tabs
 
@@ -84,4 +84,47 @@ test "another elephant's card opens at its top, though the last was scrolled to 
   tab.click(css(".member", showing: "Desta"))
   expect tab.texts(name_on_card) == ["Desta, 13"]
   expect_top_shown(tab, 667, 375)
+}
+
+test "on a phone, a card says that there's more below until its end is reached, clear of the title" {
+  (width, height) = each((320, 640), (390, 780))
+  tab = open_without_gpu(width, height)
+  tab.click("Find the oldest")
+  (sign, cover) = (css("aside .more-below"), css("aside .no-more"))
+  box = tab.bounding_box(card)
+  expect not tab.bounding_box(css("h1")).overlaps(box)
+  expect tab.bounding_box(sign).overlaps(box) and not tab.bounding_box(cover).overlaps(box)
+
+  tab.scroll_by(card, 0.0, 1000.0)
+  last_member = tab.bounding_box(css(".member:last-child"))
+  expect last_member.overlaps(box)
+    and last_member.y + last_member.height <= tab.bounding_box(sign).y + 1.0
+  expect tab.bounding_box(sign).y.is_near(tab.bounding_box(cover).y, 1.0)
+
+  // A card that fits has nothing more to show.
+  tab.resize(1000, 680)
+  expect tab.bounding_box(sign) == tab.bounding_box(cover)
+}
+
+test "everything fits on a phone" {
+  set_time_limit(8m)
+  tab = open_page(390, 800).tab
+  tab.click("Find the oldest")
+  boxes = tab.bounding_boxes(css("footer button, .masthead button, .bars, aside"))
+  expect_within(boxes, window(390, 800))
+}
+
+test "at any width, the title, a card and the reckoning fit on the screen and keep off each other" {
+  set_time_limit(20m)
+  tab = open_page(has_touch_screen: each(false, true)).tab
+  watch_until(tab, 60)
+  for key in ["r", "o"] { tab.press(key) }
+  for width in 320..=1400 by 20 {
+    tab.resize(width, 640)
+    expect not tab.overflows_horizontally(css(".reckoning, aside, .masthead"))
+    boxes = tab.bounding_boxes(css("h1, .masthead button, aside, .reckoning, main > footer"))
+    expect boxes.size == 8 and tab.bounding_box(panel).height > 200.0
+    expect_within(boxes, window(width, 640))
+    expect_apart(boxes)
+  }
 }

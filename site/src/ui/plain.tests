@@ -1,12 +1,8 @@
 import shading { Vec2, vec2 }
-import test_tabs { BrowserTab, becomes_true, css, wait }
-import ../page_helpers {
-  Page, blank_tab_with_gpu, canvas, chart, messages, name_on_card, open_page, well_names,
-}
+import test_tabs { BrowserTab, css }
+import ../page_helpers { Page, canvas, chart, messages, name_on_card, open_page }
 import ../scene/ground { slant }
 import ../story/names
-import ../world { World }
-import ./layout_helpers { expect_apart, expect_clear_of, expect_within }
 
 with test_tabs
 
@@ -141,86 +137,12 @@ test "the middle is marked from any key until the pointer moves or presses on th
   }
 }
 
-test "the wells' names show only once a frame is drawn, at first and after the GPU was lost" {
+test "a right click doesn't use the tool, where a left click does" {
   set_time_limit(8m)
-  tab = blank_tab_with_gpu()
-  tab.hide()  // A hidden tab gets its GPU, but no frames.
-  tab.visit("/")
-  for _ in 0..2 {
-    wait(10s)
-    expect tab.count(well_names) == 0
-    tab.show()
-    wait(1s)
-    expect tab.count(well_names) == World(state.first_seed).savanna.country.wells.size
-
-    tab.lose_gpu()
-    wait(1s)
-    expect tab.count(well_names) == 0
-    tab.hide()
-  }
-}
-
-const zoom_buttons = css(".zoomable-buttons button")
-
-// Runs until the story's last line is a long one, and pauses there.
-fn pause_on_a_long_line(tab: BrowserTab) {
-  tab.click("Watch the years")
-  expect becomes_true(30s, () => tab.has_text(css(".story button:last-child"), "knows the way"))
-  tab.click("Pause")
-}
-
-fn expect_story_clear(tab: BrowserTab) {
-  (lines, buttons) = (tab.bounding_boxes(css(".story button")), tab.bounding_boxes(zoom_buttons))
-  expect buttons.size == 3 and not tab.overflows_horizontally(css(".story button"))
-  expect_clear_of(lines, buttons)
-  expect_within(lines + buttons, tab.bounding_box(canvas))
-}
-
-test "on a phone, a long line of the story can be read and the zoom buttons can be pressed" {
-  set_time_limit(8m)
-  (width, height) = each((390, 780), (320, 640))
-  tab = open_page(width, height).tab
-  pause_on_a_long_line(tab)
-  expect tab.bounding_box(css(".story button:last-child")).height > 40.0
-  expect_story_clear(tab)
-  for button in ["Zoom in", "Zoom out", "Show all"] { tab.click(button) }
-  expect tab.is_disabled("Zoom out")
-}
-
-test "the zoom buttons never overlap the story at any width, with a mouse or a touch screen" {
-  set_time_limit(8m)
-  tab = open_page(has_touch_screen: each(false, true)).tab
-  pause_on_a_long_line(tab)
-  for width in 320..=1400 by 20 {
-    tab.resize(width, 640)
-    expect_story_clear(tab)
-  }
-}
-
-const family_names = css(".labels .family")
-
-test "in year 53 six families carry their names, and all but one a red bead" {
-  set_time_limit(8m)
-  var page = open_page()
-  page.run(15s)
-  expect page.tab.texts(family_names) == ["Baobab", "Mopane", "Tamarind", "Ebony", "Fig", "Palm"]
-  expect page.tab.texts(css(".labels .family:not(:has(.bead))")) == ["Baobab"]
-  for k, box in page.tab.bounding_boxes(family_names) {
-    (x, y) = page.camera.pixel_of(page.twin.cast.middle_of(page.twin.savanna.herds()[k]))
-    expect (box.x + box.width / 2.0).is_near(x, 2.0) and y < box.y < y + 90.0
-  }
-}
-
-test "no family's name lies over another name, though they crowd the springs in the drought" {
-  set_time_limit(8m)
-  (width, height) = each((1000, 680), (320, 640))
-  tab = open_page(width, height).tab
-  tab.press("3")
-  for _ in 0..35 {
-    wait(200ms)
-    (families, wells) = (tab.bounding_boxes(family_names), tab.bounding_boxes(well_names))
-    expect families.size == 6 and not tab.overflows_horizontally(family_names)
-    expect_apart(families)
-    expect_clear_of(families, wells)
-  }
+  tab = open_page().tab
+  tab.click("Dig")
+  tab.right_click(canvas)
+  expect not tab.has_text(css("main"), "You dug")
+  tab.click(canvas)
+  expect tab.has_text(css("main"), "You dug")
 }

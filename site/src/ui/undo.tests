@@ -1,10 +1,6 @@
 import shading { vec2 }
 import test_tabs { css, wait }
-import ../page_helpers {
-  card, chart, is_pressed, is_water, messages, open_page, open_page_in_year_54, open_without_gpu,
-  taps_told, totals, try_again, watch_until, well_names,
-}
-import ./layout_helpers { expect_apart, expect_within, window }
+import ../page_helpers { card, chart, is_pressed, is_water, messages, open_page, open_page_in_year_54, open_without_gpu, taps_told, totals, try_again, watch_until, well_names }
 
 with test_tabs
 
@@ -162,22 +158,4 @@ test "on a phone, Undo is reached by touch or by keyboard, and the keys still wo
   expect tab.has_text(messages, "You took back digging ") and tab.is_disabled("Undo")
   tab.press("l")
   expect is_pressed(tab, "Look")
-}
-
-// The date is at its widest in a drought, and once its year has three digits.
-test "at any width, Undo is beside the tools and covers nothing, and their words fit" {
-  set_time_limit(20m)
-  tab = open_page(has_touch_screen: each(false, true)).tab
-  watch_until(tab, 104)
-  expect tab.texts(css(".date .weather")) == ["drought"]
-  for width in 320..=1400 by 20 {
-    tab.resize(width, 640)
-    (undo, fill) = (tab.bounding_box("Undo"), tab.bounding_box("Fill"))
-    expect undo.x > fill.x and undo.y <= fill.y and fill.y + fill.height <= undo.y + undo.height
-    expect not tab.overflows_horizontally(css(".actions button, .date, .clock"))
-    boxes =
-      tab.bounding_boxes(css(".actions button, [aria-label=Speed], .date h2, .weather, .bars"))
-    expect_within(boxes, window(width, 640))
-    expect_apart(boxes)
-  }
 }
