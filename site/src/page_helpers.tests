@@ -133,6 +133,9 @@ pub fn try_again(tab: BrowserTab) {
 
 // ## Reading it
 
+// The year and its weather, as the controls show them.
+pub fn date(tab: BrowserTab) -> List<Text> { tab.texts(css(".date h2, .date .weather")) }
+
 pub fn is_pressed(tab: BrowserTab, button: Str) -> Bool {
   tab.attribute(button, "aria-pressed") == "true"
 }

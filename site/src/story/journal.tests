@@ -2,7 +2,7 @@ import ../rules/helpers { elephant_with }
 import ../rules/savanna { ticks_per_year }
 import ../state { first_seed }
 import ../world { World }
-import ../world_helpers { run_to }
+import ../world_helpers { fill, in_year_54, run_to }
 
 // Every line that's written in a world's first years.
 fn story_of(seed: Int, years: Int) -> List<Text> {
@@ -109,4 +109,28 @@ test "the story gives a reckoning's totals once, as it closes, after all else of
     world.step()
     expect not world.journal.lines.any(line => line.opens_reckoning)
   }
+}
+
+// Runs to this year, and returns each line that's written on the way, with its year.
+fn lines_until(edit world: World, year: Int) -> List<(Int, Text)> {
+  var written = List<(Int, Text)>()
+  while world.savanna.today().year < year {
+    last = world.journal.lines_written
+    world.step()
+    for line in world.journal.lines {
+      if line.number > last { written.push((world.savanna.today().year, line.text)) }
+    }
+  }
+
+  written
+}
+
+test "the story tells of a buried spring, a lucky find, a family's end and a parting" {
+  var world = in_year_54()
+  fill(edit world, "Honey Spring")
+  story = lines_until(edit world, 59)
+  expect story.has((55, "The Tamarind family finds Honey Spring buried in sand."))
+  expect story.has((57, "The Baobab family stumbles on Leopard Spring."))
+  end = story.find((58, "That was the last of the Mopane family.")) else panic("it isn't told")
+  expect story[end + 1] == (58, "The Aloe family parts from the Fig family.")
 }

@@ -1,6 +1,8 @@
 // The card can be read in any window from 568 by 320 up, and on a phone held upright.
 import test_tabs { BoundingBox, BrowserTab, css }
-import ../page_helpers { card, is_pressed, name_on_card, open_page, open_without_gpu, panel, watch_until }
+import ../page_helpers {
+  card, is_pressed, name_on_card, open_page, open_without_gpu, panel, watch_until,
+}
 import ./layout_helpers { expect_apart, expect_clear_of, expect_within, window }
 
 with test_tabs

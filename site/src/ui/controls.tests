@@ -1,12 +1,9 @@
-import test_tabs { BrowserTab, css, open_blank_tab, open_tab, wait }
-import ../page_helpers { card, is_pressed, messages, name_on_card, open_page }
+import test_tabs { open_blank_tab, open_tab, wait }
+import ../page_helpers { card, date, is_pressed, messages, name_on_card, open_page }
 import ../state { first_seed }
 import ../world { World }
 
 with test_tabs
-
-// The year and its weather, as the panel shows them.
-fn date(tab: BrowserTab) -> List<Text> { tab.texts(css(".date h2, .date .weather")) }
 
 test "a year takes fifteen seconds, or less at speed, and none passes in a pause" {
   set_time_limit(8m)
@@ -58,4 +55,15 @@ test "the keys pause, pick a tool and find the oldest elephant" {
   expect tab.texts(name_on_card)[0].ends_with(", {oldest_age}")
   tab.press("escape")
   expect tab.count(card) == 0
+}
+
+test "P goes on at walking pace, whatever the speed was before the pause" {
+  set_time_limit(8m)
+  tab = open_page().tab
+  for key in ["3", "p"] { tab.press(key) }
+  expect is_pressed(tab, "Pause")
+  tab.press("p")
+  expect is_pressed(tab, "Walking pace")
+  wait(15s)
+  expect date(tab)[0] == "Year 53"
 }

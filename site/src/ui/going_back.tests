@@ -1,7 +1,9 @@
 // Try again asks first, goes back, and keeps the earlier tries.
 import shading { vec2 }
 import test_tabs { BrowserTab, css, role, wait }
-import ../page_helpers { is_pressed, open_page, open_page_in_year_54, panel, totals, try_again, watch_until }
+import ../page_helpers {
+  date, is_pressed, open_page, open_page_in_year_54, panel, totals, try_again, watch_until,
+}
 
 with test_tabs
 
@@ -78,4 +80,17 @@ test "the world waits while Try again asks, and goes on as it was if the answer 
     and tab.is_visible(panel)
     and tab.count(css(".earlier")) == 0
   expect is_pressed(tab, "Watch the decades")
+}
+
+test "a drought that's sent after going back comes a year later, and drops the earlier try" {
+  set_time_limit(20m)
+  tab = open_page_in_year_54().tab
+  for key in ["s", "r"] { tab.press(key) }
+  watch_until(tab, 55)
+  expect date(tab) == ["Year 55", "dry"] and tab.count(css(".current")) == 0
+  expect tab.texts(css(".earlier h4")) == ["Try 1, year 55 unfinished"]
+
+  watch_until(tab, 56)
+  expect date(tab) == ["Year 56", "drought"] and tab.is_visible("The rains fail.")
+  expect tab.texts(css(".current h3")) == ["Try 1, year 56"] and tab.count(css(".earlier")) == 0
 }

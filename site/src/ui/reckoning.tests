@@ -1,5 +1,7 @@
 import test_tabs { css, open_tab }
-import ../page_helpers { card, chart, is_pressed, name_on_card, open_page, panel, totals, watch_until }
+import ../page_helpers {
+  card, chart, is_pressed, name_on_card, open_page, panel, totals, watch_until,
+}
 
 with test_tabs
 
@@ -77,4 +79,13 @@ test "on a phone, the whole panel can be read, and Try again is reached by touch
   expect tab.texts(css(".date h2")) == ["Year 52"]
   expect tab.value(css(".date progress")) == "3"
   expect tab.attribute(chart, "aria-valuetext") == "Year 53: drought"
+}
+
+test "after good years are sent, there's no drought to reckon up or to try again" {
+  set_time_limit(20m)
+  tab = open_page().tab
+  tab.press("g")
+  watch_until(tab, 80)
+  tab.press("r")
+  expect tab.is_visible("No drought has come yet.") and tab.is_disabled("Try again")
 }

@@ -1,6 +1,9 @@
 import shading { vec2 }
 import test_tabs { css, wait }
-import ../page_helpers { card, chart, is_pressed, is_water, messages, open_page, open_page_in_year_54, open_without_gpu, taps_told, totals, try_again, watch_until, well_names }
+import ../page_helpers {
+  card, chart, is_pressed, is_water, messages, open_page, open_page_in_year_54, open_without_gpu,
+  taps_told, totals, try_again, watch_until, well_names,
+}
 
 with test_tabs
 
