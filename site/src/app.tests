@@ -136,7 +136,7 @@ test "a memory of drought is a red bead, and one of a wet year is blue" {
 fn old_way(page: Page) -> List<Vec2> {
   for herd in page.twin.savanna.herds() {
     memory = herd.family.following?.memory else continue
-    if memory.dryness < 75 or not way.is_old(memory, page.twin.savanna.today().year) { continue }
+    if memory.dryness < 75 or not memory.is_old(page.twin.savanna.today().year) { continue }
     dots = way.dots(herd, page.twin.savanna.country.land, memory.place).map(dot => dot.0)
     if dots.size > 20 { return dots }
   }

@@ -9,8 +9,8 @@ test "on the opening land, digging saves each family that finds a pan or a pool 
     savanna.step()
     for event in savanna.take_events() {
       :found_dry(place) = event.what else continue
-      well = savanna.country.find_well(place) else panic("only a well is found dry")
-      if savanna.country.wells[well].kind == :spring { continue }
+      well = savanna.country.well_at(place) else panic("only a well is found dry")
+      if well.kind == :spring { continue }
       var rescued = copy savanna
       rescued.dig(place)
       expect next_drink(edit rescued, event.herd) == place

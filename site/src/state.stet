@@ -160,7 +160,7 @@ pub live can_undo = @world.savanna.place_to_undo() is not none
 
 pub fn undo() {
   place = @world.savanna.place_to_undo() else return
-  was_filled = is_filled(place)
+  was_filled = @world.savanna.country.is_filled(place)
   name = names.of_well(@world.savanna.country, place)
   @world.undo()
   if was_filled {
@@ -170,13 +170,10 @@ pub fn undo() {
   }
 }
 
-fn is_filled(place: Size) -> Bool {
-  @world.savanna.country.wells.any(well => well.place == place and not well.is_open)
-}
-
 fn what_is_at(place: Size) -> Text {
-  if @world.savanna.country.find_well(place) is none { return "bare ground" }
-  if is_filled(place) { "filled" } else { names.of_well(@world.savanna.country, place) }
+  country = @world.savanna.country
+  if country.well_at(place) is none { return "bare ground" }
+  if country.is_filled(place) { "filled" } else { names.of_well(country, place) }
 }
 
 fn who_remembers(place: Size) -> Text {

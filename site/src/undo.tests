@@ -32,7 +32,7 @@ test "any tap that's taken back before the world moves on gives the same history
     for place in world.savanna.country.land.all_places() {
       world.dig(place)
       world.undo()
-      if world.savanna.country.find_well(place) is none { continue }
+      if world.savanna.country.well_at(place) is none { continue }
       world.fill_in(place)
       world.undo()
     }

@@ -138,7 +138,7 @@ fn without_tap(saved: Frozen<Snapshot>, now: Savanna) -> Frozen<Snapshot> {
   place = savanna.place_to_undo() else panic("it has the tap")
   savanna.undo()
   ponds.truncate(savanna.country.wells.size)
-  if savanna.country.find_well(place) is some(k) and edit ponds.get(k) is some(pond) {
+  if savanna.country.well_index(place) is some(k) and edit ponds.get(k) is some(pond) {
     pond.follow(savanna.country.wells[k], 1)
   }
 

@@ -38,7 +38,7 @@ pub fn place_of(world: World, name: Str) -> Size { well_named(world, name).place
 
 pub fn bare_places(world: World) -> List<Size> {
   country = world.savanna.country
-  country.land.all_places().filter(place => country.find_well(place) is none)
+  country.land.all_places().filter(place => country.well_at(place) is none)
 }
 
 pub fn can_undo(world: World) -> Bool { world.savanna.place_to_undo() is not none }

@@ -27,16 +27,24 @@ pub fn Country.new(seed: Int) -> Country {
   Country { climate: Climate(seed), wells, trails: Trails(land), land, rng }
 }
 
-pub fn Country.find_well(self, place: Size) -> Size? {
+// Where the well at this place comes in `wells`, for code that names it or changes it.
+pub fn Country.well_index(self, place: Size) -> Size? {
   @wells.find_where(well => well.place == place)
 }
 
+// It's none on bare ground.
+pub fn Country.well_at(self, place: Size) -> read Well? { @wells[try @well_index(place)] }
+
 pub fn Country.has_water(self, place: Size) -> Bool {
-  @find_well(place) is some(well) and @wells[well].water > 0
+  @well_at(place) is some(well) and well.water > 0
+}
+
+pub fn Country.is_filled(self, place: Size) -> Bool {
+  @well_at(place) is some(well) and not well.is_open
 }
 
 pub spec fn Country.water_at(self, place: Size) -> Int {
-  if @find_well(place) is some(well) { @wells[well].water } else { 0 }
+  if @well_index(place) is some(well) { @wells[well].water } else { 0 }
 }
 
 // All that the wells count as drunk.

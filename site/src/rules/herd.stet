@@ -114,7 +114,7 @@ pub fn Herd.step(edit self, edit country: Country) {
   claim @family.drunk() == old @family.drunk() + amount
   claim country.drunk() == old country.drunk() + amount
   claim country.wells.size == old country.wells.size and every k, was in old country.wells {
-    if drinks and (old country).find_well(@place) == k {
+    if drinks and (old country).well_index(@place) == k {
       country.wells[k].water == was.water - amount and country.wells[k].place == was.place
     } else {
       identical(country.wells[k], was)
@@ -168,7 +168,7 @@ pub fn Herd.step(edit self, edit country: Country) {
   // At any well that it comes to, it stops to drink, or else crosses that well off.
   claim if (seeks or old @leg is not none)
       and @leg is none
-      and country.find_well(@place) is not none {
+      and country.well_at(@place) is not none {
     if country.has_water(@place) { @activity == :gathering } else { @found_dry.has(@place) }
   }
 
@@ -231,7 +231,7 @@ fn Herd.arrive(edit self, edit country: Country) {
     @gather()
   } else if @family.following?.memory.place == @place {
     @find_dry(edit country)
-  } else if country.find_well(@place) is not none {
+  } else if country.well_at(@place) is not none {
     @cross_off(country)
   }
 }
@@ -266,12 +266,12 @@ fn Herd.roam(edit self, edit country: Country) {
 }
 
 fn Herd.drink(edit self, edit country: Country) {
-  well = country.find_well(@place) else panic("a family only gathers at a well")
+  index = country.well_index(@place) else panic("a family only gathers at a well")
   is_new = not @family.remembers(@place)
   if is_new and @searched.size > 0 { country.report(@id, :discovered(@place)) }
   country.report(@id, :drank(@place, @family.following))
 
-  @family.drink(edit country.wells[well], country.climate.today())
+  @family.drink(edit country.wells[index], country.climate.today())
   @searched.clear()
   _ = @found_dry.swap_remove(@place)
   if @family.members.any(member => member.thirst > 0) { @cross_off(country) }

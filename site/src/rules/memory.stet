@@ -15,6 +15,11 @@ pub fn Memory.mismatch(self, dryness: Dryness) -> Int { (@dryness - dryness).abs
 
 pub fn Memory.is_of_drought(self) -> Bool { weather(@dryness) == :drought }
 
+// A memory this many years old is of a road that has faded.
+const long_ago = 20
+
+pub fn Memory.is_old(self, year: Int) -> Bool { year - @year >= long_ago }
+
 const blur = 6
 
 // Two like years blur together if they were spent at the same well. But only another drought can

@@ -58,6 +58,9 @@ pub fn Savanna.with_history(seed: Int) -> Savanna {
 
 pub fn Savanna.today(self) -> Today { @country.climate.today() }
 
+// The first month of a year is 0.
+pub fn Savanna.month(self) -> Size { @tick / ticks_per_month % 12 }
+
 pub fn Savanna.herds(self) -> read List<Herd> { @population.herds }
 
 pub fn Savanna.elephants(self) -> List<Elephant> { @herds().flat_map(herd => herd.family.members) }
@@ -91,8 +94,7 @@ fn Savanna.pass_year(edit self) {
 }
 
 fn Savanna.pass_month(edit self) {
-  (dryness, month) = (@today().dryness, @tick / ticks_per_month % 12)
-  is_rainy = month < rainy_months
+  (dryness, is_rainy) = (@today().dryness, @month() < rainy_months)
   if @latest is some(latest) {
     @latest = latest.next_month(@country.wells, dryness, is_rainy)
   }
@@ -140,17 +142,17 @@ pub spec fn Savanna.differs_only_in_its_plan(self, other: Savanna) -> Bool {
 // Opens a well that refills in any drought. No elephant knows of it until one comes across it.
 pub fn Savanna.dig(edit self, place: Size) {
   claim identical(@population, old @population) and @changes_no_other_well(old self, place)
-  claim @country.find_well(place) is some(k)
+  claim @country.well_index(place) is some(k)
     and @country.wells[k].is_open
     and @country.wells[k].kind is :spring | :dug
 
   // It's half full at once, or keeps more if it had more. An open spring or dug well gains nothing.
-  claim @country.water_at(place) == match (old @country).find_well(place) {
+  claim @country.water_at(place) == match (old @country).well_index(place) {
     none => 2000
     some(k) => (old @country).wells[k].water_once_dug()
   }
 
-  if @country.find_well(place) is some(well) {
+  if @country.well_index(place) is some(well) {
     @latest = Alteration { well, untouched: @country.wells[well], tick: @tick }
     @country.wells[well].dig()
   } else {
@@ -162,9 +164,9 @@ pub fn Savanna.dig(edit self, place: Size) {
 // Nobody is told, so the elephants that remember the well still walk to it.
 pub fn Savanna.fill_in(edit self, place: Size) {
   claim identical(@population, old @population) and @changes_no_other_well(old self, place)
-  claim if @country.find_well(place) is some(k) { not @country.wells[k].is_open }
+  claim if @country.well_index(place) is some(k) { not @country.wells[k].is_open }
 
-  well = @country.find_well(place) else return
+  well = @country.well_index(place) else return
   @latest = Alteration { well, untouched: @country.wells[well], tick: @tick }
   @country.wells[well].fill_in()
 }
@@ -204,7 +206,7 @@ pub fn Savanna.undo(edit self) {
 
 // Any tap can be taken back before the world moves on, and then all is as it was.
 pub proof fn undoing_at_once_restores_all(before: Savanna, place: Size, is_digging: Bool) {
-  require is_digging or before.country.find_well(place) is not none
+  require is_digging or before.country.well_index(place) is not none
   claim if before.after_tap(place, is_digging) returns some(tapped) {
     tapped.place_to_undo() == place
       and if tapped.after_undo() returns some(undone) { undone.differs_only_in_undo(before) }

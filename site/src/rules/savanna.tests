@@ -126,7 +126,7 @@ fn run_to_a_dry_pan(edit savanna: Savanna) -> (Herd, Herd) {
     savanna.step()
     for herd in savanna.herds() {
       leg = herd.leg else continue
-      well = savanna.country.wells[savanna.country.find_well(leg.to) else continue]
+      well = savanna.country.well_at(leg.to) else continue
       if herd.walked + pace < F32(leg.length) or well.kind != :pan or well.water > 0 { continue }
       other = savanna.herds().first_where(
         found => found.has_found_dry(leg.to)

@@ -1,6 +1,5 @@
 // The string of beads that floats over each elephant, with its oldest memory at the top.
 import shading { Vec2, mix, sin, smoothstep, srgb, vec2 }
-import ../rules/climate { weather }
 import ../rules/elephant { Elephant }
 import ../rules/herd { Herd }
 import ../rules/land { Land }
@@ -23,7 +22,7 @@ pub fn place(walker: Walker, k: Size, count: Size, time: F32) -> Vec2 {
 
 // The memory of a drought is larger than the rest, since it's the one to look for.
 pub fn radius_of(memory: Memory) -> F32 {
-  if weather(memory.dryness) == :drought { 3.5 } else { 2.4 }
+  if memory.is_of_drought() { 3.5 } else { 2.4 }
 }
 
 pub fn add_string(

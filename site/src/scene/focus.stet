@@ -21,7 +21,7 @@ pub fn Focus.add_sites(self, edit inks: List<Ink>, world: World) {
       inks.push(ink.spot(:ring, at, 52, chalk))
     } else {
       inks.push(
-        ink.spot(:ring, at, if country.find_well(place) is none { 14 } else { 52 }, chalk, 0.6)
+        ink.spot(:ring, at, if country.well_at(place) is none { 14 } else { 52 }, chalk, 0.6)
       )
     }
   }

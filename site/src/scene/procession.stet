@@ -73,7 +73,7 @@ fn at_pasture(center: Vec2, rank: Size, herd_id: Int) -> Station {
 // They stand to the left and right, where their trunks can be seen to reach the water.
 fn round_well(herd: Herd, country: Country, rank: Size, id: Int) -> Station {
   center = country.land.places[herd.place]
-  radius = country.find_well(herd.place).map(k => radius_of(country.wells[k].kind)) else 30
+  radius = country.well_at(herd.place).map(well => radius_of(well.kind)) else 30
   row = rank / 2
   spread = F32((row + 1) / 2) * (if row % 2 == 0 { 0.56 } else { -0.56 })
   angle = F32(rank % 2) * pi + spread + (random(herd.id) - 0.5) * 0.5

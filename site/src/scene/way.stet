@@ -2,16 +2,10 @@
 import shading { Vec2, fract, smoothstep, srgb }
 import ../rules/herd { Herd }
 import ../rules/land { Land }
-import ../rules/memory { Memory }
 import ./ink { Ink }
 import ./palette
 
 const dot_spacing: F32 = 13
-
-// A memory this many years old is of a road that has faded, and is drawn more boldly.
-const long_ago = 20
-
-pub fn is_old(memory: Memory, year: Int) -> Bool { year - memory.year >= long_ago }
 
 // The dots lie still on the ground. Each has its distance from the well.
 pub fn dots(herd: Herd, land: Land, to: Size) -> List<(Vec2, F32)> {
@@ -31,10 +25,11 @@ pub fn dots(herd: Herd, land: Land, to: Size) -> List<(Vec2, F32)> {
   found
 }
 
+// The way to an old memory is drawn more boldly.
 pub fn add_way(edit inks: List<Ink>, herd: Herd, land: Land, year: Int, time: F32) {
   memory = herd.family.following?.memory else return
   if herd.activity != :seeking { return }
-  (color, is_bold) = (palette.of_dryness(memory.dryness), is_old(memory, year))
+  (color, is_bold) = (palette.of_dryness(memory.dryness), memory.is_old(year))
   for (at, distance) in dots(herd, land, memory.place) {
     // A pulse runs along the dots toward the well.
     pulse = smoothstep(0.3, 0, fract(distance / 160 + time * 0.6))

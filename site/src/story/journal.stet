@@ -5,7 +5,6 @@ import ../rules/elephant { Elephant }
 import ../rules/event { Cause, Event }
 import ../rules/recall { Recall }
 import ../rules/savanna { Savanna }
-import ../scene/way
 import ./account
 import ./names
 
@@ -82,7 +81,7 @@ pub fn Journal.note(edit self, event: Event, savanna: Savanna) {
   match event.what {
     :recalled(recall) => @note_recall(event, recall, savanna)
     :drank(place, _) => @note_drink(event.herd, place, savanna)
-    :found_dry(place) => if country.wells.any(well => well.place == place and not well.is_open) {
+    :found_dry(place) => if country.is_filled(place) {
       @write("The {family} finds {names.of_well(country, place)} buried in sand.", eldest)
     }
     :began_exploring =>
@@ -108,7 +107,7 @@ fn members_of(herd: Int, savanna: Savanna) -> List<Elephant> {
 fn Journal.note_recall(edit self, event: Event, recall: Recall, savanna: Savanna) {
   memory = recall.memory
   beads = members_of(event.herd, savanna).flat_map(member => member.beads)
-  is_forgotten = beads.all(bead => bead.place != memory.place or way.is_old(bead, event.year))
+  is_forgotten = beads.all(bead => bead.place != memory.place or bead.is_old(event.year))
   is_hard = weather(memory.dryness) is :dry | :drought
   if not is_forgotten or not is_hard or @quests.get(event.herd) == memory.place { return }
 
@@ -139,8 +138,7 @@ fn obituary(elephant: Elephant, cause: Cause, lost_places: [Size], savanna: Sava
   }
 
   death = "{names.of_elephant(elephant.id)} {how} at {elephant.age(savanna.today().year)}."
-  lost = elephant.beads.first_where(
-    bead => weather(bead.dryness) == :drought and lost_places.has(bead.place)
-  ) else return death
+  lost = elephant.beads.first_where(bead => bead.is_of_drought() and lost_places.has(bead.place))
+    else return death
   "{death} No one left in her family remembers {names.of_well(savanna.country, lost.place)}."
 }

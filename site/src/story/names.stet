@@ -33,7 +33,7 @@ pub fn of_family(id: Int) -> Text { "{of_family_alone(id)} family" }
 
 // There are more places to dig than names, so the names come round again with a word in front.
 pub fn of_well(country: Country, place: Size) -> Text {
-  index = country.find_well(place) else panic("only wells have names")
+  index = country.well_index(place) else panic("only wells have names")
   prefix = ["", "Little ", "New ", "Last "][index / well_names.size]
   "{prefix}{well_names[index % well_names.size]} {country.wells[index].kind.noun}"
 }

@@ -55,7 +55,7 @@ fn portray(herd: Herd, elephant: Elephant, country: Country) -> Portrait {
 
 fn doing(herd: Herd, country: Country) -> Text {
   // A well can be taken back while they gather round it, until they've drunk.
-  is_bare = country.find_well(herd.place) is none
+  is_bare = country.well_at(herd.place) is none
   match herd.activity {
     :roaming(_) => "Walking to pasture"
     :grazing => "Grazing"

@@ -48,7 +48,7 @@ test "a family whose well is filled as it gathers isn't said to be drinking" {
 test "a family whose new well is taken back as it gathers finds only bare ground" {
   var world = World(first_seed)
   k = world.savanna.herds().find_where(
-    herd => herd.leg is not none and world.savanna.country.find_well(herd.place) is none
+    herd => herd.leg is not none and world.savanna.country.well_at(herd.place) is none
   ) else panic("some family is walking to bare ground")
   world.dig(world.savanna.herds()[k].place)
   while world.savanna.herds()[k].activity != :gathering { world.step() }

@@ -1,7 +1,6 @@
 // The panel along the bottom: the date, the speed, the rain and the tools.
 import icons { Icon }
 import ../rules/climate { weather }
-import ../rules/savanna { ticks_per_month }
 import ../state { Speed }
 import ../tool { Tool }
 import ./rain_chart { RainChart }
@@ -31,7 +30,7 @@ pub view Controls() {
 
 view Date() {
   live today = state.world.savanna.today()
-  live month = state.world.savanna.tick / ticks_per_month % 12
+  live month = state.world.savanna.month()
 
   <div class="date">
     <h2>"Year {@today.year}"</h2>
