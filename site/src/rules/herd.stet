@@ -181,7 +181,7 @@ pub fn Herd.step(edit self, edit country: Country) {
   }
 }
 
-// A family that's gathering at water stops waiting and takes its turn, which is to drink.
+// A family that's gathering at water drinks now, without waiting for the last in line.
 pub fn Herd.drink_early(edit self, edit country: Country) {
   proved require @leg is none
   spec drinks = old @activity == :gathering and (old country).water_at(old @place) > 0
@@ -206,9 +206,7 @@ pub fn Herd.drink_early(edit self, edit country: Country) {
     identical(self, old self) and identical(country, old country)
   }
 
-  if @activity != :gathering or not country.has_water(@place) { return }
-  @pause = 0
-  @step(edit country)
+  if @activity == :gathering and country.has_water(@place) { @drink(edit country) }
 }
 
 fn Herd.walk(edit self, edit country: Country, leg: Leg) {

@@ -21,9 +21,9 @@ pub type Population {
   drunk_by_the_dead: Int = 0,
 }
   // Nobody gains a memory or a mouthful by a birth, a death, a split or a join. Families drink only
-  // in these two methods.
-  claim every method except [step, take_in_strays] { @drunk() == old @drunk() }
-  claim every method except [step, take_in_strays] {
+  // in `step` and `take_in_strays`, which `pass_month` calls. Those three claim `keeps_true_books`.
+  claim every method except [step, take_in_strays, pass_month] { @drunk() == old @drunk() }
+  claim every method except [step, take_in_strays, pass_month] {
     every id: Int {
       every bead: Memory { @holders(id, bead) <= old @holders(id, bead) }
     }
@@ -58,6 +58,21 @@ pub spec fn Population.has_no_stale_findings(self, year: Int) -> Bool {
   every herd in @herds {
     every _, found in herd.found_dry { year < found + 3 }
   }
+}
+
+// What has to hold of any change in which a family may drink. The wells count just what the
+// elephants drank, every bead is still true, and no well is crossed off for too long.
+spec fn keeps_true_books(
+  now: Population,
+  was: Population,
+  country: Country,
+  before: Country,
+) -> Bool {
+  year = before.climate.today().year
+  now.drunk() - was.drunk() == country.drunk() - before.drunk()
+    and country.keeps_the_wells_of(before)
+    and (not was.remembers_truly(before) or now.remembers_truly(country))
+    and (not was.has_no_stale_findings(year) or now.has_no_stale_findings(year))
 }
 
 pub spec fn knows_nothing(herd: Herd) -> Bool {
@@ -99,11 +114,7 @@ fn Population.emptiest_pasture(self, country: Country) -> Size {
 }
 
 pub fn Population.step(edit self, edit country: Country) {
-  spec year = (old country).climate.today().year
-  claim @drunk() - old @drunk() == country.drunk() - old country.drunk()
-  claim country.keeps_the_wells_of(old country)
-  claim if (old self).remembers_truly(old country) { @remembers_truly(country) }
-  claim if old @has_no_stale_findings(year) { @has_no_stale_findings(year) }
+  claim keeps_true_books(self, old self, country, old country)
 
   for edit herd in @herds {
     // The wells stay where they are, so a bead that was true stays true.
@@ -118,8 +129,16 @@ pub fn Population.step(edit self, edit country: Country) {
 }
 
 pub fn Population.pass_month(edit self, edit country: Country) {
-  spec year = (old country).climate.today().year
-  claim if old @has_no_stale_findings(year) { @has_no_stale_findings(year) }
+  claim keeps_true_books(self, old self, country, old country)
+
+  @live_and_die(edit country)
+  @take_in_strays(edit country)
+  @split_the_largest(edit country)
+}
+
+// Everyone grows thirstier, the dead are buried, and calves are born.
+fn Population.live_and_die(edit self, edit country: Country) {
+  claim keeps_true_books(self, old self, country, old country)
 
   for k in 0..@herds.size {
     invariant @drunk() == old @drunk()
@@ -137,6 +156,7 @@ pub fn Population.pass_month(edit self, edit country: Country) {
   }
 
   @herds.retain(herd => not herd.family.members.is_empty())
+  proof if (old self).remembers_truly(old country) { stays_true(self, old self, country) }
 }
 
 fn bury_the_dead(edit herd: Herd, edit country: Country, edit drunk_by_the_dead: Int) {
@@ -198,12 +218,8 @@ fn Population.add_calf(edit self, edit country: Country, herd: Size) {
 }
 
 // The last few of a family join another that stops where they do, and bring their memories.
-pub fn Population.take_in_strays(edit self, edit country: Country) {
-  spec year = (old country).climate.today().year
-  claim @drunk() - old @drunk() == country.drunk() - old country.drunk()
-  claim country.keeps_the_wells_of(old country)
-  claim if (old self).remembers_truly(old country) { @remembers_truly(country) }
-  claim if old @has_no_stale_findings(year) { @has_no_stale_findings(year) }
+fn Population.take_in_strays(edit self, edit country: Country) {
+  claim keeps_true_books(self, old self, country, old country)
   claim every strays in old @herds {
     every host in old @herds {
       not has_met(strays, host) or @herds.size == old @herds.size - 1
@@ -243,17 +259,27 @@ fn Population.join(edit self, edit country: Country, stray: Size, host: Size) {
   claim every id: Int { @count_with(id) == old @count_with(id) }
   claim every elephant: Elephant { @copies_of(elephant) == old @copies_of(elephant) }
 
-  // The strays do as their hosts do, and everyone else carries on.
-  claim every k, was in old @herds {
-    leads = if k == stray { host } else { k }
-    now = @herds[if leads > stray { leads - 1 } else { leads }]
-    (now.place, now.activity) == ((old @herds)[leads].place, (old @herds)[leads].activity)
-      and every she in was.family.members { now.family.copies_of(she) > 0 }
+  // Every other family carries on, in the same order, and the strays are with their hosts.
+  spec others = (old @herds)[..stray] + (old @herds)[stray + 1..]
+  claim @herds.size == others.size and every k, was in others {
+    (@herds[k].place, @herds[k].activity) == (was.place, was.activity)
+      and has_all_of(@herds[k], was)
   }
+
+  claim has_all_of(@herds[index_after_removing(stray, host)], (old @herds)[stray])
 
   country.report(@herds[stray].id, :joined(@herds[host].id))
   @herds[host].family.take_in(copy @herds[stray].family)
   _ = @herds.remove(stray)
+}
+
+spec fn has_all_of(herd: Herd, other: Herd) -> Bool {
+  every she in other.family.members { herd.family.copies_of(she) > 0 }
+}
+
+// When one item is taken out of a list, those after it move up a place.
+spec fn index_after_removing(removed: Int, index: Int) -> Int {
+  if index > removed { index - 1 } else { index }
 }
 
 spec fn Population.is_gathering_or_sated(self, id: Int, place: Size) -> Bool {
@@ -280,7 +306,8 @@ fn can_host(host: Herd, strays: Herd) -> Bool {
 
 // A full family parts where it's grazing. The eldest stays, so those who leave may have no one
 // who remembers a drought.
-pub fn Population.split_the_largest(edit self, edit country: Country) {
+fn Population.split_the_largest(edit self, edit country: Country) {
+  claim keeps_true_books(self, old self, country, old country)
   claim every elephant: Elephant { @copies_of(elephant) == old @copies_of(elephant) }
 
   if @herds.size >= most_herds { return }
@@ -291,6 +318,7 @@ pub fn Population.split_the_largest(edit self, edit country: Country) {
   leavers = @herds[full].family.part()
   country.report(id, :split_from(@herds[full].id))
   @herds.push(Herd(id, leavers, @herds[full].place, @emptiest_pasture(country)))
+  proof if (old self).remembers_truly(old country) { stays_true(self, old self, country) }
 }
 
 // Strangers come in from the rim when the plain is green and nearly empty.

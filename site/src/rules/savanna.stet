@@ -102,11 +102,6 @@ fn Savanna.pass_month(edit self) {
   @country.pass_month(dryness, is_rainy)
   prove @population.remembers_truly(@country)
   @population.pass_month(edit @country)
-  proof population.stays_true(@population, old @population, @country)
-  @population.take_in_strays(edit @country)
-  spec joined = @population
-  @population.split_the_largest(edit @country)
-  proof population.stays_true(@population, joined, @country)
 }
 
 // Returns what has happened since the last call.
