@@ -8,6 +8,8 @@ import ./memory { Memory }
 import ./recall { Outlook, Recall, is_best, remembers_nothing_usable }
 import ./wander
 
+part proofs/turn
+
 // A family gathers at a well before it drinks, so that the last in line gets there too.
 pub type Activity = roaming(pasture: Size) | grazing | seeking | puzzled | gathering | drinking
 
@@ -61,116 +63,24 @@ pub spec fn Herd.is_best_choice(self, family: Family, country: Country) -> Bool 
   }
 }
 
-spec fn Herd.is_sated(self) -> Bool {
-  every member in @family.members { member.thirst == 0 }
-}
-
+// Takes the family's turn in one tick. The rules that it keeps are spelled out in proofs/turn.stet.
 pub fn Herd.step(edit self, edit country: Country) {
-  spec is_ready = old @leg is none and old @pause <= 0
-  spec has_gathered = is_ready and old @activity == :gathering
-  spec drinks = has_gathered and (old country).water_at(old @place) > 0
-  spec has_drunk_it_dry = old @activity == :drinking and old @found_dry.has(@place)
-  spec seeks = is_ready and (old @activity is :grazing | :puzzled | :seeking or has_drunk_it_dry)
-  spec drinks_first = seeks and (old country).water_at(old @place) > 0 and not has_drunk_it_dry
-  spec chooses = seeks and not drinks_first
+  spec turn = Turn { was: old self, country_was: old country }
+  claim turn.only_waits_in_a_pause(self)
 
-  spec today = (old country).climate.today()
-  spec visit = Memory { place: old @place, year: today.year, dryness: today.dryness }
-  spec amount = if drinks {
-    min(old @family.thirst(), (old country).water_at(old @place))
-  } else {
-    0
-  }
+  claim turn.stops_at_every_well(self, country)
+  claim turn.gathers_at_water_that_it_wants(self)
+  claim turn.never_leaves_water_to_look_for_some(self)
+  claim turn.drinks_only_if_there_is_water(self)
 
-  // Any new bead is of this year, and of the place where the family stands drinking.
-  claim if drinks {
-    @leg is none and @place == old @place and has_learned_only(@family, old @family, visit)
-  } else {
-    identical(@family.members, old @family.members)
-  }
+  claim turn.subtracts_its_drink_exactly(self, country)
+  claim turn.learns_only_by_drinking(self, country)
 
-  // So a well that anybody remembers has been drunk from.
-  claim every k, member in @family.members {
-    every bead in member.beads {
-      (old @family).members[k].beads.has(bead) or country.bears_out(bead)
-    }
-  }
+  claim turn.chooses_the_best_memory(self)
+  claim turn.takes_the_road_to_its_choice(self, country)
 
-  // While it waits, it does nothing else, so a family that gathers stays until it's time to drink.
-  claim if old @leg is none and old @pause > 0 {
-    identical(self, Herd { ..old self, pause: old @pause - 1 })
-  }
-
-  // It's only ever said to be drinking if there was water to drink.
-  claim if @activity == :drinking and old @activity != :drinking {
-    (old country).water_at(@place) > 0
-  }
-
-  // If the water has gone while it gathered, it finds the well dry.
-  claim if has_gathered and not drinks { @activity == :puzzled and @found_dry.has(old @place) }
-
-  // What it drinks comes out of the well at that place, and it touches no other water.
-  claim @family.thirst() == old @family.thirst() - amount
-  claim @family.drunk() == old @family.drunk() + amount
-  claim country.drunk() == old country.drunk() + amount
-  claim country.wells.size == old country.wells.size and every k, was in old country.wells {
-    if drinks and (old country).well_index(@place) == k {
-      country.wells[k].water == was.water - amount and country.wells[k].place == was.place
-    } else {
-      identical(country.wells[k], was)
-    }
-  }
-
-  // If it wants water and stands in some, it gathers there, whatever it remembers or has crossed
-  // off.
-  claim if drinks_first {
-    @activity == :gathering and @place == old @place and @leg is none
-  }
-
-  // Otherwise it chooses, and it never sets out to look for water without choosing.
-  claim if chooses { (old self).is_best_choice(@family, old country) }
-  claim if not chooses and @activity == :seeking {
-    old @activity == :seeking and @place == old @place and identical(@family, old @family)
-  }
-
-  // It never sets out for water from a well that has some, unless it has just drunk that well dry.
-  claim if @activity == :seeking and old @leg is none and @leg is not none {
-    (old country).water_at(old @place) == 0 or has_drunk_it_dry
-  }
-
-  // It never walks away from water to search for some, whatever it remembers or has crossed off.
-  claim if seeks and @family.following is none and (old country).water_at(old @place) > 0 {
-    @activity == :gathering and @place == old @place and @leg is none
-  }
-
-  // It takes the first road of the way to the well that it has chosen.
-  claim if chooses and @family.following is some(recall) {
-    if recall.memory.place == old @place {
-      @place == old @place and @leg is none
-    } else {
-      @leg == country.land.first_leg(old @place, recall.memory.place)
-    }
-  }
-
-  // It only crosses off the place where it stands, and only if there's no water there.
-  claim every place, year in @found_dry {
-    (old @found_dry).get(place) == year
-      or (place == @place
-        and @leg is none
-        and not country.has_water(place)
-        and year == country.climate.today().year)
-  }
-
-  // Drinking its fill at a well restores that well, and no other.
-  claim if drinks { @found_dry.has(@place) == not @is_sated() }
-  claim every place, _ in old @found_dry { @found_dry.has(place) or (drinks and place == @place) }
-
-  // At any well that it comes to, it stops to drink, or else crosses that well off.
-  claim if (seeks or old @leg is not none)
-      and @leg is none
-      and country.well_at(@place) is not none {
-    if country.has_water(@place) { @activity == :gathering } else { @found_dry.has(@place) }
-  }
+  claim turn.crosses_off_only_where_it_is_dry(self, country)
+  claim turn.restores_only_where_it_drinks_its_fill(self)
 
   if @leg is some(leg) {
     @walk(edit country, leg)
@@ -194,12 +104,7 @@ pub fn Herd.drink_early(edit self, edit country: Country) {
     (old @found_dry).get(place) == year or year == today.year
   }
 
-  claim every k, member in @family.members {
-    every bead in member.beads {
-      (old @family).members[k].beads.has(bead) or country.bears_out(bead)
-    }
-  }
-
+  claim has_no_false_new_bead(@family, old @family, country)
   claim if drinks {
     has_learned_only(@family, old @family, visit) and (@is_sated() or country.water_at(@place) == 0)
   } else {
