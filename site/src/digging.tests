@@ -1,5 +1,6 @@
 // Digging and filling, on a whole land.
 import ./rules/savanna { Savanna, ticks_per_year }
+import ./rules/tap { Tap }
 import ./state { first_seed }
 import ./world { World }
 
@@ -12,7 +13,7 @@ test "on the opening land, digging saves each family that finds a pan or a pool 
       well = savanna.country.well_at(place) else panic("only a well is found dry")
       if well.kind == :spring { continue }
       var rescued = copy savanna
-      rescued.dig(place)
+      rescued.apply(Tap(:dig, place))
       expect next_drink(edit rescued, event.herd) == place
       rescues += 1
     }

@@ -1,4 +1,5 @@
 // Try again puts the world back as it was. What it does with an undone tap is in undo.tests.
+import ./rules/tap { Tap }
 import ./state { first_seed }
 import ./world { World }
 import ./world_helpers { bare_places, dig, expect_same_world, fill, in_year_54, latest, run_to }
@@ -30,7 +31,7 @@ test "going back undoes later digging and filling, however often, and leaves wha
   for year in [56, 54, 63, 55] {
     dig(edit world, "Heron Pool")
     fill(edit world, "Moon Spring")
-    world.dig(bare_places(world)[0])
+    world.apply(Tap(:dig, bare_places(world)[0]))
     world.settle(1)
     run_to(edit world, year)
     world.try_again()

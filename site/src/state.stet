@@ -6,6 +6,7 @@ import ./camera { Camera }
 import ./rules/climate { Dryness }
 import ./rules/elephant { Elephant }
 import ./rules/herd { Herd }
+import ./rules/tap { Tap }
 import ./scene/focus { Focus }
 import ./tool { Tool }
 import ./story/names
@@ -137,36 +138,23 @@ pub fn shown_focus() -> Focus {
   if @is_middle_marked { Focus { ..@focus, pointer: @camera.middle() } } else { @focus }
 }
 
-pub fn tap(at: Vec2) {
-  site = @focus.tool.site_near(@world.savanna.country, at)
-  match @focus.tool {
-    :look => choose(@world.cast.near(at))
-    :dig => if site is some(place) { dig(place) }
-    :fill => if site is some(place) { fill_in(place) }
-  }
+pub fn use_tool(at: Vec2) {
+  act = @focus.tool.act else return choose(@world.cast.near(at))
+  place = @focus.tool.site_near(@world.savanna.country, at) else return
+  @world.apply(Tap(act, place))
+  name = names.of_well(@world.savanna.country, place)
+  toasts.show("You {act.past_tense} {name}. {who_remembers(place)}")
 }
 
-fn dig(place: Size) {
-  @world.dig(place)
-  toasts.show("You dug {names.of_well(@world.savanna.country, place)}. {who_remembers(place)}")
-}
-
-fn fill_in(place: Size) {
-  @world.fill_in(place)
-  toasts.show("You filled {names.of_well(@world.savanna.country, place)}. {who_remembers(place)}")
-}
-
-pub live can_undo = @world.savanna.place_to_undo() is not none
+pub live can_undo = @world.savanna.tap_to_undo() is not none
 
 pub fn undo() {
-  place = @world.savanna.place_to_undo() else return
-  was_filled = @world.savanna.country.is_filled(place)
-  name = names.of_well(@world.savanna.country, place)
+  tap = @world.savanna.tap_to_undo() else return
+  name = names.of_well(@world.savanna.country, tap.place)
   @world.undo()
-  if was_filled {
-    toasts.show("You took back filling {name}. It's open again.")
-  } else {
-    toasts.show("You took back digging {name}. It's {what_is_at(place)} again.")
+  match tap.act {
+    :dig => toasts.show("You took back digging {name}. It's {what_is_at(tap.place)} again.")
+    :fill => toasts.show("You took back filling {name}. It's open again.")
   }
 }
 

@@ -1,5 +1,6 @@
 // Strays who have gathered at water get their drink. Whom they join is in rules/population.tests.
 import ./rules/elephant { Elephant }
+import ./rules/tap { Tap }
 import ./story/names
 import ./world { World }
 import ./world_helpers { fill, in_year_54, place_of, run_to, well_named }
@@ -12,7 +13,7 @@ test "the last two of the Ebony family drink at the well where they join the Bao
   var world = in_year_54()
   fill(edit world, "Moon Spring")
   well = place_of(world, "Warthog Pan")
-  world.dig(well)
+  world.apply(Tap(:dig, well))
   world.savanna.plan_drought(55)
   run_to(edit world, 59)
   var before = copy world

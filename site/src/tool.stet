@@ -1,11 +1,12 @@
 // What a tap on the plain does.
 import shading { Vec2 }
 import ./rules/country { Country }
+import ./rules/tap { Act }
 
-pub table Tool | label: Str | tip: Str {
-  look         | "Look"     | "Tap an elephant to see what it remembers"
-  dig          | "Dig"      | "Open a well that refills even in a drought"
-  fill         | "Fill"     | "Bury a well in sand"
+pub table Tool | act: Act? | label: Str | tip: Str {
+  look         | none      | "Look"     | "Tap an elephant to see what it remembers"
+  dig          | :dig      | "Dig"      | "Open a well that refills even in a drought"
+  fill         | :fill     | "Fill"     | "Bury a well in sand"
 }
 
 // The places where a tool would change something. Digging also deepens a pan or a pool.

@@ -1,6 +1,7 @@
 // Undo takes back the latest tap, and going back never brings it back.
 import shading { vec2 }
 import ./rules/savanna { Savanna, ticks_per_year }
+import ./rules/tap { Act, Tap }
 import ./rules/well { Kind }
 import ./state { first_seed }
 import ./story/account
@@ -21,7 +22,7 @@ test "a spring that's filled and taken back at once has all its water, and the t
 
   run_to(edit world, 60)
   expect figures(latest(world)) == (40, 0, 2, 1, 37)
-  expect account.works(latest(world)) == "You dug and filled nothing."
+  expect account.taps(latest(world)) == "You dug and filled nothing."
 }
 
 test "any tap that's taken back before the world moves on gives the same history as none" {
@@ -30,10 +31,10 @@ test "any tap that's taken back before the world moves on gives the same history
   var world = copy untapped
   for year in 55..=61 {
     for place in world.savanna.country.land.all_places() {
-      world.dig(place)
+      world.apply(Tap(:dig, place))
       world.undo()
       if world.savanna.country.well_at(place) is none { continue }
-      world.fill_in(place)
+      world.apply(Tap(:fill, place))
       world.undo()
     }
 
@@ -47,13 +48,13 @@ test "any tap that's taken back before the world moves on gives the same history
 test "bare ground loses its pond and its name, which the next new well takes" {
   var world = in_year_54()
   (bare, ponds) = (bare_places(world), world.ponds.map(pond => pond.at))
-  world.dig(bare[0])
+  world.apply(Tap(:dig, bare[0]))
   if each(true, false) { world.settle(1) }
   expect place_of(world, "Weaver Well") == bare[0]
   world.undo()
   expect bare_places(world) == bare and world.ponds.map(pond => pond.at) == ponds
 
-  world.dig(bare[1])
+  world.apply(Tap(:dig, bare[1]))
   world.settle(1)
   expect place_of(world, "Weaver Well") == bare[1]
   expect world.ponds.map(pond => pond.at) == ponds + [world.savanna.country.land.places[bare[1]]]
@@ -66,7 +67,7 @@ test "only the latest of two digs is taken back" {
   expect well_named(world, "Jackal Pool").water == 3528 and not can_undo(world)
   expect well_named(world, "Heron Well").kind == :dug
   run_to(edit world, 55)
-  expect account.works(latest(world)) == "You dug Heron Well."
+  expect account.taps(latest(world)) == "You dug Heron Well."
 }
 
 test "a pool that's taken back a year later is as if it had been left alone" {
@@ -86,12 +87,12 @@ test "a spring that's taken back in the drought is full, and the try no longer l
   var world = in_year_54()
   fill(edit world, "Echo Spring")
   run_to(edit world, 57)
-  expect account.works(latest(world)) == "You filled Echo Spring."
+  expect account.taps(latest(world)) == "You filled Echo Spring."
   world.undo()
   spring = well_named(world, "Echo Spring")
   expect spring.is_open and spring.water == 5000
   run_to(edit world, 60)
-  expect account.works(latest(world)) == "You dug and filled nothing."
+  expect account.taps(latest(world)) == "You dug and filled nothing."
   expect figures(latest(world)).4 == 37
 }
 
@@ -102,7 +103,7 @@ test "a fill is taken back after its reckoning has closed, which doesn't change"
   closed = latest(world)
   world.undo()
   expect well_named(world, "Echo Spring").is_open and latest(world) == closed
-  expect account.works(closed) == "You filled Echo Spring."
+  expect account.taps(closed) == "You filled Echo Spring."
 }
 
 test "a dig stands once it has watered a family that would have found the pool dry" {
@@ -192,7 +193,7 @@ test "going back shows no trace of a tap that was taken back, even for a moment"
   if each(true, false) {
     fill(edit world, "Honey Spring")
   } else {
-    world.dig(world.savanna.country.land.nearest_place(vec2(-450, 350)))
+    world.apply(Tap(:dig, world.savanna.country.land.nearest_place(vec2(-450, 350))))
   }
 
   world.settle(1)
@@ -206,7 +207,7 @@ test "going back shows no trace of a tap that was taken back, even for a moment"
 }
 
 // The viewer may do each of these things, in this order.
-data Round { tap: (Bool, u8)?, sends_drought: Bool, ticks: u16, undoes: Bool, goes_back: Bool }
+data Round { tap: (Act, u8)?, sends_drought: Bool, ticks: u16, undoes: Bool, goes_back: Bool }
 
 fn kinds_of(savanna: Savanna) -> List<(Size, Kind, Bool)> {
   savanna.country.wells.map(well => (well.place, well.kind, well.is_open))
@@ -219,15 +220,15 @@ test "the land shows just the taps that still stand, however often the viewer go
   var world = World(first_seed)
   opening = copy world.savanna
 
-  // Each has its tick, whether it's a dig, and its place.
-  var standing = List<(Int, Bool, Size)>()
+  // Each has the tick when it was made.
+  var standing = List<(Int, Tap)>()
   for round in rounds {
-    if round.tap is some((is_digging, site)) {
-      tool: Tool = if is_digging { :dig } else { :fill }
+    if round.tap is some((act, site)) {
+      tool: Tool = if act == :dig { :dig } else { :fill }
       places = tool.sites(world.savanna.country)
-      place = places[Int(site) % places.size]
-      if is_digging { world.dig(place) } else { world.fill_in(place) }
-      standing.push((world.savanna.tick, is_digging, place))
+      tap = Tap(act, places[Int(site) % places.size])
+      world.apply(tap)
+      standing.push((world.savanna.tick, tap))
     }
 
     if round.sends_drought { world.savanna.plan_drought(world.savanna.today().year + 1) }
@@ -239,14 +240,11 @@ test "the land shows just the taps that still stand, however often the viewer go
 
     if round.goes_back and world.year_to_try_from() is not none {
       world.try_again()
-      standing.retain(tap => tap.0 < world.savanna.tick)
+      standing.retain(((tick, _)) => tick < world.savanna.tick)
     }
 
     var expected = copy opening
-    for (_, is_digging, place) in standing {
-      if is_digging { expected.dig(place) } else { expected.fill_in(place) }
-    }
-
+    for (_, tap) in standing { expected.apply(tap) }
     expect kinds_of(world.savanna) == kinds_of(expected)
   }
 }

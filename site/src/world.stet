@@ -1,8 +1,9 @@
 // The savanna, together with all that moves only for the eye.
-import ./reckoning/reckoning { Work }
+import ./reckoning/reckoning { NamedTap }
 import ./reckoning/tries { Tries }
 import ./rules/event { Event }
 import ./rules/savanna { Savanna, ticks_per_year }
+import ./rules/tap { Tap }
 import ./scene/cast { Cast }
 import ./scene/figure { Figure }
 import ./scene/flora { Prop }
@@ -102,14 +103,9 @@ fn World.turn_year(edit self) {
   if has_begun { @before_drought = @year_start }
 }
 
-pub fn World.dig(edit self, place: Size) {
-  @savanna.dig(place)
-  @tries.note_work(Work { act: :dug, place, well: names.of_well(@savanna.country, place) })
-}
-
-pub fn World.fill_in(edit self, place: Size) {
-  @savanna.fill_in(place)
-  @tries.note_work(Work { act: :filled, place, well: names.of_well(@savanna.country, place) })
+pub fn World.apply(edit self, tap: Tap) {
+  @savanna.apply(tap)
+  @tries.note_tap(NamedTap { tap, well: names.of_well(@savanna.country, tap.place) })
 }
 
 // Takes back the latest dig or fill. A well in bare ground was the newest, so its pond is the last.
@@ -122,7 +118,7 @@ pub fn World.undo(edit self) {
   @before_drought = @before_drought.map(then => without_tap(then, @savanna))
   @savanna.undo()
   @ponds.truncate(@savanna.country.wells.size)
-  @tries.forget_latest_work()
+  @tries.forget_latest_tap()
 }
 
 // A saved copy, as it would be if the tap that's now being taken back had been taken back then.
@@ -135,7 +131,7 @@ fn without_tap(saved: Frozen<Snapshot>, now: Savanna) -> Frozen<Snapshot> {
 
   if not saved.savanna.shares_tap_with(now) { return saved }
   var savanna = saved.savanna, ponds = saved.ponds
-  place = savanna.place_to_undo() else panic("it has the tap")
+  place = savanna.tap_to_undo()?.place else panic("it has the tap")
   savanna.undo()
   ponds.truncate(savanna.country.wells.size)
   if savanna.country.well_index(place) is some(k) and edit ponds.get(k) is some(pond) {

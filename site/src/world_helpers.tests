@@ -3,6 +3,7 @@
 import ./reckoning/reckoning { Reckoning }
 import ./reckoning/roll { Totals }
 import ./rules/savanna { Savanna, ticks_per_year }
+import ./rules/tap { Tap }
 import ./rules/well { Well }
 import ./state { first_seed }
 import ./story/names
@@ -22,9 +23,9 @@ pub fn in_year_54() -> World {
   world
 }
 
-pub fn dig(edit world: World, well: Str) { world.dig(place_of(world, well)) }
+pub fn dig(edit world: World, well: Str) { world.apply(Tap(:dig, place_of(world, well))) }
 
-pub fn fill(edit world: World, well: Str) { world.fill_in(place_of(world, well)) }
+pub fn fill(edit world: World, well: Str) { world.apply(Tap(:fill, place_of(world, well))) }
 
 // ## Asking
 
@@ -41,7 +42,7 @@ pub fn bare_places(world: World) -> List<Size> {
   country.land.all_places().filter(place => country.well_at(place) is none)
 }
 
-pub fn can_undo(world: World) -> Bool { world.savanna.place_to_undo() is not none }
+pub fn can_undo(world: World) -> Bool { world.savanna.tap_to_undo() is not none }
 
 pub fn latest(world: World) -> Reckoning { world.tries.current else panic("the rains have failed") }
 

@@ -5,13 +5,14 @@ import ../rules/helpers { ids }
 import ../rules/herd { Herd }
 import ../rules/recall { Recall }
 import ../rules/savanna { Savanna, ticks_per_month, ticks_per_year }
+import ../rules/tap { Act, Tap }
 import ../world { World }
 import ../world_helpers { expect_same_history }
-import ./reckoning { Act, Reckoning }
+import ./reckoning { Reckoning }
 
 // `eves` has the herds as they were at the last moment before each year. `following` has the bead
-// that each family followed, which stays there if she dies while they gather. `works` has the tick
-// of each of the viewer's acts, and `undos` has it for each that was taken back, by its index.
+// that each family followed, which stays there if she dies while they gather. `taps` has the tick
+// of each of the viewer's taps, and `undos` has it for each that was taken back, by its index.
 // `went_back_to` is the tick that the viewer last returned to.
 type Log {
   savanna: Savanna,
@@ -19,7 +20,7 @@ type Log {
   events: List<Event> = [],
   following: Map<Int, Recall?> = Map(),
   orphaned_drinks: Int = 0,
-  works: List<(Int, Act, Size)> = [],
+  taps: List<(Int, Tap)> = [],
   undos: Map<Int, Int> = Map(),
   went_back_to: Int = 0,
 }
@@ -44,22 +45,22 @@ fn Log.step(edit self) {
   }
 }
 
-fn Log.work(edit self, act: Act, place: Size) {
-  if act == :dug { @savanna.dig(place) } else { @savanna.fill_in(place) }
-  @works.push((@savanna.tick, act, place))
+fn Log.apply(edit self, tap: Tap) {
+  @savanna.apply(tap)
+  @taps.push((@savanna.tick, tap))
 }
 
 fn Log.undo(edit self) {
   @savanna.undo()
-  @undos[@works.size - 1] = @savanna.tick
+  @undos[@taps.size - 1] = @savanna.tick
 }
 
 // What was dug or filled in these years, and not taken back before they ended.
-fn Log.works_standing(self, first: Int, last: Int) -> List<(Act, Size)> {
-  var standing = List<(Act, Size)>()
-  for k, (tick, act, place) in @works {
+fn Log.taps_standing(self, first: Int, last: Int) -> List<Tap> {
+  var standing = List<Tap>()
+  for k, (tick, tap) in @taps {
     is_undone = @undos.get(k) is some(undone) and undone / ticks_per_year <= last
-    if first <= tick / ticks_per_year <= last and not is_undone { standing.push((act, place)) }
+    if first <= tick / ticks_per_year <= last and not is_undone { standing.push(tap) }
   }
 
   standing
@@ -184,7 +185,7 @@ fn pass_month(edit world: World, edit log: Log) {
   expect (reckoning.first_year, reckoning.last_year) == (first, last)
   expect reckoning.is_open() == (closing is none)
   expect accounts_in(reckoning) == log.accounts(first, closing)
-  expect reckoning.works.map(work => (work.act, work.place)) == log.works_standing(first - 1, last)
+  expect reckoning.taps.map(named => named.tap) == log.taps_standing(first - 1, last)
 }
 
 // The slow way back is to play the land again from its opening, and stop in time. A tap from
@@ -198,8 +199,8 @@ fn go_back(edit world: World, edit log: Log, opening: Savanna) {
   rain = world.savanna.country.climate.record + world.savanna.country.climate.plan
   abandoned = replace(edit log, Log { savanna: opening, went_back_to: to })
   while log.savanna.tick < to {
-    for k, (tick, act, place) in abandoned.works {
-      if tick == log.savanna.tick { log.work(act, place) }
+    for k, (tick, tap) in abandoned.taps {
+      if tick == log.savanna.tick { log.apply(tap) }
       if abandoned.undos.get(k) == log.savanna.tick { log.undo() }
     }
 
@@ -208,10 +209,10 @@ fn go_back(edit world: World, edit log: Log, opening: Savanna) {
     log.step()
   }
 
-  if abandoned.undos.get(log.works.size - 1) is some(undone) and undone >= to { log.undo() }
+  if abandoned.undos.get(log.taps.size - 1) is some(undone) and undone >= to { log.undo() }
   world.try_again()
   expect_same_history(world.savanna, log.savanna)
-  expect world.savanna.place_to_undo() == log.savanna.place_to_undo()
+  expect world.savanna.tap_to_undo() == log.savanna.tap_to_undo()
   expect world.savanna.country.climate.plan == rain[to / ticks_per_year + 1..][..30]
 }
 
@@ -236,16 +237,16 @@ fn play(seed: Int, meddlings: [Meddling]) {
         world.savanna.set_year(country.climate.today().year + ahead, dryness)
       }
       :dig(site) => {
-        place = Int(site) % country.land.places.size
-        world.dig(place)
-        log.work(:dug, place)
+        tap = Tap(:dig, Int(site) % country.land.places.size)
+        world.apply(tap)
+        log.apply(tap)
       }
       :fill(well) => {
-        place = country.wells[Int(well) % country.wells.size].place
-        world.fill_in(place)
-        log.work(:filled, place)
+        tap = Tap(:fill, country.wells[Int(well) % country.wells.size].place)
+        world.apply(tap)
+        log.apply(tap)
       }
-      :undo => if log.savanna.place_to_undo() is not none {
+      :undo => if log.savanna.tap_to_undo() is not none {
         world.undo()
         log.undo()
       }
@@ -265,13 +266,13 @@ test "whatever the viewer does, the reckoning agrees with a slow one, and change
 // The land opens 22 months before year 54, which is where going back leads.
 test "any early tap that's taken back, at any time, is gone after going back, and nothing else is" (
   seed: u8,
-  is_digging: Bool,
+  act: Act,
   site: u8,
   months: u8,
   meanwhile: Meddling,
 ) {
   set_time_limit(8m)
-  tap: Meddling = if is_digging { :dig(site) } else { :fill(site) }
+  tap: Meddling = if act == :dig { :dig(site) } else { :fill(site) }
   play(seed, [
     tap,
     :wait(20),
@@ -297,7 +298,7 @@ test "through decades of fitful rain on twelve lands, the reckoning agrees with 
 
     // Strangers only come once families have died out, so some lands lose their springs.
     for well in copy world.savanna.country.wells {
-      if seed % 3 == 0 and well.kind == :spring { world.savanna.fill_in(well.place) }
+      if seed % 3 == 0 and well.kind == :spring { world.savanna.apply(Tap(:fill, well.place)) }
     }
 
     var log = Log { savanna: world.savanna }

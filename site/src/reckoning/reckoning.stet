@@ -4,6 +4,7 @@ import ../rules/event { Event }
 import ../rules/herd { Herd }
 import ../rules/recall { Recall }
 import ../rules/savanna { Savanna }
+import ../rules/tap { Tap }
 import ../story/names
 import ./roll { Death, Roll }
 
@@ -30,10 +31,8 @@ pub type Journey {
   came_by: Recall?,
 }
 
-pub type Act = dug | filled
-
-// Something that the viewer did to a well, and the name that it had afterward.
-pub data Work { act: Act, place: Size, well: Text }
+// A tap, and the name that it left its well with.
+pub data NamedTap { tap: Tap, well: Text }
 
 // `journeys` has the families that were there at the beginning, by their herds' ids.
 pub type Reckoning {
@@ -42,16 +41,16 @@ pub type Reckoning {
   pub readonly stage: Stage = :waiting_for_rain,
   pub readonly roll: Roll,
   pub readonly journeys: Map<Int, Journey>,
-  pub readonly works: List<Work>,
+  pub readonly taps: List<NamedTap>,
 }
   claim every method { @roll.carries_on(old @roll) }
   // On closing it stops changing.
   claim every method { old @stage != :closed or identical(self, old self) }
 
 // `herds` are as they were just before the year began, since its first moment belongs to it.
-pub fn Reckoning.new(year: Size, herds: [Herd], take works: List<Work>) -> Reckoning {
+pub fn Reckoning.new(year: Size, herds: [Herd], take taps: List<NamedTap>) -> Reckoning {
   journeys = Map.of(herds, herd => (herd.id, Journey { came_by: herd.family.following }))
-  Reckoning { first_year: year, last_year: year, roll: Roll(herds), journeys, works }
+  Reckoning { first_year: year, last_year: year, roll: Roll(herds), journeys, taps }
 }
 
 pub fn Reckoning.is_open(self) -> Bool { @stage != :closed }
@@ -70,13 +69,13 @@ pub fn Reckoning.turn_year(edit self, dryness: Dryness) {
   if @is_open() { @last_year += 1 }
 }
 
-pub fn Reckoning.note_work(edit self, work: Work) {
-  if @is_open() { @works.push(work) }
+pub fn Reckoning.note_tap(edit self, tap: NamedTap) {
+  if @is_open() { @taps.push(tap) }
 }
 
-// A closed reckoning goes on listing the work that its try was played with.
-pub fn Reckoning.forget_latest_work(edit self) {
-  if @is_open() { _ = @works.pop() }
+// A closed reckoning goes on listing the taps that its try was played with.
+pub fn Reckoning.forget_latest_tap(edit self) {
+  if @is_open() { _ = @taps.pop() }
 }
 
 // Call this after each tick, with what happened in it.

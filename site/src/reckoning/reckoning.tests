@@ -1,4 +1,5 @@
 import ../rules/savanna { ticks_per_year }
+import ../rules/tap { Tap }
 import ../state { first_seed }
 import ../world { World }
 import ../world_helpers { dig, figures, fill, in_year_54, latest, run_to }
@@ -48,7 +49,7 @@ test "a survivor who joins another family and then dies is counted with the one 
     world.savanna.set_year(world.savanna.today().year + ahead, 90)
   }
 
-  for well in copy world.savanna.country.wells { world.fill_in(well.place) }
+  for well in copy world.savanna.country.wells { world.apply(Tap(:fill, well.place)) }
   while survivors.all(entry => world.savanna.find(entry.id) is not none) { world.step() }
   reckoning = latest(world)
   members = reckoning.roll.members(marula)

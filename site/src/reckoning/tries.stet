@@ -3,7 +3,7 @@ import ../rules/climate { Today, weather }
 import ../rules/event { Event }
 import ../rules/herd { Herd }
 import ../rules/savanna { Savanna }
-import ./reckoning { Reckoning, Work }
+import ./reckoning { NamedTap, Reckoning }
 
 const most_kept = 5
 
@@ -15,7 +15,7 @@ pub data Try { key number: Int, reckoning: Reckoning }
 pub type Tries {
   pub readonly current: Reckoning? = none,
   pub readonly earlier: List<Try> = [],
-  works_this_year: List<Work> = [],
+  taps_this_year: List<NamedTap> = [],
 }
   // At most five earlier tries are kept. They're numbered in order, and are all of one drought.
   claim @earlier.size <= 5
@@ -48,11 +48,11 @@ pub fn Tries.turn_year(edit self, coming: Today, herds: [Herd]) -> Bool {
     }
   }
 
-  works = replace(edit @works_this_year, [])
+  taps = replace(edit @taps_this_year, [])
   begins = weather(coming.dryness) == :drought and not @is_reckoning()
   if begins {
     if @earlier.first()?.reckoning.first_year != coming.year { @earlier.clear() }
-    @current = Reckoning(coming.year, herds, works)
+    @current = Reckoning(coming.year, herds, taps)
   } else if edit @current is some(reckoning) {
     reckoning.turn_year(coming.dryness)
   }
@@ -64,16 +64,16 @@ pub fn Tries.watch(edit self, events: [Event], savanna: Savanna) {
   if edit @current is some(reckoning) { reckoning.watch(events, savanna) }
 }
 
-// A try runs from the start of the year before its drought, so any year's work may come to count.
-pub fn Tries.note_work(edit self, work: Work) {
-  @works_this_year.push(work)
-  if edit @current is some(reckoning) { reckoning.note_work(work) }
+// A try runs from the start of the year before its drought, so any year's taps may come to count.
+pub fn Tries.note_tap(edit self, tap: NamedTap) {
+  @taps_this_year.push(tap)
+  if edit @current is some(reckoning) { reckoning.note_tap(tap) }
 }
 
-// Each list runs up to now, so it either ends with the latest work, or began later and is empty.
-pub fn Tries.forget_latest_work(edit self) {
-  _ = @works_this_year.pop()
-  if edit @current is some(reckoning) { reckoning.forget_latest_work() }
+// Each list runs up to now, so it either ends with the latest tap, or began later and is empty.
+pub fn Tries.forget_latest_tap(edit self) {
+  _ = @taps_this_year.pop()
+  if edit @current is some(reckoning) { reckoning.forget_latest_tap() }
 }
 
 // Call this on going back. It adds a try only if the rains have failed since the last one.
@@ -87,7 +87,7 @@ pub fn Tries.start_another(edit self) {
     )
   }
 
-  @works_this_year.clear()
+  @taps_this_year.clear()
   reckoning = @current.take() else return
   number = @number()
   if @earlier.size == most_kept { _ = @earlier.remove(0) }

@@ -10,7 +10,7 @@ fn kept(world: World) -> List<(Int, Size, Bool)> {
 
 // What the try lists as dug and filled.
 fn listed(reckoning: Reckoning) -> List<Text> {
-  reckoning.works.map(work => "{work.act.name} {work.well}")
+  reckoning.taps.map(named => "{named.tap.act.past_tense} {named.well}")
 }
 
 test "digging the pools on another try saves everyone from thirst, and the first try is kept" {
@@ -27,7 +27,7 @@ test "digging the pools on another try saves everyone from thirst, and the first
     == [[], ["dug Heron Well", "dug Jackal Well", "dug Oryx Well"]]
 }
 
-test "a try lists the work from the moment that it returns to until it closes, and no other" {
+test "a try lists the taps from the moment that it returns to until it closes, and no other" {
   var world = World(first_seed)
   for (year, well) in [(53, "Kudu"), (54, "Stork"), (55, "Zebra"), (59, "Crane"), (60, "Warthog")] {
     run_to(edit world, year)

@@ -1,11 +1,11 @@
 // The whole world, and its clock. Nothing here knows how it's drawn.
-import ./alteration { Alteration }
 import ./climate { Dryness, Today }
 import ./country { Country }
 import ./elephant { Elephant }
 import ./event { Event }
 import ./herd { Herd }
 import ./population { Population }
+import ./tap { LatestTap, Tap }
 import ./well { Well }
 
 pub const ticks_per_month = 75
@@ -14,12 +14,12 @@ pub const ticks_per_year = 12 * ticks_per_month
 // The rains fall in the first months of each year.
 pub const rainy_months = 5
 
-// `latest` is the viewer's latest dig or fill, until it's taken back.
+// `latest` is the viewer's latest tap, until it's taken back or it's too late to.
 pub type Savanna {
   pub readonly country: Country,
   population: Population,
   pub readonly tick: Size = 0,
-  latest: Alteration? = none,
+  latest: LatestTap? = none,
 }
   // What the wells count as drunk is just what the elephants, living and dead, have drunk.
   claim @country.drunk() == @population.drunk()
@@ -134,54 +134,49 @@ pub spec fn Savanna.differs_only_in_its_plan(self, other: Savanna) -> Bool {
     and @country.climate.record == other.country.climate.record
 }
 
-// Opens a well that refills in any drought. No elephant knows of it until one comes across it.
-pub fn Savanna.dig(edit self, place: Size) {
-  claim identical(@population, old @population) and @changes_no_other_well(old self, place)
-  claim @country.well_index(place) is some(k)
-    and @country.wells[k].is_open
-    and @country.wells[k].kind is :spring | :dug
+// Digging opens a well that refills in any drought, and filling buries one. Nobody is told, so the
+// elephants only find out by coming across it. Bare ground has nothing to fill.
+pub fn Savanna.apply(edit self, tap: Tap) {
+  spec was = (old @country).well_at(tap.place)
+  claim identical(@population, old @population) and @changes_no_other_well(old self, tap.place)
+  claim if tap.act == :fill and @country.well_at(tap.place) is some(well) { not well.is_open }
+  claim if tap.act == :dig {
+    @country.well_at(tap.place) is some(well) and well.is_open and well.kind is :spring | :dug
+  }
 
   // It's half full at once, or keeps more if it had more. An open spring or dug well gains nothing.
-  claim @country.water_at(place) == match (old @country).well_index(place) {
-    none => 2000
-    some(k) => (old @country).wells[k].water_once_dug()
+  claim if tap.act == :dig {
+    @country.water_at(tap.place) == if was is some(well) { well.water_once_dug() } else { 2000 }
   }
 
-  if @country.well_index(place) is some(well) {
-    @latest = Alteration { well, untouched: @country.wells[well], tick: @tick }
-    @country.wells[well].dig()
-  } else {
-    @latest = Alteration { well: @country.wells.size, untouched: none, tick: @tick }
-    @country.wells.push(Well(place, :dug))
+  if @country.well_index(tap.place) is some(index) {
+    @latest = LatestTap { tap, tick: @tick, well: index, untouched: @country.wells[index] }
+    match tap.act {
+      :dig => @country.wells[index].dig()
+      :fill => @country.wells[index].fill_in()
+    }
+  } else if tap.act == :dig {
+    @latest = LatestTap { tap, tick: @tick, well: @country.wells.size, untouched: none }
+    @country.wells.push(Well(tap.place, :dug))
   }
 }
 
-// Nobody is told, so the elephants that remember the well still walk to it.
-pub fn Savanna.fill_in(edit self, place: Size) {
-  claim identical(@population, old @population) and @changes_no_other_well(old self, place)
-  claim if @country.well_index(place) is some(k) { not @country.wells[k].is_open }
-
-  well = @country.well_index(place) else return
-  @latest = Alteration { well, untouched: @country.wells[well], tick: @tick }
-  @country.wells[well].fill_in()
-}
-
-// The place of the latest dig or fill, if that can be taken back.
-pub fn Savanna.place_to_undo(self) -> Size? {
+// The latest tap, if it can be taken back.
+pub fn Savanna.tap_to_undo(self) -> Tap? {
   latest = try @latest
-  if latest.can_be_undone(@country.wells) { @country.wells[latest.well].place } else { none }
+  if latest.can_be_undone(@country.wells) { latest.tap } else { none }
 }
 
 // Whether this is an earlier copy of `later`, and the tap that `later` can take back is in it too.
 // A copy is saved before any tap of its own tick, so the tick tells its latest from any since.
 pub fn Savanna.shares_tap_with(self, later: Savanna) -> Bool {
-  @place_to_undo() is not none and @latest?.tick == later.latest?.tick
+  @tap_to_undo() is not none and @latest?.tick == later.latest?.tick
 }
 
-// Takes back the latest dig or fill. Time doesn't go back, and nobody is told.
+// Takes back the latest tap. Time doesn't go back, and nobody is told.
 pub fn Savanna.undo(edit self) {
-  require @place_to_undo() is not none
-  spec place = old @place_to_undo()
+  require @tap_to_undo() is not none
+  spec place = (old @tap_to_undo())?.place
 
   // It changes no elephant, and nothing in the country but the well at that place.
   claim identical(@population, old @population) and @tick == old @tick
@@ -190,7 +185,7 @@ pub fn Savanna.undo(edit self) {
     was.place == place or (k < @country.wells.size and identical(@country.wells[k], was))
   }
 
-  claim @place_to_undo() is none
+  claim @tap_to_undo() is none
 
   latest = @latest.take() else panic("there's something to undo")
   match latest.well_if_undone(@country.wells) {
@@ -200,10 +195,10 @@ pub fn Savanna.undo(edit self) {
 }
 
 // Any tap can be taken back before the world moves on, and then all is as it was.
-pub proof fn undoing_at_once_restores_all(before: Savanna, place: Size, is_digging: Bool) {
-  require is_digging or before.country.well_index(place) is not none
-  claim if before.after_tap(place, is_digging) returns some(tapped) {
-    tapped.place_to_undo() == place
+pub proof fn undoing_at_once_restores_all(before: Savanna, tap: Tap) {
+  require tap.act == :dig or before.country.well_index(tap.place) is not none
+  claim if before.after_tap(tap) returns some(tapped) {
+    tapped.tap_to_undo() == tap
       and if tapped.after_undo() returns some(undone) { undone.differs_only_in_undo(before) }
   }
 }
@@ -223,9 +218,9 @@ spec fn Savanna.differs_only_in_undo(self, other: Savanna) -> Bool {
 }
 
 // Only the proofs use these three. To a proof, each is none if its call doesn't return.
-fn Savanna.after_tap(self, place: Size, is_digging: Bool) -> Savanna? {
+fn Savanna.after_tap(self, tap: Tap) -> Savanna? {
   var next = self
-  if is_digging { next.dig(place) } else { next.fill_in(place) }
+  next.apply(tap)
   next
 }
 

@@ -58,12 +58,12 @@ test "a drought kills far more once everyone who saw the last one is gone" {
 test "with every well filled they all die, and strangers with no memories come when wells are dug" {
   var savanna = Savanna(1)
   places = savanna.country.wells.map(well => well.place)
-  for place in places { savanna.fill_in(place) }
+  for place in places { savanna.apply(Tap(:fill, place)) }
   for year in 1..=10 { savanna.set_year(year, 90) }
   run_years(edit savanna, 10)
   expect savanna.herds().is_empty()
 
-  for place in places { savanna.dig(place) }
+  for place in places { savanna.apply(Tap(:dig, place)) }
   while savanna.herds().is_empty() { savanna.step() }
   expect savanna.elephants().all(elephant => elephant.beads.is_empty())
   run_years(edit savanna, 20)
@@ -92,7 +92,12 @@ test "digging or filling a well changes nothing that any family does, until one 
 
   var changed = copy left_alone
   place = Int(site) % changed.country.land.places.size
-  if changed.country.has_water(place) { changed.fill_in(place) } else { changed.dig(place) }
+  if changed.country.has_water(place) {
+    changed.apply(Tap(:fill, place))
+  } else {
+    changed.apply(Tap(:dig, place))
+  }
+
   for _ in 0..5 * ticks_per_year {
     left_alone.step()
     changed.step()
@@ -144,7 +149,7 @@ test "a family drinks at a pan that's dug just before it comes, and one far off 
   (coming, far_off) = run_to_a_dry_pan(edit savanna)
   pan = coming.place
   _ = savanna.take_events()
-  savanna.dig(pan)
+  savanna.apply(Tap(:dig, pan))
   expect savanna.country.wells.any(well => well.place == pan and well.water == 2000)
 
   savanna.step()

@@ -7,6 +7,7 @@ import ./helpers { ids }
 import ./herd { Herd }
 import ./memory { Memory }
 import ./savanna { Savanna, ticks_per_month, ticks_per_year }
+import ./tap { Tap }
 import ./well { Well }
 
 // The things that have to happen in a long watch, or else it has shown very little.
@@ -36,7 +37,7 @@ type Watcher {
   savanna: Savanna,
   wells: List<Well>,
   untapped: List<Well>? = none,
-  tapped: Size = 0,
+  tapped: Tap? = none,
   dry_years: Map<(Int, Size), Int> = Map(),
   elephants: Map<Int, Elephant> = Map(),
   dead: Set<Int> = Set(),
@@ -88,7 +89,7 @@ fn Watcher.watch(edit self, ticks: Int) {
     }
 
     expect @savanna.country.wells == @wells
-    expect @savanna.place_to_undo() == if @untapped is none { none } else { @tapped }
+    expect @savanna.tap_to_undo() == if @untapped is none { none } else { @tapped }
     @watch_gathering(herds)
     @watch_travel(herds)
     @watch_lives(herds, events)
@@ -378,15 +379,15 @@ fn Watcher.meddle(edit self, meddling: Meddling) {
 }
 
 fn Watcher.dig(edit self, place: Size) {
-  (@untapped, @tapped) = (@wells, place)
-  @savanna.dig(place)
+  (@untapped, @tapped) = (@wells, Tap(:dig, place))
+  @savanna.apply(Tap(:dig, place))
   if @well_at(place) is some(well) { @wells[well].dig() } else { @wells.push(Well(place, :dug)) }
 }
 
 fn Watcher.fill_in(edit self, place: Size) {
-  @savanna.fill_in(place)
+  @savanna.apply(Tap(:fill, place))
   well = @well_at(place) else return
-  (@untapped, @tapped) = (@wells, place)
+  (@untapped, @tapped) = (@wells, Tap(:fill, place))
   @wells[well].fill_in()
 }
 
@@ -394,7 +395,7 @@ fn Watcher.undo(edit self) {
   wells = @untapped.take() else return
   elephants = @savanna.elephants()
   @savanna.undo()
-  expect @savanna.country.wells == wells and @savanna.place_to_undo() is none
+  expect @savanna.country.wells == wells and @savanna.tap_to_undo() is none
   expect @savanna.elephants().map(she => (she.id, she.thirst, she.drunk, she.beads))
     == elephants.map(she => (she.id, she.thirst, she.drunk, she.beads))
   @wells = wells

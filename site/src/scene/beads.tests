@@ -1,4 +1,5 @@
 import ../rules/savanna { ticks_per_year }
+import ../rules/tap { Tap }
 import ../world { World }
 import ./focus { Focus }
 import ./overlay
@@ -23,7 +24,7 @@ test "no bead rises out of a well that was filled while the family gathered" {
   var world = World(2)
   while not world.savanna.herds().any(is_back_again) { world.step() }
   herd = copy world.savanna.herds().first_where(is_back_again) else panic("one is")
-  world.savanna.fill_in(herd.place)
+  world.savanna.apply(Tap(:fill, herd.place))
   for _ in 0..herd.pause + 20 { world.step() }
   expect not with_rising_beads(world).has(herd.family.members[0].id)
 }

@@ -1,6 +1,7 @@
 // Puts a reckoning into words.
-import ../reckoning/reckoning { Act, Drink, Reckoning }
+import ../reckoning/reckoning { Drink, NamedTap, Reckoning }
 import ../reckoning/roll { Entry, Totals }
+import ../rules/tap { Act }
 import ./names
 
 // An elephant's name is kept apart from the other words, so that it can be pressed.
@@ -56,16 +57,17 @@ pub fn survivors(reckoning: Reckoning) -> List<Text> {
 }
 
 // What the viewer did. No well is named twice for the same act.
-pub fn works(reckoning: Reckoning) -> Text {
-  if reckoning.works.is_empty() { return "You dug and filled nothing." }
+pub fn taps(reckoning: Reckoning) -> Text {
+  if reckoning.taps.is_empty() { return "You dug and filled nothing." }
   Act.all
     .filter_map(act => {
       var wells = Map<Size, Text>()
-      for work in reckoning.works {
-        if work.act == act and not wells.has(work.place) { wells[work.place] = work.well }
+      for named in reckoning.taps {
+        NamedTap { tap, well } = named
+        if tap.act == act and not wells.has(tap.place) { wells[tap.place] = well }
       }
 
-      if wells.is_empty() { none } else { "You {act.name} {wells.values().join(", ")}." }
+      if wells.is_empty() { none } else { "You {act.past_tense} {wells.values().join(", ")}." }
     })
     .join(" ")
 }

@@ -1,3 +1,4 @@
+import ../rules/tap { Tap }
 import ../state { first_seed }
 import ../world { World }
 import ../world_helpers { dig, fill, in_year_54, latest, place_of, run_to }
@@ -76,15 +77,15 @@ test "a family that joins another says whom" {
 test "a well that's dug and filled over and over is named once for each" {
   var world = World(first_seed)
   run_to(edit world, 55)
-  expect works(latest(world)) == "You dug and filled nothing."
+  expect taps(latest(world)) == "You dug and filled nothing."
 
   (heron, moon) = (place_of(world, "Heron Pool"), place_of(world, "Moon Spring"))
-  world.fill_in(moon)
-  expect works(latest(world)) == "You filled Moon Spring."
+  world.apply(Tap(:fill, moon))
+  expect taps(latest(world)) == "You filled Moon Spring."
   for _ in 0..2 {
-    world.fill_in(heron)
-    world.dig(heron)
+    world.apply(Tap(:fill, heron))
+    world.apply(Tap(:dig, heron))
   }
 
-  expect works(latest(world)) == "You dug Heron Well. You filled Moon Spring, Heron Pool."
+  expect taps(latest(world)) == "You dug Heron Well. You filled Moon Spring, Heron Pool."
 }

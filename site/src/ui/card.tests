@@ -1,5 +1,6 @@
 import ../rules/family { Family }
 import ../rules/helpers { elephant_with }
+import ../rules/tap { Tap }
 import ../rules/well { Well }
 import ../state { first_seed }
 import ../world { World }
@@ -50,7 +51,7 @@ test "a family whose new well is taken back as it gathers finds only bare ground
   k = world.savanna.herds().find_where(
     herd => herd.leg is not none and world.savanna.country.well_at(herd.place) is none
   ) else panic("some family is walking to bare ground")
-  world.dig(world.savanna.herds()[k].place)
+  world.apply(Tap(:dig, world.savanna.herds()[k].place))
   while world.savanna.herds()[k].activity != :gathering { world.step() }
   expect doing(world.savanna.herds()[k], world.savanna.country) == "Gathering at Weaver Well"
 

@@ -39,7 +39,7 @@ pub fn run(action: Action) {
     :pause => state.set_speed(if state.speed == :paused { :walking } else { :paused })
     :speed(speed) => state.set_speed(speed)
     :tool(tool) => state.set_tool(tool)
-    :use_tool => state.tap(state.camera.middle())
+    :use_tool => state.use_tool(state.camera.middle())
     :undo => state.undo()
     :drought => state.plan_drought()
     :good_years => state.plan_good_years()

@@ -7,7 +7,7 @@ import ../page_helpers {
 
 with test_tabs
 
-// The heading, totals, families and works of the earlier try at this place in the list, from 1.
+// The heading, totals, families and taps of the earlier try at this place in the list, from 1.
 fn earlier(tab: BrowserTab, place: Int) -> List<Text> {
   ["h4", "dd", "li", "p"].map(
     tag => tab.texts(css(".earlier article:nth-of-type({place}) {tag}")).join(", ")

@@ -72,7 +72,7 @@ pub view Plain() {
         state.point_at(state.camera.point_under(event.x, event.y))
       }
       on.pointerup={
-        if @pointers.lift(event) { state.tap(state.camera.point_under(event.x, event.y)) }
+        if @pointers.lift(event) { state.use_tool(state.camera.point_under(event.x, event.y)) }
       }
       // A browser follows a tap with a click, on whatever is under the finger by then, such as the
       // card that the tap has opened. This stops that click, which would also have given the focus.

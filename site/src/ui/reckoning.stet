@@ -8,7 +8,7 @@ import ../story/account { Account, Piece }
 import ./more_below { MoreBelow }
 
 // The panel is drawn from these, which change far less often than the world does.
-data Summary { number: Int, years: Text, is_open: Bool, totals: Totals, works: Text }
+data Summary { number: Int, years: Text, is_open: Bool, totals: Totals, taps: Text }
 data Report { summary: Summary, accounts: List<Account> }
 
 fn summarize(number: Int, reckoning: Reckoning) -> Summary {
@@ -17,7 +17,7 @@ fn summarize(number: Int, reckoning: Reckoning) -> Summary {
     years: account.years(reckoning),
     is_open: reckoning.is_open(),
     totals: reckoning.roll.totals(),
-    works: account.works(reckoning),
+    taps: account.taps(reckoning),
   }
 }
 
@@ -96,7 +96,7 @@ view Current(report: Report) {
       <p class="note">"Still counting, until a year after the rains return."</p>
     }
     <Figures totals={summary.totals}/>
-    <p class="note">{summary.works}</p>
+    <p class="note">{summary.taps}</p>
     for k, told in report.accounts key k {
       <article>
         <h4>{told.title} " " <span>"{told.count} live"</span></h4>
@@ -116,7 +116,7 @@ view Earlier(summary: Summary, survivors: List<Text>) {
     <ul>
       for family in survivors { <li>{family}</li> }
     </ul>
-    <p class="note">{summary.works}</p>
+    <p class="note">{summary.taps}</p>
   </article>
 }
 
