@@ -165,6 +165,6 @@ These are only tested, except where this or an earlier section says that they're
 
 ## The code
 
-It's all in site/src. rules/ is the world, and knows nothing of how it's drawn: start with recall.stet, and then herd.stet. The claims about the whole world are at the top of savanna.stet, and tap.stet has a dig or a fill and what Undo needs. reckoning/ counts what a drought did and keeps the tries, and world.stet saves the copies to go back to. scene/ moves the bodies and draws them, with every shape cut from a quad by its shader. story/ puts events into words, and ui/ has the views.
+It's all in site/src. rules/ is the world, and knows nothing of how it's drawn: start with recall.stet, and then herd.stet. The claims about the whole world are at the top of savanna.stet, and tap.stet has a dig or a fill and what Undo needs. reckoning/ counts what a drought did and keeps the tries, and game.stet saves copies of the world to go back to. scene/ moves the bodies and draws them, with every shape cut from a quad by its shader. story/ puts events into words, and ui/ has the views.
 
 The page uses Stet's look, icons, dialog, toasts, tooltips and shortcuts, with extra/gestures and the zoom rules and buttons of extra/zoomable, which are placed so that they never cover the story. It leaves out the `Zoomable` view, which enlarges markup, because the canvas is redrawn sharp at each zoom. It leaves out extra/data_table, because a family's card is a few buttons with nothing to sort or filter, and the reckoning and its five tries are mostly sentences in a narrow column. The reckoning isn't a dialog's `Sheet`, which would stop the viewer from digging while it's open, or one of extra/panes, since it has one width and lies over the plain on a phone. Going back doesn't use extra/undo, because it returns to one moment again and again, and keeps the rain. Nor does Undo, because it restores one well as it would be by now, and not a copy of how it was. The story isn't told in toasts, because its lines are pressed to find an elephant and have to stay through a pause.

@@ -1,4 +1,5 @@
 // What a viewer finds as a land opens.
+import ./game { Game }
 import ./rules/savanna { ticks_per_year }
 import ./state { first_seed }
 import ./world { World }
@@ -6,10 +7,10 @@ import ./world { World }
 test "any land opens with families on it, and runs through its first drought" {
   set_time_limit(2m)
   for seed in 0..40 {
-    var world = World(seed * 24_989)
-    expect world.savanna.herds().size >= 4
-    for _ in 0..8 * ticks_per_year { world.step() }
-    expect world.cast.walkers.size == world.savanna.elephants().size
+    var game = Game(seed * 24_989)
+    expect game.world.savanna.herds().size >= 4
+    for _ in 0..8 * ticks_per_year { game.step() }
+    expect game.world.cast.walkers.size == game.world.savanna.elephants().size
   }
 }
 

@@ -3,6 +3,7 @@ import shading { Vec2 }
 import extra/gestures { Motion }
 import widgets/toasts
 import ./camera { Camera }
+import ./game { Game }
 import ./rules/climate { Dryness }
 import ./rules/elephant { Elephant }
 import ./rules/herd { Herd }
@@ -10,7 +11,6 @@ import ./rules/tap { Tap }
 import ./scene/focus { Focus }
 import ./tool { Tool }
 import ./story/names
-import ./world { World }
 
 // On this land most families meet the first drought with an elder who remembers, and one doesn't.
 pub const first_seed = 9446
@@ -24,7 +24,7 @@ pub table Speed | factor: Int | label: Str {
 }
 
 // The world isn't kept on the GPU, so it goes on if the browser takes that away for a while.
-pub var world = World(first_seed)
+pub var game = Game(first_seed)
 pub var camera = Camera()
 
 pub var speed: Speed = if Window.matches_media("(prefers-reduced-motion: reduce)") {
@@ -42,12 +42,12 @@ var unspent_ticks = 0.25
 pub fn advance(seconds: F64) {
   @unspent_ticks += seconds * ticks_per_second * F64(@speed.factor)
   while @unspent_ticks >= 1.0 {
-    @world.step()
+    @game.step()
     @unspent_ticks -= 1.0
   }
 
-  if @speed != :paused { @world.animate(F32(seconds)) }
-  @world.settle(F32(seconds))
+  if @speed != :paused { @game.world.animate(F32(seconds)) }
+  @game.world.settle(F32(seconds))
   keep_up_with_chosen(seconds)
 }
 
@@ -68,7 +68,7 @@ pub fn zoom_by(scale: F64) {
 pub fn set_speed(speed: Speed) { @speed = speed }
 
 pub fn start_over() {
-  @world = World(Random.below(1_000_000))
+  @game = Game(Random.below(1_000_000))
   choose(none)
 }
 
@@ -76,14 +76,14 @@ pub fn start_over() {
 
 // `ahead` is 0 for next year.
 pub fn plan_year(ahead: Int, dryness: Dryness) {
-  @world.savanna.set_year(next_year() + ahead, dryness)
+  @game.world.savanna.set_year(next_year() + ahead, dryness)
 }
 
-pub fn plan_drought() { @world.savanna.plan_drought(next_year()) }
+pub fn plan_drought() { @game.world.savanna.plan_drought(next_year()) }
 
-pub fn plan_good_years() { @world.savanna.plan_good_years() }
+pub fn plan_good_years() { @game.world.savanna.plan_good_years() }
 
-fn next_year() -> Int { @world.savanna.today().year + 1 }
+fn next_year() -> Int { @game.world.savanna.today().year + 1 }
 
 // ## The reckoning
 
@@ -95,14 +95,14 @@ pub fn toggle_reckoning() {
 }
 
 pub fn try_again() {
-  @world.try_again()
+  @game.try_again()
   @speed = :paused
   choose(none)
 }
 
 // ## The chosen elephant
 
-pub fn chosen() -> (Herd, Elephant)? { @world.savanna.find(try @focus.chosen) }
+pub fn chosen() -> (Herd, Elephant)? { @game.world.savanna.find(try @focus.chosen) }
 
 pub fn choose(id: Int?) {
   @focus.chosen = id
@@ -110,7 +110,7 @@ pub fn choose(id: Int?) {
 }
 
 pub fn choose_the_oldest() {
-  choose(@world.savanna.elephants().min_by(elephant => elephant.born)?.id)
+  choose(@game.world.savanna.elephants().min_by(elephant => elephant.born)?.id)
 }
 
 pub fn toggle_following() {
@@ -118,7 +118,7 @@ pub fn toggle_following() {
 }
 
 fn keep_up_with_chosen(seconds: F64) {
-  walker = @world.cast.walkers.get(@focus.chosen else return) else return choose(none)
+  walker = @game.world.cast.walkers.get(@focus.chosen else return) else return choose(none)
   if @is_following { @camera.approach(walker.middle(), min(seconds * 3.0, 1.0)) }
 }
 
@@ -139,19 +139,19 @@ pub fn shown_focus() -> Focus {
 }
 
 pub fn use_tool(at: Vec2) {
-  act = @focus.tool.act else return choose(@world.cast.near(at))
-  place = @focus.tool.site_near(@world.savanna.country, at) else return
-  @world.apply(Tap(act, place))
-  name = names.of_well(@world.savanna.country, place)
+  act = @focus.tool.act else return choose(@game.world.cast.near(at))
+  place = @focus.tool.site_near(@game.world.savanna.country, at) else return
+  @game.apply(Tap(act, place))
+  name = names.of_well(@game.world.savanna.country, place)
   toasts.show("You {act.past_tense} {name}. {who_remembers(place)}")
 }
 
-pub live can_undo = @world.savanna.tap_to_undo() is not none
+pub live can_undo = @game.world.savanna.tap_to_undo() is not none
 
 pub fn undo() {
-  tap = @world.savanna.tap_to_undo() else return
-  name = names.of_well(@world.savanna.country, tap.place)
-  @world.undo()
+  tap = @game.world.savanna.tap_to_undo() else return
+  name = names.of_well(@game.world.savanna.country, tap.place)
+  @game.undo()
   match tap.act {
     :dig => toasts.show("You took back digging {name}. It's {what_is_at(tap.place)} again.")
     :fill => toasts.show("You took back filling {name}. It's open again.")
@@ -159,13 +159,14 @@ pub fn undo() {
 }
 
 fn what_is_at(place: Size) -> Text {
-  country = @world.savanna.country
+  country = @game.world.savanna.country
   if country.well_at(place) is none { return "bare ground" }
   if country.is_filled(place) { "filled" } else { names.of_well(country, place) }
 }
 
 fn who_remembers(place: Size) -> Text {
-  match @world.savanna.elephants().count(member => member.beads.any(bead => bead.place == place)) {
+  elephants = @game.world.savanna.elephants()
+  match elephants.count(member => member.beads.any(bead => bead.place == place)) {
     0 => "No elephant remembers it."
     1 => "One elephant remembers it."
     count => "{count} elephants remember it."

@@ -1,5 +1,6 @@
 // What any test needs to play a whole world, and to ask about it. A test of the page has
 // page_helpers.tests too.
+import ./game { Game }
 import ./reckoning/reckoning { Reckoning }
 import ./reckoning/roll { Totals }
 import ./rules/savanna { Savanna, ticks_per_year }
@@ -12,20 +13,20 @@ import ./world { World }
 // ## Playing
 
 // Runs until this year has just begun.
-pub fn run_to(edit world: World, year: Int) {
-  while world.savanna.tick < year * ticks_per_year { world.step() }
+pub fn run_to(edit game: Game, year: Int) {
+  while game.world.savanna.tick < year * ticks_per_year { game.step() }
 }
 
 // The opening land, where Try again leaves it.
-pub fn in_year_54() -> World {
-  var world = World(first_seed)
-  run_to(edit world, 54)
-  world
+pub fn in_year_54() -> Game {
+  var game = Game(first_seed)
+  run_to(edit game, 54)
+  game
 }
 
-pub fn dig(edit world: World, well: Str) { world.apply(Tap(:dig, place_of(world, well))) }
+pub fn dig(edit game: Game, well: Str) { game.apply(Tap(:dig, place_of(game.world, well))) }
 
-pub fn fill(edit world: World, well: Str) { world.apply(Tap(:fill, place_of(world, well))) }
+pub fn fill(edit game: Game, well: Str) { game.apply(Tap(:fill, place_of(game.world, well))) }
 
 // ## Asking
 
@@ -42,9 +43,9 @@ pub fn bare_places(world: World) -> List<Size> {
   country.land.all_places().filter(place => country.well_at(place) is none)
 }
 
-pub fn can_undo(world: World) -> Bool { world.savanna.tap_to_undo() is not none }
+pub fn can_undo(game: Game) -> Bool { game.world.savanna.tap_to_undo() is not none }
 
-pub fn latest(world: World) -> Reckoning { world.tries.current else panic("the rains have failed") }
+pub fn latest(game: Game) -> Reckoning { game.tries.current else panic("the rains have failed") }
 
 // Began, newcomers, died of thirst, died of age, and living.
 pub fn figures(reckoning: Reckoning) -> (Int, Int, Int, Int, Int) {

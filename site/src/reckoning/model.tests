@@ -1,4 +1,5 @@
 // A slow reckoning, worked out afterward from a log of a savanna that nobody was reckoning up.
+import ../game { Game }
 import ../rules/climate { Dryness }
 import ../rules/event { Cause, Event }
 import ../rules/helpers { ids }
@@ -6,7 +7,6 @@ import ../rules/herd { Herd }
 import ../rules/recall { Recall }
 import ../rules/savanna { Savanna, ticks_per_month, ticks_per_year }
 import ../rules/tap { Act, Tap }
-import ../world { World }
 import ../world_helpers { expect_same_history }
 import ./reckoning { Reckoning }
 
@@ -167,20 +167,20 @@ fn accounts_in(reckoning: Reckoning) -> List<Account> {
 }
 
 // Runs both for a month with the same rain, and compares them.
-fn pass_month(edit world: World, edit log: Log) {
-  log.savanna.set_year(log.savanna.today().year + 1, world.savanna.country.climate.plan[0])
+fn pass_month(edit game: Game, edit log: Log) {
+  log.savanna.set_year(log.savanna.today().year + 1, game.world.savanna.country.climate.plan[0])
   for _ in 0..ticks_per_month {
-    world.step()
+    game.step()
     log.step()
   }
 
-  expect_same_history(world.savanna, log.savanna)
+  expect_same_history(game.world.savanna, log.savanna)
   (first, closing) = log.latest_span() else {
-    expect world.tries.current is none
+    expect game.tries.current is none
     return
   }
 
-  reckoning = world.tries.current else panic("the rains have failed")
+  reckoning = game.tries.current else panic("the rains have failed")
   last = (closing else log.savanna.today().year + 1) - 1
   expect (reckoning.first_year, reckoning.last_year) == (first, last)
   expect reckoning.is_open() == (closing is none)
@@ -190,13 +190,13 @@ fn pass_month(edit world: World, edit log: Log) {
 
 // The slow way back is to play the land again from its opening, and stop in time. A tap from
 // before then that was taken back later is taken back on arriving.
-fn go_back(edit world: World, edit log: Log, opening: Savanna) {
+fn go_back(edit game: Game, edit log: Log, opening: Savanna) {
   to = log.latest_span().map(span => max((span.0 - 1) * ticks_per_year, opening.tick))
     else log.went_back_to
-  expect world.year_to_try_from() == if to == 0 { none } else { to / ticks_per_year }
+  expect game.year_to_try_from() == if to == 0 { none } else { to / ticks_per_year }
   if to == 0 { return }
 
-  rain = world.savanna.country.climate.record + world.savanna.country.climate.plan
+  rain = game.world.savanna.country.climate.record + game.world.savanna.country.climate.plan
   abandoned = replace(edit log, Log { savanna: opening, went_back_to: to })
   while log.savanna.tick < to {
     for k, (tick, tap) in abandoned.taps {
@@ -210,10 +210,10 @@ fn go_back(edit world: World, edit log: Log, opening: Savanna) {
   }
 
   if abandoned.undos.get(log.taps.size - 1) is some(undone) and undone >= to { log.undo() }
-  world.try_again()
-  expect_same_history(world.savanna, log.savanna)
-  expect world.savanna.tap_to_undo() == log.savanna.tap_to_undo()
-  expect world.savanna.country.climate.plan == rain[to / ticks_per_year + 1..][..30]
+  game.try_again()
+  expect_same_history(game.world.savanna, log.savanna)
+  expect game.world.savanna.tap_to_undo() == log.savanna.tap_to_undo()
+  expect game.world.savanna.country.climate.plan == rain[to / ticks_per_year + 1..][..30]
 }
 
 type Years = Int where 1 <= it <= 6
@@ -227,30 +227,30 @@ type Meddling =
   | go_back
 
 fn play(seed: Int, meddlings: [Meddling]) {
-  var world = World(seed), log = Log { savanna: world.savanna }
-  opening = copy world.savanna
+  var game = Game(seed), log = Log { savanna: game.world.savanna }
+  opening = copy game.world.savanna
   for meddling in meddlings {
     country = copy log.savanna.country
     match meddling {
-      :wait(months) => for _ in 0..months % 40 { pass_month(edit world, edit log) }
+      :wait(months) => for _ in 0..months % 40 { pass_month(edit game, edit log) }
       :rain(dryness, years) => for ahead in 1..=years {
-        world.savanna.set_year(country.climate.today().year + ahead, dryness)
+        game.world.savanna.set_year(country.climate.today().year + ahead, dryness)
       }
       :dig(site) => {
         tap = Tap(:dig, Int(site) % country.land.places.size)
-        world.apply(tap)
+        game.apply(tap)
         log.apply(tap)
       }
       :fill(well) => {
         tap = Tap(:fill, country.wells[Int(well) % country.wells.size].place)
-        world.apply(tap)
+        game.apply(tap)
         log.apply(tap)
       }
       :undo => if log.savanna.tap_to_undo() is not none {
-        world.undo()
+        game.undo()
         log.undo()
       }
-      :go_back => go_back(edit world, edit log, opening)
+      :go_back => go_back(edit game, edit log, opening)
     }
   }
 }
@@ -294,21 +294,21 @@ test "through decades of fitful rain on twelve lands, the reckoning agrees with 
   set_time_limit(8m)
   var seen = Set<Occasion>()
   for seed in 0..12 {
-    var world = World(seed)
+    var game = Game(seed)
 
     // Strangers only come once families have died out, so some lands lose their springs.
-    for well in copy world.savanna.country.wells {
-      if seed % 3 == 0 and well.kind == :spring { world.savanna.apply(Tap(:fill, well.place)) }
+    for well in copy game.world.savanna.country.wells {
+      if seed % 3 == 0 and well.kind == :spring { game.world.savanna.apply(Tap(:fill, well.place)) }
     }
 
-    var log = Log { savanna: world.savanna }
+    var log = Log { savanna: game.world.savanna }
     for year in 53..100 {
       rain: [Dryness; 11] = [90, 30, 88, 20, 90, 85, 60, 95, 80, 10, 25]
-      world.savanna.set_year(year, rain[(year + seed) % rain.size])
+      game.world.savanna.set_year(year, rain[(year + seed) % rain.size])
       (events_before, orphaned_before) = (log.events.size, log.orphaned_drinks)
-      for _ in 0..12 { pass_month(edit world, edit log) }
+      for _ in 0..12 { pass_month(edit game, edit log) }
 
-      reckoning = world.tries.current else continue
+      reckoning = game.tries.current else continue
       if not reckoning.is_open() or reckoning.first_year == year { continue }
       if log.orphaned_drinks > orphaned_before { _ = seen.add(:lost_its_leader) }
       for occasion in occasions(reckoning, log.events[events_before..]) { _ = seen.add(occasion) }

@@ -1,34 +1,34 @@
+import ../game { Game }
 import ../rules/savanna { ticks_per_year }
 import ../rules/tap { Tap }
 import ../state { first_seed }
-import ../world { World }
 import ../world_helpers { dig, figures, fill, in_year_54, latest, run_to }
 
 test "left alone, the opening drought is reckoned over years 55 to 59" {
-  var world = in_year_54()
-  expect world.tries.current is none
+  var game = in_year_54()
+  expect game.tries.current is none
 
-  run_to(edit world, 60)
-  closed = latest(world)
+  run_to(edit game, 60)
+  closed = latest(game)
   expect (closed.first_year, closed.last_year, closed.stage) == (55, 59, :closed)
   expect figures(closed) == (40, 0, 2, 1, 37)
 
   // Chiku dies as year 60 begins.
   chiku = closed.roll.entries.first_where(entry => names.of_elephant(entry.id) == "Chiku")
     else panic("she began")
-  expect chiku.death is none and world.savanna.find(chiku.id) is none
+  expect chiku.death is none and game.world.savanna.find(chiku.id) is none
 
-  dig(edit world, "Heron Pool")
-  run_to(edit world, 70)
-  expect latest(world) == closed
+  dig(edit game, "Heron Pool")
+  run_to(edit game, 70)
+  expect latest(game) == closed
 }
 
 test "with the springs filled, strangers and calves are newcomers, and the weak die after the rains" {
-  var world = in_year_54()
-  for name in ["Moon", "Leopard", "Honey", "Echo"] { fill(edit world, "{name} Spring") }
+  var game = in_year_54()
+  for name in ["Moon", "Leopard", "Honey", "Echo"] { fill(edit game, "{name} Spring") }
 
-  run_to(edit world, 60)
-  reckoning = latest(world)
+  run_to(edit game, 60)
+  reckoning = latest(game)
   expect figures(reckoning) == (40, 7, 37, 1, 9)
   expect reckoning.journeys.all((_, journey) => journey.drinks.is_empty())
   deaths = reckoning.roll.entries.filter_map(entry => entry.death)
@@ -37,21 +37,21 @@ test "with the springs filled, strangers and calves are newcomers, and the weak 
 
 test "a survivor who joins another family and then dies is counted with the one that she began in" {
   (marula, tamarind) = (2, 4)
-  var world = World(6)
-  while world.tries.current?.journeys.get(marula)?.joined is none { world.step() }
-  at_joining = latest(world)
+  var game = Game(6)
+  while game.tries.current?.journeys.get(marula)?.joined is none { game.step() }
+  at_joining = latest(game)
   survivors = at_joining.roll.members(marula).filter(entry => entry.death is none)
-  expect survivors.map(entry => world.savanna.find(entry.id).map(found => found.0.id))
+  expect survivors.map(entry => game.world.savanna.find(entry.id).map(found => found.0.id))
     == [tamarind, tamarind]
 
   // The drought goes on until it takes one of the two.
   for ahead in 1..=10 {
-    world.savanna.set_year(world.savanna.today().year + ahead, 90)
+    game.world.savanna.set_year(game.world.savanna.today().year + ahead, 90)
   }
 
-  for well in copy world.savanna.country.wells { world.apply(Tap(:fill, well.place)) }
-  while survivors.all(entry => world.savanna.find(entry.id) is not none) { world.step() }
-  reckoning = latest(world)
+  for well in copy game.world.savanna.country.wells { game.apply(Tap(:fill, well.place)) }
+  while survivors.all(entry => game.world.savanna.find(entry.id) is not none) { game.step() }
+  reckoning = latest(game)
   members = reckoning.roll.members(marula)
   expect (members.size, members.count(entry => entry.death is none)) == (7, 1)
   expect reckoning.journeys[marula].joined == tamarind
@@ -65,11 +65,11 @@ test "a survivor who joins another family and then dies is counted with the one 
 // The first and last years of the latest reckoning and whether it's open, once these years have
 // come from year 81 on.
 fn span_after(rain: [Dryness]) -> (Size, Size, Bool) {
-  var world = World(first_seed)
-  run_to(edit world, 80)
-  for ahead, dryness in rain { world.savanna.set_year(81 + ahead, dryness) }
-  run_to(edit world, 80 + rain.size)
-  reckoning = latest(world)
+  var game = Game(first_seed)
+  run_to(edit game, 80)
+  for ahead, dryness in rain { game.world.savanna.set_year(81 + ahead, dryness) }
+  run_to(edit game, 80 + rain.size)
+  reckoning = latest(game)
   (reckoning.first_year, reckoning.last_year, reckoning.is_open())
 }
 

@@ -61,6 +61,8 @@ pub fn Savanna.today(self) -> Today { @country.climate.today() }
 // The first month of a year is 0.
 pub fn Savanna.month(self) -> Size { @tick / ticks_per_month % 12 }
 
+pub fn Savanna.is_last_tick_of_year(self) -> Bool { (@tick + 1) % ticks_per_year == 0 }
+
 pub fn Savanna.herds(self) -> read List<Herd> { @population.herds }
 
 pub fn Savanna.elephants(self) -> List<Elephant> { @herds().flat_map(herd => herd.family.members) }

@@ -1,7 +1,7 @@
+import ../game { Game }
 import ../rules/helpers { elephant_with }
 import ../rules/savanna { ticks_per_year }
 import ../state { first_seed }
-import ../world { World }
 import ../world_helpers { fill, in_year_54, run_to }
 
 // Every line that's written in a world's first years.
@@ -94,9 +94,9 @@ test "only the latest three lines show, each for twelve seconds" {
 }
 
 test "the story gives a reckoning's totals once, as it closes, after all else of that new year" {
-  var world = World(first_seed)
-  run_to(edit world, 60)
-  expect world.journal.lines.map(line => (line.text, line.opens_reckoning))[1..] == [
+  var game = Game(first_seed)
+  run_to(edit game, 60)
+  expect game.world.journal.lines.map(line => (line.text, line.opens_reckoning))[1..] == [
     ("Chiku dies at 61.", false),
     (
       "The reckoning of years 55 to 59: 40 began, no newcomers, 2 died of thirst, 1 of age, 37 living.",
@@ -104,21 +104,21 @@ test "the story gives a reckoning's totals once, as it closes, after all else of
     ),
   ]
 
-  world.animate(13)
-  while world.savanna.today().year < 63 {
-    world.step()
-    expect not world.journal.lines.any(line => line.opens_reckoning)
+  game.world.animate(13)
+  while game.world.savanna.today().year < 63 {
+    game.step()
+    expect not game.world.journal.lines.any(line => line.opens_reckoning)
   }
 }
 
 // Runs to this year, and returns each line that's written on the way, with its year.
-fn lines_until(edit world: World, year: Int) -> List<(Int, Text)> {
+fn lines_until(edit game: Game, year: Int) -> List<(Int, Text)> {
   var written = List<(Int, Text)>()
-  while world.savanna.today().year < year {
-    last = world.journal.lines_written
-    world.step()
-    for line in world.journal.lines {
-      if line.number > last { written.push((world.savanna.today().year, line.text)) }
+  while game.world.savanna.today().year < year {
+    last = game.world.journal.lines_written
+    game.step()
+    for line in game.world.journal.lines {
+      if line.number > last { written.push((game.world.savanna.today().year, line.text)) }
     }
   }
 
@@ -126,9 +126,9 @@ fn lines_until(edit world: World, year: Int) -> List<(Int, Text)> {
 }
 
 test "the story tells of a buried spring, a lucky find, a family's end and a parting" {
-  var world = in_year_54()
-  fill(edit world, "Honey Spring")
-  story = lines_until(edit world, 59)
+  var game = in_year_54()
+  fill(edit game, "Honey Spring")
+  story = lines_until(edit game, 59)
   expect story.has((55, "The Tamarind family finds Honey Spring buried in sand."))
   expect story.has((57, "The Baobab family stumbles on Leopard Spring."))
   end = story.find((58, "That was the last of the Mopane family.")) else panic("it isn't told")

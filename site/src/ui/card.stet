@@ -23,12 +23,12 @@ data Portrait {
 data MemoryRow { memory: Memory, well: Text, note: Text }
 data MemberRow { key id: Int, age: Int, beads: List<Memory>, percent_thirsty: Int }
 
-live portrait =
-  state.chosen().map(((herd, elephant)) => portray(herd, elephant, state.world.savanna.country))
+live portrait = state.chosen()
+  .map(((herd, elephant)) => portray(herd, elephant, state.game.world.savanna.country))
 
 // This is -1 in the left third of the window, 1 in the right third, and otherwise 0.
 live side_she_is_near = {
-  walker = state.world.cast.walkers.get(state.focus.chosen else -1)
+  walker = state.game.world.cast.walkers.get(state.focus.chosen else -1)
   x = walker.map(found => state.camera.pixel_of(found.at).0 / state.camera.width) else 0.5
   (x * 3.0).floor().to_int_clamped(0, 2) - 1
 }

@@ -1,9 +1,9 @@
+import ../game { Game }
 import ../rules/family { Family }
 import ../rules/helpers { elephant_with }
 import ../rules/tap { Tap }
 import ../rules/well { Well }
 import ../state { first_seed }
-import ../world { World }
 
 test "the card says which well was found dry, which is too far, and which the family is going to" {
   var country = Country(1)
@@ -47,16 +47,19 @@ test "a family whose well is filled as it gathers isn't said to be drinking" {
 }
 
 test "a family whose new well is taken back as it gathers finds only bare ground" {
-  var world = World(first_seed)
-  k = world.savanna.herds().find_where(
-    herd => herd.leg is not none and world.savanna.country.well_at(herd.place) is none
+  var game = Game(first_seed)
+  k = game.world.savanna.herds().find_where(
+    herd => herd.leg is not none and game.world.savanna.country.well_at(herd.place) is none
   ) else panic("some family is walking to bare ground")
-  world.apply(Tap(:dig, world.savanna.herds()[k].place))
-  while world.savanna.herds()[k].activity != :gathering { world.step() }
-  expect doing(world.savanna.herds()[k], world.savanna.country) == "Gathering at Weaver Well"
+  game.apply(Tap(:dig, game.world.savanna.herds()[k].place))
+  while game.world.savanna.herds()[k].activity != :gathering { game.step() }
+  expect doing(game.world.savanna.herds()[k], game.world.savanna.country)
+    == "Gathering at Weaver Well"
 
-  world.undo()
-  expect doing(world.savanna.herds()[k], world.savanna.country) == "Gathering on bare ground"
-  while world.savanna.herds()[k].activity == :gathering { world.step() }
-  expect doing(world.savanna.herds()[k], world.savanna.country) == "Finding only bare ground"
+  game.undo()
+  expect doing(game.world.savanna.herds()[k], game.world.savanna.country)
+    == "Gathering on bare ground"
+  while game.world.savanna.herds()[k].activity == :gathering { game.step() }
+  expect doing(game.world.savanna.herds()[k], game.world.savanna.country)
+    == "Finding only bare ground"
 }

@@ -29,8 +29,8 @@ pub view Controls() {
 }
 
 view Date() {
-  live today = state.world.savanna.today()
-  live month = state.world.savanna.month()
+  live today = state.game.world.savanna.today()
+  live month = state.game.world.savanna.month()
 
   <div class="date">
     <h2>"Year {@today.year}"</h2>

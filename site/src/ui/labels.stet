@@ -8,7 +8,7 @@ import ./tags { Tag }
 data WellLabel { key place: Size, name: Text, at: Vec2 }
 
 live wells = {
-  country = state.world.savanna.country
+  country = state.game.world.savanna.country
   country.wells.map(well => WellLabel {
     place: well.place,
     name: names.of_well(country, well.place),
@@ -18,7 +18,7 @@ live wells = {
 
 pub view Labels() {
   live families =
-    tags.of_families(state.world, state.camera, @wells.map(well => (well.name, well.at)))
+    tags.of_families(state.game.world, state.camera, @wells.map(well => (well.name, well.at)))
 
   <div class="labels">
     for well in @wells { <Label at={well.at} class="well">{well.name}</Label> }

@@ -39,7 +39,7 @@ task play {
     // A hidden tab gets no frames, so the gap is limited.
     state.advance(min(now - last_frame, 250.0) / 1000.0)
     last_frame = now
-    scene.draw(canvas, state.world, state.camera.view(), state.shown_focus())
+    scene.draw(canvas, state.game.world, state.camera.view(), state.shown_focus())
     @has_picture = true
   }
 }

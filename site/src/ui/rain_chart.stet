@@ -5,8 +5,8 @@ import ./swatch
 
 const years_shown = 70
 
-live record = state.world.savanna.country.climate.record
-live plan = state.world.savanna.country.climate.plan
+live record = state.game.world.savanna.country.climate.record
+live plan = state.game.world.savanna.country.climate.plan
 
 pub view RainChart() {
   <div class="rain">

@@ -25,7 +25,7 @@ fn summarize(number: Int, reckoning: Reckoning) -> Summary {
 action ask_to_try_again() {
   skip if running
 
-  year = state.world.year_to_try_from() else return
+  year = state.game.year_to_try_from() else return
   speed = state.speed
   state.set_speed(:paused)
   detail = "The plain goes back to year {year}, and the same rain is planned. "
@@ -38,13 +38,13 @@ action ask_to_try_again() {
 }
 
 pub view ReckoningPanel() {
-  live number = state.world.tries.number()
-  live report = state.world.tries.current.map(reckoning => Report {
+  live number = state.game.tries.number()
+  live report = state.game.tries.current.map(reckoning => Report {
     summary: summarize(@number, reckoning),
     accounts: account.accounts(reckoning),
   })
 
-  live earlier = state.world.tries.earlier.map(
+  live earlier = state.game.tries.earlier.map(
     one => (summarize(one.number, one.reckoning), account.survivors(one.reckoning))
   )
 
@@ -54,7 +54,7 @@ pub view ReckoningPanel() {
       <h2>"Reckoning"</h2>
       <button
         class="small"
-        disabled={state.world.year_to_try_from() is none}
+        disabled={state.game.year_to_try_from() is none}
         on.click={ask_to_try_again()}
       >
         <Icon name={icons.rotate_ccw}/>"Try again"
@@ -131,7 +131,8 @@ view Figures(totals: Totals) {
 }
 
 // A closed reckoning may count her as living after she has died, so this asks the world.
-live living = state.world.savanna.herds().flat_map(herd => herd.family.members.map(she => she.id))
+live living =
+  state.game.world.savanna.herds().flat_map(herd => herd.family.members.map(she => she.id))
 
 view Sentence(pieces: List<Piece>) {
   <p>

@@ -3,7 +3,7 @@
 import ../state
 import ./swatch { Bead }
 
-live lines = state.world.journal.lines
+live lines = state.game.world.journal.lines
 
 pub view Story() {
   <div class="story" role="log" aria-label="What's happening">
