@@ -242,7 +242,7 @@ test "tapping an elephant shows her memories, and ties each bead to its well" {
   page.tap(page.twin.cast.walkers[elder.id].middle())
 
   expect page.tab.texts(name_on_card) == ["{names.of_elephant(elder.id)}, {52 - elder.born}"]
-  expect page.tab.count(css("aside .member")) == herd.family.members.size
+  expect page.tab.count(css("#card .member")) == herd.family.members.size
   expect page.tab.count(css(".remembered")) == Set.of(elder.beads.map(bead => bead.year)).size
   rows = page.tab.texts(css(".memories li"))
   expect rows.size == elder.beads.size

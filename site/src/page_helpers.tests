@@ -9,8 +9,8 @@ import ./world_helpers { place_of }
 // ## The parts of the page
 
 pub const canvas = css("canvas")
-pub const card = css("aside")
-pub const name_on_card = css("aside h2")
+pub const card = css("#card")
+pub const name_on_card = css("#card h2")
 pub const panel = css(".reckoning")
 pub const chart = css(".plan .bars")
 pub const messages = css(".toasts")

@@ -10,12 +10,12 @@ with test_tabs
 // The part of the card that "More below" doesn't hide, with half a pixel to spare for rounding.
 fn readable_part(tab: BrowserTab) -> BoundingBox {
   box = tab.bounding_box(card)
-  BoundingBox { ..box, height: tab.bounding_box(css("aside .more-below")).y - box.y + 0.5 }
+  BoundingBox { ..box, height: tab.bounding_box(css("#card .more-below")).y - box.y + 0.5 }
 }
 
 // Her name, Follow, Close and her first three memories.
 fn expect_top_shown(tab: BrowserTab, width: Int, height: Int) {
-  parts = tab.bounding_boxes(css("aside header > *, .memories li:nth-child(-n+3)"))
+  parts = tab.bounding_boxes(css("#card header > *, .memories li:nth-child(-n+3)"))
   expect parts.size == 6
   expect_within([tab.bounding_box(card)], window(width, height))
   expect_within(parts, readable_part(tab))
@@ -24,7 +24,7 @@ fn expect_top_shown(tab: BrowserTab, width: Int, height: Int) {
 // Wherever a control shares the card's place, the card is on top, or else `point_at` fails.
 fn expect_uncovered(tab: BrowserTab) {
   box = tab.bounding_box(card)
-  for other in tab.bounding_boxes(css("button:not(aside *), .bars, .reckoning, .toast")) {
+  for other in tab.bounding_boxes(css("button:not(#card *), .bars, .reckoning, .toast")) {
     if not other.overlaps(box) { continue }
     x = (max(other.x, box.x) + min(other.x + other.width, box.x + box.width)) / 2.0
     y = (max(other.y, box.y) + min(other.y + other.height, box.y + box.height)) / 2.0
@@ -92,7 +92,7 @@ test "on a phone, a card says that there's more below until its end is reached, 
   (width, height) = each((320, 640), (390, 780))
   tab = open_without_gpu(width, height)
   tab.click("Find the oldest")
-  (sign, cover) = (css("aside .more-below"), css("aside .no-more"))
+  (sign, cover) = (css("#card .more-below"), css("#card .no-more"))
   box = tab.bounding_box(card)
   expect not tab.bounding_box(css("h1")).overlaps(box)
   expect tab.bounding_box(sign).overlaps(box) and not tab.bounding_box(cover).overlaps(box)
@@ -112,7 +112,7 @@ test "everything fits on a phone" {
   set_time_limit(8m)
   tab = open_page(390, 800).tab
   tab.click("Find the oldest")
-  boxes = tab.bounding_boxes(css("footer button, .masthead button, .bars, aside"))
+  boxes = tab.bounding_boxes(css("footer button, .masthead button, .bars, #card"))
   expect_within(boxes, window(390, 800))
 }
 
@@ -123,8 +123,8 @@ test "at any width, the title, a card and the reckoning fit on the screen and ke
   for key in ["r", "o"] { tab.press(key) }
   for width in 320..=1400 by 20 {
     tab.resize(width, 640)
-    expect not tab.overflows_horizontally(css(".reckoning, aside, .masthead"))
-    boxes = tab.bounding_boxes(css("h1, .masthead button, aside, .reckoning, main > footer"))
+    expect not tab.overflows_horizontally(css(".reckoning, #card, .masthead"))
+    boxes = tab.bounding_boxes(css("h1, .masthead button, #card, .reckoning, main > footer"))
     expect boxes.size == 8 and tab.bounding_box(panel).height > 200.0
     expect_within(boxes, window(width, 640))
     expect_apart(boxes)

@@ -28,7 +28,7 @@ test "trying again goes back to year 54, paused, and the same drought comes at a
   try_again(tab)
   wait(1s)
   expect tab.texts(css(".date h2")) == ["Year 54"] and is_pressed(tab, "Pause")
-  expect tab.count(css("aside, .story button, .current")) == 0
+  expect tab.count(css("#card, .story button, .current")) == 0
   expect tab.is_visible("The rains haven't failed again yet.")
   expect earlier(tab, 1) == [
     "Try 1, years 55 to 59",
