@@ -94,3 +94,21 @@ test "a drought that's sent after going back comes a year later, and drops the e
   expect date(tab) == ["Year 56", "drought"] and tab.is_visible("The rains fail.")
   expect tab.texts(css(".current h3")) == ["Try 1, year 56"] and tab.count(css(".earlier")) == 0
 }
+
+test "the README's example runs as shown" {
+  set_time_limit(20m)
+  page = open_page()
+  tab = page.tab
+  watch_until(tab, 60)
+  tab.press("r")
+  expect totals(tab) == "40 0 2 1 37"
+
+  try_again(tab)
+  tab.press("r")
+  wait(1s)
+  expect date(tab)[0] == "Year 54"
+  for pool in ["Heron Pool", "Jackal Pool", "Oryx Pool"] { page.use("Dig", pool) }
+  watch_until(tab, 60)
+  tab.press("r")
+  expect totals(tab) == "40 0 0 1 39"
+}
