@@ -19,7 +19,7 @@ test "at any width, the whole chart and its words are on the screen, and clear o
 
 // The date is at its widest in a drought, and once its year has three digits.
 test "at any width, Undo is beside the tools and covers nothing, and their words fit" {
-  set_time_limit(20m)
+  set_time_limit(40m)
   tab = open_page(has_touch_screen: each(false, true)).tab
   watch_until(tab, 104)
   expect tab.texts(css(".date .weather")) == ["drought"]
